@@ -48,6 +48,10 @@ pub fn Rule.destination(self, room: Room) -> Room {
 // searching, so it finds a guest who starts any distance away.
 pub fn Rule.origin(self, room: Room) -> Room? {
   claim if result is some(origin) { after_steps(@steps, origin) == room }
+  claim every other: AnyRoom {
+    if other.number >= 1 and after_steps(@steps, other.number) == room { result == other.number }
+  }
+
   claim (result is none) == nobody_comes_to(self, room)
 
   undo(@steps, room)
