@@ -1,0 +1,49 @@
+// The ground that guests will cross, and the gaps that nobody will.
+import ./arc { Arc, outline_error }
+import ./cart
+import ./stretch { Stretch }
+import ./traffic { Traffic, guest_radius }
+import ./vector { Vector }
+import ./yard
+
+// A cart whose center is this far from every outline can't be touched.
+const safe_distance = guest_radius + cart.radius + outline_error
+
+pub type Lanes { outlines: List<List<Vector>> }
+
+pub fn Lanes.new(traffic: Traffic) -> Lanes {
+  Lanes { outlines: traffic.journeys.map(journey => Arc(journey).outline()) }
+}
+
+// Whether a cart could stand at `point` for the whole move, with `spare` room all round it.
+pub fn Lanes.is_clear(self, point: Vector, spare: F64 = 0.0) -> Bool {
+  not @outlines.any(outline => passes_within(outline, point, safe_distance + spare))
+}
+
+fn passes_within(outline: [Vector], point: Vector, distance: F64) -> Bool {
+  for i in 1..outline.size {
+    (start, end) = (outline[i - 1], outline[i])
+    is_far = min(start.x, end.x) > point.x + distance or max(start.x, end.x) < point.x - distance
+    if not is_far and point.distance_to_segment(start, end) < distance { return true }
+  }
+
+  false
+}
+
+// Places that nobody will cross, where a newcomer can wait without blocking a door.
+pub fn Lanes.refuges(self, stretch: Stretch) -> List<Vector> {
+  spacing = yard.room_width / 2.0
+  var found = List<Vector>()
+  for column in 1..(yard.stretch_width / spacing).to_int_clamped() {
+    for row in 0..=10 {
+      point = Vector {
+        x: yard.left_edge(stretch) + F64(column) * spacing,
+        y: 34.0 + F64(row) * 38.0,
+      }
+
+      if yard.mat_at(point) is none and @is_clear(point, spare: 3.0) { found.push(point) }
+    }
+  }
+
+  found
+}

@@ -1,0 +1,41 @@
+import ./rule { Rule }
+import ./step { Step }
+import ./timetable { Timetable }
+import ./traffic { Announcement }
+
+const no_bags = Timetable { preview: 4000, flight: 7000, bags: 0 }
+
+type Across = Int where 0 <= it <= 1200
+type Down = Int where 0 <= it <= 448
+
+fn traffic_for(steps: List<Step>, stretch: Stretch = Stretch {}) -> Traffic {
+  Traffic(Announcement { rule: Rule { steps }, stretch, timetable: no_bags })
+}
+
+test "when only the far rooms move, only the near end is clear" {
+  lanes = Lanes(traffic_for([:make_way(17, 1)]))
+  expect lanes.is_clear(Vector { x: 650.0, y: 224.0 })
+  expect not lanes.is_clear(Vector { x: 660.0, y: 224.0 })
+}
+
+test "a cart in a clear place is never touched" (
+  a: Step,
+  b: Step,
+  stretch: Stretch,
+  x: Across,
+  y: Down,
+) {
+  traffic = traffic_for([a, b], stretch: stretch)
+  point = Vector { x: yard.left_edge(stretch) + F64(x), y: F64(y) }
+  if not Lanes(traffic).is_clear(point) { return }
+  for clock in 4000..11_000 by 40 { expect traffic.touching(point, cart.radius, clock) is none }
+}
+
+test "nobody crosses a refuge" {
+  traffic = traffic_for([each(Step.double, Step.triple, Step.halve_fours, Step.add(1))])
+  refuges = Lanes(traffic).refuges(Stretch {})
+  expect refuges.size >= 10
+  for clock in 4000..11_000 by 100 {
+    expect refuges.all(point => traffic.touching(point, cart.radius, clock) is none)
+  }
+}
