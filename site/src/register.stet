@@ -1,0 +1,30 @@
+// The rooms that newcomers have been given during one announcement.
+import ./rule { Rule, after_steps, nobody_comes_to }
+import ./step { Room }
+
+pub type Register { pub readonly rule: Rule, pub readonly housed: List<Room> }
+  // A newcomer never shares a room, either with a guest or with another newcomer.
+  claim every room in @housed { nobody_comes_to(@rule, room) }
+  claim every later in 0..@housed.size {
+    every earlier in 0..later { @housed[earlier] != @housed[later] }
+  }
+
+pub type Answer = welcome | taken(by_guest_from: Room) | has_newcomer
+
+pub fn Register.new(take rule: Rule) -> Register {
+  claim result.rule == rule and result.housed.is_empty()
+
+  Register { rule, housed: [] }
+}
+
+pub fn Register.check_in(edit self, room: Room) -> Answer {
+  claim (result == :welcome) == (nobody_comes_to(@rule, room) and not (old @housed).has(room))
+  claim if result is :taken(origin) { after_steps(@rule.steps, origin) == room }
+  claim @housed == if result == :welcome { old @housed + [room] } else { old @housed }
+  claim @rule == old @rule
+
+  if @rule.origin(room) is some(origin) { return :taken(origin) }
+  if @housed.has(room) { return :has_newcomer }
+  @housed.push(room)
+  :welcome
+}

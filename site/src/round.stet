@@ -1,0 +1,168 @@
+// One announcement as it's played: the porter fetches newcomers, dodges guests and knocks on doors.
+import ./cart { Cart, Steering }
+import ./lanes { Lanes }
+import ./register { Register }
+import ./step { Room }
+import ./stretch { Journey, Stretch }
+import ./timetable { Phase }
+import ./traffic { Announcement, Traffic }
+import ./vector { Vector }
+import ./yard
+
+// Times are in milliseconds.
+pub const knock_time = 350
+const daze_time = 2000
+const glide_time = 1200
+
+// A cart that crosses a mat faster than this is only passing.
+const knocking_speed = 140.0
+const bump_speed = 260.0
+const boarding_distance = 42.0
+const fetching_distance = 400.0
+
+pub type Event =
+  | began(Phase)
+  | boarded
+  | housed(room: Room)
+  | refused(room: Room, by_guest_from: Room)
+  | bumped(Journey)
+
+pub type Newcomer = waiting(at: Vector) | aboard
+
+pub data Knock { room: Room, time: Int }
+
+pub type Round {
+  pub readonly traffic: Traffic,
+  pub readonly register: Register,
+  pub readonly cart: Cart,
+  pub readonly newcomer: Newcomer,
+  pub readonly clock: Int = 0,
+  pub readonly is_held: Bool,  // The clock doesn't start until a newcomer is aboard.
+  pub readonly knock: Knock? = none,
+  pub readonly refused: List<Room> = [],
+  dazed_until: Int = 0,
+  previous_stretch: Stretch,
+  lanes: Lanes,
+  refuges: List<Vector>,
+}
+  // Newcomers are housed by the same rule that moves the guests.
+  claim @register.rule == @traffic.announcement.rule
+
+pub fn Round.first(announcement: Announcement) -> Round {
+  claim result.register.housed.is_empty()
+
+  start = Vector { x: yard.left_edge(announcement.stretch) + 400.0, y: yard.depth / 2.0 }
+  var round = new_round(announcement, announcement.stretch, Cart { position: start })
+  round.is_held = true
+  round
+}
+
+// The cart stays where it is, with any newcomer who's on it.
+pub fn Round.next(self, announcement: Announcement) -> Round {
+  claim result.register.housed.is_empty()
+
+  var round = new_round(announcement, @stretch(), @cart)
+  if @newcomer == :aboard { round.newcomer = :aboard }
+  round
+}
+
+fn new_round(announcement: Announcement, previous_stretch: Stretch, cart: Cart) -> Round {
+  traffic = Traffic(announcement)
+  lanes = Lanes(traffic)
+  refuges = lanes.refuges(announcement.stretch)
+  Round {
+    traffic,
+    register: Register(announcement.rule),
+    cart,
+    newcomer: :waiting(waiting_place(refuges, cart.position, announcement.stretch)),
+    is_held: false,
+    previous_stretch,
+    lanes,
+    refuges,
+  }
+}
+
+// A newcomer waits a fair way from the cart, and across the courtyard if there's a place there.
+fn waiting_place(refuges: [Vector], porter: Vector, stretch: Stretch) -> Vector {
+  middle = Vector { x: yard.left_edge(stretch) + yard.stretch_width / 2.0, y: yard.depth / 2.0 }
+  best = refuges.min_by(place => {
+    is_across = (place.y < middle.y) != (porter.y < middle.y)
+    (place.distance_to(porter) - fetching_distance).abs() + if is_across { 0.0 } else { 150.0 }
+  })
+
+  best else middle
+}
+
+pub fn Round.stretch(self) -> Stretch { @traffic.announcement.stretch }
+pub fn Round.phase(self) -> Phase { @traffic.announcement.timetable.phase(@clock) }
+pub fn Round.is_over(self) -> Bool { @clock >= @traffic.announcement.timetable.end() }
+pub fn Round.is_dazed(self) -> Bool { @clock < @dazed_until }
+pub fn Round.is_cart_clear(self) -> Bool { @lanes.is_clear(@cart.position) }
+
+// The view glides along the hotel at the start of the preview, and takes the cart with it.
+pub fn Round.left_edge(self) -> F64 {
+  (from, to) = (yard.left_edge(@previous_stretch), yard.left_edge(@stretch()))
+  share = min(F64(@clock) / F64(glide_time), 1.0)
+  from + (to - from) * share * share * (3.0 - 2.0 * share)
+}
+
+// Plays a moment of the round, which has to be too short for anyone to pass through the cart.
+pub fn Round.advance(edit self, time: Int, steering: Steering) -> List<Event> {
+  var events = List<Event>()
+  phase = @phase()
+  if not @is_held { @clock += time }
+  if @phase() != phase { events.push(:began(@phase())) }
+
+  @cart.roll(steering, F64(time) / 1000.0, @left_edge())
+  if @collide() is some(event) { events.push(event) }
+  if @pick_up() is some(event) { events.push(event) }
+  if @wait_at_door(time) is some(event) { events.push(event) }
+  events
+}
+
+fn Round.collide(edit self) -> Event? {
+  if @is_dazed() { return none }
+  traveler = try @traffic.touching(@cart.position, cart.radius, @clock)
+  @cart.knock_away(traveler.position(), bump_speed)
+  @dazed_until = @clock + daze_time
+  :bumped(traveler.journey)
+}
+
+fn Round.pick_up(edit self) -> Event? {
+  :waiting(place) = @newcomer else return none
+  if place.distance_to(@cart.position) > boarding_distance { return none }
+  @newcomer = :aboard
+  @is_held = false
+  :boarded
+}
+
+fn Round.wait_at_door(edit self, time: Int) -> Event? {
+  earlier = @knock.take()
+  room = try @door_to_try()
+  waited = time + if earlier is some(knock) and knock.room == room { knock.time } else { 0 }
+  if waited >= knock_time { return @deliver(room) }
+  @knock = Knock { room, time: waited }
+  none
+}
+
+// A door that has already answered isn't tried again, so one mistake only counts once.
+fn Round.door_to_try(self) -> Room? {
+  if @newcomer != :aboard or @phase() != :open { return none }
+  if @cart.velocity.length() > knocking_speed { return none }
+  room = try yard.mat_at(@cart.position)
+  if @refused.has(room) or @register.housed.has(room) { none } else { room }
+}
+
+fn Round.deliver(edit self, room: Room) -> Event? {
+  match @register.check_in(room) {
+    :welcome => {
+      @newcomer = :waiting(waiting_place(@refuges, @cart.position, @stretch()))
+      :housed(room)
+    }
+    :taken(origin) => {
+      @refused.push(room)
+      :refused(room, origin)
+    }
+    :has_newcomer => none
+  }
+}

@@ -1,0 +1,97 @@
+import ./rule { Rule }
+import ./step { Step }
+import ./timetable { Timetable }
+
+// The doors open at 5 seconds and close at 12.7.
+fn announce(step: Step, first_column: Int = 0) -> Announcement {
+  Announcement {
+    rule: Rule { steps: [step] },
+    stretch: Stretch { first_column },
+    timetable: Timetable { preview: 4000, flight: 7000, bags: 1 },
+  }
+}
+
+fn play(edit round: Round, time: Int, steering: Steering = :coast) -> List<Event> {
+  var events = List<Event>()
+  for _ in 0..time / 10 { events.append(round.advance(10, steering)) }
+  events
+}
+
+// A round in which the porter has a newcomer, and has just stopped on a room's mat.
+fn at_door(step: Step, room: Room, clock: Int) -> Round {
+  var round = Round.first(announce(step))
+  round.cart = Cart { position: yard.out_from(room, 20.0) }
+  round.newcomer = :aboard
+  round.is_held = false
+  round.clock = clock
+  round
+}
+
+test "the first announcement waits until the newcomer is aboard" {
+  var round = Round.first(announce(:double))
+  expect play(edit round, 9000) == [] and round.clock == 0
+
+  :waiting(place) = round.newcomer else panic("nobody is waiting")
+  expect play(edit round, 2000, steering: :toward(place)) == [:boarded]
+  expect round.clock > 0
+}
+
+test "stopping at a vacant room houses the newcomer, and another turns up somewhere safe" {
+  var round = at_door(:double, 7, 6500)
+  expect play(edit round, 340) == []
+  expect play(edit round, 2000) == [:housed(7)]
+  expect round.register.housed == [7]
+
+  :waiting(place) = round.newcomer else panic("nobody is waiting")
+  expect round.lanes.is_clear(place) and place.distance_to(round.cart.position) > 300.0
+}
+
+test "a room that a guest is coming to refuses, but only once" {
+  var round = at_door(:double, 12, 6500)
+  expect play(edit round, 2000) == [:refused(12, 6)]
+  expect round.newcomer == :aboard and round.register.housed == []
+}
+
+test "a room whose guest stays put isn't vacant" {
+  var round = at_door(:double_evens, 5, 6500)
+  expect play(edit round, 500) == [:refused(5, 5)]
+}
+
+test "no door answers during the preview, or after the coach party has come" {
+  var round = at_door(:double, 7, each(0, 12_700))
+  expect play(edit round, 2000) == []
+}
+
+test "nothing happens at a door without a newcomer" {
+  var round = at_door(:double, each(7, 12), 6500)
+  round.newcomer = :waiting(Vector { x: 1000.0, y: 200.0 })
+  expect play(edit round, 1000) == []
+}
+
+test "racing along the wall knocks on no doors" {
+  var round = at_door(:double, 7, 7500)
+  expect play(edit round, 1500, steering: :push(Vector { x: 1.0 })) == []
+}
+
+test "a knock that's broken off starts again" {
+  var round = at_door(:double, 7, 6500)
+  _ = play(edit round, 300)
+  round.cart.position = yard.out_from(9, 20.0)
+  expect play(edit round, 300) == []
+}
+
+test "a guest and the bag behind them bump a cart in their doorway just once" {
+  var round = at_door(:double, 7, 3000)
+  round.newcomer = :waiting(Vector { x: 1000.0, y: 200.0 })
+  bumps = play(edit round, 3000, steering: :toward(yard.out_from(7, 20.0)))
+    .filter(event => event is :bumped(_))
+  expect bumps == [:bumped(Journey { from: 7, to: 14 })]
+}
+
+test "the view takes the cart and its passenger along to the next stretch" {
+  var round = at_door(:double, 1, 14_000).next(announce(:double, first_column: 5))
+  expect round.left_edge() == 0.0
+  _ = play(edit round, 1500)
+  expect round.left_edge() == 400.0 and round.cart.position.x > 400.0
+  expect round.newcomer == :aboard
+}
