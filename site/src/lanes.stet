@@ -32,13 +32,14 @@ fn passes_within(outline: [Vector], point: Vector, distance: F64) -> Bool {
 
 // Places that nobody will cross, where a newcomer can wait without blocking a door.
 pub fn Lanes.refuges(self, stretch: Stretch) -> List<Vector> {
-  spacing = yard.room_width / 2.0
+  // The pockets between doors are narrow, so this looks more closely along the walls than across.
+  spacing = 10.0
   var found = List<Vector>()
-  for column in 1..(yard.stretch_width / spacing).to_int_clamped() {
+  for column in 4..=(yard.stretch_width / spacing).to_int_clamped() - 4 {
     for row in 0..=10 {
       point = Vector {
         x: yard.left_edge(stretch) + F64(column) * spacing,
-        y: 34.0 + F64(row) * 38.0,
+        y: 24.0 + F64(row) * 40.0,
       }
 
       if yard.mat_at(point) is none and @is_clear(point, spare: 3.0) { found.push(point) }

@@ -36,6 +36,9 @@ test "nobody crosses a refuge" {
   refuges = Lanes(traffic).refuges(Stretch {})
   expect refuges.size >= 10
   for clock in 4000..11_000 by 100 {
-    expect refuges.all(point => traffic.touching(point, cart.radius, clock) is none)
+    for traveler in traffic.travelers(clock) {
+      place = traveler.position()
+      expect refuges.all(point => point.distance_to(place) > 27.0)
+    }
   }
 }

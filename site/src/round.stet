@@ -27,7 +27,8 @@ pub type Event =
   | refused(room: Room, by_guest_from: Room)
   | bumped(Journey)
 
-pub type Newcomer = waiting(at: Vector) | aboard
+// Nobody is sent for once the last vacancy in reach has been filled.
+pub type Newcomer = waiting(at: Vector) | aboard | nobody
 
 pub data Knock { room: Room, time: Int }
 
@@ -156,7 +157,7 @@ fn Round.door_to_try(self) -> Room? {
 fn Round.deliver(edit self, room: Room) -> Event? {
   match @register.check_in(room) {
     :welcome => {
-      @newcomer = :waiting(waiting_place(@refuges, @cart.position, @stretch()))
+      @newcomer = @next_newcomer()
       :housed(room)
     }
     :taken(origin) => {
@@ -165,4 +166,9 @@ fn Round.deliver(edit self, room: Room) -> Event? {
     }
     :has_newcomer => none
   }
+}
+
+fn Round.next_newcomer(self) -> Newcomer {
+  if @register.housed.size == @stretch().vacancies(@register.rule).size { return :nobody }
+  :waiting(waiting_place(@refuges, @cart.position, @stretch()))
 }

@@ -46,6 +46,12 @@ test "stopping at a vacant room houses the newcomer, and another turns up somewh
   expect round.lanes.is_clear(place) and place.distance_to(round.cart.position) > 300.0
 }
 
+test "once the last vacancy is filled, nobody turns up until the next announcement" {
+  var round = at_door(:add(1), 1, 6500)
+  expect play(edit round, 500) == [:housed(1)] and round.newcomer == :nobody
+  expect round.next(announce(:double)).newcomer is :waiting(_)
+}
+
 test "a room that a guest is coming to refuses, but only once" {
   var round = at_door(:double, 12, 6500)
   expect play(edit round, 2000) == [:refused(12, 6)]

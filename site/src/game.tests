@@ -1,0 +1,76 @@
+import ./porter
+import ./yard
+
+fn play_round(edit game: Game) -> List<News> {
+  var news = List<News>()
+  while not news.has(:announced) and not game.is_over() {
+    news.append(game.advance(porter.reaction_time, porter.steer(game.round)))
+  }
+
+  news
+}
+
+// Plays on, steering the same way, until there's news of the wanted kind.
+fn play_until(edit game: Game, steering: Steering, is_wanted: fn(News) -> Bool) {
+  for _ in 0..600 {
+    if game.advance(50, steering).any(is_wanted) { return }
+  }
+
+  panic("it didn't happen in half a minute")
+}
+
+fn fetch_newcomer(edit game: Game) {
+  :waiting(place) = game.round.newcomer else return
+  play_until(edit game, :toward(place), news => news == :event(:boarded))
+}
+
+test "a careful porter can house someone at each of the first 20 announcements, untouched" {
+  set_time_limit(2m)
+  var game = Game(1), housed = 0
+  for number in 1..=20 {
+    expect game.round_number() == number
+    news = play_round(edit game)
+    expect not news.any(it => it is :event(:bumped(_) | :refused(_, _)) | :nobody_housed)
+    housed += news.count(it => it is :event(:housed(_)))
+    expect game.score() == housed
+  }
+
+  expect game.stars == 5
+}
+
+test "housing nobody costs a star each time, and the game stops at the last" {
+  var game = Game(1)
+  fetch_newcomer(edit game)
+
+  // Nobody crosses this corner during the first five announcements.
+  corner = Steering.toward(yard.door(1) - yard.door(3))
+  for stars_left in reverse 0..5 {
+    play_until(edit game, corner, news => news == :nobody_housed)
+    expect game.stars == stars_left
+  }
+
+  expect game.is_over() and game.score() == 0 and game.round_number() == 5
+  ended = copy game
+  expect game.advance(5000, :coast) == [] and game == ended
+}
+
+test "a bump costs a star, however slow the frames are" {
+  var game = Game(1)
+  fetch_newcomer(edit game)
+  news = game.advance(6500, :toward(yard.out_from(9, 20.0)))
+  expect news.count(it => it is :event(:bumped(_))) == 1 and game.stars == 4
+}
+
+test "the third newcomer of a round wins back one star" {
+  var game = Game(1)
+  game.stars = 2
+  var good_rounds = 0
+  for _ in 0..6 {
+    news = play_round(edit game)
+    is_good = news.count(it => it is :event(:housed(_))) >= 3
+    expect news.has(:star_regained) == (is_good and good_rounds < 3)
+    if is_good { good_rounds += 1 }
+  }
+
+  expect good_rounds > 0 and game.stars == min(2 + good_rounds, 5)
+}

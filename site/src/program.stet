@@ -1,0 +1,85 @@
+// What the manager announces through the night: a dozen set pieces, and then whatever comes to
+// mind.
+import random { Rng }
+import ./lanes { Lanes }
+import ./rule { Rule }
+import ./step { Step }
+import ./stretch { FirstColumn, Stretch }
+import ./timetable { Timetable, shortest_preview }
+import ./traffic { Announcement, Traffic }
+
+data Draft { steps: List<Step>, first_column: FirstColumn = 0 }
+
+// Each kind of step is heard alone, or beside a familiar one, before the manager improvises with
+// it.
+const set_pieces: List<Draft> = [
+  Draft { steps: [:add(1)] },
+  Draft { steps: [:double] },
+  Draft { steps: [:make_way(13, 4)] },
+  Draft { steps: [:triple] },
+  Draft { steps: [:double_evens] },
+  Draft { steps: [:double, :add(3)] },
+  Draft { steps: [:reverse_blocks(10), :add(4)] },
+  Draft { steps: [:halve_fours] },
+  Draft { steps: [:double_less_one], first_column: 5 },
+  Draft { steps: [:reverse_blocks(5), :double], first_column: 5 },
+  Draft { steps: [:add(1), :double_evens], first_column: 10 },
+  Draft { steps: [:reverse_blocks(12), :make_way(31, 5)], first_column: 10 },
+]
+
+// `number` counts from 1, and `seed` decides what's improvised.
+pub fn announcement(number: Int, seed: Int) -> Announcement {
+  if set_pieces.get(number - 1) is some(draft) { return scheduled(draft, number) }
+
+  var rng = random.stream(seed, number)
+  for _ in 0..200 {
+    proposed = scheduled(improvise(edit rng, if number > 16 { 3 } else { 2 }), number)
+    if is_fair(proposed) { return proposed }
+  }
+
+  scheduled(Draft { steps: [:double] }, number)
+}
+
+// The guests get quicker and bring more luggage as the night goes on, and a longer rule gets longer
+// to read.
+pub fn timetable_for(rule: Rule, number: Int) -> Timetable {
+  Timetable {
+    preview: shortest_preview + 1500 * min(rule.steps.size, 3) - 500,
+    flight: max(8200 - 120 * number, 4500),
+    bags: min(2 + number / 3, 7),
+  }
+}
+
+fn scheduled(draft: Draft, number: Int) -> Announcement {
+  rule = Rule { steps: draft.steps }
+  Announcement {
+    rule,
+    stretch: Stretch { first_column: draft.first_column },
+    timetable: timetable_for(rule, number),
+  }
+}
+
+fn improvise(edit rng: Rng, step_count: Int) -> Draft {
+  first_column = rng.below(4) * 5
+  kinds: List<Step> = [
+    :add(1 + rng.below(9)),
+    :make_way(first_column * 2 + 7 + rng.below(16), 3 + rng.below(6)),
+    :double,
+    :double_less_one,
+    :triple,
+    :double_evens,
+    :reverse_blocks(3 + rng.below(10)),
+    :halve_fours,
+  ]
+  Draft { steps: rng.sample(kinds, Size(step_count)), first_column }
+}
+
+// There have to be rooms to find and places to wait, and a crowd that's neither thin nor too fast.
+fn is_fair(announcement: Announcement) -> Bool {
+  stretch = announcement.stretch
+  traffic = Traffic(announcement)
+  stretch.vacancies(announcement.rule).size >= 3
+    and 24 <= traffic.journeys.size <= 56
+    and traffic.journeys.all(journey => (journey.to - journey.from).abs() <= 90)
+    and Lanes(traffic).refuges(stretch).size >= 10
+}
