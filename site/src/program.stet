@@ -46,7 +46,7 @@ pub fn timetable_for(rule: Rule, number: Int) -> Timetable {
   Timetable {
     preview: shortest_preview + 1500 * min(rule.steps.size, 3) - 500,
     flight: max(8200 - 120 * number, 4500),
-    bags: min(2 + number / 3, 7),
+    bags: min(3 + number / 4, 7),
   }
 }
 

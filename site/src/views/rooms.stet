@@ -1,0 +1,54 @@
+// The rooms, seen from above with the roof off. Each is drawn with its door at the origin and the
+// courtyard below, and those along the bottom wall are then flipped.
+import ../occupancy { Occupant }
+import ../step { Room }
+import ../vector { Vector }
+import ../yard
+import ./marks { hue, placed }
+
+pub view HotelRoom(room: Room, occupant: Occupant, has_sign: Bool) {
+  live flip = if yard.is_odd(room) { 1 } else { -1 }
+
+  <g
+    id="room-{room}"
+    class="room"
+    class.lit={occupant != :nobody}
+    class.housed={occupant == :newcomer}
+    class.coach-party={occupant == :coach_party}
+    class.signed={has_sign}
+    transform={placed(yard.door(room))}
+  >
+    <g transform="scale(1 {@flip})">
+      <rect class="floor" x="-37" y="-66" width="74" height="61" rx="3"/>
+      <rect class="light" x="-37" y="-66" width="74" height="61" rx="3" fill="url(#lamplight)"/>
+      <rect class="doorway" x="-17" y="-6" width="34" height="6"/>
+      <rect
+        class="mat"
+        x={-yard.mat_width / 2.0}
+        width={yard.mat_width}
+        height={yard.mat_depth}
+        rx="4"
+      />
+      <circle class="lamp" cx="-27" cy="-56" r="5"/>
+      <rect class="bed" x="-16" y="-64" width="32" height="46" rx="4"/>
+      <rect class="pillow" x="-12" y="-62" width="24" height="12" rx="5"/>
+      match occupant {
+        :guest(from) => <g style.color="hsl({hue(from)} 75% 62%)"><Sleeper/></g>
+        :newcomer | :coach_party => <Sleeper/>
+        :nobody => {}
+      }
+    </g>
+    <g transform={placed(Vector { y: F64(@flip) * -81.0 })}>
+      <text class="room-number upright">{room}</text>
+    </g>
+  </g>
+}
+
+view Sleeper() {
+  <g class="sleeper">
+    <circle class="face" cy="-52" r="8"/>
+    <path class="eyes" d="M -5 -53 q 1.7 2 3.4 0 M 1.6 -53 q 1.7 2 3.4 0"/>
+    <rect class="blanket" x="-17" y="-46" width="34" height="29" rx="4"/>
+    <rect class="sheet" x="-17" y="-46" width="34" height="5" rx="2"/>
+  </g>
+}
