@@ -29,6 +29,15 @@ main {
   container-type: size;
 }
 
+.advice {
+  display: grid;
+  place-items: center;
+  height: 3rem;
+  padding: 0 1rem;
+  text-align: center;
+  line-height: 1.2;
+}
+
 @keyframes fade-in { from { opacity: 0 } }
 
 @media (prefers-reduced-motion: reduce) {

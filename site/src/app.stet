@@ -1,11 +1,18 @@
-import ./frame { Frame }
-import ./program
-import ./views/showing { Showing }
+// Everybody Change Rooms: a dodging game in an infinite hotel.
+import ./controls
+import ./session
+import ./views/lobby { Lobby }
+import ./views/play { Play }
 
 view Page() {
-  <main class="dark">
-    <div class="stage">
-      <Showing announcement={program.announcement(2, 0)} window={Frame { is_turned: false }}/>
-    </div>
+  <main
+    class="dark"
+    on.keydown={if session.screen == :playing { controls.press_key(event) }}
+    on.keyup={controls.release_key(event)}
+  >
+    match session.screen {
+      :lobby => <Lobby/>
+      :playing => <Play/>
+    }
   </main>
 }

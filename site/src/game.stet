@@ -31,6 +31,10 @@ pub fn Game.new(seed: Int) -> Game {
 
 pub fn Game.round_number(self) -> Int { @earlier.size + 1 }
 pub fn Game.is_over(self) -> Bool { @stars == 0 }
+
+// Vacant rooms are marked at first. After that, the player has to work them out.
+pub fn Game.has_signs(self) -> Bool { @round_number() <= 2 }
+
 pub fn Game.registers(self) -> List<Register> { @earlier + [@round.register] }
 
 // The score isn't kept anywhere but in the registers, so it can't differ from the number housed.

@@ -1,0 +1,81 @@
+// The keys, the mouse and a finger, all turned into steering for the cart.
+import ./cart { Steering }
+import ./frame { Frame }
+import ./vector { Vector }
+
+pub var window = frame_that_fits()
+
+var held_keys = Set<Text>()
+
+// Where the pointer is leading the cart, measured from the start of the stretch.
+var target: Vector? = none
+
+// A finger would hide the cart, so it drags from wherever it lands, and keeps this offset.
+data Drag { finger: Int, offset: Vector }
+var drag: Drag? = none
+
+fn frame_that_fits() -> Frame {
+  (width, height) = Window.size()
+  Frame { is_turned: height > width }
+}
+
+task follow_window {
+  loop {
+    await Window.wait_for(["resize"])
+    @window = frame_that_fits()
+  }
+}
+
+// These are physical keys, so W, A, S and D make the same shape on any keyboard.
+fn direction_of(code: Str) -> Vector? {
+  match code {
+    "ArrowUp" | "KeyW" => Vector { y: -1.0 }
+    "ArrowDown" | "KeyS" => Vector { y: 1.0 }
+    "ArrowLeft" | "KeyA" => Vector { x: -1.0 }
+    "ArrowRight" | "KeyD" => Vector { x: 1.0 }
+    else => none
+  }
+}
+
+pub fn steering(left_edge: F64) -> Steering {
+  var push = Vector {}
+  for code in @held_keys { push += direction_of(code) else Vector {} }
+  if not @held_keys.is_empty() { return :push(@window.direction(push)) }
+  if @target is some(target) { :toward(target + Vector { x: left_edge }) } else { :coast }
+}
+
+pub fn press_key(event: KeyEvent) {
+  if direction_of(event.code) is none or event.ctrl or event.meta or event.alt { return }
+  event.prevent_default()
+  @held_keys.add(event.code)
+  @target = none
+}
+
+pub fn release_key(event: KeyEvent) { @held_keys.swap_remove(event.code) }
+
+fn point_of(event: PointerEvent) -> Vector {
+  @window.point(Vector { x: event.x, y: event.y }, event.width)
+}
+
+// `cart` is measured from the start of the stretch.
+pub fn press_pointer(event: PointerEvent, cart: Vector) {
+  if event.touch {
+    @drag = Drag { finger: event.id, offset: cart - point_of(event) }
+  }
+
+  move_pointer(event)
+}
+
+pub fn move_pointer(event: PointerEvent) {
+  if not event.touch {
+    @target = point_of(event)
+  } else if @drag is some(drag) and drag.finger == event.id {
+    @target = point_of(event) + drag.offset
+  }
+}
+
+pub fn let_go() {
+  @held_keys = Set<Text>()
+  @target = none
+  @drag = none
+}

@@ -1,0 +1,61 @@
+import test_tabs { css, wait }
+import ./playing { fetch_newcomer, lead_to, position, start_night }
+
+with test_tabs
+
+test "the cart goes to the mouse, at any size of window" {
+  tab = start_night()
+  tab.resize(each(1280, 900), 700)
+  lead_to(tab, Vector { x: 900.0, y: 300.0 })
+  wait(4s)
+  expect position(tab, ".porter").distance_to(Vector { x: 900.0, y: 300.0 }) < 3.0
+}
+
+test "a held key pushes the cart, which slides on when it's let go" {
+  key = each("right", "d")
+  tab = start_night()
+  tab.key_down(key)
+  wait(600ms)
+  tab.key_up(key)
+  let_go_at = position(tab, ".porter")
+  expect let_go_at.x > 480.0 and let_go_at.y == 224.0
+  wait(3s)
+  expect 70.0 < position(tab, ".porter").x - let_go_at.x < 120.0
+}
+
+test "a key takes over from the mouse, which doesn't pull the cart back" {
+  tab = start_night()
+  lead_to(tab, Vector { x: 400.0, y: 224.0 })
+  tab.key_down("down")
+  wait(500ms)
+  tab.key_up("down")
+  wait(3s)
+  expect position(tab, ".porter").y > 330.0
+}
+
+test "a finger drags the cart from wherever it lands" {
+  tab = start_night()
+  tab.finger_down(css(".courtyard"), 1000.0, 500.0)
+  tab.finger_move(css(".courtyard"), 900.0, 540.0)
+  if each(true, false) { tab.finger_up() } else { tab.cancel_touch() }
+  wait(3s)
+  expect position(tab, ".porter").distance_to(Vector { x: 300.0, y: 264.0 }) < 3.0
+}
+
+test "on a tall screen the hotel runs upward, and the keys still point the way they say" {
+  tab = start_night()
+  tab.resize(390, 800)
+  before = tab.bounding_box(css(".porter .ring"))
+  expect tab.bounding_box(css("#room-29")).y < tab.bounding_box(css("#room-1")).y
+  tab.key_down("up")
+  wait(500ms)
+  after = tab.bounding_box(css(".porter .ring"))
+  expect after.y < before.y - 30.0 and (after.x - before.x).abs() < 1.0
+}
+
+test "touching the newcomer takes them aboard" {
+  tab = start_night()
+  expect tab.count(css(".passenger")) == 0
+  fetch_newcomer(tab)
+  expect tab.count(css(".newcomer")) == 0
+}
