@@ -34,8 +34,13 @@ main {
   place-items: center;
   height: 3rem;
   padding: 0 1rem;
+  font-size: clamp(0.85rem, 1.4vw, 1.1rem);
   text-align: center;
   line-height: 1.2;
+}
+
+@media (max-height: 32rem), (max-width: 44rem) {
+  .advice { height: 2.25rem }
 }
 
 @keyframes fade-in { from { opacity: 0 } }

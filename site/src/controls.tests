@@ -1,10 +1,10 @@
 import test_tabs { css, wait }
-import ./playing { fetch_newcomer, lead_to, position, start_night }
+import ./playing { fetch_newcomer, lead_to, position, begin_playing }
 
 with test_tabs
 
 test "the cart goes to the mouse, at any size of window" {
-  tab = start_night()
+  tab = begin_playing()
   tab.resize(each(1280, 900), 700)
   lead_to(tab, Vector { x: 900.0, y: 300.0 })
   wait(4s)
@@ -13,7 +13,7 @@ test "the cart goes to the mouse, at any size of window" {
 
 test "a held key pushes the cart, which slides on when it's let go" {
   key = each("right", "d")
-  tab = start_night()
+  tab = begin_playing()
   tab.key_down(key)
   wait(600ms)
   tab.key_up(key)
@@ -24,7 +24,7 @@ test "a held key pushes the cart, which slides on when it's let go" {
 }
 
 test "a key takes over from the mouse, which doesn't pull the cart back" {
-  tab = start_night()
+  tab = begin_playing()
   lead_to(tab, Vector { x: 400.0, y: 224.0 })
   tab.key_down("down")
   wait(500ms)
@@ -34,7 +34,7 @@ test "a key takes over from the mouse, which doesn't pull the cart back" {
 }
 
 test "a finger drags the cart from wherever it lands" {
-  tab = start_night()
+  tab = begin_playing()
   tab.finger_down(css(".courtyard"), 1000.0, 500.0)
   tab.finger_move(css(".courtyard"), 900.0, 540.0)
   if each(true, false) { tab.finger_up() } else { tab.cancel_touch() }
@@ -43,7 +43,7 @@ test "a finger drags the cart from wherever it lands" {
 }
 
 test "on a tall screen the hotel runs upward, and the keys still point the way they say" {
-  tab = start_night()
+  tab = begin_playing()
   tab.resize(390, 800)
   before = tab.bounding_box(css(".porter .ring"))
   expect tab.bounding_box(css("#room-29")).y < tab.bounding_box(css("#room-1")).y
@@ -54,7 +54,7 @@ test "on a tall screen the hotel runs upward, and the keys still point the way t
 }
 
 test "touching the newcomer takes them aboard" {
-  tab = start_night()
+  tab = begin_playing()
   expect tab.count(css(".passenger")) == 0
   fetch_newcomer(tab)
   expect tab.count(css(".newcomer")) == 0

@@ -1,8 +1,9 @@
 // What the page tests share: ways to play the game as a person would, by looking at the picture.
-import test_tabs { BrowserTab, becomes_true, css, open_tab }
+import test_tabs { BrowserTab, becomes_true, css, open_tab, role, wait }
 import ./vector { Vector }
+import ./yard
 
-pub fn start_night() -> BrowserTab {
+pub fn begin_playing() -> BrowserTab {
   tab = open_tab("/")
   tab.set_frame_rate(10)
   tab.click("Start the night shift")
@@ -25,4 +26,30 @@ pub fn lead_to(tab: BrowserTab, place: Vector) {
 pub fn fetch_newcomer(tab: BrowserTab) {
   lead_to(tab, position(tab, ".newcomer"))
   expect becomes_true(4s, () => tab.count(css(".passenger")) == 1)
+}
+
+pub fn advice(tab: BrowserTab) -> Text { tab.texts(css(".advice")).join("") }
+pub fn timer(tab: BrowserTab) -> Text { tab.texts(role(:timer)).join("") }
+pub fn score(tab: BrowserTab) -> Text { tab.texts(css(".score")).join("") }
+pub fn stars(tab: BrowserTab) -> Text { tab.name_of(css(".stars")) }
+
+pub fn wait_for_timer(tab: BrowserTab, words: Str) {
+  expect becomes_true(20s, () => timer(tab) == words)
+}
+
+// Beside room 1's mat, where nobody crosses when everyone moves up one room or doubles.
+pub const corner = Vector { x: 82.0, y: 20.0 }
+
+// Starts a night, and waits in the corner with the newcomer until the first doors are open.
+pub fn ready_to_knock() -> BrowserTab {
+  tab = begin_playing()
+  fetch_newcomer(tab)
+  lead_to(tab, corner)
+  wait_for_timer(tab, "Doors close in 8")
+  tab
+}
+
+pub fn knock_at(tab: BrowserTab, room: Int) {
+  lead_to(tab, yard.out_from(room, 20.0))
+  wait(1500ms)
 }

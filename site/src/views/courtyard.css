@@ -10,5 +10,7 @@
 .courtyard :global(text) { text-anchor: middle; dominant-baseline: central }
 .turned :global(.upright) { transform: rotate(90deg) }
 
+.turned :global(.room-number) { font-size: 28px }
+
 .wall { fill: #3a1f3d }
 .cornice { fill: none; stroke: var(--gold); stroke-width: 2 }

@@ -1,12 +1,24 @@
 // The screen on which the game is played.
+import ../commentary
 import ../controls
 import ../session
 import ../vector { Vector }
+import ../yard
+import ./banner { Banner }
 import ./courtyard { Courtyard }
+import ./marks { placed }
 import ./porter { Porter, WaitingNewcomer }
 
 pub view Play() {
+  <Banner></Banner>
   <div class="stage"><Scene/></div>
+  <footer class="advice" role="status">
+    if session.callout is some(callout) {
+      <span class={callout.remark.tone.name}>{callout.remark.text}</span>
+    } else {
+      {commentary.advice(session.game.round, session.game.has_signs())}
+    }
+  </footer>
 }
 
 view Scene() {
@@ -34,5 +46,15 @@ view Scene() {
       is_dazed={@round.is_dazed()}
       knock={@round.knock}
     />
+    if session.callout is some(callout) { <Shout key={callout.clock} callout={callout}/> }
   </Courtyard>
+}
+
+// It's drawn on the courtyard's side of the cart, so that it hides no room.
+view Shout(callout: session.Callout) {
+  live inward = Vector { y: if callout.at.y < yard.depth / 2.0 { 66.0 } else { -66.0 } }
+
+  <g transform={placed(callout.at + @inward)}>
+    <text class="shout upright {callout.remark.tone.name}">{callout.remark.shout}</text>
+  </g>
 }

@@ -1,4 +1,4 @@
-.ring { fill: #0a1024a6; stroke: #fff; stroke-width: 2; stroke-dasharray: 5 4.1 }
+.ring { fill: #0a102466; stroke: #fff; stroke-width: 2; stroke-dasharray: 5 3.48 }
 .clear .ring { stroke: var(--vacant); stroke-dasharray: none }
 .dazed .ring { stroke: var(--alarm) }
 .dazed { animation: dazed 0.25s infinite alternate }

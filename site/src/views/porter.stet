@@ -12,11 +12,11 @@ pub view Porter(trolley: Cart, has_newcomer: Bool, is_clear: Bool, is_dazed: Boo
     class.dazed={is_dazed}
     transform={placed(trolley.position)}
   >
-    <circle class="ring" r="29"/>
+    <circle class="ring" r="27"/>
     if knock is some(knocking) {
       <circle
         class="knock"
-        r="29"
+        r="27"
         pathLength={knock_time}
         stroke-dasharray="{knocking.time} {knock_time}"
       />

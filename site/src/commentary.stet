@@ -1,0 +1,79 @@
+// What the page tells the player as a round goes on.
+import ./game { News, good_review }
+import ./round { Round }
+import ./step { Room }
+import ./wording
+
+pub type Tone = good | bad
+
+// `shout` appears beside the cart, and `text` explains it below the courtyard.
+pub data Remark { shout: Text, text: Text, tone: Tone }
+
+pub fn remark_on(news: News, round: Round) -> Remark? {
+  match news {
+    :event(:housed(room)) => good("+1", "Nobody was sent to room {room}, so it's the newcomer's.")
+    :event(:refused(room, from)) if from == room =>
+      bad("Taken!", "The guest in room {room} stays put.")
+    :event(:refused(room, from)) => {
+      working = wording.worked_example(round.register.rule, from)
+      bad("Taken!", "Room {room} goes to the guest from room {from}: {working}.")
+    }
+    :event(:bumped(journey)) => {
+      bad("Bump!", "You crossed the party going from room {journey.from} to room {journey.to}.")
+    }
+    :nobody_housed => bad("Too late!", "You housed nobody. {vacancies_in_words(round)}")
+    :star_regained =>
+      good("+1 ★", "That's {good_review} at one announcement, which wins back a star.")
+    else => none
+  }
+}
+
+fn good(shout: Str, text: Str) -> Remark { Remark { shout, text, tone: :good } }
+fn bad(shout: Str, text: Str) -> Remark { Remark { shout, text, tone: :bad } }
+
+fn vacancies_in_words(round: Round) -> Text {
+  rooms = round.stretch().vacancies(round.register.rule)
+  match rooms.size {
+    1 => "Room {rooms[0]} was vacant."
+    0..=5 => "Rooms {wording.room_list(rooms)} were vacant."
+    else => "Rooms {wording.room_list(rooms[..5])} and more were vacant."
+  }
+}
+
+// What to do next.
+pub fn advice(round: Round, has_signs: Bool) -> Text {
+  if round.is_held {
+    return "Steer to the newcomer in the green hat. The manager will wait."
+  }
+
+  match (round.phase(), round.newcomer) {
+    (:closed, _) =>
+      "Any rooms that are left go to an endless coach party, so the hotel is full again."
+    (_, :nobody) => "That was the last vacancy in reach. Keep clear until everyone is in."
+    (_, :waiting(_)) => "Fetch the newcomer in the green hat."
+    (:open, _) if has_signs => "Stop on a green doormat to knock."
+    (:open, _) => "Stop on the doormat of a room that nobody was sent to."
+    (:leaving, _) => "Wait for the bags to come out."
+    (:preview, _) if has_signs =>
+      "Wait between the paths. Your ring is green where nobody will cross."
+    (:preview, _) => "No more green doormats: work out which rooms nobody is sent to."
+  }
+}
+
+pub fn countdown(round: Round) -> Text {
+  timetable = round.traffic.announcement.timetable
+  if round.is_held { return "Waiting for the porter" }
+  match round.phase() {
+    :preview => "Guests move in {max((timetable.preview - round.clock).ceil_div(1000), 1)}"
+    :leaving => "Everybody change rooms!"
+    :open => "Doors close in {(timetable.closing() - round.clock).ceil_div(1000)}"
+    :closed => "Doors closed"
+  }
+}
+
+// A room on the screen whose guest moves, to work the rule through for.
+pub fn example_room(round: Round) -> Room {
+  first = round.stretch().first_room() + 4
+  journey = round.traffic.journeys.first_where(journey => journey.from >= first)
+  journey?.from else first
+}

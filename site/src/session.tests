@@ -1,0 +1,65 @@
+import test_tabs { css, wait }
+import ./playing {
+  advice, corner, fetch_newcomer, knock_at, lead_to, ready_to_knock, score, stars, begin_playing,
+  timer, wait_for_timer,
+}
+
+with test_tabs
+
+test "the first announcement is shown with its paths, and waits for the porter" {
+  tab = begin_playing()
+  wait(20s)
+  expect tab.texts(css(".steps b")) == ["Move up 1 room"]
+  expect tab.texts(css(".formula")) == ["n → n + 1"]
+  expect tab.texts(css(".example")) == ["for example, 5 → 6"]
+  expect tab.texts(css(".signed .room-number")) == ["1"]
+  expect tab.count(css(".arrow")) == 32 and tab.count(css(".guest")) == 0
+  expect timer(tab) == "Waiting for the porter"
+
+  fetch_newcomer(tab)
+  expect timer(tab) == "Guests move in 5"
+  wait(4500ms)
+  expect timer(tab) == "Guests move in 1" and tab.count(css(".guest")) == 0
+  wait(700ms)
+  expect timer(tab) == "Everybody change rooms!" and tab.count(css(".guest")) == 32
+}
+
+test "housing a newcomer scores, and the score carries on to the next announcement" {
+  tab = ready_to_knock()
+  expect score(tab) == "0" and tab.count(css(".porter.clear")) == 1
+  knock_at(tab, 1)
+  expect score(tab) == "1" and tab.texts(css(".housed .room-number")) == ["1"]
+  expect advice(tab) == "Nobody was sent to room 1, so it's the newcomer's."
+  expect tab.count(css(".porter.clear")) == 0
+
+  lead_to(tab, corner)
+  wait_for_timer(tab, "Guests move in 5")
+  expect tab.texts(css(".steps b")) == ["Double your number"]
+  expect score(tab) == "1" and stars(tab) == "5 of 5 stars"
+  expect tab.count(css(".room:not(.lit), .housed")) == 0
+}
+
+test "knocking at a room that's taken costs a star, and shows the working" {
+  tab = ready_to_knock()
+  knock_at(tab, 3)
+  expect advice(tab) == "Room 3 goes to the guest from room 2: 2 → 3."
+  expect score(tab) == "0" and stars(tab) == "4 of 5 stars"
+  expect tab.count(css(".stars .lost")) == 1
+}
+
+test "standing on a path gets the cart bumped" {
+  tab = begin_playing()
+  fetch_newcomer(tab)
+  lead_to(tab, Vector { x: 360.0, y: 100.0 })
+  wait_for_timer(tab, "Everybody change rooms!")
+  wait(2s)
+  expect advice(tab) == "You crossed the party going from room 9 to room 10."
+  expect stars(tab) == "4 of 5 stars" and tab.texts(css(".shout")) == ["Bump!"]
+}
+
+test "housing nobody costs a star, and the coach party takes the room" {
+  tab = ready_to_knock()
+  wait_for_timer(tab, "Doors closed")
+  expect advice(tab) == "You housed nobody. Room 1 was vacant."
+  expect stars(tab) == "4 of 5 stars" and tab.texts(css(".coach-party .room-number")) == ["1"]
+}
