@@ -43,6 +43,8 @@ main {
   .advice { height: 2.25rem }
 }
 
+dialog { max-width: calc(100vw - 1.5rem); border: 1px solid var(--gold); background: var(--panel) }
+
 @keyframes fade-in { from { opacity: 0 } }
 
 @media (prefers-reduced-motion: reduce) {

@@ -2,15 +2,20 @@
 import ./commentary { Remark }
 import ./controls
 import ./game as games { Game, News }
+import ./records
 import ./vector { Vector }
 
-pub type Screen = lobby | playing
+pub type Screen = lobby | playing | paused | finished
 
 // A stalled frame counts as no more than this many milliseconds, so that nobody jumps.
 const longest_frame = 100
 
 pub var screen = Screen.lobby
 pub var game = Game(0)
+pub var is_help_open = false
+
+// The best score as it stood when this night began.
+pub var best_before = 0
 
 // The latest remark, with the place and the round's time at which it was made.
 pub data Callout { remark: Remark, at: Vector, clock: Int }
@@ -26,9 +31,36 @@ pub live callout = if @latest is some(made) and @game.round.clock < made.clock +
 
 pub fn start_night() {
   @game = Game(Random.below(1_000_000_000))
+  @best_before = records.best
   @latest = none
   controls.let_go()
   @screen = :playing
+}
+
+pub fn end_night() { @screen = :finished }
+pub fn go_to_lobby() { @screen = :lobby }
+
+fn pause() {
+  if @screen == :playing { @screen = :paused }
+  controls.let_go()
+}
+
+pub fn toggle_pause() {
+  if @screen == :paused { @screen = :playing } else { pause() }
+}
+
+pub fn open_help() {
+  pause()
+  @is_help_open = true
+}
+
+pub fn close_help() { @is_help_open = false }
+
+task pause_when_away {
+  loop {
+    await Window.wait_for(["blur", "visibilitychange"])
+    pause()
+  }
 }
 
 task play {
@@ -41,10 +73,15 @@ task play {
     for news in @game.advance(min(now - last_frame, longest_frame), steering) { tell(news) }
     last_frame = now
   }
+
+  end_night()
 }
 
 fn tell(news: News) {
   if news == :announced { @latest = none }
+
+  // The score is saved as it's made, so closing the tab doesn't lose a record.
+  if news is :event(:housed(_)) { records.note_score(@game.score()) }
   if commentary.remark_on(news, @game.round) is some(remark) {
     @latest = Callout { remark, at: @game.round.cart.position, clock: @game.round.clock }
   }

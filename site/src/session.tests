@@ -1,7 +1,7 @@
-import test_tabs { css, wait }
+import test_tabs { becomes_true, css, open_tab, role, wait }
 import ./playing {
-  advice, corner, fetch_newcomer, knock_at, lead_to, ready_to_knock, score, stars, begin_playing,
-  timer, wait_for_timer,
+  advice, corner, fetch_newcomer, knock_at, lead_to, position, ready_to_knock, score, stars,
+  begin_playing, timer, wait_for_timer,
 }
 
 with test_tabs
@@ -62,4 +62,85 @@ test "housing nobody costs a star, and the coach party takes the room" {
   wait_for_timer(tab, "Doors closed")
   expect advice(tab) == "You housed nobody. Room 1 was vacant."
   expect stars(tab) == "4 of 5 stars" and tab.texts(css(".coach-party .room-number")) == ["1"]
+}
+
+test "a pause stops the guests and the clock until the player carries on" {
+  tab = ready_to_knock()
+  match each("key", "button", "help", "hide") {
+    "key" => tab.press("p")
+    "button" => tab.click("Pause")
+    "help" => {
+      tab.press("?")
+      tab.click("Got it")
+    }
+    else => {
+      tab.hide()
+      tab.show()
+    }
+  }
+
+  stopped_at = position(tab, "#guest-7")
+  wait(30s)
+  expect position(tab, "#guest-7") == stopped_at and timer(tab) == "Doors close in 8"
+  tab.click("Carry on")
+  wait(1100ms)
+  expect position(tab, "#guest-7") != stopped_at and timer(tab) == "Doors close in 7"
+}
+
+test "a key that's let go while the help is open doesn't stay held" {
+  tab = begin_playing()
+  tab.key_down("left")
+  tab.press("?")
+  tab.key_up("left")
+  tab.press("escape")
+  tab.press("p")
+  wait(2s)
+  expect not tab.is_visible("Paused") and position(tab, ".porter").x > 370.0
+}
+
+test "the night ends with the last star, and the report lists each announcement" {
+  set_time_limit(2m)
+  tab = ready_to_knock()
+  knock_at(tab, 1)
+  lead_to(tab, Vector { x: 5.0, y: 5.0 })
+  expect becomes_true(2m, () => tab.count(role(:dialog)) == 1)
+
+  expect stars(tab) == "0 of 5 stars"
+  expect tab.texts(css(".report h2, .report .best"))
+    == ["1 guest housed", "That's your best night yet."]
+  expect tab.texts(css(".report .rule"))[..2] == ["Move up 1 room", "Double your number"]
+  expect tab.texts(css(".report .rooms"))[..2] == ["room 1", "nobody"]
+
+  tab.click("Work another night")
+  expect score(tab) == "0"
+    and stars(tab) == "5 of 5 stars"
+    and timer(tab) == "Waiting for the porter"
+}
+
+test "the best score outlasts a reload in the middle of a night, and a worse night" {
+  tab = ready_to_knock()
+  knock_at(tab, 1)
+  tab.reload()
+  expect tab.texts(css(".best")) == ["Best night: 1 housed."]
+
+  tab.click("Start the night shift")
+  tab.press("p")
+  tab.click("End the night")
+  expect tab.texts(css(".report h2, .report .best")) == ["0 guests housed", "Your best is 1."]
+  tab.click("Back to the lobby")
+  expect tab.texts(css(".best")) == ["Best night: 1 housed."]
+}
+
+test "a better night in another tab isn't overwritten" {
+  tab = ready_to_knock()
+  tab.store(:local, "best", "9", is_heard: false)
+  knock_at(tab, 1)
+  expect tab.stored(:local, "best") == "9"
+}
+
+test "the pause key does nothing in the lobby" {
+  tab = open_tab("/")
+  tab.press("p")
+  tab.press("p")
+  expect tab.is_visible("Start the night shift")
 }

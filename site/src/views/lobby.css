@@ -15,3 +15,5 @@ button { min-height: 2.9rem; font-size: 1rem }
 @media (max-width: 60rem) {
   hgroup { text-align: center }
 }
+
+.best { color: var(--vacant) }

@@ -2,6 +2,7 @@
 import icons { Icon }
 import ../controls
 import ../program
+import ../records
 import ../session
 import ./showing { Showing }
 
@@ -17,10 +18,14 @@ pub view Lobby() {
       <button class="primary" autofocus on.click={session.start_night()}>
         <Icon name={icons.concierge_bell}/>"Start the night shift"
       </button>
+      <button on.click={session.open_help()}>"How to play"</button>
     </div>
   </header>
   <div class="stage"><Showing announcement={backdrop} window={controls.window}/></div>
   <footer class="advice">
-    "Dodge the guests, and wheel each newcomer to a room that the manager's rule leaves empty."
+    <span>
+      "Dodge the guests, and wheel each newcomer to a room that the manager's rule leaves empty."
+      if records.best > 0 { <b class="best">" Best night: {records.best} housed."</b> }
+    </span>
   </footer>
 }

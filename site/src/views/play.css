@@ -16,3 +16,14 @@
   25%, 65% { scale: 1; opacity: 1 }
   to { opacity: 0 }
 }
+
+.paused {
+  position: absolute;
+  justify-content: center;
+  padding: 0.75rem 1.25rem;
+  border: 1px solid var(--gold);
+  border-radius: 0.75rem;
+  background: var(--panel);
+}
+
+.paused h2 { margin: 0 0.5rem 0 0; color: var(--gold); font-size: 1.4rem }

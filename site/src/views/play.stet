@@ -1,4 +1,5 @@
 // The screen on which the game is played.
+import icons { Icon }
 import ../commentary
 import ../controls
 import ../session
@@ -8,10 +9,34 @@ import ./banner { Banner }
 import ./courtyard { Courtyard }
 import ./marks { placed }
 import ./porter { Porter, WaitingNewcomer }
+import ./report { Report }
 
 pub view Play() {
-  <Banner></Banner>
-  <div class="stage"><Scene/></div>
+  <Banner>
+    <button
+      class="ghost icon"
+      aria-label="How to play"
+      data-tip="How to play"
+      data-tip-keys="?"
+      on.click={session.open_help()}
+    >
+      <Icon name={icons.circle_help}/>
+    </button>
+    <button
+      class="ghost icon"
+      aria-label="Pause"
+      aria-pressed={session.screen == :paused}
+      data-tip="Pause"
+      data-tip-keys="P"
+      on.click={session.toggle_pause()}
+    >
+      <Icon name={icons.pause}/>
+    </button>
+  </Banner>
+  <div class="stage">
+    <Scene/>
+    if session.screen == :paused { <PauseCard/> }
+  </div>
   <footer class="advice" role="status">
     if session.callout is some(callout) {
       <span class={callout.remark.tone.name}>{callout.remark.text}</span>
@@ -19,6 +44,16 @@ pub view Play() {
       {commentary.advice(session.game.round, session.game.has_signs())}
     }
   </footer>
+  if session.screen == :finished { <Report/> }
+}
+
+// This isn't a dialog, so that the paths can be studied while the game stands still.
+view PauseCard() {
+  <div class="paused row">
+    <h2>"Paused"</h2>
+    <button class="primary" autofocus on.click={session.toggle_pause()}>"Carry on"</button>
+    <button on.click={session.end_night()}>"End the night"</button>
+  </div>
 }
 
 view Scene() {

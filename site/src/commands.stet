@@ -1,0 +1,25 @@
+// The keyboard's shortcuts. The keys that steer are held down, and are in controls.stet.
+import widgets/shortcuts { Command }
+import ./session
+
+pub type Action = pause | help
+
+pub const in_game: List<Command<Action>> = [
+  Command { id: :pause, label: "Pause, or carry on", keys: "p" },
+  Command { id: :help, label: "How to play", keys: "?" },
+]
+
+var listener = shortcuts.Listener()
+
+pub fn press_key(event: KeyEvent) {
+  match try_key(event) {
+    some(:pause) => session.toggle_pause()
+    some(:help) => session.open_help()
+    none => {}
+  }
+}
+
+// A key that's held down would otherwise flip its setting over and over.
+fn try_key(event: KeyEvent) -> Action? {
+  if event.repeat { none } else { @listener.press(event, in_game) }
+}

@@ -1,0 +1,7 @@
+.report { width: 34rem }
+hgroup { text-align: center }
+h2 { color: var(--vacant); font-size: 2.4rem }
+.rank { color: var(--gold); font-weight: 600; letter-spacing: 0.12em; text-transform: uppercase }
+ol { max-height: 38dvh; overflow-y: auto }
+.rooms { flex: none }
+.filled { color: var(--vacant) }

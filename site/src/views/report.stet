@@ -1,0 +1,59 @@
+// The end of a night.
+import widgets/dialog
+import ../register { Register }
+import ../records
+import ../session
+import ../wording
+
+table rank(score: Int) -> Str {
+  ..=0    => "Still looking for the lobby"
+  1..=5   => "Trainee bellhop"
+  6..=14  => "Night porter"
+  15..=29 => "Head porter"
+  30..=49 => "Concierge of the countable"
+  else    => "Hilbert's right hand"
+}
+
+pub view Report() {
+  live score = session.game.score()
+
+  <dialog.AlertDialog
+    class="report"
+    aria-label="The night's report"
+    on.close={session.go_to_lobby()}
+  >
+    <hgroup>
+      <p class="rank">{rank(@score)}</p>
+      <h2>"{@score.with_noun("guest")} housed"</h2>
+      <p class="best">
+        if @score > session.best_before and @score >= records.best {
+          "That's your best night yet."
+        } else {
+          "Your best is {records.best}."
+        }
+      </p>
+    </hgroup>
+    <ol class="list" aria-label="Announcements" tabindex="0">
+      for i, entry in session.game.registers() key i { <Entry entry={entry}/> }
+    </ol>
+    <footer>
+      <button on.click={session.go_to_lobby()}>"Back to the lobby"</button>
+      <button class="primary" autofocus on.click={session.start_night()}>
+        "Work another night"
+      </button>
+    </footer>
+  </dialog.AlertDialog>
+}
+
+view Entry(entry: Register) {
+  <li>
+    <div class="rule">{wording.summary(entry.rule)}</div>
+    if entry.housed.is_empty() {
+      <span class="rooms muted">"nobody"</span>
+    } else {
+      <span class="rooms filled">
+        "{if entry.housed.size == 1 { "room" } else { "rooms" }} {wording.room_list(entry.housed)}"
+      </span>
+    }
+  </li>
+}
