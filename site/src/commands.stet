@@ -1,11 +1,13 @@
 // The keyboard's shortcuts. The keys that steer are held down, and are in controls.stet.
 import widgets/shortcuts { Command }
 import ./session
+import ./sound
 
-pub type Action = pause | help
+pub type Action = pause | mute | help
 
 pub const in_game: List<Command<Action>> = [
   Command { id: :pause, label: "Pause, or carry on", keys: "p" },
+  Command { id: :mute, label: "Turn the sound off or on", keys: "m" },
   Command { id: :help, label: "How to play", keys: "?" },
 ]
 
@@ -14,6 +16,7 @@ var listener = shortcuts.Listener()
 pub fn press_key(event: KeyEvent) {
   match try_key(event) {
     some(:pause) => session.toggle_pause()
+    some(:mute) => sound.toggle()
     some(:help) => session.open_help()
     none => {}
   }

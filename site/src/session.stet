@@ -2,7 +2,9 @@
 import ./commentary { Remark }
 import ./controls
 import ./game as games { Game, News }
+import ./music
 import ./records
+import ./sound
 import ./vector { Vector }
 
 pub type Screen = lobby | playing | paused | finished
@@ -34,6 +36,7 @@ pub fn start_night() {
   @best_before = records.best
   @latest = none
   controls.let_go()
+  sound.play(music.jingle(:announced))
   @screen = :playing
 }
 
@@ -69,15 +72,21 @@ task play {
   var last_frame = (await Window.next_frame()).to_int_clamped()
   while not @game.is_over() {
     now = (await Window.next_frame()).to_int_clamped()
-    steering = controls.steering(@game.round.left_edge())
-    for news in @game.advance(min(now - last_frame, longest_frame), steering) { tell(news) }
+    play_frame(min(now - last_frame, longest_frame))
     last_frame = now
   }
 
   end_night()
 }
 
+fn play_frame(time: Int) {
+  before = @game.round.clock
+  for news in @game.advance(time, controls.steering(@game.round.left_edge())) { tell(news) }
+  sound.play(music.waltz(@game.round.traffic.announcement, before, @game.round.clock))
+}
+
 fn tell(news: News) {
+  sound.play(music.jingle(news))
   if news == :announced { @latest = none }
 
   // The score is saved as it's made, so closing the tab doesn't lose a record.

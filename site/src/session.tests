@@ -65,6 +65,7 @@ test "housing nobody costs a star, and the coach party takes the room" {
 }
 
 test "a pause stops the guests and the clock until the player carries on" {
+  set_time_limit(2m)
   tab = ready_to_knock()
   match each("key", "button", "help", "hide") {
     "key" => tab.press("p")
@@ -143,4 +144,17 @@ test "the pause key does nothing in the lobby" {
   tab.press("p")
   tab.press("p")
   expect tab.is_visible("Start the night shift")
+}
+
+test "the sound stays off after a reload, and a held key flips it just once" {
+  tab = begin_playing()
+  expect tab.attribute("Mute", "aria-pressed") == "false"
+  tab.key_down("m")
+  tab.key_repeat("m")
+  tab.key_up("m")
+  tab.reload()
+  tab.click("Start the night shift")
+  expect tab.attribute("Mute", "aria-pressed") == "true"
+  tab.click("Mute")
+  expect tab.attribute("Mute", "aria-pressed") == "false"
 }

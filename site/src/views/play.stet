@@ -3,6 +3,7 @@ import icons { Icon }
 import ../commentary
 import ../controls
 import ../session
+import ../sound
 import ../vector { Vector }
 import ../yard
 import ./banner { Banner }
@@ -12,27 +13,7 @@ import ./porter { Porter, WaitingNewcomer }
 import ./report { Report }
 
 pub view Play() {
-  <Banner>
-    <button
-      class="ghost icon"
-      aria-label="How to play"
-      data-tip="How to play"
-      data-tip-keys="?"
-      on.click={session.open_help()}
-    >
-      <Icon name={icons.circle_help}/>
-    </button>
-    <button
-      class="ghost icon"
-      aria-label="Pause"
-      aria-pressed={session.screen == :paused}
-      data-tip="Pause"
-      data-tip-keys="P"
-      on.click={session.toggle_pause()}
-    >
-      <Icon name={icons.pause}/>
-    </button>
-  </Banner>
+  <Banner><Buttons/></Banner>
   <div class="stage">
     <Scene/>
     if session.screen == :paused { <PauseCard/> }
@@ -45,6 +26,38 @@ pub view Play() {
     }
   </footer>
   if session.screen == :finished { <Report/> }
+}
+
+view Buttons() {
+  <button
+    class="ghost icon"
+    aria-label="Mute"
+    aria-pressed={sound.is_muted}
+    data-tip="Mute"
+    data-tip-keys="M"
+    on.click={sound.toggle()}
+  >
+    <Icon name={if sound.is_muted { icons.volume_x } else { icons.volume_2 }}/>
+  </button>
+  <button
+    class="ghost icon"
+    aria-label="How to play"
+    data-tip="How to play"
+    data-tip-keys="?"
+    on.click={session.open_help()}
+  >
+    <Icon name={icons.circle_help}/>
+  </button>
+  <button
+    class="ghost icon"
+    aria-label="Pause"
+    aria-pressed={session.screen == :paused}
+    data-tip="Pause"
+    data-tip-keys="P"
+    on.click={session.toggle_pause()}
+  >
+    <Icon name={icons.pause}/>
+  </button>
 }
 
 // This isn't a dialog, so that the paths can be studied while the game stands still.
