@@ -3,6 +3,7 @@ import widgets/tooltips
 import ./commands
 import ./controls
 import ./session
+import ./views/desk { Desk }
 import ./views/help { Help }
 import ./views/lobby { Lobby }
 import ./views/play { Play }
@@ -18,6 +19,7 @@ view Page() {
   >
     match session.screen {
       :lobby => <Lobby/>
+      :desk => <Desk/>
       :playing | :paused | :finished => <Play/>
     }
     if session.is_help_open { <Help on.close={session.close_help()}/> }

@@ -30,7 +30,8 @@ test "a careful porter can house someone at each of the first 20 announcements, 
   for number in 1..=20 {
     expect game.round_number() == number
     news = play_round(edit game)
-    expect not news.any(it => it is :event(:bumped(_) | :refused(_, _)) | :nobody_housed)
+    mishaps = news.filter(it => it is :event(:bumped(_) | :refused(_, _)) | :nobody_housed)
+    expect (number, mishaps) == (number, [])
     housed += news.count(it => it is :event(:housed(_)))
     expect game.score() == housed
   }
@@ -57,7 +58,7 @@ test "housing nobody costs a star each time, and the game stops at the last" {
 test "a bump costs a star, however slow the frames are" {
   var game = Game(1)
   fetch_newcomer(edit game)
-  news = game.advance(6500, :toward(yard.out_from(9, 20.0)))
+  news = game.advance(8500, :toward(yard.out_from(9, 20.0)))
   expect news.count(it => it is :event(:bumped(_))) == 1 and game.stars == 4
 }
 

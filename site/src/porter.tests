@@ -7,8 +7,9 @@ import ./yard
 // The porter makes up its mind this often, in milliseconds.
 pub const reaction_time = 150
 
-const glance = 50
-const glances = 22
+// Glances are close enough together that a fast guest can't slip between two of them.
+const glance = 25
+const glances = 48
 
 // The waiting newcomer, or else the nearest vacant room.
 fn goal(round: Round) -> Vector {
@@ -27,7 +28,7 @@ fn forecast(round: Round) -> List<List<(Vector, F64)>> {
     travelers = round.traffic.travelers(round.clock + (i + 1) * glance)
     travelers
       .map(traveler => (traveler.position(), traveler.radius() + cart.radius + 5.0))
-      .filter(((place, _)) => place.distance_to(round.cart.position) < 60.0 + 22.0 * F64(i))
+      .filter(((place, _)) => place.distance_to(round.cart.position) < 60.0 + 11.0 * F64(i))
   })
 }
 

@@ -29,34 +29,32 @@ const set_pieces: List<Draft> = [
 
 // `number` counts from 1, and `seed` decides what's improvised.
 pub fn announcement(number: Int, seed: Int) -> Announcement {
-  if set_pieces.get(number - 1) is some(draft) { return scheduled(draft, number) }
+  if set_pieces.get(number - 1) is some(draft) { return draft.scheduled(number) }
 
   var rng = random.stream(seed, number)
   for _ in 0..200 {
-    proposed = scheduled(improvise(edit rng, if number > 16 { 3 } else { 2 }), number)
+    proposed = improvise(edit rng, if number > 16 { 3 } else { 2 }).scheduled(number)
     if is_fair(proposed) { return proposed }
   }
 
-  scheduled(Draft { steps: [:double] }, number)
+  Draft { steps: [:double] }.scheduled(number)
 }
 
-// The guests get quicker and bring more luggage as the night goes on, and a longer rule gets longer
-// to read.
-pub fn timetable_for(rule: Rule, number: Int) -> Timetable {
-  Timetable {
-    preview: shortest_preview + 1500 * min(rule.steps.size, 3) - 500,
+// The guests get quicker and bring more luggage as the night goes on. There's more time to read a
+// longer rule, and while the player is still learning.
+pub fn schedule(rule: Rule, stretch: Stretch, number: Int) -> Announcement {
+  reading_time = 1500 * min(rule.steps.size, 3) + if number <= 3 { 1500 } else { 0 }
+  timetable = Timetable {
+    preview: shortest_preview + reading_time,
     flight: max(8200 - 120 * number, 4500),
     bags: min(3 + number / 4, 7),
   }
+
+  Announcement { rule, stretch, timetable }
 }
 
-fn scheduled(draft: Draft, number: Int) -> Announcement {
-  rule = Rule { steps: draft.steps }
-  Announcement {
-    rule,
-    stretch: Stretch { first_column: draft.first_column },
-    timetable: timetable_for(rule, number),
-  }
+fn Draft.scheduled(self, number: Int) -> Announcement {
+  schedule(Rule { steps: @steps }, Stretch { first_column: @first_column }, number)
 }
 
 fn improvise(edit rng: Rng, step_count: Int) -> Draft {

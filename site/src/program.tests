@@ -16,5 +16,5 @@ test "each night improvises differently" {
   expect Set.of(List.filled_by(10, seed => announcement(13, seed).rule)).size >= 8
 }
 
-expect announcement(1, 0).timetable == Timetable { preview: 5000, flight: 8080, bags: 3 }
-expect announcement(40, 0).timetable == Timetable { preview: 8000, flight: 4500, bags: 7 }
+expect announcement(1, 0).timetable == Timetable { preview: 7000, flight: 8080, bags: 3 }
+expect announcement(40, 0).timetable == Timetable { preview: 8500, flight: 4500, bags: 7 }

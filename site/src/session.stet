@@ -7,7 +7,7 @@ import ./records
 import ./sound
 import ./vector { Vector }
 
-pub type Screen = lobby | playing | paused | finished
+pub type Screen = lobby | desk | playing | paused | finished
 
 // A stalled frame counts as no more than this many milliseconds, so that nobody jumps.
 const longest_frame = 100
@@ -41,6 +41,7 @@ pub fn start_night() {
 }
 
 pub fn end_night() { @screen = :finished }
+pub fn go_to_desk() { @screen = :desk }
 pub fn go_to_lobby() { @screen = :lobby }
 
 fn pause() {

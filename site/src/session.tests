@@ -17,8 +17,8 @@ test "the first announcement is shown with its paths, and waits for the porter" 
   expect timer(tab) == "Waiting for the porter"
 
   fetch_newcomer(tab)
-  expect timer(tab) == "Guests move in 5"
-  wait(4500ms)
+  expect timer(tab) == "Guests move in 7"
+  wait(6500ms)
   expect timer(tab) == "Guests move in 1" and tab.count(css(".guest")) == 0
   wait(700ms)
   expect timer(tab) == "Everybody change rooms!" and tab.count(css(".guest")) == 32
@@ -33,7 +33,7 @@ test "housing a newcomer scores, and the score carries on to the next announceme
   expect tab.count(css(".porter.clear")) == 0
 
   lead_to(tab, corner)
-  wait_for_timer(tab, "Guests move in 5")
+  wait_for_timer(tab, "Guests move in 7")
   expect tab.texts(css(".steps b")) == ["Double your number"]
   expect score(tab) == "1" and stars(tab) == "5 of 5 stars"
   expect tab.count(css(".room:not(.lit), .housed")) == 0

@@ -23,7 +23,7 @@ pub fn formula(step: Step) -> Text {
     :double_less_one => "n → 2n − 1"
     :triple => "n → 3n"
     :double_evens => "n → 2n if n is even"
-    :reverse_blocks(size) => "1 ↔ {size}, {size + 1} ↔ {size * 2}, …"
+    :reverse_blocks(size) => "1…{size} → {size}…1, and so on"
     :halve_fours => "n → n ÷ 2 if 4 divides n, else 2n + 1"
   }
 }

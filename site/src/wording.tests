@@ -9,7 +9,7 @@ expect reading(:double, 5) == "Double your number | n → 2n | 5 → 10"
 expect reading(:double_less_one, 5) == "Double, and take away 1 | n → 2n − 1 | 5 → 9"
 expect reading(:triple, 5) == "Triple your number | n → 3n | 5 → 15"
 expect reading(:double_evens, 6) == "Evens double, odds stay | n → 2n if n is even | 6 → 12"
-expect reading(:reverse_blocks(5), 6) == "Reverse each block of 5 | 1 ↔ 5, 6 ↔ 10, … | 6 → 10"
+expect reading(:reverse_blocks(5), 6) == "Reverse each block of 5 | 1…5 → 5…1, and so on | 6 → 10"
 
 expect reading(:halve_fours, 12)
   == "Multiples of 4 halve, the rest double and add 1 | n → n ÷ 2 if 4 divides n, else 2n + 1 | 12 → 6"

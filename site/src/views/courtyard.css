@@ -1,7 +1,6 @@
 .courtyard {
   display: block;
   width: min(100cqw, 200cqh);
-  touch-action: none;
   user-select: none;
 }
 

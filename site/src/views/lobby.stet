@@ -18,6 +18,7 @@ pub view Lobby() {
       <button class="primary" autofocus on.click={session.start_night()}>
         <Icon name={icons.concierge_bell}/>"Start the night shift"
       </button>
+      <button on.click={session.go_to_desk()}>"Be the manager"</button>
       <button on.click={session.open_help()}>"How to play"</button>
     </div>
   </header>

@@ -27,3 +27,5 @@
 }
 
 .paused h2 { margin: 0 0.5rem 0 0; color: var(--gold); font-size: 1.4rem }
+
+.steerable { touch-action: none; cursor: crosshair }

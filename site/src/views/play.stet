@@ -73,6 +73,7 @@ view Scene() {
   live round = session.game.round
 
   <Courtyard
+    class="steerable"
     traffic={@round.traffic}
     clock={@round.clock}
     left={@round.left_edge()}

@@ -1,0 +1,41 @@
+// The answers that the manager's desk gives about a rule.
+import ./rule { Rule }
+import ./step { Room }
+import ./stretch { Stretch }
+import ./wording
+
+// Three steps can multiply a number by a little over 27, and the answer has to fit in an Int.
+const largest_room = 1_000_000_000_000_000
+
+pub fn vacancy_summary(rule: Rule, stretch: Stretch) -> Text {
+  rooms = stretch.vacancies(rule)
+  among = "from {stretch.first_room()} to {stretch.last_room()}"
+  if rooms.is_empty() { return "No room {among} is left vacant." }
+  "Vacant {among}: {wording.room_list(rooms)}"
+}
+
+// What happens to the room whose number someone has typed.
+pub fn about_room(rule: Rule, typed: Str) -> Text {
+  if typed.is_blank() { return "Any room will do, however far off the screen it is." }
+  room = read_room(typed) else return "Type a whole number from 1 to {largest_room.with_commas()}."
+  "{arrival(rule, room)} {departure(rule, room)}".trim()
+}
+
+fn read_room(typed: Str) -> Room? {
+  number = try typed.replace(",", "").replace(" ", "").to_int()
+  if 1 <= number <= largest_room { number } else { none }
+}
+
+fn arrival(rule: Rule, room: Room) -> Text {
+  name = "Room {room.with_commas()}"
+  match rule.origin(room) {
+    none => "{name} will be vacant."
+    some(from) if from == room => "{name} keeps its guest."
+    some(from) => "{name} gets the guest from {from.with_commas()}."
+  }
+}
+
+fn departure(rule: Rule, room: Room) -> Text {
+  to = rule.destination(room)
+  if to == room { "" } else { "Its own guest goes to {to.with_commas()}." }
+}

@@ -1,0 +1,92 @@
+// The manager's desk, where the player makes up an announcement and watches what it does.
+import icons { Icon }
+import ../controls
+import ../enquiries
+import ../program
+import ../rule { Rule }
+import ../session
+import ../step { Step }
+import ../stretch { Stretch, farthest_column }
+import ../wording
+import ./showing { Showing }
+import ./step_editor { StepEditor }
+
+const most_steps = 3
+
+var steps: List<Step> = [:reverse_blocks(7), :double]
+var first_column = 0
+
+live drafted = Rule { steps: @steps }
+live watched = Stretch { first_column: @first_column }
+live announcement = program.schedule(@drafted, @watched, 8)
+
+pub view Desk() {
+  <div class="desk">
+    <header>
+      <div class="row">
+        <h1>"The manager's desk"</h1>
+        <StretchPicker/>
+        <button class="end" on.click={session.go_to_lobby()}>"Back to the lobby"</button>
+      </div>
+      <Draft/>
+    </header>
+    <div class="stage">
+      <Showing announcement={@announcement} window={controls.window} has_signs={true}/>
+    </div>
+    <footer>
+      <p class="vacancies" role="status">{enquiries.vacancy_summary(@drafted, @watched)}</p>
+      <Enquiry/>
+    </footer>
+  </div>
+}
+
+view StretchPicker() {
+  <select aria-label="Rooms to watch" value={edit @first_column}>
+    for column in 0..=farthest_column by 5 {
+      choice = Stretch { first_column: column }
+      <option value="{column}">"Rooms {choice.first_room()} to {choice.last_room()}"</option>
+    }
+  </select>
+}
+
+view Draft() {
+  <ol tabindex="-1">
+    for i, chosen in @steps key i {
+      <li>
+        <div class="fields">
+          if i > 0 { <i>"then"</i> }
+          <StepEditor name="Step {i + 1}" chosen={chosen} on.choose={@steps[i] = value}/>
+          if @steps.size > 1 {
+            <button
+              class="ghost icon"
+              aria-label="Remove step {i + 1}"
+              on.click={_ = @steps.remove(i)}
+            >
+              <Icon name={icons.x}/>
+            </button>
+          }
+        </div>
+        <span class="formula">{wording.formula(chosen)}</span>
+      </li>
+    }
+    if @steps.size < most_steps {
+      <li>
+        <button on.click={@steps.push(:add(1))}><Icon name={icons.plus}/>"Add a step"</button>
+      </li>
+    }
+  </ol>
+}
+
+view Enquiry() {
+  var typed = ""
+
+  <div class="row">
+    <input
+      aria-label="Ask about a room"
+      placeholder="Ask about a room"
+      inputmode="numeric"
+      value={edit @typed}
+    />
+    <p class="answer" role="status">{enquiries.about_room(@drafted, @typed)}</p>
+  </div>
+}
