@@ -18,6 +18,12 @@ main {
   height: 100dvh;
   color: var(--cream);
   background: var(--night);
+
+  --background: var(--night);
+  --card: var(--panel);
+  --popover: var(--panel);
+  --secondary: #222b50;
+  --accent: #2a3560;
 }
 
 /* The picture inside takes the largest size that fits, and keeps its shape. */

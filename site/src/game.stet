@@ -1,6 +1,6 @@
 // A night's work: one round after another, until the hotel has lost all of its stars.
 import ./cart { Steering }
-import ./program
+import ./program { Program }
 import ./register { Register }
 import ./round { Event, Round }
 
@@ -20,16 +20,17 @@ pub type Game {
   pub readonly round: Round,
   pub readonly stars: Stars = most_stars,
   earlier: List<Register> = [],
-  seed: Int,
+  pub readonly program: Program,
 }
 
-pub fn Game.new(seed: Int) -> Game {
+pub fn Game.new(take chosen: Program) -> Game {
   claim result.score() == 0
 
-  Game { round: Round.first(program.announcement(1, seed)), seed }
+  Game { round: Round.first(chosen.announcement(1)), program: chosen }
 }
 
 pub fn Game.round_number(self) -> Int { @earlier.size + 1 }
+pub fn Game.is_rehearsal(self) -> Bool { @program is :rehearsal(_, _) }
 pub fn Game.is_over(self) -> Bool { @stars == 0 }
 
 // Vacant rooms are marked at first. After that, the player has to work them out.
@@ -84,5 +85,5 @@ fn Game.begin_next_round(edit self) {
   claim @score() == old @score()
 
   @earlier.push(@round.register)
-  @round = @round.next(program.announcement(@round_number(), @seed))
+  @round = @round.next(@program.announcement(@round_number()))
 }

@@ -26,7 +26,7 @@ fn fetch_newcomer(edit game: Game) {
 
 test "a careful porter can house someone at each of the first 20 announcements, untouched" {
   set_time_limit(2m)
-  var game = Game(1), housed = 0
+  var game = Game(:night(1)), housed = 0
   for number in 1..=20 {
     expect game.round_number() == number
     news = play_round(edit game)
@@ -40,7 +40,7 @@ test "a careful porter can house someone at each of the first 20 announcements, 
 }
 
 test "housing nobody costs a star each time, and the game stops at the last" {
-  var game = Game(1)
+  var game = Game(:night(1))
   fetch_newcomer(edit game)
 
   // Nobody crosses this corner during the first five announcements.
@@ -56,14 +56,14 @@ test "housing nobody costs a star each time, and the game stops at the last" {
 }
 
 test "a bump costs a star, however slow the frames are" {
-  var game = Game(1)
+  var game = Game(:night(1))
   fetch_newcomer(edit game)
   news = game.advance(8500, :toward(yard.out_from(9, 20.0)))
   expect news.count(it => it is :event(:bumped(_))) == 1 and game.stars == 4
 }
 
 test "the third newcomer of a round wins back one star" {
-  var game = Game(1)
+  var game = Game(:night(1))
   game.stars = 2
   var good_rounds = 0
   for _ in 0..6 {

@@ -27,6 +27,16 @@ const set_pieces: List<Draft> = [
   Draft { steps: [:reverse_blocks(12), :make_way(31, 5)], first_column: 10 },
 ]
 
+// A rehearsal repeats one rule of the player's own, at the pace of a real night.
+pub type Program = night(seed: Int) | rehearsal(rule: Rule, stretch: Stretch)
+
+pub fn Program.announcement(self, number: Int) -> Announcement {
+  match self {
+    :night(seed) => announcement(number, seed)
+    :rehearsal(rule, stretch) => schedule(rule, stretch, number)
+  }
+}
+
 // `number` counts from 1, and `seed` decides what's improvised.
 pub fn announcement(number: Int, seed: Int) -> Announcement {
   if set_pieces.get(number - 1) is some(draft) { return draft.scheduled(number) }

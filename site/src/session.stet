@@ -3,6 +3,7 @@ import ./commentary { Remark }
 import ./controls
 import ./game as games { Game, News }
 import ./music
+import ./program { Program }
 import ./records
 import ./sound
 import ./vector { Vector }
@@ -13,7 +14,7 @@ pub type Screen = lobby | desk | playing | paused | finished
 const longest_frame = 100
 
 pub var screen = Screen.lobby
-pub var game = Game(0)
+pub var game = Game(:night(0))
 pub var is_help_open = false
 
 // The best score as it stood when this night began.
@@ -31,8 +32,10 @@ pub live callout = if @latest is some(made) and @game.round.clock < made.clock +
   none
 }
 
-pub fn start_night() {
-  @game = Game(Random.below(1_000_000_000))
+pub fn start_night() { start(:night(Random.below(1_000_000_000))) }
+
+pub fn start(chosen: Program) {
+  @game = Game(chosen)
   @best_before = records.best
   @latest = none
   controls.let_go()
@@ -91,7 +94,7 @@ fn tell(news: News) {
   if news == :announced { @latest = none }
 
   // The score is saved as it's made, so closing the tab doesn't lose a record.
-  if news is :event(:housed(_)) { records.note_score(@game.score()) }
+  if news is :event(:housed(_)) and not @game.is_rehearsal() { records.note_score(@game.score()) }
   if commentary.remark_on(news, @game.round) is some(remark) {
     @latest = Callout { remark, at: @game.round.cart.position, clock: @game.round.clock }
   }

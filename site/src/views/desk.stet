@@ -26,7 +26,16 @@ pub view Desk() {
       <div class="row">
         <h1>"The manager's desk"</h1>
         <StretchPicker/>
-        <button class="end" on.click={session.go_to_lobby()}>"Back to the lobby"</button>
+        <div class="row end">
+          <button on.click={session.go_to_lobby()}>"Back to the lobby"</button>
+          <button
+            class="primary"
+            disabled={@watched.vacancies(@drafted).is_empty()}
+            on.click={session.start(:rehearsal(@drafted, @watched))}
+          >
+            "Rehearse it"
+          </button>
+        </div>
       </div>
       <Draft/>
     </header>

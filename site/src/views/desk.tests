@@ -1,4 +1,8 @@
 import test_tabs { BrowserTab, css, open_tab, wait }
+import ../playing {
+  advice, fetch_newcomer, knock_at, lead_to, position, score, stars, wait_for_timer,
+}
+import ../vector { Vector }
 
 with test_tabs
 
@@ -38,6 +42,7 @@ test "an announcement has from one to three steps" {
   tab.click("Remove step 2")
   expect tab.is_visible("Add a step") and not tab.is_visible("Remove step 1")
   expect vacancies(tab) == "No room from 1 to 30 is left vacant."
+  expect tab.is_disabled("Rehearse it")
 }
 
 test "a change in the middle of a move is previewed before anyone moves again" {
@@ -66,4 +71,65 @@ test "the page's arithmetic is exact beyond what a float can hold" {
   for name in ["Step 1", "Step 2", "Step 3"] { tab.type(name, "Triple") }
   tab.type("Ask about a room", "999999999999999")
   expect tab.has_text(css(".answer"), "Its own guest goes to 26,999,999,999,999,973.")
+}
+
+test "a rehearsal plays the rule that was drafted, and sets no record" {
+  set_time_limit(2m)
+  tab = open_desk()
+  tab.click("Remove step 2")
+  tab.type("Step 1", "Make way")
+  tab.click("Rehearse it")
+  expect tab.texts(css(".steps b")) == ["From room 13 on, move up 4"]
+
+  fetch_newcomer(tab)
+  lead_to(tab, Vector { x: 440.0, y: 90.0 })
+  wait_for_timer(tab, "Doors close in 7")
+  knock_at(tab, 11)
+  expect advice(tab) == "The guest in room 11 stays put."
+  knock_at(tab, 13)
+  expect score(tab) == "1" and stars(tab) == "4 of 5 stars"
+
+  tab.press("p")
+  tab.click("End the night")
+  expect tab.texts(css(".report .rooms")) == ["room 13"]
+  tab.click("Back to the desk")
+  expect vacancies(tab) == "Vacant from 1 to 30: 13, 14, 15, 16"
+  expect tab.stored(:local, "best") is none
+}
+
+test "the mouse still leads the cart further along the hotel" {
+  tab = open_desk()
+  tab.type("Rooms to watch", "Rooms 31 to 60")
+  tab.click("Rehearse it")
+  tab.point_at(css(".courtyard"), 240.0, 196.0)
+  wait(3s)
+  expect position(tab, ".porter").distance_to(Vector { x: 1400.0, y: 100.0 }) < 3.0
+}
+
+// The point of an SVG path "M x y C x y x y x y" that's halfway along in time.
+fn middle_of(path: Str) -> Vector {
+  n = path.split(' ').list().filter_map(word => word.to_float())
+  Vector { x: n[0] + 3.0 * (n[2] + n[4]) + n[6], y: n[1] + 3.0 * (n[3] + n[5]) + n[7] } / 8.0
+}
+
+test "every guest sails along the path that was previewed, to the door that the rule gives" {
+  tab = open_desk()
+  tab.type("Step 1", "Multiples of 4 halve")
+  tab.type("Step 2", "Move up")
+
+  // Room 56 is far off the screen, and its guest comes to 31, which just shows at the edge.
+  rooms = List.filled_by(32, i => i + 1) + [36, 40, 44, 48, 52, 56]
+  expect tab.count(css(".path")) == rooms.size
+  paths = rooms.map(room => tab.attribute(css("#path-{room} .line"), "d") else "")
+  for i, from in rooms {
+    to = 3 + if from % 4 == 0 { from / 2 } else { 2 * from + 1 }
+    expect paths[i].ends_with(" {(to - 1) / 2 * 80 + 40} {if to % 2 == 1 { -34 } else { 482 }}")
+  }
+
+  // The desk shows 2.5 seconds of preview, and then the guests take 7.24.
+  tab.set_frame_rate(50)
+  wait(6140ms)
+  for i, from in rooms {
+    expect position(tab, "#guest-{from}").distance_to(middle_of(paths[i])) < 8.0
+  }
 }

@@ -16,20 +16,25 @@ table rank(score: Int) -> Str {
 
 pub view Report() {
   live score = session.game.score()
+  live is_rehearsal = session.game.is_rehearsal()
 
-  <dialog.AlertDialog
-    class="report"
-    aria-label="The night's report"
-    on.close={session.go_to_lobby()}
-  >
+  fn leave() {
+    if @is_rehearsal { session.go_to_desk() } else { session.go_to_lobby() }
+  }
+
+  <dialog.AlertDialog class="report" aria-label="The night's report" on.close={leave()}>
     <hgroup>
       <p class="rank">{rank(@score)}</p>
       <h2>"{@score.with_noun("guest")} housed"</h2>
       <p class="best">
-        if @score > session.best_before and @score >= records.best {
+        if @is_rehearsal {
+          "A rehearsal doesn't count toward your best."
+        } else if @score > session.best_before and @score >= records.best {
           "That's your best night yet."
-        } else {
+        } else if records.best > 0 {
           "Your best is {records.best}."
+        } else {
+          "Pick up a newcomer, and stop on the doormat of a vacant room."
         }
       </p>
     </hgroup>
@@ -37,10 +42,17 @@ pub view Report() {
       for i, entry in session.game.registers() key i { <Entry entry={entry}/> }
     </ol>
     <footer>
-      <button on.click={session.go_to_lobby()}>"Back to the lobby"</button>
-      <button class="primary" autofocus on.click={session.start_night()}>
-        "Work another night"
-      </button>
+      if @is_rehearsal {
+        <button on.click={leave()}>"Back to the desk"</button>
+        <button class="primary" autofocus on.click={session.start(session.game.program)}>
+          "Rehearse again"
+        </button>
+      } else {
+        <button on.click={leave()}>"Back to the lobby"</button>
+        <button class="primary" autofocus on.click={session.start_night()}>
+          "Work another night"
+        </button>
+      }
     </footer>
   </dialog.AlertDialog>
 }
