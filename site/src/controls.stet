@@ -54,7 +54,7 @@ pub fn press_key(event: KeyEvent) {
 pub fn release_key(event: KeyEvent) { @held_keys.swap_remove(event.code) }
 
 fn point_of(event: PointerEvent) -> Vector {
-  @window.point(Vector { x: event.x, y: event.y }, event.width)
+  @window.point(Vector { x: event.x, y: event.y }, Vector { x: event.width, y: event.height })
 }
 
 // `cart` is measured from the start of the stretch.

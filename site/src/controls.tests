@@ -59,3 +59,23 @@ test "touching the newcomer takes them aboard" {
   fetch_newcomer(tab)
   expect tab.count(css(".newcomer")) == 0
 }
+
+test "a thumb can steer from beside the picture, which is on end on a phone" {
+  tab = begin_playing()
+  tab.resize(390, 700)
+  before = tab.bounding_box(css(".porter .ring"))
+  tab.finger_down(css(".pad"), 10.0, 300.0)
+  tab.finger_move(css(".pad"), 40.0, 360.0)
+  wait(3s)
+  after = tab.bounding_box(css(".porter .ring"))
+  expect (after.x - before.x).is_near(30.0, 2.0) and (after.y - before.y).is_near(60.0, 2.0)
+}
+
+test "a mouse that was nudged during a pause doesn't drag the cart off afterward" {
+  tab = begin_playing()
+  tab.press("p")
+  lead_to(tab, Vector { x: 100.0, y: 400.0 })
+  tab.press("p")
+  wait(1s)
+  expect position(tab, ".porter") == Vector { x: 400.0, y: 224.0 }
+}

@@ -25,9 +25,11 @@ pub fn Frame.direction(self, on_screen: Vector) -> Vector {
   if @is_turned { Vector { x: -on_screen.y, y: on_screen.x } } else { on_screen }
 }
 
-// A point on a picture that's `width` pixels wide, measured from the start of the stretch.
-pub fn Frame.point(self, pixel: Vector, width: F64) -> Vector {
-  scale = (if @is_turned { breadth } else { length }) / width
-  corner = Vector { x: if @is_turned { length - margin } else { -margin }, y: -yard.room_depth }
-  corner + @direction(pixel * scale)
+// A pixel of the box that the picture is centered in, as a point that's measured from the start of
+// the stretch. The picture is as large as fits in the box.
+pub fn Frame.point(self, pixel: Vector, box: Vector) -> Vector {
+  (along, across) = if @is_turned { (box.y, box.x) } else { (box.x, box.y) }
+  scale = max(length / along, breadth / across)
+  middle = Vector { x: yard.stretch_width, y: yard.depth } / 2.0
+  middle + @direction(pixel - box / 2.0) * scale
 }

@@ -48,12 +48,18 @@ pub fn go_to_desk() { @screen = :desk }
 pub fn go_to_lobby() { @screen = :lobby }
 
 fn pause() {
-  if @screen == :playing { @screen = :paused }
-  controls.let_go()
+  if @screen == :playing { toggle_pause() }
 }
 
 pub fn toggle_pause() {
-  if @screen == :paused { @screen = :playing } else { pause() }
+  match @screen {
+    :playing => @screen = :paused
+    :paused => @screen = :playing
+    else => {}
+  }
+
+  // Input from before the change is stale, and a key may be let go where the page can't hear it.
+  controls.let_go()
 }
 
 pub fn open_help() {

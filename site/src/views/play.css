@@ -28,4 +28,4 @@
 
 .paused h2 { margin: 0 0.5rem 0 0; color: var(--gold); font-size: 1.4rem }
 
-.steerable { touch-action: none; cursor: crosshair }
+.pad { position: absolute; inset: 0; display: grid; place-items: center; touch-action: none; cursor: crosshair }

@@ -15,7 +15,14 @@ import ./report { Report }
 pub view Play() {
   <Banner><Buttons/></Banner>
   <div class="stage">
-    <Scene/>
+    // This fills the stage, so that a thumb can steer from beside the picture.
+    <div
+      class="pad"
+      on.pointerdown={press_pointer(event)}
+      on.pointermove={controls.move_pointer(event)}
+    >
+      <Scene/>
+    </div>
     if session.screen == :paused { <PauseCard/> }
   </div>
   <footer class="advice" role="status">
@@ -26,6 +33,11 @@ pub view Play() {
     }
   </footer>
   if session.screen == :finished { <Report/> }
+}
+
+fn press_pointer(event: PointerEvent) {
+  round = session.game.round
+  controls.press_pointer(event, round.cart.position - Vector { x: round.left_edge() })
 }
 
 view Buttons() {
@@ -73,7 +85,6 @@ view Scene() {
   live round = session.game.round
 
   <Courtyard
-    class="steerable"
     traffic={@round.traffic}
     clock={@round.clock}
     left={@round.left_edge()}
@@ -81,11 +92,6 @@ view Scene() {
     housed={@round.register.housed}
     has_signs={session.game.has_signs()}
     aria-label="The courtyard, from room {@round.stretch().first_room()} to room {@round.stretch().last_room()}"
-    on.pointerdown={controls.press_pointer(
-      event,
-      @round.cart.position - Vector { x: @round.left_edge() },
-    )}
-    on.pointermove={controls.move_pointer(event)}
   >
     if @round.newcomer is :waiting(place) { <WaitingNewcomer at={place}/> }
     <Porter
