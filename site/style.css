@@ -51,6 +51,8 @@ main {
 
 dialog { max-width: calc(100vw - 1.5rem); border: 1px solid var(--gold); background: var(--panel) }
 
+dialog h2 { font-family: var(--font-heading) }
+
 @keyframes fade-in { from { opacity: 0 } }
 
 @media (prefers-reduced-motion: reduce) {

@@ -56,7 +56,7 @@ pub fn advice(round: Round, has_signs: Bool) -> Text {
     (:leaving, _) => "Wait for the bags to come out."
     (:preview, _) if has_signs =>
       "Wait between the paths. Your ring is green where nobody will cross."
-    (:preview, _) => "No more green doormats: work out which rooms nobody is sent to."
+    (:preview, _) => "Work out which rooms nobody is sent to, and wait where your ring is green."
   }
 }
 

@@ -83,12 +83,16 @@ fn new_round(announcement: Announcement, previous_stretch: Stretch, cart: Cart) 
   }
 }
 
-// A newcomer waits a fair way from the cart, and across the courtyard if there's a place there.
+// A newcomer waits a fair way from the cart. It's best if that's across the courtyard, and not so
+// near a mat that the porter might knock by accident.
 fn waiting_place(refuges: [Vector], porter: Vector, stretch: Stretch) -> Vector {
   middle = Vector { x: yard.left_edge(stretch) + yard.stretch_width / 2.0, y: yard.depth / 2.0 }
   best = refuges.min_by(place => {
     is_across = (place.y < middle.y) != (porter.y < middle.y)
-    (place.distance_to(porter) - fetching_distance).abs() + if is_across { 0.0 } else { 150.0 }
+    is_by_mats = min(place.y, yard.depth - place.y) < 2.0 * yard.mat_depth
+    (place.distance_to(porter) - fetching_distance).abs()
+      + (if is_across { 0.0 } else { 150.0 })
+      + (if is_by_mats { 120.0 } else { 0.0 })
   })
 
   best else middle

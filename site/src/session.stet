@@ -86,6 +86,8 @@ task play {
     last_frame = now
   }
 
+  // The last mistake stays in view for a moment before the report covers it.
+  await sleep(900ms)
   end_night()
 }
 

@@ -109,6 +109,7 @@ test "the night ends with the last star, and the report lists each announcement"
   expect stars(tab) == "0 of 5 stars"
   expect tab.texts(css(".report h2, .report .best"))
     == ["1 guest housed", "That's your best night yet."]
+  expect tab.has_text(css(".last-star"), "That was the last star. You ")
   expect tab.texts(css(".report .rule"))[..2] == ["Move up 1 room", "Double your number"]
   expect tab.texts(css(".report .rooms"))[..2] == ["room 1", "nobody"]
 

@@ -15,6 +15,9 @@ pub fn sentence(step: Step) -> Text {
   }
 }
 
+// The same words, to follow "then".
+pub fn clause(step: Step) -> Text { sentence(step).lower_ascii() }
+
 pub fn formula(step: Step) -> Text {
   match step {
     :add(distance) => "n → n + {distance}"
@@ -32,7 +35,7 @@ pub fn formula(step: Step) -> Text {
 pub fn summary(rule: Rule) -> Text {
   var words = ""
   for i, step in rule.steps {
-    words.add(if i == 0 { sentence(step) } else { "; then {sentence(step).lower_ascii()}" })
+    words.add(if i == 0 { sentence(step) } else { "; then {clause(step)}" })
   }
 
   words

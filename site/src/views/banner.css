@@ -28,7 +28,7 @@ h2 {
 .steps { display: flex; gap: 1.5rem; margin: 0.15rem 0 0; padding: 0; list-style: none }
 .steps li { display: grid; align-content: space-between; margin: 0; animation: announce 0.5s ease-out }
 .steps b { font: 700 clamp(1.1rem, 2.3vw, 1.9rem) / 1.1 var(--font-heading) }
-.several b { font-size: clamp(0.9rem, 1.5vw, 1.25rem); line-height: 1 }
+.several b { font-size: clamp(0.9rem, 1.5vw, 1.25rem); line-height: 1; text-wrap: balance }
 .steps i { color: var(--gold); font-weight: 400 }
 .formula { color: #9fd8ff; font: italic 1.1rem / 1.3 var(--font-heading); white-space: nowrap }
 .several .formula { font-size: clamp(0.8rem, 1.25vw, 1rem) }

@@ -35,7 +35,7 @@ view Steps(announced: Rule) {
     for i, step in announced.steps key i {
       <li>
         <b>
-          if i > 0 { <i>"then "</i> } {wording.sentence(step)}
+          if i == 0 { {wording.sentence(step)} } else { <i>"then "</i> {wording.clause(step)} }
         </b>
         <span class="formula">{wording.formula(step)}</span>
       </li>

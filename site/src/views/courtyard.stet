@@ -20,6 +20,7 @@ pub view Courtyard(
   live announcement = traffic.announcement
   live is_preview = @announcement.timetable.phase(clock) == :preview
   live first_column = ((left - frame.margin) / yard.room_width).floor().to_int_clamped(0, 1000)
+  live vacancies = @announcement.stretch.vacancies(@announcement.rule)
   live travelers = traffic.travelers(clock)
 
   <svg class="courtyard" class.turned={window.is_turned} viewBox={window.view_box()} role="img" ...>
@@ -36,7 +37,7 @@ pub view Courtyard(
             <HotelRoom
               room={room}
               occupant={occupant(@announcement, clock, housed, room)}
-              has_sign={has_signs and @announcement.rule.leaves_vacant(room)}
+              has_sign={has_signs and @vacancies.has(room)}
             />
           }
         </g>

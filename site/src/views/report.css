@@ -5,3 +5,4 @@ h2 { color: var(--vacant); font-size: 2.4rem }
 ol { max-height: 38dvh; overflow-y: auto }
 .rooms { flex: none }
 .filled { color: var(--vacant) }
+.last-star { color: var(--alarm); text-align: center }

@@ -38,6 +38,9 @@ pub view Report() {
         }
       </p>
     </hgroup>
+    if session.game.is_over() and session.callout is some(last) {
+      <p class="last-star">"That was the last star. {last.remark.text}"</p>
+    }
     <ol class="list" aria-label="Announcements" tabindex="0">
       for i, entry in session.game.registers() key i { <Entry entry={entry}/> }
     </ol>
