@@ -1,4 +1,4 @@
-import test_tabs { css, open_tab, wait }
+import test_tabs { css, open_blank_tab, open_tab, wait }
 
 with test_tabs
 
@@ -12,4 +12,50 @@ test "the first screen previews a doubling, and then the guests make it" {
 
   wait(6s)
   expect tab.texts(css(".room.lit .room-number")) == List.filled_by(17, i => "{2 * i + 2}")
+}
+
+test "the first screen goes on to another announcement, and says which" {
+  tab = open_tab("/")
+  tab.set_frame_rate(4)
+  expect tab.texts(css(".proclamation")) == ["“Double your number!”"]
+  wait(17s)
+  expect tab.texts(css(".proclamation")) == ["“Reverse each block of 10; then move up 4 rooms!”"]
+  expect tab.count(css(".guest")) == 0
+}
+
+test "the first screen keeps still for someone who has asked for less motion" {
+  tab = open_blank_tab()
+  tab.set_reduced_motion(true)
+  tab.visit("/")
+  wait(4s)
+  expect tab.count(css(".guest")) == 0 and tab.count(css(".arrow")) == 32
+}
+
+test "the longest announcement fits above the courtyard on any screen" {
+  (width, height) = each((360, 640), (844, 390), (768, 1024), (1000, 640), (1280, 800))
+  tab = open_tab("/")
+  tab.resize(width, height)
+  expect not tab.overflows_horizontally(css("html"))
+
+  tab.click("Be the manager")
+  tab.click("Add a step")
+  tab.type("Step 2", "Multiples of 4 halve")
+  tab.type("Step 3", "Make way")
+  expect not tab.overflows_horizontally(css("html, .desk"))
+
+  tab.click("Rehearse it")
+  wait(1s)
+  words = tab.bounding_box(css(".steps"))
+  picture = tab.bounding_box(css(".courtyard"))
+  expect not tab.overflows_horizontally(css("html"))
+  expect not words.overlaps(tab.bounding_box(css(".timeline"))) and not words.overlaps(picture)
+  expect picture.y + picture.height <= F64(height)
+}
+
+test "the page stands up to being used at random" {
+  set_time_limit(2m)
+  tab = open_tab("/")
+  tab.set_frame_rate(10)
+  tab.click(each("Start the night shift", "Be the manager"))
+  tab.run_random_steps(40)
 }

@@ -17,3 +17,27 @@ button { min-height: 2.9rem; font-size: 1rem }
 }
 
 .best { color: var(--vacant) }
+
+.proclamation {
+  position: absolute;
+  max-width: 90%;
+  margin: 0;
+  padding: 0.5em 1.1em;
+  border: 1px solid var(--gold);
+  border-radius: 2em;
+  background: #0a1024e6;
+  font: italic 700 clamp(1rem, 2.2vw, 1.7rem) var(--font-heading);
+  text-align: center;
+  animation: proclaim 3.6s forwards;
+}
+
+@keyframes proclaim {
+  from, to { opacity: 0 }
+  10%, 85% { opacity: 1 }
+}
+
+@media (max-height: 32rem), (max-width: 30rem) {
+  header { padding-block: 0.6rem 0.4rem }
+  hgroup p { font-size: 0.95rem }
+  button { min-height: 2.4rem; font-size: 0.9rem }
+}

@@ -4,9 +4,11 @@ import ../controls
 import ../program
 import ../records
 import ../session
+import ../wording
 import ./showing { Showing }
 
-const backdrop = program.announcement(2, 0)
+// These announcements of the night make the best patterns to watch.
+const backdrops: List<Int> = [2, 7, 4, 8]
 
 pub view Lobby() {
   <header>
@@ -22,11 +24,22 @@ pub view Lobby() {
       <button on.click={session.open_help()}>"How to play"</button>
     </div>
   </header>
-  <div class="stage"><Showing announcement={backdrop} window={controls.window}/></div>
+  <Backdrop/>
   <footer class="advice">
     <span>
       "Dodge the guests, and wheel each newcomer to a room that the manager's rule leaves empty."
       if records.best > 0 { <b class="best">" Best night: {records.best} housed."</b> }
     </span>
   </footer>
+}
+
+view Backdrop() {
+  var turn = 0
+
+  live announcement = program.announcement(backdrops[@turn % backdrops.size], 0)
+
+  <div class="stage">
+    <Showing announcement={@announcement} window={controls.window} on.finish={@turn += 1}/>
+    <p class="proclamation" key={@turn}>"“{wording.summary(@announcement.rule)}!”"</p>
+  </div>
 }

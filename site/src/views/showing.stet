@@ -7,25 +7,31 @@ import ./courtyard { Courtyard }
 // Nobody has to get ready, so most of the preview is left out.
 const preview_shown = 2500
 
-pub view Showing(announcement: Announcement, window: Frame, has_signs: Bool = false) {
-  var elapsed = 0.0
+pub view Showing(announcement: Announcement, window: Frame, has_signs: Bool = false, on.finish) {
+  var elapsed = 0
 
   live traffic = Traffic(announcement)
   live start = announcement.timetable.preview - preview_shown
-  live clock = @start + @elapsed.to_int_clamped() % (announcement.timetable.end() - @start)
 
   task run {
-    run while not Window.matches_media("(prefers-reduced-motion: reduce)")
     restart on announcement
 
-    @elapsed = 0.0
-    began = await Window.next_frame()
-    loop { @elapsed = await Window.next_frame() - began }
+    @elapsed = 0
+    if Window.matches_media("(prefers-reduced-motion: reduce)") { return }
+    loop {
+      began = await Window.next_frame()
+      while @start + @elapsed < announcement.timetable.end() {
+        @elapsed = (await Window.next_frame() - began).to_int_clamped()
+      }
+
+      @elapsed = 0
+      await on.finish()
+    }
   }
 
   <Courtyard
     traffic={@traffic}
-    clock={@clock}
+    clock={@start + @elapsed}
     left={yard.left_edge(announcement.stretch)}
     window={window}
     has_signs={has_signs}
