@@ -24,7 +24,7 @@ pub type Game {
 }
 
 pub fn Game.new(take chosen: Program) -> Game {
-  claim result.score() == 0
+  claim total_housed(result) == 0
 
   Game { round: Round.first(chosen.announcement(1)), program: chosen }
 }
@@ -40,15 +40,28 @@ pub fn Game.registers(self) -> List<Register> { @earlier + [@round.register] }
 
 // The score isn't kept anywhere but in the registers, so it can't differ from the number housed.
 pub fn Game.score(self) -> Int {
+  claim result == total_housed(self)
+
   @earlier.sum(register => register.housed.size) + @round.register.housed.size
 }
 
+spec fn total_housed(game: Game) -> Int {
+  game.earlier.sum(register => register.housed.size) + game.round.register.housed.size
+}
+
+spec fn housings(news: [News]) -> Int { news.count(it => it is :event(:housed(_))) }
+
 pub fn Game.advance(edit self, time: Int, steering: Steering) -> List<News> {
+  claim total_housed(self) == total_housed(old self) + housings(result)
+
   var news = List<News>(), left = time
   while left > 0 and not @is_over() {
+    invariant total_housed(self) == total_housed(old self) + housings(news)
+
     moment = min(left, longest_moment)
     left -= moment
-    for event in @round.advance(moment, steering) { news.append(@review(event)) }
+    events = @round.advance(moment, steering)
+    news.append(@review_all(events))
     if @round.is_over() {
       @begin_next_round()
       news.push(:announced)
@@ -58,31 +71,43 @@ pub fn Game.advance(edit self, time: Int, steering: Steering) -> List<News> {
   news
 }
 
-// Changes the hotel's stars for something that has happened.
-fn Game.review(edit self, event: Event) -> List<News> {
-  var news: List<News> = [:event(event)]
+fn Game.review_all(edit self, events: [Event]) -> List<News> {
+  claim identical(self, Game { ..old self, stars: @stars })
+  claim housings(result) == events.count(it => it is :housed(_))
+
+  var news = List<News>()
+  for event in events {
+    news.push(:event(event))
+    if @review(event) is some(verdict) { news.push(verdict) }
+  }
+
+  news
+}
+
+// Changes the hotel's stars for something that has happened, and says why if the event doesn't.
+fn Game.review(edit self, event: Event) -> News? {
   housed = @round.register.housed.size
   match event {
     :bumped(_) | :refused(_, _) => @lose_star()
     :began(:closed) if housed == 0 => {
       @lose_star()
-      news.push(:nobody_housed)
+      return :nobody_housed
     }
     :housed(_) if housed == good_review and 0 < @stars < most_stars => {
       @stars += 1
-      news.push(:star_regained)
+      return :star_regained
     }
     else => {}
   }
 
-  news
+  none
 }
 
 // A bump and a refusal can come in the same moment, when there's only one star left to lose.
 fn Game.lose_star(edit self) { @stars = max(@stars - 1, 0) }
 
 fn Game.begin_next_round(edit self) {
-  claim @score() == old @score()
+  claim total_housed(self) == total_housed(old self)
 
   @earlier.push(@round.register)
   @round = @round.next(@program.announcement(@round_number()))

@@ -50,7 +50,8 @@ pub type Round {
   claim @register.rule == @traffic.announcement.rule
 
 pub fn Round.first(announcement: Announcement) -> Round {
-  claim result.register.housed.is_empty()
+  claim result.clock == 0 and result.register.housed.is_empty()
+  claim result.traffic.announcement == announcement
 
   start = Vector { x: yard.left_edge(announcement.stretch) + 400.0, y: yard.depth / 2.0 }
   var round = new_round(announcement, announcement.stretch, Cart { position: start })
@@ -60,7 +61,8 @@ pub fn Round.first(announcement: Announcement) -> Round {
 
 // The cart stays where it is, with any newcomer who's on it.
 pub fn Round.next(self, announcement: Announcement) -> Round {
-  claim result.register.housed.is_empty()
+  claim result.clock == 0 and result.register.housed.is_empty()
+  claim result.traffic.announcement == announcement
 
   var round = new_round(announcement, @stretch(), @cart)
   if @newcomer == :aboard { round.newcomer = :aboard }
@@ -113,6 +115,11 @@ pub fn Round.left_edge(self) -> F64 {
 
 // Plays a moment of the round, which has to be too short for anyone to pass through the cart.
 pub fn Round.advance(edit self, time: Int, steering: Steering) -> List<Event> {
+  // What was previewed is what's played, and no part of the preview is skipped.
+  claim identical(@traffic, old @traffic)
+  claim @clock == old @clock or @clock == old @clock + time
+  claim @register.housed.size == old @register.housed.size + result.count(it => it is :housed(_))
+
   var events = List<Event>()
   phase = @phase()
   if not @is_held { @clock += time }

@@ -25,7 +25,7 @@ pub view Showing(announcement: Announcement, window: Frame, has_signs: Bool = fa
       }
 
       @elapsed = 0
-      await on.finish()
+      on.finish()
     }
   }
 
