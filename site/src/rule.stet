@@ -26,6 +26,8 @@ pub proof fn no_room_is_shared(steps: [Step], a: Int, b: Int) {
   if steps.last() is some(last) {
     earlier = steps[..steps.size - 1]
     no_room_is_shared(earlier, a, b)
+
+    // The earlier steps have kept these two apart, and the last step does too.
     step_keeps_guests_apart(last, after_steps(earlier, a), after_steps(earlier, b))
   }
 }
@@ -35,11 +37,7 @@ pub fn Rule.destination(self, room: Room) -> Room {
   claim result == after_steps(@steps, room)
 
   var reached = room
-  for done, step in @steps {
-    invariant reached == after_steps(@steps[..done], room)
-
-    reached = step.destination(reached)
-  }
+  for step in @steps { reached = step.destination(reached) }
 
   reached
 }
