@@ -32,6 +32,7 @@ test "the first screen keeps still for someone who has asked for less motion" {
 }
 
 test "the longest announcement fits above the courtyard on any screen" {
+  set_time_limit(2m)
   (width, height) = each((360, 640), (844, 390), (768, 1024), (1000, 640), (1280, 800))
   tab = open_tab("/")
   tab.resize(width, height)

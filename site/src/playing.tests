@@ -33,8 +33,14 @@ pub fn timer(tab: BrowserTab) -> Text { tab.texts(role(:timer)).join("") }
 pub fn score(tab: BrowserTab) -> Text { tab.texts(css(".score")).join("") }
 pub fn stars(tab: BrowserTab) -> Text { tab.name_of(css(".stars")) }
 
+// Each look is a trip to the browser, so this takes one only every few frames.
 pub fn wait_for_timer(tab: BrowserTab, words: Str) {
-  expect becomes_true(20s, () => timer(tab) == words)
+  for _ in 0..100 {
+    if timer(tab) == words { return }
+    wait(200ms)
+  }
+
+  expect timer(tab) == words
 }
 
 // Beside room 1's mat, where nobody crosses when everyone moves up one room or doubles.

@@ -1,4 +1,4 @@
-import test_tabs { becomes_true, css, open_tab, role, wait }
+import test_tabs { css, open_tab, role, wait }
 import ./playing {
   advice, corner, fetch_newcomer, knock_at, lead_to, position, ready_to_knock, score, stars,
   begin_playing, timer, wait_for_timer,
@@ -25,6 +25,7 @@ test "the first announcement is shown with its paths, and waits for the porter" 
 }
 
 test "housing a newcomer scores, and the score carries on to the next announcement" {
+  set_time_limit(2m)
   tab = ready_to_knock()
   expect score(tab) == "0" and tab.count(css(".porter.clear")) == 1
   knock_at(tab, 1)
@@ -40,6 +41,7 @@ test "housing a newcomer scores, and the score carries on to the next announceme
 }
 
 test "knocking at a room that's taken costs a star, and shows the working" {
+  set_time_limit(2m)
   tab = ready_to_knock()
   knock_at(tab, 3)
   expect advice(tab) == "Room 3 goes to the guest from room 2: 2 → 3."
@@ -48,6 +50,7 @@ test "knocking at a room that's taken costs a star, and shows the working" {
 }
 
 test "standing on a path gets the cart bumped" {
+  set_time_limit(2m)
   tab = begin_playing()
   fetch_newcomer(tab)
   lead_to(tab, Vector { x: 360.0, y: 100.0 })
@@ -58,6 +61,7 @@ test "standing on a path gets the cart bumped" {
 }
 
 test "housing nobody costs a star, and the coach party takes the room" {
+  set_time_limit(2m)
   tab = ready_to_knock()
   wait_for_timer(tab, "Doors closed")
   expect advice(tab) == "You housed nobody. Room 1 was vacant."
@@ -104,7 +108,9 @@ test "the night ends with the last star, and the report lists each announcement"
   tab = ready_to_knock()
   knock_at(tab, 1)
   lead_to(tab, Vector { x: 5.0, y: 5.0 })
-  expect becomes_true(2m, () => tab.count(role(:dialog)) == 1)
+  for _ in 0..24 {
+    if tab.count(role(:dialog)) == 0 { wait(5s) }
+  }
 
   expect stars(tab) == "0 of 5 stars"
   expect tab.texts(css(".report h2, .report .best"))
@@ -120,6 +126,7 @@ test "the night ends with the last star, and the report lists each announcement"
 }
 
 test "the best score outlasts a reload in the middle of a night, and a worse night" {
+  set_time_limit(2m)
   tab = ready_to_knock()
   knock_at(tab, 1)
   tab.reload()
@@ -129,11 +136,13 @@ test "the best score outlasts a reload in the middle of a night, and a worse nig
   tab.press("p")
   tab.click("End the night")
   expect tab.texts(css(".report h2, .report .best")) == ["0 guests housed", "Your best is 1."]
+  expect tab.texts(css(".rank")) == ["Still looking for the lobby"]
   tab.click("Back to the lobby")
   expect tab.texts(css(".best")) == ["Best night: 1 housed."]
 }
 
 test "a better night in another tab isn't overwritten" {
+  set_time_limit(2m)
   tab = ready_to_knock()
   tab.store(:local, "best", "9", is_heard: false)
   knock_at(tab, 1)

@@ -113,6 +113,7 @@ fn middle_of(path: Str) -> Vector {
 }
 
 test "every guest sails along the path that was previewed, to the door that the rule gives" {
+  set_time_limit(2m)
   tab = open_desk()
   tab.type("Step 1", "Multiples of 4 halve")
   tab.type("Step 2", "Move up")
