@@ -31,7 +31,7 @@ test "housing a newcomer scores, and the score carries on to the next announceme
   knock_at(tab, 1)
   expect score(tab) == "1" and tab.texts(css(".housed .room-number")) == ["1"]
   expect advice(tab) == "Nobody was sent to room 1, so it's the newcomer's."
-  expect tab.count(css(".porter.clear")) == 0
+  expect tab.count(css(".porter.clear")) == 0 and tab.count(css(".signed")) == 0
 
   lead_to(tab, corner)
   wait_for_timer(tab, "Guests move in 7")

@@ -37,7 +37,7 @@ pub view Courtyard(
             <HotelRoom
               room={room}
               occupant={occupant(@announcement, clock, housed, room)}
-              has_sign={has_signs and @vacancies.has(room)}
+              has_sign={has_signs and @vacancies.has(room) and not housed.has(room)}
             />
           }
         </g>
