@@ -16,7 +16,7 @@ pub fn remark_on(news: News, round: Round) -> Remark? {
       bad("Taken!", "The guest in room {room} stays put.")
     :event(:refused(room, from)) => {
       working = wording.worked_example(round.register.rule, from)
-      bad("Taken!", "Room {room} goes to the guest from room {from}: {working}.")
+      bad("Taken!", "Room {room} goes to the guest from room {from} ({working}).")
     }
     :event(:bumped(journey)) => {
       bad("Bump!", "You crossed the party going from room {journey.from} to room {journey.to}.")

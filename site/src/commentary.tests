@@ -7,8 +7,8 @@ fn said(news: News, number: Int) -> Text? {
 expect said(:nobody_housed, 3) == "You housed nobody. Rooms 13, 14, 15, 16 were vacant."
 expect said(:nobody_housed, 4) == "You housed nobody. Rooms 1, 2, 4, 5, 7 and more were vacant."
 expect said(:event(:refused(5, 5)), 5) == "The guest in room 5 stays put."
-expect said(:event(:refused(13, 5)), 6) == "Room 13 goes to the guest from room 5: 5 → 10 → 13."
-expect said(:event(:refused(20, 40)), 8) == "Room 20 goes to the guest from room 40: 40 → 20."
+expect said(:event(:refused(13, 5)), 6) == "Room 13 goes to the guest from room 5 (5 → 10 → 13)."
+expect said(:event(:refused(20, 40)), 8) == "Room 20 goes to the guest from room 40 (40 → 20)."
 
 test "the example is a guest who moves" {
   expect example_room(Round.first(program.announcement(3, 0))) == 13

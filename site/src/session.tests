@@ -44,7 +44,7 @@ test "knocking at a room that's taken costs a star, and shows the working" {
   set_time_limit(2m)
   tab = ready_to_knock()
   knock_at(tab, 3)
-  expect advice(tab) == "Room 3 goes to the guest from room 2: 2 → 3."
+  expect advice(tab) == "Room 3 goes to the guest from room 2 (2 → 3)."
   expect score(tab) == "0" and stars(tab) == "4 of 5 stars"
   expect tab.count(css(".stars .lost")) == 1
 }
