@@ -29,7 +29,8 @@ full again. The first twelve announcements are always the same. After those the 
 with two and then three rules at once.
 
 **Be the manager** lets you make up a rule of up to three steps, watch it, ask what happens to any
-room up to 10^15, and rehearse it as a game that sets no record.
+room up to 10^15, and rehearse it as a game that sets no record. If your rule leaves newcomers
+nowhere safe to wait, each one climbs straight onto the cart, and the countdown starts at once.
 
 ## The rules that it keeps
 

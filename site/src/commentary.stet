@@ -54,6 +54,8 @@ pub fn advice(round: Round, has_signs: Bool) -> Text {
     (:open, _) if has_signs => "Stop on a green doormat to knock."
     (:open, _) => "Stop on the doormat of a room that nobody was sent to."
     (:leaving, _) => "Wait for the bags to come out."
+    (:preview, _) if not round.has_refuge() =>
+      "This crowd leaves newcomers nowhere to wait, so they climb straight aboard."
     (:preview, _) if has_signs =>
       "Wait between the paths. Your ring is green where nobody will cross."
     (:preview, _) => "Work out which rooms nobody is sent to, and wait where your ring is green."

@@ -55,7 +55,7 @@ pub fn Round.first(announcement: Announcement) -> Round {
 
   start = Vector { x: yard.left_edge(announcement.stretch) + 400.0, y: yard.depth / 2.0 }
   var round = new_round(announcement, announcement.stretch, Cart { position: start })
-  round.is_held = true
+  round.is_held = round.newcomer is :waiting(_)
   round
 }
 
@@ -77,7 +77,7 @@ fn new_round(announcement: Announcement, previous_stretch: Stretch, cart: Cart) 
     traffic,
     register: Register(announcement.rule),
     cart,
-    newcomer: :waiting(waiting_place(refuges, cart.position, announcement.stretch)),
+    newcomer: send_for_newcomer(refuges, cart.position),
     is_held: false,
     previous_stretch,
     lanes,
@@ -86,18 +86,19 @@ fn new_round(announcement: Announcement, previous_stretch: Stretch, cart: Cart) 
 }
 
 // A newcomer waits a fair way from the cart. It's best if that's across the courtyard, and not so
-// near a mat that the porter might knock by accident.
-fn waiting_place(refuges: [Vector], porter: Vector, stretch: Stretch) -> Vector {
-  middle = Vector { x: yard.left_edge(stretch) + yard.stretch_width / 2.0, y: yard.depth / 2.0 }
+// near a mat that the porter might knock by accident. A rehearsed rule may leave no refuge, and
+// then the newcomer climbs straight onto the cart.
+fn send_for_newcomer(refuges: [Vector], porter: Vector) -> Newcomer {
+  middle = yard.depth / 2.0
   best = refuges.min_by(place => {
-    is_across = (place.y < middle.y) != (porter.y < middle.y)
+    is_across = (place.y < middle) != (porter.y < middle)
     is_by_mats = min(place.y, yard.depth - place.y) < 2.0 * yard.mat_depth
     (place.distance_to(porter) - fetching_distance).abs()
       + (if is_across { 0.0 } else { 150.0 })
       + (if is_by_mats { 120.0 } else { 0.0 })
   })
 
-  best else middle
+  if best is some(place) { :waiting(place) } else { :aboard }
 }
 
 pub fn Round.stretch(self) -> Stretch { @traffic.announcement.stretch }
@@ -105,6 +106,7 @@ pub fn Round.phase(self) -> Phase { @traffic.announcement.timetable.phase(@clock
 pub fn Round.is_over(self) -> Bool { @clock >= @traffic.announcement.timetable.end() }
 pub fn Round.is_dazed(self) -> Bool { @clock < @dazed_until }
 pub fn Round.is_cart_clear(self) -> Bool { @lanes.is_clear(@cart.position) }
+pub fn Round.has_refuge(self) -> Bool { not @refuges.is_empty() }
 
 // The view glides along the hotel at the start of the preview, and takes the cart with it.
 pub fn Round.left_edge(self) -> F64 {
@@ -181,5 +183,5 @@ fn Round.deliver(edit self, room: Room) -> Event? {
 
 fn Round.next_newcomer(self) -> Newcomer {
   if @register.housed.size == @stretch().vacancies(@register.rule).size { return :nobody }
-  :waiting(waiting_place(@refuges, @cart.position, @stretch()))
+  send_for_newcomer(@refuges, @cart.position)
 }

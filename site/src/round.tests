@@ -101,3 +101,36 @@ test "the view takes the cart and its passenger along to the next stretch" {
   expect round.left_edge() == 400.0 and round.cart.position.x > 400.0
   expect round.newcomer == :aboard
 }
+
+// The guests sweep every place where a newcomer might wait.
+fn stampede() -> Announcement {
+  rule = Rule { steps: [:double_less_one, :add(6), :double_evens] }
+  Announcement { ..announce(:double, first_column: 10), rule }
+}
+
+test "with no refuge, each newcomer climbs straight aboard, and the clock doesn't wait" {
+  var round = Round.first(stampede())
+  expect not round.has_refuge() and round.newcomer == :aboard
+  expect play(edit round, 100) == [] and round.clock == 100
+
+  round.cart = Cart { position: yard.out_from(22, 20.0) }
+  round.clock = 11_600
+  expect play(edit round, 1000) == [:housed(22)] and round.newcomer == :aboard
+}
+
+test "nobody crosses a waiting newcomer, whatever is rehearsed" (
+  a: Step,
+  b: Step,
+  c: Step,
+  stretch: Stretch,
+) {
+  round = Round.first(Announcement { ..announce(a), rule: Rule { steps: [a, b, c] }, stretch })
+  :waiting(place) = round.newcomer else {
+    expect round.newcomer == :aboard and not round.is_held
+    return
+  }
+
+  for clock in 4000..11_000 by 20 {
+    expect round.traffic.touching(place, cart.radius, clock) is none
+  }
+}

@@ -1,6 +1,6 @@
 import test_tabs { BrowserTab, css, open_tab, wait }
 import ../playing {
-  advice, fetch_newcomer, knock_at, lead_to, position, score, stars, wait_for_timer,
+  advice, fetch_newcomer, knock_at, lead_to, position, score, stars, timer, wait_for_timer,
 }
 import ../vector { Vector }
 
@@ -95,6 +95,22 @@ test "a rehearsal plays the rule that was drafted, and sets no record" {
   tab.click("Back to the desk")
   expect vacancies(tab) == "Vacant from 1 to 30: 13, 14, 15, 16"
   expect tab.stored(:local, "best") is none
+}
+
+test "a rehearsal with no refuge starts with the newcomer aboard, and says why" {
+  tab = open_desk()
+  tab.click("Add a step")
+  tab.type("Step 1", "Double, take away 1")
+  tab.type("Step 2", "Move up")
+  tab.type("Step 2 by", "6")
+  tab.type("Step 3", "Evens double")
+  tab.type("Rooms to watch", "Rooms 21 to 50")
+  tab.click("Rehearse it")
+  wait(1500ms)
+  expect tab.count(css(".newcomer")) == 0 and tab.count(css(".passenger")) == 1
+  expect advice(tab)
+    == "This crowd leaves newcomers nowhere to wait, so they climb straight aboard."
+  expect timer(tab) == "Guests move in 9"
 }
 
 test "the mouse still leads the cart further along the hotel" {
