@@ -1,3 +1,4 @@
+import ./patient_porter { Plan }
 import ./porter
 import ./yard
 
@@ -37,6 +38,19 @@ test "a careful porter can house someone at each of the first 20 announcements, 
   }
 
   expect game.stars == 5
+}
+
+test "a patient porter loses no star in a night that goes on past the fastest pace" {
+  set_time_limit(2m)
+  var game = Game(:night(each(2, 3, 999_999_999)))
+  for number in 1..=36 {
+    plan = Plan(game.round.traffic.announcement)
+    while game.round_number() == number and game.stars == 5 {
+      _ = game.advance(porter.reaction_time, plan.steer(game.round))
+    }
+
+    expect (game.score(), game.stars) == (number, 5)
+  }
 }
 
 test "housing nobody costs a star each time, and the game stops at the last" {

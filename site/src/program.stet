@@ -3,10 +3,15 @@
 import random { Rng }
 import ./lanes { Lanes }
 import ./rule { Rule }
-import ./step { Step }
+import ./step { Room, Step }
 import ./stretch { FirstColumn, Stretch }
 import ./timetable { Timetable, shortest_preview }
 import ./traffic { Announcement, Traffic }
+import ./vector { Vector }
+import ./yard
+
+// After the last bag is in, a cart has time to go this far and knock before the doors close.
+const longest_dash = 80.0
 
 data Draft { steps: List<Step>, first_column: FirstColumn = 0 }
 
@@ -26,6 +31,8 @@ const set_pieces: List<Draft> = [
   Draft { steps: [:add(1), :double_evens], first_column: 10 },
   Draft { steps: [:reverse_blocks(12), :make_way(31, 5)], first_column: 10 },
 ]
+
+const last_resort = Draft { steps: [:double] }
 
 // A rehearsal repeats one rule of the player's own, at the pace of a real night.
 pub type Program = night(seed: Int) | rehearsal(rule: Rule, stretch: Stretch)
@@ -47,7 +54,7 @@ pub fn announcement(number: Int, seed: Int) -> Announcement {
     if is_fair(proposed) { return proposed }
   }
 
-  Draft { steps: [:double] }.scheduled(number)
+  last_resort.scheduled(number)
 }
 
 // The guests get quicker and bring more luggage as the night goes on. There's more time to read a
@@ -83,11 +90,19 @@ fn improvise(edit rng: Rng, step_count: Int) -> Draft {
 }
 
 // There have to be rooms to find and places to wait, and a crowd that's neither thin nor too fast.
+// One of those places has to be a dash from a vacancy, so that a porter can win at any pace.
 fn is_fair(announcement: Announcement) -> Bool {
   stretch = announcement.stretch
   traffic = Traffic(announcement)
-  stretch.vacancies(announcement.rule).size >= 3
-    and 24 <= traffic.journeys.size <= 56
+  vacancies = stretch.vacancies(announcement.rule)
+  is_good_crowd = 24 <= traffic.journeys.size <= 56
     and traffic.journeys.all(journey => (journey.to - journey.from).abs() <= 90)
-    and Lanes(traffic).refuges(stretch).size >= 10
+  if vacancies.size < 3 or not is_good_crowd { return false }
+
+  refuges = Lanes(traffic).refuges(stretch)
+  refuges.size >= 10 and refuges.any(place => vacancies.any(room => is_dash_away(place, room)))
+}
+
+fn is_dash_away(place: Vector, room: Room) -> Bool {
+  place.distance_to(yard.mat_middle(room)) <= longest_dash
 }

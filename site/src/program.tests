@@ -1,3 +1,7 @@
+import ./patient_porter { Plan }
+import ./porter { reaction_time }
+import ./round { Event, Round }
+
 test "every set piece leaves a room to find and a place to wait" {
   piece = announcement(each(1..=12), 0)
   expect not piece.stretch.vacancies(piece.rule).is_empty()
@@ -9,6 +13,51 @@ test "improvised announcements combine rules, and are fair" {
   made_up = announcement(number, seed)
   expect made_up.rule.steps.size == if number > 16 { 3 } else { 2 }
   expect is_fair(made_up)
+}
+
+test "the manager's last resort is fair" { expect is_fair(last_resort.scheduled(40)) }
+
+// What the porter does and suffers from here to the end of the round, apart from picking anyone up.
+fn follow(edit round: Round, plan: Plan) -> List<Event> {
+  var events = List<Event>()
+  while not round.is_over() {
+    steering = plan.steer(round)
+    for _ in 0..reaction_time / 10 { events.append(round.advance(10, steering)) }
+  }
+
+  events.filter(event => event is not :began(_) | :boarded)
+}
+
+// The guests get no faster after the 31st announcement.
+type Ordinal = Int where 1 <= it <= 40
+
+test "any announcement of any night can be won, from a corner of any stretch" (
+  seed: u32,
+  from_last: Ordinal,
+  previous: Stretch,
+  is_left: Bool,
+  is_top: Bool,
+) {
+  // Generated numbers tend to be small, and it's the late announcements that are hard.
+  made = announcement(41 - from_last, seed)
+  corner = Vector { x: if is_left { -1.0 } else { 1.0 }, y: if is_top { -1.0 } else { 1.0 } }
+  var before = Round.first(schedule(Rule { steps: [:add(1)] }, previous, 1))
+  for _ in 0..500 { _ = before.advance(10, :push(corner)) }
+
+  var round = before.next(made)
+  plan = Plan(made)
+  expect follow(edit round, plan) == [:housed(plan.room)]
+}
+
+test "every dash that counts as fair is made in time, at the fastest pace" {
+  // Room 29 is vacant, and nobody crosses the ground before it.
+  quiet = schedule(Rule { steps: [:make_way(29, 1)] }, Stretch {}, 40)
+  refuges = Lanes(Traffic(quiet)).refuges(quiet.stretch).filter(place => is_dash_away(place, 29))
+  expect refuges.any(place => place.distance_to(yard.mat_middle(29)) > longest_dash - 10.0)
+  for refuge in refuges {
+    var round = Round.first(quiet)
+    expect follow(edit round, Plan { refuge, room: 29 }) == [:housed(29)]
+  }
 }
 
 test "each night improvises differently" {

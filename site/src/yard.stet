@@ -23,6 +23,8 @@ pub fn out_from(room: Room, distance: F64) -> Vector {
   door(room) + Vector { y: if is_odd(room) { distance } else { -distance } }
 }
 
+pub fn mat_middle(room: Room) -> Vector { out_from(room, mat_depth / 2.0) }
+
 pub fn left_edge(stretch: Stretch) -> F64 { F64(stretch.first_column) * room_width }
 
 // The room whose doormat is under `point`.

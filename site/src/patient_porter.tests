@@ -1,0 +1,26 @@
+// A porter for tests who never dodges. It fetches the newcomer during the preview, waits at a refuge
+// until the courtyard is empty, and then dashes to a vacant room.
+import ./cart { Steering }
+import ./lanes { Lanes }
+import ./round { Round }
+import ./step { Room }
+import ./traffic { Announcement, Traffic }
+import ./vector { Vector }
+import ./yard
+
+pub data Plan { refuge: Vector, room: Room }
+
+// The plan with the shortest dash.
+pub fn Plan.new(announcement: Announcement) -> Plan {
+  vacancies = announcement.stretch.vacancies(announcement.rule)
+  refuges = Lanes(Traffic(announcement)).refuges(announcement.stretch)
+  plans = refuges.flat_map(refuge => vacancies.map(room => Plan { refuge, room }))
+  best = plans.min_by(plan => plan.refuge.distance_to(yard.mat_middle(plan.room)))
+  best else panic("there's no refuge, or no vacancy")
+}
+
+pub fn Plan.steer(self, round: Round) -> Steering {
+  if round.phase() == :preview and round.newcomer is :waiting(place) { return :toward(place) }
+  is_everyone_in = round.phase() != :preview and round.traffic.travelers(round.clock).is_empty()
+  :toward(if is_everyone_in { yard.mat_middle(@room) } else { @refuge })
+}
