@@ -43,6 +43,11 @@ pub fn Stretch.journeys(self, rule: Rule) -> List<Journey> {
     }
   }
 
+  // No guest is listed twice.
+  claim every later in 0..result.size {
+    every earlier in 0..later { result[earlier].from != result[later].from }
+  }
+
   // A journey that's seen has at least one end before the far edge, so this search is finite.
   var journeys = List<Journey>()
   for room in 1..=@last_in_sight() {
@@ -53,6 +58,11 @@ pub fn Stretch.journeys(self, rule: Rule) -> List<Journey> {
           and (other.number < room or (other.number > @last_in_sight() and reached < room)) {
         any journey in journeys { journey.from == other.number }
       }
+    }
+
+    invariant every journey in journeys {
+      journey.to == after_steps(rule.steps, journey.from)
+        and if journey.from > @last_in_sight() { journey.to < room } else { journey.from < room }
     }
 
     to = rule.destination(room)

@@ -32,6 +32,12 @@ pub fn Timetable.closing(self) -> Int { @departure(@bags) + @flight + last_call 
 pub fn Timetable.end(self) -> Int { @closing() + curtain_call }
 
 pub fn Timetable.phase(self, clock: Int) -> Phase {
+  claim (result == :preview) == (clock <= @preview)
+
+  // The doors open once the last bag is out, and stay open for a while after it's in.
+  claim if result == :open { clock > @departure(@bags) }
+  claim if 0 <= clock - @departure(@bags) - @flight < last_call { result == :open }
+
   if clock <= @preview { return :preview }
   if clock < @opening() { return :leaving }
   if clock < @closing() { :open } else { :closed }
@@ -41,6 +47,14 @@ pub fn Timetable.phase(self, clock: Int) -> Phase {
 pub fn Timetable.progress(self, place: BagCount, clock: Int) -> F64? {
   claim if clock <= shortest_preview or @phase(clock) is :preview | :closed { result is none }
 
+  // A guest is out from the end of the preview until they arrive, and goes at a steady rate.
+  claim if place == 0 { (result is not none) == (@preview < clock < @arrival()) }
+  claim if place == 0 and result is some(share) { share == F64(clock - @preview) / F64(@flight) }
+
+  // Nobody strays beyond the ends of their arc.
+  claim if result is some(share) { 0.0 <= share <= 1.0 }
+
+  if place > @bags { return none }
   elapsed = clock - @departure(place)
-  if place <= @bags and 0 < elapsed < @flight { F64(elapsed) / F64(@flight) } else { none }
+  if 0 < elapsed < @flight { F64(elapsed) / F64(@flight) } else { none }
 }

@@ -20,6 +20,10 @@ pub fn Traveler.radius(self) -> F64 {
   if @place == 0 { guest_radius } else { bag_radius }
 }
 
+fn Traveler.touches(self, center: Vector, radius: F64) -> Bool {
+  @position().distance_to(center) < radius + @radius()
+}
+
 // The preview draws `journeys`, which are always those of the rule that was announced.
 pub type Traffic { pub readonly announcement: Announcement, pub readonly journeys: List<Journey> }
   claim @journeys == @announcement.stretch.journeys(@announcement.rule)
@@ -38,9 +42,28 @@ pub fn Traffic.travelers(self, clock: Int) -> List<Traveler> {
 
   claim every traveler in result { @journeys.has(traveler.journey) }
 
+  // Everyone on a listed journey does set off, and is where the timetable says and nowhere else.
+  claim every place: BagCount {
+    if @announcement.timetable.progress(place, clock) is some(progress) {
+      every journey in @journeys { result.has(Traveler { journey, place, progress }) }
+    }
+  }
+
+  claim every traveler in result {
+    @announcement.timetable.progress(traveler.place, clock) == traveler.progress
+  }
+
   timetable = @announcement.timetable
   var travelers = List<Traveler>()
   for place in reverse 0..=timetable.bags {
+    invariant every later: BagCount {
+      if later > place and timetable.progress(later, clock) is some(share) {
+        every journey in @journeys {
+          travelers.has(Traveler { journey, place: later, progress: share })
+        }
+      }
+    }
+
     progress = timetable.progress(place, clock) else continue
     for journey in @journeys { travelers.push(Traveler { journey, place, progress }) }
   }
@@ -50,5 +73,10 @@ pub fn Traffic.travelers(self, clock: Int) -> List<Traveler> {
 
 // Someone who is touching the circle at `center`.
 pub fn Traffic.touching(self, center: Vector, radius: F64, clock: Int) -> Traveler? {
-  @travelers(clock).last_where(it => it.position().distance_to(center) < radius + it.radius())
+  claim if result is some(met) { @travelers(clock).has(met) and met.touches(center, radius) }
+  claim if result is none {
+    every traveler in @travelers(clock) { not traveler.touches(center, radius) }
+  }
+
+  @travelers(clock).last_where(it => it.touches(center, radius))
 }
