@@ -1,7 +1,8 @@
 // Who is in each room at each moment of an announcement.
 import ./rule { after_steps, nobody_comes_to }
 import ./step { Room }
-import ./traffic { Announcement }
+import ./stretch { Journey }
+import ./traffic { Announcement, Traffic, Traveler }
 
 pub type Occupant = guest(from: Room) | newcomer | coach_party | nobody
 
@@ -17,6 +18,19 @@ pub fn occupant(announcement: Announcement, clock: Int, housed: [Room], room: Ro
 
   claim if result is :newcomer | :coach_party { nobody_comes_to(announcement.rule, room) }
 
+  // A room that's taken is empty just while its guest is on the way.
+  claim every from: Room {
+    if phase != :preview and after_steps(announcement.rule.steps, from) == room {
+      is_on_the_way = from != room and clock < announcement.timetable.arrival()
+      if is_on_the_way { result == :nobody } else { result == :guest(from) }
+    }
+  }
+
+  // A newcomer shows exactly where one was housed, and the coach party takes only what's left.
+  spec is_vacated = phase != :preview and nobody_comes_to(announcement.rule, room)
+  claim (result == :newcomer) == (is_vacated and housed.has(room))
+  claim (result == :coach_party) == (is_vacated and not housed.has(room) and phase == :closed)
+
   timetable = announcement.timetable
   if timetable.phase(clock) == :preview { return :guest(room) }
   if announcement.rule.origin(room) is some(from) {
@@ -25,4 +39,16 @@ pub fn occupant(announcement: Announcement, clock: Int, housed: [Room], room: Ro
 
   if housed.has(room) { return :newcomer }
   if timetable.phase(clock) == :closed { :coach_party } else { :nobody }
+}
+
+// No guest vanishes or is seen twice. Once the preview is over, each is either in the courtyard or
+// in their new room.
+pub proof fn guest_is_in_one_place(traffic: Traffic, journey: Journey, clock: Int, housed: [Room]) {
+  require traffic.journeys.has(journey), traffic.announcement.timetable.phase(clock) != :preview
+  claim (occupant(traffic.announcement, clock, housed, journey.to) == :guest(journey.from))
+    != (any out in traffic.travelers(clock) { out.journey == journey and out.place == 0 })
+
+  if traffic.announcement.timetable.progress(0, clock) is some(progress) {
+    prove traffic.travelers(clock).has(Traveler { journey, place: 0, progress })
+  }
 }

@@ -1,5 +1,5 @@
-// A porter for tests who never dodges. It fetches the newcomer during the preview, waits at a refuge
-// until the courtyard is empty, and then dashes to a vacant room.
+// A porter for tests who never dodges. It fetches the newcomer during the preview, waits at a
+// refuge until the courtyard is empty, and then dashes to a vacant room.
 import ./cart { Steering }
 import ./lanes { Lanes }
 import ./round { Round }
