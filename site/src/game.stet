@@ -2,15 +2,12 @@
 import ./cart { Steering }
 import ./program { Program }
 import ./register { Register }
-import ./round { Event, Round }
+import ./round { Event, Round, longest_moment }
 
 pub const most_stars = 5
 
 // Housing this many newcomers during one announcement wins back a star.
 pub const good_review = 3
-
-// Milliseconds are played in pieces no longer than this, so a slow screen misses no collision.
-const longest_moment = 10
 
 pub type Stars = Int where 0 <= it <= most_stars
 

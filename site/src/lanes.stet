@@ -32,6 +32,8 @@ fn passes_within(outline: [Vector], point: Vector, distance: F64) -> Bool {
 
 // Places that nobody will cross, where a newcomer can wait without blocking a door.
 pub fn Lanes.refuges(self, stretch: Stretch) -> List<Vector> {
+  claim every place in result { yard.mat_at(place) is none and @is_clear(place, spare: 3.0) }
+
   // The pockets between doors are narrow, so this looks more closely along the walls than across.
   spacing = 10.0
   var found = List<Vector>()

@@ -2,6 +2,7 @@
 import ./cart { Cart, Steering }
 import ./lanes { Lanes }
 import ./register { Register }
+import ./rule { after_steps, nobody_comes_to }
 import ./step { Room }
 import ./stretch { Journey, Stretch }
 import ./timetable { Phase }
@@ -13,6 +14,9 @@ import ./yard
 pub const knock_time = 350
 const daze_time = 2000
 const glide_time = 1200
+
+// Time is played in pieces no longer than this, so a slow screen misses no collision.
+pub const longest_moment = 10
 
 // A cart that crosses a mat faster than this is only passing.
 const knocking_speed = 140.0
@@ -48,6 +52,15 @@ pub type Round {
 }
   // Newcomers are housed by the same rule that moves the guests.
   claim @register.rule == @traffic.announcement.rule
+  // The green ring and the refuges come from this round's paths.
+  claim identical(@lanes, Lanes(@traffic))
+  claim identical(@refuges, @lanes.refuges(@traffic.announcement.stretch))
+  // A newcomer waits only at a refuge, and the clock waits only for a newcomer.
+  claim if @newcomer is :waiting(place) {
+    any refuge in @refuges { identical(refuge, place) }
+  }
+  claim @clock >= 0 and if @is_held { @clock == 0 and @newcomer is :waiting(_) }
+  claim if @knock is not none { @newcomer is :aboard }
 
 pub fn Round.first(announcement: Announcement) -> Round {
   claim result.clock == 0 and result.register.housed.is_empty()
@@ -115,12 +128,90 @@ pub fn Round.left_edge(self) -> F64 {
   from + (to - from) * share * share * (3.0 - 2.0 * share)
 }
 
+// These compare the round before a moment with the round after it.
+spec fn is_boarding(before: Round, after: Round) -> Bool {
+  before.newcomer is :waiting(place)
+    and not (place.distance_to(after.cart.position) > boarding_distance)
+}
+
+spec fn is_knocking(before: Round, after: Round, room: Room) -> Bool {
+  (before.newcomer is :aboard or is_boarding(before, after))
+    and after.phase() == :open
+    and yard.mat_at(after.cart.position) == room
+    and not (after.cart.velocity.length() > knocking_speed)
+    and not (before.refused.has(room) or before.register.housed.has(room))
+}
+
+spec fn is_answered(before: Round, after: Round, time: Int, room: Room) -> Bool {
+  is_knocking(before, after, room) and time_knocked(before, room) + time >= knock_time
+}
+
+spec fn time_knocked(round: Round, room: Room) -> Int {
+  if round.knock is some(knock) and knock.room == room { knock.time } else { 0 }
+}
+
 // Plays a moment of the round, which has to be too short for anyone to pass through the cart.
 pub fn Round.advance(edit self, time: Int, steering: Steering) -> List<Event> {
+  proved require 1 <= time <= longest_moment
+
   // What was previewed is what's played, and no part of the preview is skipped.
   claim identical(@traffic, old @traffic)
-  claim @clock == old @clock or @clock == old @clock + time
+  claim @clock == old @clock + if old @is_held { 0 } else { time }
+  claim @is_held == (old @is_held and not result.has(:boarded))
+
+  // Nobody is housed or turned away from an empty cart, at a shut door, or at another room's mat.
+  claim every event in result {
+    if event is :housed(room) | :refused(room, _) {
+      old @newcomer is :aboard and @phase() == :open and yard.mat_at(@cart.position) == room
+    }
+  }
+
+  // A knock adds up while the porter stays, and starts again if they leave.
+  claim every room: Room {
+    waited = time_knocked(old self, room) + time
+    goes_on = is_knocking(old self, self, room) and waited < knock_time
+    time_knocked(self, room) == if goes_on { waited } else { 0 }
+  }
+
+  // A door that answers takes the newcomer if its room is vacant, and otherwise says who's coming.
+  claim every room: Room {
+    is_vacant = nobody_comes_to(@register.rule, room)
+    result.has(:housed(room)) == (is_answered(old self, self, time, room) and is_vacant)
+  }
+
+  claim every room: Room {
+    every from: Room {
+      is_coming = after_steps(@register.rule.steps, from) == room
+      result.has(:refused(room, from)) == (is_answered(old self, self, time, room) and is_coming)
+    }
+  }
+
+  // The register gains just the room that's reported, and the newcomer leaves the cart only for it.
+  claim every room: Room {
+    if result.has(:housed(room)) { @register.housed == old @register.housed + [room] }
+  }
+
+  claim if result.any(it => it is :housed(_)) {
+    @newcomer is not :aboard or not @has_refuge()
+  } else {
+    @register.housed == old @register.housed
+      and (@newcomer is :aboard) == (old @newcomer is :aboard or result.has(:boarded))
+  }
+
   claim @register.housed.size == old @register.housed.size + result.count(it => it is :housed(_))
+
+  // A newcomer who's waiting boards once the cart comes near.
+  claim result.has(:boarded) == is_boarding(old self, self)
+
+  // Anyone who touches the cart bumps it, unless it's still dazed.
+  claim result.any(it => it is :bumped(_))
+    == (@clock >= old @dazed_until
+      and @traffic.touching(@cart.position, cart.radius, @clock) is not none)
+
+  // That's only ever after the preview, and by someone whose path it showed.
+  claim every event in result {
+    if event is :bumped(journey) { @traffic.journeys.has(journey) and @phase() != :preview }
+  }
 
   var events = List<Event>()
   phase = @phase()
@@ -168,6 +259,8 @@ fn Round.door_to_try(self) -> Room? {
 }
 
 fn Round.deliver(edit self, room: Room) -> Event? {
+  proved require @newcomer is :aboard, @knock is none
+
   match @register.check_in(room) {
     :welcome => {
       @newcomer = @next_newcomer()
