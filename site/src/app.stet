@@ -2,11 +2,17 @@
 import widgets/tooltips
 import ./commands
 import ./controls
+import ./game { Game }
+import ./round { Round }
 import ./session
 import ./views/desk { Desk }
 import ./views/help { Help }
 import ./views/lobby { Lobby }
 import ./views/play { Play }
+
+// No frame, however late, plays more than a tenth of a second, so a stall can't swallow a preview.
+claim before Game.advance(_, time, _) { time <= 100 }
+claim never uses Round.advance except [Game.advance]
 
 view Page() {
   <main

@@ -3,6 +3,7 @@ import ./cart { Steering }
 import ./program { Program }
 import ./register { Register }
 import ./round { Event, Round, longest_moment }
+import ./timetable { shortest_preview }
 
 pub const most_stars = 5
 
@@ -19,9 +20,12 @@ pub type Game {
   earlier: List<Register> = [],
   pub readonly program: Program,
 }
+  // The round that's played is the one that the program has for this point in the night.
+  claim @round.traffic.announcement == @program.announcement(@earlier.size + 1)
 
 pub fn Game.new(take chosen: Program) -> Game {
-  claim total_housed(result) == 0
+  claim total_housed(result) == 0 and result.program == chosen
+  claim result.stars == most_stars and result.earlier.is_empty() and result.round.clock == 0
 
   Game { round: Round.first(chosen.announcement(1)), program: chosen }
 }
@@ -48,12 +52,59 @@ spec fn total_housed(game: Game) -> Int {
 
 spec fn housings(news: [News]) -> Int { news.count(it => it is :event(:housed(_))) }
 
+spec fn stars_won(news: [News]) -> Int {
+  news.count(it => it is :star_regained)
+    - news.count(it => it is :event(:bumped(_) | :refused(_, _)) | :nobody_housed)
+}
+
+// Getting from `before` to `after` in `time` cuts nothing short. A new round starts from 0, and
+// only when the last has run its course. Any round in between has had a preview at the least.
+spec fn skips_nothing(before: Game, after: Game, time: Int) -> Bool {
+  rounds_begun = after.earlier.size - before.earlier.size
+  if rounds_begun == 0 {
+    return identical(after.round.traffic, before.round.traffic)
+      and 0 <= after.round.clock - before.round.clock <= time
+  }
+
+  rest_of_round = before.round.traffic.announcement.timetable.end() - before.round.clock
+  rounds_begun > 0
+    and max(rest_of_round, 0) + (rounds_begun - 1) * shortest_preview + after.round.clock <= time
+}
+
+// A clock that's running gets all of `time`.
+spec fn keeps_up(before: Game, after: Game, time: Int) -> Bool {
+  before.round.is_held
+    or after.earlier.size > before.earlier.size
+    or (not after.round.is_held and after.round.clock == before.round.clock + time)
+}
+
 pub fn Game.advance(edit self, time: Int, steering: Steering) -> List<News> {
   claim total_housed(self) == total_housed(old self) + housings(result)
+  claim @stars == max(old @stars + stars_won(result), 0)
+  claim if old @is_over() { identical(self, old self) and result.is_empty() }
+
+  // The night keeps to its program and its clock, and each new round is announced when it's due.
+  claim @program == old @program
+  claim skips_nothing(old self, self, max(time, 0))
+  claim @is_over() or keeps_up(old self, self, max(time, 0))
+  claim @earlier.size == old @earlier.size + result.count(it => it is :announced)
+  claim if @round.is_over() { old @round.is_over() }
+
+  // However the frames fall, one that brings a new announcement shows it before anyone has moved.
+  claim if time <= shortest_preview and @round_number() != old @round_number() {
+    @round.phase() == :preview
+  }
 
   var news = List<News>(), left = time
   while left > 0 and not @is_over() {
     invariant total_housed(self) == total_housed(old self) + housings(news)
+    invariant @stars == max(old @stars + stars_won(news), 0)
+    invariant min(time, 0) <= left <= time
+    invariant skips_nothing(old self, self, time - left)
+    invariant keeps_up(old self, self, time - left)
+    invariant @earlier.size == old @earlier.size + news.count(it => it is :announced)
+    invariant if @round.is_over() { old @round.is_over() }
+    invariant if old @is_over() { identical(self, old self) and news.is_empty() }
 
     moment = min(left, longest_moment)
     left -= moment
@@ -71,9 +122,13 @@ pub fn Game.advance(edit self, time: Int, steering: Steering) -> List<News> {
 fn Game.review_all(edit self, events: [Event]) -> List<News> {
   claim identical(self, Game { ..old self, stars: @stars })
   claim housings(result) == events.count(it => it is :housed(_))
+  claim result.count(it => it is :announced) == 0
+  claim @stars == max(old @stars + stars_won(result), 0)
 
   var news = List<News>()
   for event in events {
+    invariant @stars == max(old @stars + stars_won(news), 0)
+
     news.push(:event(event))
     if @review(event) is some(verdict) { news.push(verdict) }
   }
@@ -105,7 +160,9 @@ fn Game.lose_star(edit self) { @stars = max(@stars - 1, 0) }
 
 fn Game.begin_next_round(edit self) {
   claim total_housed(self) == total_housed(old self)
+  claim @earlier.size == old @earlier.size + 1
 
+  announcement = @program.announcement(@round_number() + 1)
   @earlier.push(@round.register)
-  @round = @round.next(@program.announcement(@round_number()))
+  @round = @round.next(announcement)
 }

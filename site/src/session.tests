@@ -24,6 +24,14 @@ test "the first announcement is shown with its paths, and waits for the porter" 
   expect timer(tab) == "Everybody change rooms!" and tab.count(css(".guest")) == 32
 }
 
+test "frames that stall slow the preview down, and don't skip it" {
+  tab = begin_playing()
+  fetch_newcomer(tab)
+  tab.set_frame_rate(1)
+  wait(25s)
+  expect timer(tab) == "Guests move in 5" and tab.count(css(".guest")) == 0
+}
+
 test "housing a newcomer scores, and the score carries on to the next announcement" {
   set_time_limit(2m)
   tab = ready_to_knock()
