@@ -18,9 +18,12 @@ pub fn position(tab: BrowserTab, selector: Str) -> Vector {
   Vector { x, y }
 }
 
-// Points at a place in the first stretch of the courtyard.
+// How far along the courtyard the picture begins.
+pub fn left_edge(tab: BrowserTab) -> F64 { -position(tab, ".courtyard > g > g").x }
+
+// Points at a place in the courtyard.
 pub fn lead_to(tab: BrowserTab, place: Vector) {
-  tab.point_at(css(".courtyard"), place.x + 40.0, place.y + 96.0)
+  tab.point_at(css(".courtyard"), place.x - left_edge(tab) + 40.0, place.y + 96.0)
 }
 
 pub fn fetch_newcomer(tab: BrowserTab) {

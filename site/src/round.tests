@@ -134,3 +134,12 @@ test "nobody crosses a waiting newcomer, whatever is rehearsed" (
     expect round.traffic.touching(place, cart.radius, clock) is none
   }
 }
+
+test "a glide in either direction is over, with the cart in sight, early in the preview" {
+  (from, to) = (each(0, 5, 10, 15), each(0, 5, 10, 15))
+  var round =
+    Round.first(announce(:double, first_column: from)).next(announce(:double, first_column: to))
+  _ = play(edit round, 1200)
+  expect round.left_edge() == F64(to * 80)
+  expect 13.0 <= round.cart.position.x - round.left_edge() <= 1187.0
+}

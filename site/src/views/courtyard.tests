@@ -1,0 +1,141 @@
+// These read back the picture further along the hotel. Each rule is worked out here by hand.
+import test_tabs { BrowserTab, css, open_tab, wait }
+import ../patient_porter { Plan }
+import ../playing {
+  begin_playing, fetch_newcomer, lead_to, left_edge, position, score, stars, wait_for_timer,
+}
+import ../program
+import ../vector { Vector }
+
+with test_tabs
+
+// The point that's `depth` inside a room's door.
+fn inside(room: Int, depth: F64) -> Vector {
+  Vector { x: F64((room - 1) / 2 * 80 + 40), y: if room % 2 == 1 { -depth } else { 448.0 + depth } }
+}
+
+// The four points of a guest's path, which is drawn as "M x y C x y x y x y".
+fn path_of(tab: BrowserTab, from: Int) -> List<Vector> {
+  curve = tab.attribute(css("#path-{from} .line"), "d") else panic("room {from} has no path")
+  numbers = curve.split(' ').list().filter_map(word => word.to_float())
+  List.filled_by(4, i => Vector { x: numbers[2 * i], y: numbers[2 * i + 1] })
+}
+
+// De Casteljau's construction.
+fn along(points: [Vector], share: F64) -> Vector {
+  if points.size == 1 { return points[0] }
+  along(
+    List.filled_by(points.size - 1, i => points[i] + (points[i + 1] - points[i]) * share),
+    share,
+  )
+}
+
+// The guests who leave, enter or pass the 30 rooms from `first` on, or the two at either edge.
+fn movers(first: Int, rule: fn(Int) -> Int) -> List<Int> {
+  List.filled_by(300, i => i + 1).filter(from => {
+    to = rule(from)
+    to != from and max(from, to) >= first - 2 and min(from, to) <= first + 31
+  })
+}
+
+fn expect_preview(tab: BrowserTab, first: Int, rule: fn(Int) -> Int) {
+  expect left_edge(tab) == F64((first - 1) * 40)
+  expect tab.texts(css(".room.lit .room-number")) == List.filled_by(34, i => "{first - 2 + i}")
+  for room in first - 2..first + 32 { expect position(tab, "#room-{room}") == inside(room, 0.0) }
+
+  guests = movers(first, rule)
+  expect tab.count(css(".path")) == guests.size and tab.count(css(".arrow")) == guests.size
+  expect tab.count(css(".guest")) == 0
+  for from in guests {
+    path = path_of(tab, from)
+    expect (from, path[0], path[3]) == (from, inside(from, 34.0), inside(rule(from), 34.0))
+  }
+}
+
+test "the desk previews every path on each further stretch" {
+  first = each(11, 21, 31)
+  tab = open_tab("/")
+  tab.click("Be the manager")
+  tab.type("Step 1", "Multiples of 4 halve")
+  tab.type("Step 2", "Move up")
+  tab.type("Rooms to watch", "Rooms {first} to {first + 29}")
+  expect_preview(tab, first, n => 3 + if n % 4 == 0 { n / 2 } else { 2 * n + 1 })
+
+  // Now some guests only pass by, with both of their rooms out of sight.
+  tab.type("Step 1", "Triple")
+  tab.type("Step 2", "Triple")
+  expect_preview(tab, first, n => 9 * n)
+}
+
+// Fetches the newcomer for one of the set announcements, and waits until the guests are well out.
+fn take_refuge(tab: BrowserTab, number: Int) -> Plan {
+  plan = Plan(program.announcement(number, 0))
+  fetch_newcomer(tab)
+  lead_to(tab, plan.refuge)
+  wait(7s)
+  wait_for_timer(tab, "Doors close in 6")
+  plan
+}
+
+// Houses the newcomer, and returns when the doors have just closed.
+fn dash(tab: BrowserTab, plan: Plan) {
+  wait(4s)
+  wait_for_timer(tab, "Doors close in 1")
+  lead_to(tab, yard.mat_middle(plan.room))
+  wait_for_timer(tab, "Doors closed")
+}
+
+// Every guest is the same share of the way along the path that was previewed for them.
+fn expect_on_paths(tab: BrowserTab, guests: [Int], paths: [List<Vector>]) {
+  places = guests.map(from => position(tab, "#guest-{from}"))
+  shares = List.filled_by(2000, i => F64(i) / 2000.0)
+  share = shares.min_by(it => along(paths[0], it).distance_to(places[0])) else panic("no shares")
+  expect 0.3 < share < 0.8 and tab.count(css(".guest")) == guests.size
+  for i, place in places { expect along(paths[i], share).distance_to(place) < 2.0 }
+}
+
+// Plays an announcement to which the view glides, from just after the last one's doors closed.
+fn expect_glide(tab: BrowserTab, number: Int, first: Int, rule: fn(Int) -> Int) {
+  wait(2800ms)
+  expect F64((first - 11) * 40) < left_edge(tab) < F64((first - 1) * 40)
+  wait(1s)
+  expect_preview(tab, first, rule)
+
+  // The stretch is in the middle of the screen, with half a room to spare at each end.
+  picture = tab.bounding_box(css(".courtyard"))
+  for (room, middle) in [(first, 80.0), (first + 29, 1200.0)] {
+    mat = tab.bounding_box(css("#room-{room} .mat"))
+    expect ((mat.x + mat.width / 2.0 - picture.x) * 1280.0 / picture.width).is_near(middle, 2.0)
+  }
+
+  guests = movers(first, rule)
+  paths = guests.map(from => path_of(tab, from))
+  plan = take_refuge(tab, number)
+  expect_on_paths(tab, guests, paths)
+
+  dash(tab, plan)
+  taken = List.filled_by(300, i => rule(i + 1))
+  spare = List.filled_by(34, i => first - 2 + i).filter(it => it != plan.room and not taken.has(it))
+  expect not taken.has(plan.room) and tab.texts(css(".housed .room-number")) == ["{plan.room}"]
+  expect tab.texts(css(".coach-party .room-number")) == spare.map(room => "{room}")
+  expect tab.count(css(".room.lit")) == 34
+}
+
+test "after the view has glided, the paths, the guests and the vacancies follow the new rule" {
+  set_time_limit(5m)
+  tab = begin_playing()
+  for number in 1..=11 {
+    match number {
+      9 => expect_glide(tab, number, 11, n => 2 * n - 1)
+      11 => expect_glide(tab, number, 21, n => if n % 2 == 1 { 2 * (n + 1) } else { n + 1 })
+      else => {
+        wait(2400ms)
+        dash(tab, take_refuge(tab, number))
+      }
+    }
+
+    expect (score(tab), stars(tab)) == ("{number}", "5 of 5 stars")
+  }
+
+  expect tab.texts(css(".steps b")) == ["Move up 1 room", "then evens double, odds stay"]
+}
