@@ -38,6 +38,8 @@ const last_resort = Draft { steps: [:double] }
 pub type Program = night(seed: Int) | rehearsal(rule: Rule, stretch: Stretch)
 
 pub fn Program.announcement(self, number: Int) -> Announcement {
+  claim if self is :rehearsal(rule, stretch) { result.rule == rule and result.stretch == stretch }
+
   match self {
     :night(seed) => announcement(number, seed)
     :rehearsal(rule, stretch) => schedule(rule, stretch, number)

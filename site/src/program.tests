@@ -15,6 +15,13 @@ test "improvised announcements combine rules, and are fair" {
   expect is_fair(made_up)
 }
 
+test "a rule isn't fair if every refuge is far from the vacancies" {
+  far = Draft { steps: [:triple, :reverse_blocks(3), :make_way(19, 7)], first_column: 5 }.scheduled(
+    40
+  )
+  expect Lanes(Traffic(far)).refuges(far.stretch).size >= 10 and not is_fair(far)
+}
+
 test "the manager's last resort is fair" { expect is_fair(last_resort.scheduled(40)) }
 
 // What the porter does and suffers from here to the end of the round, apart from picking anyone up.

@@ -94,6 +94,15 @@ test "a guest and the bag behind them bump a cart in their doorway just once" {
   expect bumps == [:bumped(Journey { from: 7, to: 14 })]
 }
 
+test "a bump dazes the cart for two seconds" {
+  var round = at_door(:double, 7, 4000)
+  while play(edit round, 10).all(event => event is not :bumped(_)) { expect round.clock < 5000 }
+  _ = play(edit round, 1990)
+  expect round.is_dazed()
+  _ = play(edit round, 10)
+  expect not round.is_dazed()
+}
+
 test "the view takes the cart and its passenger along to the next stretch" {
   var round = at_door(:double, 1, 14_000).next(announce(:double, first_column: 5))
   expect round.left_edge() == 0.0

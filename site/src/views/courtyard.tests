@@ -67,6 +67,34 @@ test "the desk previews every path on each further stretch" {
   expect_preview(tab, first, n => 9 * n)
 }
 
+test "a mat is drawn where a cart has to stop" {
+  tab = open_tab("/")
+  mat = css("#room-8 .mat")
+  expect ["x", "width", "height"].map(name => tab.attribute(mat, name) else "")
+    == ["-24", "48", "44"]
+  expect tab.attribute(css("#room-7 > g:first-child"), "transform") == "scale(1 1)"
+  expect tab.attribute(css("#room-8 > g:first-child"), "transform") == "scale(1 -1)"
+}
+
+test "the bags follow their guest along the same path" {
+  tab = open_tab("/")
+  tab.set_frame_rate(50)
+  tab.click("Be the manager")
+  tab.click("Remove step 2")
+  tab.type("Step 1", "Make way")
+  tab.type("Step 1 from", "32")
+  path = path_of(tab, 32)
+
+  // The only guest in sight is now halfway, and each bag is a fourteenth of the way behind the
+  // last.
+  wait(6140ms)
+  expect tab.count(css(".bag")) == 5
+  for place in 1..=5 {
+    bag = position(tab, ".bag:nth-last-child({place + 1})")
+    expect bag.distance_to(along(path, 0.5 - F64(place) / 14.0)) < 2.0
+  }
+}
+
 // Fetches the newcomer for one of the set announcements, and waits until the guests are well out.
 fn take_refuge(tab: BrowserTab, number: Int) -> Plan {
   plan = Plan(program.announcement(number, 0))
