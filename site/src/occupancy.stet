@@ -2,7 +2,7 @@
 import ./rule { after_steps, nobody_comes_to }
 import ./step { Room }
 import ./stretch { Journey }
-import ./traffic { Announcement, Traffic, Traveler }
+import ./traffic { Announcement, Traffic }
 
 pub type Occupant = guest(from: Room) | newcomer | coach_party | nobody
 
@@ -47,8 +47,4 @@ pub proof fn guest_is_in_one_place(traffic: Traffic, journey: Journey, clock: In
   require traffic.journeys.has(journey), traffic.announcement.timetable.phase(clock) != :preview
   claim (occupant(traffic.announcement, clock, housed, journey.to) == :guest(journey.from))
     != (any out in traffic.travelers(clock) { out.journey == journey and out.place == 0 })
-
-  if traffic.announcement.timetable.progress(0, clock) is some(progress) {
-    prove traffic.travelers(clock).has(Traveler { journey, place: 0, progress })
-  }
 }
