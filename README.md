@@ -37,18 +37,28 @@ nowhere safe to wait, each one climbs straight onto the cart, and the countdown 
 | Rule | Proved | Only tested |
 |-|-|-|
 | No announcement sends two guests to the same room. | For any list of steps, and room numbers of any size. | That the manager's words describe the arithmetic. |
-| A room is vacant exactly when no room maps to it, including rooms off the screen. | A room is called vacant exactly when no guest, however far away, is sent to it. Checking in succeeds exactly when the room is vacant and has no newcomer yet. | That the mat under the cart is the room that's asked for, and that the page shows the answer. |
-| Every guest's path follows the rule, and is previewed before the move. | The list of journeys has every guest who leaves, enters or passes the rooms in sight, each with the rule's destination. It doesn't change during a round. Nobody travels in a round's first four seconds, or on a journey that isn't listed. | That each listed journey is drawn, from the right door to the right door, and that its guest does set off and keeps to that curve. |
+| A room is vacant exactly when no room maps to it, including rooms off the screen. | A room is called vacant exactly when no guest, however far away, is sent to it. A room that's taken is empty just while its guest is on the way. A vacant one has a newcomer exactly when one was housed there, and otherwise nobody until the coach party comes. | That the page shows these answers. |
+| Every guest's path follows the rule. | The list of journeys has every guest who leaves, enters or passes the round's rooms, once each, with the rule's destination. They all set off when the preview ends, and from then on each is either in the courtyard or in their new room, never both. Nobody else travels. | That each journey is drawn from the right door to the right door, and that its guest and bags keep to that curve. Paths are read back on all four stretches, and after the view has glided. |
+| Every path is previewed before the move. | The list doesn't change during a round, and nobody travels or bumps the cart in its preview, which is at least four seconds. A round starts from 0, and only once the last is over. Its clock never runs ahead of the time played, and the page plays at most a tenth of a second at once. | That the time played is the browser's. The lobby and the desk, which have no porter, show just the last 2.5 seconds of a preview. |
+| A newcomer is delivered to a vacant room. | A door answers only a porter who has a newcomer aboard, on that room's mat, while the doors are open. A full knock at a door that hasn't answered yet houses the newcomer if the room is vacant, and otherwise names the guest who's coming. No newcomer shares a room. | Finding which mat is under the cart, and the exact times at which the doors open and close. |
+| A newcomer waits where nobody will cross. | A newcomer waits only at a place that was found clear of this round's paths, and boards when the cart comes near. | That a place that's found clear is never crossed, and that the search finds such places. |
 | The score is the number of guests housed. | It starts at 0, and rises by one for each newcomer who is checked in. | The score on the page, and the saved best. |
+| The night ends with the last star. | The stars start at five, and change by one for each bump, wrong door, empty-handed round and won-back star that the game reports, stopping at none. After that, nothing changes. | When an empty-handed round or a won-back star is reported, how near a guest has to come to bump, and how long the cart is then spared. |
 
-The proofs are about calls that return. The code counts in 64 bits, and would panic before it gave
-a wrong room. Tests ask about room 10^15 under three steps, which is as far as the page lets you go.
+The proofs stop at the values that the views are given, and are about calls that return. The code
+counts in 64 bits, and would panic before it gave a wrong room. Tests ask about room 10^15 under
+three steps, which is as far as the page lets you go.
 
-These are only tested: the cart's motion, collisions, the stars, the green ring, the controls and the
-layout. A simulated porter gets through the first twenty announcements of one night untouched,
-housing someone at each. Improvised announcements are checked, as they're made, for vacancies and
-safe places, but nothing shows that each can be won. The notes of the waltz are tested, and nobody
-has listened to the sound.
+**That an announcement can be won isn't proved.** Each improvised one is checked as it's made: it
+needs three vacancies, and a safe place within a room's width of a vacant mat. The doors stay open
+for 1.2 seconds after the last bag is in, however fast the guests go, and tests show that's enough
+for the dash. A simulated porter who just waits and dashes wins, untouched, at random announcements
+of random nights, and all through three nights of 36. The pace stops rising at the 31st. Another
+porter, who dodges, gets through the first twenty of one night. A rehearsal gets no such check, and
+may be unwinnable.
+
+The cart's motion, the green ring, the controls and the layout are only tested. So are the notes of
+the waltz, and nobody has listened to the sound.
 
 ## The code
 
