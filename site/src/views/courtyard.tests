@@ -67,6 +67,30 @@ test "the desk previews every path on each further stretch" {
   expect_preview(tab, first, n => 9 * n)
 }
 
+test "a guest who's going a long way still comes out of their own door" {
+  tab = open_tab("/")
+  tab.click("Be the manager")
+  tab.click("Add a step")
+  tab.type("Step 1", "Triple")
+  tab.type("Step 3", "Triple")
+
+  // The wall hides the start of the path from room 29 to room 522.
+  path = path_of(tab, 29)
+  points = List.filled_by(1000, i => along(path, F64(i) / 1000.0))
+  first_seen = points.first_where(point => point.y > 0.0) else panic("it never comes out")
+  expect first_seen.x.is_near(inside(29, 0.0).x, 17.0)
+}
+
+test "the arrowhead of a guest from a long way off is still on their new room's mat" {
+  tab = open_tab("/")
+  tab.click("Be the manager")
+  tab.click("Add a step")
+  tab.type("Step 1", "Multiples of 4 halve")
+  tab.type("Step 2", "Multiples of 4 halve")
+  tab.type("Rooms to watch", "Rooms 31 to 60")
+  expect yard.mat_at(position(tab, "#path-224 .arrow")) == 224 / 2 / 2 + 1
+}
+
 test "a mat is drawn where a cart has to stop" {
   tab = open_tab("/")
   mat = css("#room-8 .mat")
