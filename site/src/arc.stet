@@ -46,6 +46,9 @@ pub fn Arc.direction_at(self, progress: F64) -> Vector {
     + (@end - @pull_in) * (done * done)
 }
 
+// This much of the way along, the arc is over the mat of the room that it ends in.
+pub fn Arc.progress_at_mat(self) -> F64 { 1.0 - 19.0 / @pull_in.distance_to(@end) }
+
 // Points along the arc, close enough together to be joined by straight lines. Wang's formula gives
 // how many it takes.
 pub fn Arc.outline(self) -> List<Vector> {

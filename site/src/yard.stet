@@ -9,6 +9,7 @@ pub const room_width = 80.0
 pub const room_depth = 96.0
 pub const stretch_width: F64 = F64(column_count) * room_width
 
+pub const door_width = 34.0
 pub const mat_width = 48.0
 pub const mat_depth = 44.0
 

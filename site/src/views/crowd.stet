@@ -9,9 +9,7 @@ pub view Path(journey: Journey, has_arrow: Bool) {
   live arc = Arc(journey)
   live curve = "M {coordinates(@arc.start)} C {coordinates(@arc.pull_out)}"
     + " {coordinates(@arc.pull_in)} {coordinates(@arc.end)}"
-
-  // This much of the way along, the arc is over the mat of the room that it ends in.
-  live at_mat = 1.0 - 19.0 / @arc.pull_in.distance_to(@arc.end)
+  live at_mat = @arc.progress_at_mat()
 
   <g id="path-{journey.from}" class="path" style.color="hsl({hue(journey.from)} 90% 68%)">
     <path class="band" d={@curve} stroke-width={guest_radius * 2.0}/>

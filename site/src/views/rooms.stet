@@ -21,7 +21,7 @@ pub view HotelRoom(room: Room, occupant: Occupant, has_sign: Bool) {
     <g transform="scale(1 {@flip})">
       <rect class="floor" x="-37" y="-66" width="74" height="61" rx="3"/>
       <rect class="light" x="-37" y="-66" width="74" height="61" rx="3" fill="url(#lamplight)"/>
-      <rect class="doorway" x="-17" y="-6" width="34" height="6"/>
+      <rect class="doorway" x={-yard.door_width / 2.0} y="-6" width={yard.door_width} height="6"/>
       <rect
         class="mat"
         x={-yard.mat_width / 2.0}
