@@ -48,7 +48,16 @@ fn expect_preview(tab: BrowserTab, first: Int, rule: fn(Int) -> Int) {
   expect tab.count(css(".guest")) == 0
   for from in guests {
     path = path_of(tab, from)
-    expect (from, path[0], path[3]) == (from, inside(from, 34.0), inside(rule(from), 34.0))
+
+    // A journey of more than 45 columns starts and ends nearer to the doors.
+    columns = ((rule(from) - 1) / 2 - (from - 1) / 2).abs()
+    depth = if columns <= 45 { 34.0 } else { 34.0 * 45.0 / F64(columns) }
+    ends = [inside(from, depth), inside(rule(from), depth)].map(end => Vector {
+      ..end,
+      y: end.y.round_to(1),
+    })
+
+    expect (from, [path[0], path[3]]) == (from, ends)
   }
 }
 
