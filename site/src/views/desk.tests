@@ -54,6 +54,18 @@ test "a change in the middle of a move is previewed before anyone moves again" {
   expect tab.count(css(".guest")) == 0 and tab.count(css(".arrow")) > 0
 }
 
+test "a preview that was left for another tab is still there on coming back" {
+  tab = open_desk()
+  wait(300ms)
+  tab.hide()
+  wait(4s)
+  tab.show()
+  wait(300ms)
+  expect tab.count(css(".guest")) == 0 and tab.count(css(".arrow")) > 0
+  wait(2500ms)
+  expect tab.count(css(".guest")) > 0
+}
+
 test "the desk answers for a room far off the screen, under the rule as it now stands" {
   tab = open_desk()
   tab.click("Remove step 1")
