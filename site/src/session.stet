@@ -6,12 +6,10 @@ import ./music
 import ./program { Program }
 import ./records
 import ./sound
+import ./stopwatch
 import ./vector { Vector }
 
 pub type Screen = lobby | desk | playing | paused | finished
-
-// A stalled frame counts as no more than this many milliseconds, so that nobody jumps.
-const longest_frame = 100
 
 pub var screen = Screen.lobby
 pub var game = Game(:night(0))
@@ -79,12 +77,8 @@ task pause_when_away {
 task play {
   run while @screen == :playing
 
-  var last_frame = (await Window.next_frame()).to_int_clamped()
-  while not @game.is_over() {
-    now = (await Window.next_frame()).to_int_clamped()
-    play_frame(min(now - last_frame, longest_frame))
-    last_frame = now
-  }
+  var watch = await stopwatch.start()
+  while not @game.is_over() { play_frame(await watch.lap()) }
 
   // The last mistake stays in view for a moment before the report covers it.
   await sleep(900ms)
