@@ -16,7 +16,7 @@ test "the first screen previews a doubling, and then the guests make it" {
 
 test "the first screen goes on to another announcement, and says which" {
   tab = open_tab("/")
-  tab.set_frame_rate(4)
+  tab.set_frame_rate(10)
   expect tab.texts(css(".proclamation")) == ["“Double your number!”"]
   wait(17s)
   expect tab.texts(css(".proclamation")) == ["“Reverse each block of 10; then move up 4 rooms!”"]

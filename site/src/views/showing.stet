@@ -1,5 +1,6 @@
 // An announcement that plays over and over by itself, with no porter.
 import ../frame { Frame }
+import ../stopwatch
 import ../traffic { Announcement, Traffic }
 import ../yard
 import ./courtyard { Courtyard }
@@ -18,10 +19,11 @@ pub view Showing(announcement: Announcement, window: Frame, has_signs: Bool = fa
 
     @elapsed = 0
     if Window.matches_media("(prefers-reduced-motion: reduce)") { return }
+    var watch = await stopwatch.start()
     loop {
-      began = await Window.next_frame()
       while @start + @elapsed < announcement.timetable.end() {
-        @elapsed = (await Window.next_frame() - began).to_int_clamped()
+        time = await watch.lap()
+        @elapsed += time
       }
 
       @elapsed = 0
