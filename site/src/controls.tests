@@ -79,3 +79,13 @@ test "a mouse that was nudged during a pause doesn't drag the cart off afterward
   wait(1s)
   expect position(tab, ".porter") == Vector { x: 400.0, y: 224.0 }
 }
+
+test "a mouse that was nudged while a key was held doesn't drag the cart off afterward" {
+  tab = begin_playing()
+  tab.key_down("right")
+  wait(300ms)
+  lead_to(tab, Vector { x: 60.0, y: 20.0 })
+  tab.key_up("right")
+  wait(3s)
+  expect position(tab, ".porter").x > 480.0 and position(tab, ".porter").y == 224.0
+}
