@@ -10,6 +10,9 @@ var held_keys = Set<Text>()
 // Where the pointer is leading the cart, measured from the start of the stretch.
 var target: Vector? = none
 
+// No target lies in wait behind a held key, to carry the cart off when the key is let go.
+tested claim @held_keys.is_empty() or @target is none
+
 // A finger would hide the cart, so it drags from wherever it lands, and keeps this offset.
 data Drag { finger: Int, offset: Vector }
 var drag: Drag? = none

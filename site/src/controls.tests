@@ -89,3 +89,28 @@ test "a mouse that was nudged while a key was held doesn't drag the cart off aft
   wait(3s)
   expect position(tab, ".porter").x > 480.0 and position(tab, ".porter").y == 224.0
 }
+
+test "whatever a pointer does while a key is held, the cart goes the way that the key pushes" {
+  tab = begin_playing()
+  picture = css(".courtyard")
+  for meddling in ["hover", "click", "tap", "drag"] {
+    before = position(tab, ".porter")
+    tab.key_down("left")
+    match meddling {
+      "hover" => tab.point_at(picture, 900.0, 500.0)
+      "click" => tab.click(picture)
+      "tap" => tab.tap(picture)
+      else => {
+        tab.finger_down(picture, 900.0, 300.0)
+        tab.finger_move(picture, 1000.0, 400.0)
+        tab.finger_up()
+      }
+    }
+
+    wait(100ms)
+    tab.key_up("left")
+    wait(2s)
+    slid = position(tab, ".porter") - before
+    expect (meddling, slid.x < -30.0, slid.y) == (meddling, true, 0.0)
+  }
+}
