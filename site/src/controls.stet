@@ -70,6 +70,7 @@ pub fn press_pointer(event: PointerEvent, cart: Vector) {
 }
 
 pub fn move_pointer(event: PointerEvent) {
+  if not @held_keys.is_empty() { return }
   if not event.touch {
     @target = point_of(event)
   } else if @drag is some(drag) and drag.finger == event.id {
