@@ -114,3 +114,13 @@ test "whatever a pointer does while a key is held, the cart goes the way that th
     expect (meddling, slid.x < -30.0, slid.y) == (meddling, true, 0.0)
   }
 }
+
+test "a finger goes on steering after another has brushed the screen" {
+  tab = begin_playing()
+  tab.finger_down(css(".courtyard"), 1000.0, 500.0)
+  tab.finger_down(css(".courtyard"), 100.0, 100.0, finger: 2)
+  tab.finger_up(finger: 2)
+  tab.finger_move(css(".courtyard"), 900.0, 540.0)
+  wait(3s)
+  expect position(tab, ".porter").distance_to(Vector { x: 300.0, y: 264.0 }) < 3.0
+}
