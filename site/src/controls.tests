@@ -1,3 +1,4 @@
+import random
 import test_tabs { css, wait }
 import ./playing { fetch_newcomer, lead_to, position, begin_playing }
 
@@ -123,4 +124,40 @@ test "a finger goes on steering after another has brushed the screen" {
   tab.finger_move(css(".courtyard"), 900.0, 540.0)
   wait(3s)
   expect position(tab, ".porter").distance_to(Vector { x: 300.0, y: 264.0 }) < 3.0
+}
+
+test "any finger that's down moves the cart as far as it slides, whatever came before" {
+  set_time_limit(2m)
+  var rng = random.new(each(1, 2)), fingers = Map<Int, Vector>()
+  tab = begin_playing()
+  picture = css(".courtyard")
+  start = position(tab, ".porter")
+  var expected = start
+  for _ in 0..30 {
+    finger = 1 + rng.below(3)
+    from = fingers.get(finger) else {
+      fingers[finger] = Vector { x: 300.0 * F64(finger), y: 320.0 }
+      tab.finger_down(picture, 300.0 * F64(finger), 320.0, finger: finger)
+      continue
+    }
+
+    match rng.below(5) {
+      0 => {
+        tab.finger_up(finger: finger)
+        fingers.swap_remove(finger)
+      }
+      1 => for _ in 0..2 { tab.press("p") }
+      else => {
+        // The cart stays near its start, so that it meets no wall and no newcomer.
+        goal = start + Vector { x: F64(rng.below(60)), y: F64(rng.below(60)) }
+        to = from + goal - expected
+        tab.finger_move(picture, to.x, to.y, finger: finger)
+        fingers[finger] = to
+        expected = goal
+        wait(2s)
+      }
+    }
+
+    expect position(tab, ".porter").distance_to(expected) < 3.0
+  }
 }
