@@ -13,9 +13,8 @@ var target: Vector? = none
 // No target lies in wait behind a held key, to carry the cart off when the key is let go.
 tested claim @held_keys.is_empty() or @target is none
 
-// A finger would hide the cart, so it drags from wherever it lands, and keeps this offset.
-data Drag { finger: Int, offset: Vector }
-var drag: Drag? = none
+// Where each finger was last. One would hide the cart, so it drags from wherever it lands.
+var touches = Map<Int, Vector>()
 
 fn frame_that_fits() -> Frame {
   (width, height) = Window.size()
@@ -60,26 +59,29 @@ fn point_of(event: PointerEvent) -> Vector {
   @window.point(Vector { x: event.x, y: event.y }, Vector { x: event.width, y: event.height })
 }
 
-// `cart` is measured from the start of the stretch.
+// In these two, `cart` is measured from the start of the stretch.
 pub fn press_pointer(event: PointerEvent, cart: Vector) {
-  if event.touch {
-    @drag = Drag { finger: event.id, offset: cart - point_of(event) }
-  }
-
-  move_pointer(event)
+  if event.touch { @touches[event.id] = point_of(event) }
+  aim_at(if event.touch { cart } else { point_of(event) })
 }
 
-pub fn move_pointer(event: PointerEvent) {
-  if not @held_keys.is_empty() { return }
+pub fn move_pointer(event: PointerEvent, cart: Vector) {
+  point = point_of(event)
   if not event.touch {
-    @target = point_of(event)
-  } else if @drag is some(drag) and drag.finger == event.id {
-    @target = point_of(event) + drag.offset
+    aim_at(point)
+  } else if @touches.get(event.id) is some(last) {
+    aim_at((@target else cart) + point - last)
+    @touches[event.id] = point
   }
+}
+
+pub fn release_pointer(event: PointerEvent) { @touches.swap_remove(event.id) }
+
+fn aim_at(place: Vector) {
+  if @held_keys.is_empty() { @target = place }
 }
 
 pub fn let_go() {
   @held_keys = Set<Text>()
   @target = none
-  @drag = none
 }

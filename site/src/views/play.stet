@@ -18,8 +18,10 @@ pub view Play() {
     // This fills the stage, so that a thumb can steer from beside the picture.
     <div
       class="pad"
-      on.pointerdown={press_pointer(event)}
-      on.pointermove={controls.move_pointer(event)}
+      on.pointerdown={controls.press_pointer(event, cart_in_stretch())}
+      on.pointermove={controls.move_pointer(event, cart_in_stretch())}
+      on.pointerup={controls.release_pointer(event)}
+      on.pointercancel={controls.release_pointer(event)}
     >
       <Scene/>
     </div>
@@ -35,9 +37,9 @@ pub view Play() {
   if session.screen == :finished { <Report/> }
 }
 
-fn press_pointer(event: PointerEvent) {
+fn cart_in_stretch() -> Vector {
   round = session.game.round
-  controls.press_pointer(event, round.cart.position - Vector { x: round.left_edge() })
+  round.cart.position - Vector { x: round.left_edge() }
 }
 
 view Buttons() {
