@@ -53,6 +53,14 @@ test "the longest announcement fits above the courtyard on any screen" {
   expect picture.y + picture.height <= F64(height)
 }
 
+test "the help opens at its beginning on a phone that's on its side" {
+  tab = open_tab("/")
+  tab.resize(844, 390)
+  tab.click("How to play")
+  wait(1s)
+  expect tab.bounding_box(css(".help h2")).y >= tab.bounding_box(css(".help")).y
+}
+
 test "the page stands up to being used at random" {
   set_time_limit(2m)
   tab = open_tab("/")
