@@ -1,4 +1,4 @@
-import test_tabs { css, open_blank_tab, open_tab, wait }
+import test_tabs { BoundingBox, BrowserTab, css, open_blank_tab, open_tab, wait }
 
 with test_tabs
 
@@ -59,6 +59,41 @@ test "the help opens at its beginning on a phone that's on its side" {
   tab.click("How to play")
   wait(1s)
   expect tab.bounding_box(css(".help h2")).y >= tab.bounding_box(css(".help")).y
+}
+
+fn is_inside(inner: BoundingBox, outer: BoundingBox) -> Bool {
+  inner.x >= outer.x - 0.5
+    and inner.y >= outer.y - 0.5
+    and inner.x + inner.width <= outer.x + outer.width + 0.5
+    and inner.y + inner.height <= outer.y + outer.height + 0.5
+}
+
+fn expect_dialog_in_view(tab: BrowserTab) {
+  wait(500ms)
+  dialog = tab.bounding_box(css("dialog"))
+  expect is_inside(dialog, tab.bounding_box(css("main")))
+  for part in ["dialog > :first-child", "dialog button:focus"] {
+    expect (part, is_inside(tab.bounding_box(css(part)), dialog)) == (part, true)
+  }
+}
+
+test "every dialog opens with its beginning and its button in view, on any screen" {
+  set_time_limit(2m)
+  tab = open_tab("/")
+  tab.set_frame_rate(10)
+  tab.click("Be the manager")
+  tab.click("Add a step")
+  for name in ["Step 1", "Step 2", "Step 3"] { tab.type(name, "Multiples of 4 halve") }
+  tab.click("Rehearse it")
+  for (width, height) in [(1280, 800), (320, 568), (360, 640), (844, 390), (667, 330), (568, 260)] {
+    tab.resize(width, height)
+    tab.press("?")
+    expect_dialog_in_view(tab)
+    tab.click("Got it")
+    tab.click("End the night")
+    expect_dialog_in_view(tab)
+    tab.click("Rehearse again")
+  }
 }
 
 test "the page stands up to being used at random" {
