@@ -51,6 +51,9 @@ main {
 
 dialog { max-width: calc(100vw - 1.5rem); border: 1px solid var(--gold); background: var(--panel) }
 
+/* The buttons stay in view, or a long dialog would scroll to its end as one took the focus. */
+dialog footer { position: sticky; bottom: 0; background: var(--panel); box-shadow: 0 1rem 0 1.5rem var(--panel) }
+
 dialog h2 { font-family: var(--font-heading) }
 
 @keyframes fade-in { from { opacity: 0 } }
