@@ -53,6 +53,25 @@ test "the longest announcement fits above the courtyard on any screen" {
   expect picture.y + picture.height <= F64(height)
 }
 
+test "the best score shows in full in the lobby of a phone" {
+  tab = open_tab("/")
+  tab.resize(360, 640)
+  tab.store(:local, "best", "12")
+  expect is_inside(tab.bounding_box(css(".best")), tab.bounding_box(css("main")))
+}
+
+test "a long announcement isn't cut off on a small phone that's on its side" {
+  tab = open_tab("/")
+  tab.resize(667, 330)
+  tab.click("Be the manager")
+  tab.click("Add a step")
+  tab.type("Step 2", "Multiples of 4 halve")
+  tab.type("Step 3", "Make way")
+  tab.click("Rehearse it")
+  wait(1s)
+  expect is_inside(tab.bounding_box(css(".announcement")), tab.bounding_box(css("main")))
+}
+
 test "the help opens at its beginning on a phone that's on its side" {
   tab = open_tab("/")
   tab.resize(844, 390)
