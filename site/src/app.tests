@@ -53,6 +53,47 @@ test "the longest announcement fits above the courtyard on any screen" {
   expect picture.y + picture.height <= F64(height)
 }
 
+// Each of these is wholly on the screen, holds its own words, and is clear of the others.
+fn expect_laid_out(tab: BrowserTab, parts: [Text]) {
+  screen = tab.bounding_box(css("main"))
+  boxes = parts.map(part => tab.bounding_box(css(part)))
+  for i, box in boxes {
+    expect (parts[i], is_inside(box, screen)) == (parts[i], true)
+    expect not tab.overflows_horizontally(css(parts[i]))
+    expect boxes[..i].filter(other => other.overlaps(box)) == []
+  }
+}
+
+// These are on either side of each size at which the styles change, in both orientations.
+fn screen_sizes() -> List<(Int, Int)> {
+  [320, 360, 568, 700, 710, 960, 970, 1280].flat_map(width => {
+    [(width, 320), (width, 510), (width, 520), (width, 1000)]
+  })
+}
+
+test "the longest words in the lobby and the game are whole and apart, on any screen" {
+  set_time_limit(2m)
+  tab = open_tab("/")
+  tab.set_frame_rate(10)
+  tab.store(:local, "best", "120")
+  for (width, height) in screen_sizes() {
+    tab.resize(width, height)
+    expect_laid_out(tab, ["header", ".courtyard", ".advice > span"])
+  }
+
+  tab.click("Be the manager")
+  tab.click("Add a step")
+  for name in ["Step 1", "Step 2", "Step 3"] { tab.type(name, "Multiples of 4 halve") }
+  tab.click("Rehearse it")
+  wait(1s)
+  for (width, height) in screen_sizes() {
+    tab.resize(width, height)
+    expect_laid_out(tab, [
+      ".announcement", ".tally", ".buttons", ".timeline", ".courtyard", ".advice",
+    ])
+  }
+}
+
 test "the best score shows in full in the lobby of a phone" {
   tab = open_tab("/")
   tab.resize(360, 640)
