@@ -38,7 +38,7 @@ main {
 .advice {
   display: grid;
   place-items: center;
-  height: 3rem;
+  min-height: 3rem;
   padding: 0 1rem;
   font-size: clamp(0.85rem, 1.4vw, 1.1rem);
   text-align: center;
@@ -46,7 +46,7 @@ main {
 }
 
 @media (max-height: 32rem), (max-width: 44rem) {
-  .advice { height: 2.25rem }
+  .advice { min-height: 2.25rem }
 }
 
 dialog { max-width: calc(100vw - 1.5rem); border: 1px solid var(--gold); background: var(--panel) }

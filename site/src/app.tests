@@ -66,13 +66,13 @@ fn expect_laid_out(tab: BrowserTab, parts: [Text]) {
 
 // These are on either side of each size at which the styles change, in both orientations.
 fn screen_sizes() -> List<(Int, Int)> {
-  [320, 360, 568, 700, 710, 960, 970, 1280].flat_map(width => {
+  [320, 360, 540, 550, 700, 710, 960, 970, 1280].flat_map(width => {
     [(width, 320), (width, 510), (width, 520), (width, 1000)]
   })
 }
 
 test "the longest words in the lobby and the game are whole and apart, on any screen" {
-  set_time_limit(2m)
+  set_time_limit(4m)
   tab = open_tab("/")
   tab.set_frame_rate(10)
   tab.store(:local, "best", "120")

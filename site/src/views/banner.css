@@ -1,8 +1,8 @@
-/* Its height is fixed, so that the courtyard doesn't jump when a longer rule is announced. */
+/* It keeps room for a long rule, so that the courtyard only jumps for one that wouldn't fit. */
 header {
   display: grid;
   grid-template:
-    "manager announcement tally buttons" 5.75rem
+    "manager announcement tally buttons" minmax(5.75rem, auto)
     "timeline timeline timeline timeline" 1.5rem
     / auto 1fr auto auto;
   align-items: center;
@@ -30,7 +30,7 @@ h2 {
 .steps b { font: 700 clamp(1.1rem, 2.3vw, 1.9rem) / 1.1 var(--font-heading) }
 .several b { font-size: clamp(0.9rem, 1.5vw, 1.25rem); line-height: 1; text-wrap: balance }
 .steps i { color: var(--gold); font-weight: 400 }
-.formula { color: #9fd8ff; font: italic 1.1rem / 1.3 var(--font-heading); white-space: nowrap }
+.formula { color: #9fd8ff; font: italic 1.1rem / 1.3 var(--font-heading); text-wrap: balance }
 .several .formula { font-size: clamp(0.8rem, 1.25vw, 1rem) }
 
 .tally { grid-area: tally; text-align: center }
@@ -43,7 +43,7 @@ h2 {
 
 .buttons { grid-area: buttons; display: flex }
 
-.timeline { grid-area: timeline; display: flex; align-items: center; font-size: 0.85rem; font-weight: 600 }
+.timeline { grid-area: timeline; display: flex; align-items: center; font-size: 0.85rem; font-weight: 600; line-height: 1 }
 [role="timer"] { width: 14em; white-space: nowrap }
 .track { position: relative; flex: 1; height: 6px; overflow: hidden; border-radius: 3px; background: var(--gold) }
 .track div { position: absolute; inset: 0 }
@@ -54,11 +54,11 @@ h2 {
 @keyframes announce { from { opacity: 0; transform: translateY(0.6rem) } }
 @keyframes swell { from { transform: scale(1.6) } }
 
-@media (max-width: 44rem) and (orientation: portrait) {
+@media (max-width: 44rem) and (orientation: portrait), (width < 34rem) {
   header {
     grid-template:
-      "tally buttons" 2.5rem
-      "announcement announcement" 4.75rem
+      "tally buttons" minmax(2.5rem, auto)
+      "announcement announcement" minmax(4.75rem, auto)
       "timeline timeline" 1.25rem
       / 1fr auto;
     padding: 0.25rem 0.75rem;
@@ -69,8 +69,8 @@ h2 {
   .several { flex-direction: column; gap: 0.15rem }
 }
 
-@media (max-height: 32rem) and (orientation: landscape) {
-  header { grid-template-rows: 3.25rem 1rem; padding: 0 0.75rem; column-gap: 0.75rem }
+@media (max-height: 32rem) and (orientation: landscape) and (width >= 34rem) {
+  header { grid-template-rows: minmax(3.25rem, auto) 1rem; padding: 0 0.75rem; column-gap: 0.75rem }
   .steps li:only-child { display: flex; align-items: baseline; gap: 1rem }
 }
 
