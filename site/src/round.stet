@@ -61,9 +61,15 @@ pub type Round {
   }
   claim @clock >= 0 and if @is_held { @clock == 0 and @newcomer is :waiting(_) }
   claim if @knock is not none { @newcomer is :aboard }
+  // A vacant room is never among those that have turned the porter away, and so won't answer.
+  claim every room in @refused { not nobody_comes_to(@register.rule, room) }
+  // Newcomers keep coming until there have been as many as the stretch has vacancies.
+  claim if @newcomer is :nobody {
+    @register.housed.size == @traffic.announcement.stretch.vacancies(@register.rule).size
+  }
 
 pub fn Round.first(announcement: Announcement) -> Round {
-  claim result.clock == 0 and result.register.housed.is_empty()
+  claim result.clock == 0 and result.register.housed.is_empty() and result.refused.is_empty()
   claim result.traffic.announcement == announcement
 
   start = Vector { x: yard.left_edge(announcement.stretch) + 400.0, y: yard.depth / 2.0 }
@@ -74,8 +80,9 @@ pub fn Round.first(announcement: Announcement) -> Round {
 
 // The cart stays where it is, with any newcomer who's on it.
 pub fn Round.next(self, announcement: Announcement) -> Round {
-  claim result.clock == 0 and result.register.housed.is_empty()
+  claim result.clock == 0 and result.register.housed.is_empty() and result.refused.is_empty()
   claim result.traffic.announcement == announcement
+  claim not result.is_held and if @newcomer is :aboard { result.newcomer is :aboard }
 
   var round = new_round(announcement, @stretch(), @cart)
   if @newcomer == :aboard { round.newcomer = :aboard }
@@ -184,6 +191,11 @@ pub fn Round.advance(edit self, time: Int, steering: Steering) -> List<Event> {
       is_coming = after_steps(@register.rule.steps, from) == room
       result.has(:refused(room, from)) == (is_answered(old self, self, time, room) and is_coming)
     }
+  }
+
+  // A door counts as having turned the porter away only once it has.
+  claim every room in @refused {
+    old @refused.has(room) or is_answered(old self, self, time, room)
   }
 
   // The register gains just the room that's reported, and the newcomer leaves the cart only for it.

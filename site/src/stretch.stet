@@ -43,6 +43,17 @@ pub fn Stretch.journeys(self, rule: Rule) -> List<Journey> {
     }
   }
 
+  // However far the sight goes, it takes in everyone who leaves, enters or passes these rooms.
+  claim every room: AnyRoom {
+    (from, to) = (room.number, after_steps(rule.steps, room.number))
+    if from >= 1
+        and from != to
+        and max(from, to) >= @first_room()
+        and min(from, to) <= @last_room() {
+      any journey in result { journey.from == from }
+    }
+  }
+
   // No guest is listed twice.
   claim every later in 0..result.size {
     every earlier in 0..later { result[earlier].from != result[later].from }
