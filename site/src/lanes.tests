@@ -42,3 +42,10 @@ test "nobody crosses a refuge" {
     }
   }
 }
+
+test "every segment of an outline counts, from the first to the last" {
+  outline = List.filled_by(4, i => Vector { x: 100.0 * F64(i) })
+  x = each(50.0, 150.0, 250.0)
+  expect passes_within(outline, Vector { x, y: 27.0 }, 28.0)
+  expect not passes_within(outline, Vector { x, y: 29.0 }, 28.0)
+}
