@@ -12,10 +12,23 @@ leaves empty.
 
 It's written in Stet, whose pages are experimental. It has only been tried in Chromium.
 
+## Open questions
+
+The spec doesn't settle these.
+
+- **Should a night be as fair to the keys as to a pointer?** The place to wait that each improvised
+  announcement must have can be a pocket little wider than the cart. That's easy to point at, and
+  hard to tap into. Asking for a roomier one would leave the manager fewer rules.
+- **Should the desk refuse a rehearsal that can't be won untouched?** It allows any rule with a
+  vacancy, including those that leave nowhere safe to wait.
+- **Should a reload keep the desk's rule, or a night in progress?** Only the best score and the
+  choice of sound are kept.
+
 ## How to play
 
-- **Steer** with the mouse, the arrow keys or W, A, S and D, or by dragging a finger. P pauses,
-  M mutes, and ? opens the help. Leaving the tab pauses too.
+- **Steer** with the mouse, the arrow keys or W, A, S and D, or by dragging any finger. The
+  pointer does nothing while a key is held. P pauses, M mutes, and ? opens the help. Leaving the tab
+  pauses too.
 - **Fetch the newcomer** in the green hat. The ring round the cart is green where nobody will cross.
 - **Stop on the doormat of a vacant room** once the bags are out, and then go back for more. Vacant
   rooms are marked only for the first two announcements.
@@ -38,10 +51,10 @@ nowhere safe to wait, each one climbs straight onto the cart, and the countdown 
 |-|-|-|
 | No announcement sends two guests to the same room. | For any list of steps, and room numbers of any size. | That the manager's words describe the arithmetic. |
 | A room is vacant exactly when no room maps to it, including rooms off the screen. | A room is called vacant exactly when no guest, however far away, is sent to it. A room that's taken is empty just while its guest is on the way. A vacant one has a newcomer exactly when one was housed there, and otherwise nobody until the coach party comes. | That the page shows these answers. |
-| Every guest's path follows the rule. | The list of journeys has every guest who leaves, enters or passes the round's rooms, once each, with the rule's destination. They all set off when the preview ends, and from then on each is either in the courtyard or in their new room, never both. Nobody else travels. | That each journey is drawn from the right door to the right door, and that its guest and bags keep to that curve. Paths are read back on all four stretches, and after the view has glided. |
-| Every path is previewed before the move. | The list doesn't change during a round, and nobody travels or bumps the cart in its preview, which is at least four seconds. A round starts from 0, and only once the last is over. Its clock never runs ahead of the time played, and the page plays at most a tenth of a second at once. | That the time played is the browser's. The lobby and the desk, which have no porter, show just the last 2.5 seconds of a preview. |
+| Every guest's path follows the rule. | The list of journeys has every guest who leaves, enters or passes the round's rooms, once each, with the rule's destination. They all set off when the preview ends, and from then on each is either in the courtyard or in their new room, never both. Nobody else travels. | That each journey is drawn through the right two doorways, with its arrow on the right mat, which is tried for every length up to 2,000 rooms. That its guest and bags keep to that curve. Paths are read back on all four stretches, and after the view has glided forward. |
+| Every path is previewed before the move. | The list doesn't change during a round, and nobody travels or bumps the cart in its preview, which is at least four seconds. A round starts from 0, and only once the last is over. Its clock never runs ahead of the time played, and the page plays at most a tenth of a second at once. | That the time played is the browser's. The lobby and the desk, which have no porter, show just the last 2.5 seconds of a preview, and a hidden tab doesn't skip them. |
 | A newcomer is delivered to a vacant room. | A door answers only a porter who has a newcomer aboard, on that room's mat, while the doors are open. A full knock at a door that hasn't answered yet houses the newcomer if the room is vacant, and otherwise names the guest who's coming. No newcomer shares a room. | Finding which mat is under the cart, and the exact times at which the doors open and close. |
-| A newcomer waits where nobody will cross. | A newcomer waits only at a place that was found clear of this round's paths, and boards when the cart comes near. | That a place that's found clear is never crossed, and that the search finds such places. |
+| A newcomer waits where nobody will cross. | A newcomer waits only at a place that was found clear of this round's paths, and boards when the cart comes near. Newcomers keep coming until as many have been housed as the round's rooms have vacancies. | That a place that's found clear is never crossed, and that the search finds such places. |
 | The score is the number of guests housed. | It starts at 0, and rises by one for each newcomer who is checked in. | The score on the page, and the saved best. |
 | The night ends with the last star. | The stars start at five, and change by one for each bump, wrong door, empty-handed round and won-back star that the game reports, stopping at none. After that, nothing changes. | When an empty-handed round or a won-back star is reported, how near a guest has to come to bump, and how long the cart is then spared. |
 
@@ -52,13 +65,14 @@ three steps, which is as far as the page lets you go.
 **That an announcement can be won isn't proved.** Each improvised one is checked as it's made: it
 needs three vacancies, and a safe place within a room's width of a vacant mat. The doors stay open
 for 1.2 seconds after the last bag is in, however fast the guests go, and tests show that's enough
-for the dash. A simulated porter who just waits and dashes wins, untouched, at random announcements
-of random nights, and all through three nights of 36. The pace stops rising at the 31st. Another
-porter, who dodges, gets through the first twenty of one night. A rehearsal gets no such check, and
-may be unwinnable.
+for the dash. A simulated porter who steers by pointer, and just waits and dashes, wins untouched at
+random announcements of random nights, and all through three nights of 36. The pace stops rising at
+the 31st. Another porter, who dodges, gets through the first twenty of one night. A rehearsal gets
+no such check, and may be unwinnable.
 
 The cart's motion, the green ring, the controls and the layout are only tested. So are the notes of
-the waltz, and nobody has listened to the sound.
+the waltz, and nobody has listened to the sound. Bumps are looked for every 10 ms, so a slight graze
+can be missed, as can a whole bag late in a rehearsal of the very fastest rules.
 
 ## The code
 
@@ -70,7 +84,7 @@ It's all in site/src.
 | yard, arc, timetable, traffic, lanes, cart, frame, vector | Where everything is, and when |
 | round, game, program | A round, a night, and what's announced |
 | wording, commentary, enquiries, music | What's said and played |
-| session, controls, commands, records, sound | The page's state and its input |
+| session, stopwatch, controls, commands, records, sound | The page's state and its input |
 | app, views/ | What's drawn |
 
 The page uses Stet's look, icons, dialogs, tooltips and shortcuts. It leaves out toasts, which would

@@ -73,7 +73,7 @@ pub fn countdown(round: Round) -> Text {
   }
 }
 
-// A room on the screen whose guest moves, to work the rule through for.
+// A room whose guest crosses the screen, to work the rule through for.
 pub fn example_room(round: Round) -> Room {
   first = round.stretch().first_room() + 4
   journey = round.traffic.journeys.first_where(journey => journey.from >= first)

@@ -15,7 +15,7 @@ pub const knock_time = 350
 const daze_time = 2000
 const glide_time = 1200
 
-// Time is played in pieces no longer than this, so a slow screen misses no collision.
+// Time is played in pieces no longer than this, so a slow screen misses no more than a fast one.
 pub const longest_moment = 10
 
 // A cart that crosses a mat faster than this is only passing.
@@ -157,7 +157,7 @@ spec fn time_knocked(round: Round, room: Room) -> Int {
   if round.knock is some(knock) and knock.room == room { knock.time } else { 0 }
 }
 
-// Plays a moment of the round, which has to be too short for anyone to pass through the cart.
+// Plays a moment of the round, which has to be too short for a guest to pass through the cart.
 pub fn Round.advance(edit self, time: Int, steering: Steering) -> List<Event> {
   proved require 1 <= time <= longest_moment
 
