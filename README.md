@@ -12,23 +12,14 @@ leaves empty.
 
 It's written in Stet, whose pages are experimental. It has only been tried in Chromium.
 
-## Open questions
-
-The spec doesn't settle these.
-
-- **Should a night be as fair to the keys as to a pointer?** The place to wait that each improvised
-  announcement must have can be a pocket little wider than the cart. That's easy to point at, and
-  hard to tap into. Asking for a roomier one would leave the manager fewer rules.
-- **Should the desk refuse a rehearsal that can't be won untouched?** It allows any rule with a
-  vacancy, including those that leave nowhere safe to wait.
-- **Should a reload keep the desk's rule, or a night in progress?** Only the best score and the
-  choice of sound are kept.
-
 ## How to play
 
 - **Steer** with the mouse, the arrow keys or W, A, S and D, or by dragging any finger. The
   pointer does nothing while a key is held. P pauses, M mutes, and ? opens the help. Leaving the tab
   pauses too.
+- **Hold either Shift key to creep.** A tap of a tenth of a second then moves the cart 3 units in
+  place of 42, which is fine enough to park it wherever a newcomer waits. The cart is 26 wide. Shift
+  can go down or up while a direction is held, and does nothing by itself or to the pointer.
 - **Fetch the newcomer** in the green hat. The ring round the cart is green where nobody will cross.
 - **Stop on the doormat of a vacant room** once the bags are out, and then go back for more. Vacant
   rooms are marked only for the first two announcements.
@@ -43,7 +34,11 @@ with two and then three rules at once.
 
 **Be the manager** lets you make up a rule of up to three steps, watch it, ask what happens to any
 room up to 10^15, and rehearse it as a game that sets no record. If your rule leaves newcomers
-nowhere safe to wait, each one climbs straight onto the cart, and the countdown starts at once.
+nowhere safe to wait, the desk warns you. You can still rehearse it: each newcomer climbs straight
+onto the cart, and the countdown starts at once.
+
+A reload keeps the best score and the choice of sound, but not the desk's rule or a night in
+progress.
 
 ## The rules that it keeps
 
