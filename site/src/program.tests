@@ -1,6 +1,10 @@
+import codec
+import sha256
+import ./arc { Arc }
 import ./patient_porter { Plan }
 import ./porter { reaction_time }
 import ./round { Event, Round }
+import ./wording
 
 test "every set piece leaves a room to find and a place to wait" {
   piece = announcement(each(1..=12), 0)
@@ -70,6 +74,28 @@ test "every dash that counts as fair is made in time, at the fastest pace" {
 test "each night improvises differently" {
   expect announcement(13, 1) == announcement(13, 1)
   expect Set.of(List.filled_by(10, seed => announcement(13, seed).rule)).size >= 8
+}
+
+// A digest of a night's first 40 announcements: their words, rooms, times, paths and vacancies.
+fn fingerprint(seed: Int) -> Text {
+  var digest = sha256.Sha256()
+  for number in 1..=40 {
+    Announcement { rule, stretch, timetable } = announcement(number, seed)
+    digest.add("{wording.summary(rule)} from {stretch.first_room()} until {timetable.end()}")
+    digest.add(wording.room_list(stretch.vacancies(rule)))
+    for journey in stretch.journeys(rule) {
+      for point in Arc(journey).outline() { digest.add(" {point.x.round()} {point.y.round()}") }
+    }
+  }
+
+  codec.hex(digest.digest()[..6])
+}
+
+// These change only if the manager's rules do, as they would if a refuge had to be roomier.
+test fingerprint {
+  1           => "586e3efd6efd"
+  2           => "448b5466e799"
+  999_999_999 => "9ab97c4ebc0b"
 }
 
 expect announcement(1, 0).timetable == Timetable { preview: 7000, flight: 8080, bags: 3 }
