@@ -1,6 +1,6 @@
 import random
-import test_tabs { css, wait }
-import ./playing { fetch_newcomer, lead_to, position, begin_playing }
+import test_tabs { BrowserTab, css, wait }
+import ./playing { fetch_newcomer, hold_key, lead_to, position, begin_playing }
 
 with test_tabs
 
@@ -160,4 +160,27 @@ test "any finger that's down moves the cart as far as it slides, whatever came b
 
     expect position(tab, ".porter").distance_to(expected) < 3.0
   }
+}
+
+// How far a cart at rest goes, in all, for a tap of 100 ms.
+fn tap_travel(tab: BrowserTab, key: Str) -> Vector {
+  wait(200ms)
+  before = position(tab, ".porter")
+  hold_key(tab, key, 100ms)
+  wait(2s)
+  position(tab, ".porter") - before
+}
+
+test "a tap moves the cart 2 to 4 units with Shift, and 42 without" {
+  set_time_limit(2m)
+  tab = begin_playing()
+  tab.set_frame_rate(each(10, 60))
+  tab.key_down("shift")
+  for key in ["right", "d"] {
+    crept = tap_travel(tab, key)
+    expect 2.0 <= crept.x <= 4.0 and crept.y == 0.0
+  }
+
+  tab.key_up("shift")
+  expect tap_travel(tab, "right").x.round() == 42.0
 }

@@ -26,6 +26,12 @@ pub fn lead_to(tab: BrowserTab, place: Vector) {
   tab.point_at(css(".courtyard"), place.x - left_edge(tab) + 40.0, place.y + 96.0)
 }
 
+pub fn hold_key(tab: BrowserTab, key: Str, time: Duration) {
+  tab.key_down(key)
+  wait(time)
+  tab.key_up(key)
+}
+
 pub fn fetch_newcomer(tab: BrowserTab) {
   lead_to(tab, position(tab, ".newcomer"))
   expect becomes_true(4s, () => tab.count(css(".passenger")) == 1)
