@@ -1,6 +1,6 @@
 import random
-import test_tabs { BrowserTab, css, wait }
-import ./playing { fetch_newcomer, hold_key, lead_to, position, begin_playing }
+import test_tabs { BrowserTab, css, open_tab, wait }
+import ./playing { fetch_newcomer, hold_key, lead_to, position, stars, begin_playing }
 
 with test_tabs
 
@@ -183,4 +183,48 @@ test "a tap moves the cart 2 to 4 units with Shift, and 42 without" {
 
   tab.key_up("shift")
   expect tap_travel(tab, "right").x.round() == 42.0
+}
+
+// Holds each key for as many tenths of a second as it takes to reach `place`, if each moves the
+// cart by `stride`. `keys` are those that go along the courtyard and across it.
+fn tap_toward(tab: BrowserTab, place: Vector, stride: F64, keys: [(Str, Str)]) {
+  way = place - position(tab, ".porter")
+  for axis, distance in [way.x, way.y] {
+    taps = (distance.abs() / stride).round().to_int_clamped()
+    hold_key(tab, if distance < 0.0 { keys[axis].0 } else { keys[axis].1 }, 100ms * taps)
+  }
+
+  wait(1500ms)
+}
+
+test "the keys alone park the cart, with its ring green, in the tightest of pockets" {
+  set_time_limit(2m)
+
+  // Under each of these, the newcomer waits with less than 4 units to spare.
+  (first, second, rooms) = each(
+    ("Double", "Double", "Rooms 1 to 30"),
+    ("Move up", "Multiples of 4 halve", "Rooms 1 to 30"),
+    ("Evens double", "Move up", "Rooms 31 to 60"),
+  )
+  is_upright = each(false, true)
+  keys = if is_upright { [("s", "w"), ("a", "d")] } else { [("left", "right"), ("up", "down")] }
+  tab = open_tab("/")
+  tab.set_frame_rate(10)
+  if is_upright { tab.resize(390, 800) }
+  tab.click("Be the manager")
+  tab.type("Step 1", first)
+  tab.type("Step 2", second)
+  tab.type("Rooms to watch", rooms)
+  tab.click("Rehearse it")
+  wait(200ms)
+
+  place = position(tab, ".newcomer")
+  tap_toward(tab, place, 42.0, keys)
+  tab.key_down("shift")
+  tap_toward(tab, place, 3.0, keys)
+  parked = position(tab, ".porter")
+  expect parked.distance_to(place) < 3.0 and tab.count(css(".porter.clear .passenger")) == 1
+
+  wait(1s)
+  expect position(tab, ".porter").distance_to(parked) < 0.2 and stars(tab) == "5 of 5 stars"
 }
