@@ -14,7 +14,15 @@ const turning_speed = 14.0
 const foresight = 0.16
 const easing_distance = 60.0
 
-pub type Steering = coast | push(direction: Vector) | toward(target: Vector)
+// A creep is this share of a full push. A tap of 100 ms then moves the cart 3 units, so it can't
+// step over a refuge, which has that much to spare on every side.
+const creeping_effort = 0.072
+
+pub type Steering =
+  | coast
+  | push(direction: Vector)
+  | creep(direction: Vector)
+  | toward(target: Vector)
 
 pub data Cart { position: Vector, velocity: Vector = Vector {}, degrees: F64 = 0.0 }
 
@@ -36,6 +44,7 @@ fn Cart.effort(self, steering: Steering) -> Vector {
   match steering {
     :coast => Vector {}
     :push(direction) => direction.at_most(1.0)
+    :creep(direction) => direction.at_most(1.0) * creeping_effort
     :toward(target) => ((target - @position - @velocity * foresight) / easing_distance).at_most(1.0)
   }
 }

@@ -13,6 +13,14 @@ test "the cart slides on for about a room's width after the pushing stops" {
   expect cart.velocity.length() < 1.0
 }
 
+test "a creeping tap moves the cart 2 to 4 units, even if it's a frame long or short" {
+  var cart = Cart { position: middle }
+  direction = each(Vector { x: 1.0 }, Vector { x: -1.0, y: 1.0 }, Vector { y: -2.0 })
+  roll_for(edit cart, :creep(direction), each(8, 10, 12))
+  roll_for(edit cart, :coast, 300)
+  expect 2.0 <= cart.position.distance_to(middle) <= 4.0
+}
+
 test "pushing on a slant is no faster" {
   var straight = Cart { position: middle }, slanting = Cart { position: middle }
   roll_for(edit straight, :push(Vector { x: 1.0 }), 30)

@@ -7,6 +7,10 @@ pub var window = frame_that_fits()
 
 var held_keys = Set<Text>()
 
+// Every key event says whether Shift is down, including the one that starts a push. So a release
+// that the page never heard can't leave the cart creeping.
+var is_shift_held = false
+
 // Where the pointer is leading the cart, measured from the start of the stretch.
 var target: Vector? = none
 
@@ -42,18 +46,26 @@ fn direction_of(code: Str) -> Vector? {
 pub fn steering(left_edge: F64) -> Steering {
   var push = Vector {}
   for code in @held_keys { push += direction_of(code) else Vector {} }
-  if not @held_keys.is_empty() { return :push(@window.direction(push)) }
+  if not @held_keys.is_empty() {
+    direction = @window.direction(push)
+    return if @is_shift_held { :creep(direction) } else { :push(direction) }
+  }
+
   if @target is some(target) { :toward(target + Vector { x: left_edge }) } else { :coast }
 }
 
 pub fn press_key(event: KeyEvent) {
+  @is_shift_held = event.shift
   if direction_of(event.code) is none or event.ctrl or event.meta or event.alt { return }
   event.prevent_default()
   @held_keys.add(event.code)
   @target = none
 }
 
-pub fn release_key(event: KeyEvent) { @held_keys.swap_remove(event.code) }
+pub fn release_key(event: KeyEvent) {
+  @is_shift_held = event.shift
+  @held_keys.swap_remove(event.code)
+}
 
 fn point_of(event: PointerEvent) -> Vector {
   @window.point(Vector { x: event.x, y: event.y }, Vector { x: event.width, y: event.height })

@@ -185,6 +185,74 @@ test "a tap moves the cart 2 to 4 units with Shift, and 42 without" {
   expect tap_travel(tab, "right").x.round() == 42.0
 }
 
+// How far the cart goes in the next tenth of a second.
+fn next_stride(tab: BrowserTab) -> F64 {
+  before = position(tab, ".porter")
+  wait(100ms)
+  position(tab, ".porter").distance_to(before)
+}
+
+test "Shift takes effect at once, down or up, while a direction is held" {
+  tab = begin_playing()
+  lead_to(tab, Vector { x: 20.0, y: 430.0 })
+  wait(3s)
+  tab.key_down("shift")
+  tab.key_down("right")
+  wait(1500ms)
+  expect next_stride(tab).round() == 3.0
+
+  tab.key_up("shift")
+  expect next_stride(tab) > 8.0
+  wait(1500ms)
+  expect next_stride(tab).round() == 42.0
+
+  tab.key_down("shift")
+  expect next_stride(tab) < 37.0
+  wait(1500ms)
+  expect next_stride(tab).round() == 3.0
+}
+
+test "Shift alone doesn't steer, or take the cart from the pointer, or slow it" {
+  tab = begin_playing()
+  hold_key(tab, "shift", 500ms)
+  expect position(tab, ".porter") == Vector { x: 400.0, y: 224.0 }
+
+  lead_to(tab, Vector { x: 100.0, y: 400.0 })
+  tab.key_down("shift")
+  wait(3s)
+  expect position(tab, ".porter").distance_to(Vector { x: 100.0, y: 400.0 }) < 3.0
+  lead_to(tab, Vector { x: 300.0, y: 400.0 })
+  tab.key_up("shift")
+  wait(3s)
+  expect position(tab, ".porter").distance_to(Vector { x: 300.0, y: 400.0 }) < 3.0
+}
+
+test "after any kind of pause, the cart creeps only if Shift is still down" {
+  set_time_limit(2m)
+  (pause, is_released) = (each("button", "help", "hide"), each(true, false))
+  tab = begin_playing()
+  tab.key_down("shift")
+  match pause {
+    "button" => tab.click("Pause")
+    "help" => tab.press("?")
+    else => {
+      tab.hide()
+      tab.show()
+    }
+  }
+
+  if is_released { tab.key_up("shift") }
+  if pause == "help" { tab.click("Got it") }
+  tab.click("Carry on")
+  expect tap_travel(tab, "right").x.round() == if is_released { 42.0 } else { 3.0 }
+}
+
+test "the help tells of creeping" {
+  tab = begin_playing()
+  tab.press("?")
+  expect tab.has_text(css(".help"), "hold Shift with the keys to creep")
+}
+
 // Holds each key for as many tenths of a second as it takes to reach `place`, if each moves the
 // cart by `stride`. `keys` are those that go along the courtyard and across it.
 fn tap_toward(tab: BrowserTab, place: Vector, stride: F64, keys: [(Str, Str)]) {

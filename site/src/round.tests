@@ -94,6 +94,23 @@ test "a guest and the bag behind them bump a cart in their doorway just once" {
   expect bumps == [:bumped(Journey { from: 7, to: 14 })]
 }
 
+test "a creeping cart boards, knocks and is bumped like any other" {
+  creep = Steering.creep(Vector { x: 1.0 })
+  var fetching = at_door(:double, 7, 0)
+  fetching.newcomer = :waiting(fetching.cart.position + Vector { x: 50.0 })
+  expect play(edit fetching, 1000, steering: creep) == [:boarded]
+
+  var knocking = at_door(:double, 7, 6500)
+  expect play(edit knocking, 350, steering: creep) == [:housed(7)]
+
+  var in_the_way = at_door(:double, 7, 4000)
+  while not play(edit in_the_way, 10, steering: creep).has(:bumped(Journey { from: 7, to: 14 })) {
+    expect in_the_way.clock < 4500
+  }
+
+  expect in_the_way.cart.velocity.length().is_near(260.0, 0.001)
+}
+
 test "a bump dazes the cart for two seconds" {
   var round = at_door(:double, 7, 4000)
   while play(edit round, 10).all(event => event is not :bumped(_)) { expect round.clock < 5000 }

@@ -14,7 +14,8 @@ pub view Help(on.close) {
       <li>
         <b>"Fetch the newcomer "</b>
         "in the green hat. Lead the cart with the mouse, push it with the arrow keys or W, A, S and D,"
-        " or drag anywhere on the hotel with a finger. It slides."
+        " or drag anywhere on the hotel with a finger. It slides, so hold Shift with the keys to creep"
+        " into a small gap."
       </li>
       <li>
         <b>"Keep out of the way. "</b>
