@@ -19,8 +19,10 @@ pub fn Plan.new(announcement: Announcement) -> Plan {
   best else panic("there's no refuge, or no vacancy")
 }
 
-pub fn Plan.steer(self, round: Round) -> Steering {
-  if round.phase() == :preview and round.newcomer is :waiting(place) { return :toward(place) }
+pub fn Plan.steer(self, round: Round) -> Steering { :toward(@goal(round)) }
+
+pub fn Plan.goal(self, round: Round) -> Vector {
+  if round.phase() == :preview and round.newcomer is :waiting(place) { return place }
   is_everyone_in = round.phase() != :preview and round.traffic.travelers(round.clock).is_empty()
-  :toward(if is_everyone_in { yard.mat_middle(@room) } else { @refuge })
+  if is_everyone_in { yard.mat_middle(@room) } else { @refuge }
 }

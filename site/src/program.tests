@@ -1,6 +1,7 @@
 import codec
 import sha256
 import ./arc { Arc }
+import ./key_porter { keys_toward, tap_time }
 import ./patient_porter { Plan }
 import ./porter { reaction_time }
 import ./round { Event, Round }
@@ -69,6 +70,39 @@ test "every dash that counts as fair is made in time, at the fastest pace" {
     var round = Round.first(quiet)
     expect follow(edit round, Plan { refuge, room: 29 }) == [:housed(29)]
   }
+}
+
+// Of the first 36 announcements of twelve nights, at how many the porter on the keys houses
+// someone, and at how many they're bumped. The nights go on even if the stars would have run out.
+fn record_on_keys(may_creep: Bool) -> (Int, Int) {
+  var housed = 0, bumped = 0
+  for seed in 1..=12 {
+    var round = Round.first(announcement(1, seed))
+    for number in 1..=36 {
+      plan = Plan(round.traffic.announcement)
+      var events = List<Event>()
+      while not round.is_over() {
+        keys = keys_toward(plan.goal(round), round.cart, may_creep)
+        for _ in 0..tap_time / 10 { events.append(round.advance(10, keys)) }
+      }
+
+      if events.has(:housed(plan.room)) { housed += 1 }
+      if events.any(event => event is :bumped(_)) { bumped += 1 }
+      round = round.next(announcement(number + 1, seed))
+    }
+  }
+
+  (housed, bumped)
+}
+
+test "a porter on the keys who creeps wins 432 announcements untouched" {
+  set_time_limit(2m)
+  expect record_on_keys(true) == (432, 0)
+}
+
+test "the same porter without Shift is bumped at 231 of them" {
+  set_time_limit(2m)
+  expect record_on_keys(false) == (432, 231)
 }
 
 test "each night improvises differently" {

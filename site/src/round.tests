@@ -1,3 +1,4 @@
+import ./key_porter { keys_toward, tap_time }
 import ./rule { Rule }
 import ./step { Step }
 import ./timetable { Timetable }
@@ -159,6 +160,39 @@ test "nobody crosses a waiting newcomer, whatever is rehearsed" (
   for clock in 4000..11_000 by 20 {
     expect round.traffic.touching(place, cart.radius, clock) is none
   }
+}
+
+// The porter taps the keys to one refuge after another, and has six seconds to stop at each.
+fn expect_parking(steps: List<Step>, stretch: Stretch, picks: [u16]) {
+  round = Round.first(Announcement { ..announce(:double), rule: Rule { steps }, stretch })
+  if not round.has_refuge() { return }
+  var trolley = copy round.cart
+  for pick in picks {
+    place = round.refuges[Int(pick) * 97 % round.refuges.size]
+    for _ in 0..6000 / tap_time {
+      keys = keys_toward(place, trolley, true)
+      for _ in 0..tap_time / 10 { trolley.roll(keys, 0.01, round.left_edge()) }
+    }
+
+    expect trolley.velocity.length() < 0.1 and trolley.position.distance_to(place) < 3.0
+    expect round.lanes.is_clear(trolley.position)
+  }
+}
+
+test "the keys park the cart, with its ring green, at any refuge of any rule" (
+  a: Step,
+  b: Step,
+  c: Step,
+  stretch: Stretch,
+  picks: [u16; 3],
+) {
+  expect_parking([a, b, c], stretch, picks)
+}
+
+test "the keys park the cart at a refuge that's halfway between two taps" {
+  expect_parking([:double_less_one, :double, :double_evens], Stretch { first_column: 2 }, [
+    10, 30, 13,
+  ])
 }
 
 test "a glide in either direction is over, with the cart in sight, early in the preview" {
