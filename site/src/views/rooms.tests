@@ -33,3 +33,33 @@ test "on an upright phone, the numbers of two digits are whole and clear of thei
   tab.type("Rooms to watch", "Rooms 31 to 60")
   expect_clear_numbers(tab, 31, 60, 16.0)
 }
+
+// The font is the device's own. Bold digits are half an em wide in Times, and 0.7 in the widest.
+const widest_digit = 0.7
+
+test "on any screen, every number is whole and clear of its room, even in a wide font" {
+  set_time_limit(2m)
+  tab = open_tab("/")
+  tab.set_frame_rate(10)
+  tab.click("Be the manager")
+  tab.type("Rooms to watch", each("Rooms 1 to 30", "Rooms 31 to 60"))
+  for (width, height) in [
+    (320, 568), (320, 900), (390, 800), (768, 1024), (844, 390), (1280, 800),
+  ] {
+    tab.resize(width, height)
+    picture = tab.bounding_box(css(".courtyard"))
+    em = min(picture.width, picture.height) / 640.0 * if height > width { 28.0 } else { 23.0 }
+    floors = tab.bounding_boxes(css(".floor"))
+    for i, drawn in tab.bounding_boxes(css(".room-number")) {
+      widest = 2.0 * widest_digit * em
+      number = BoundingBox { ..drawn, x: drawn.x + (drawn.width - widest) / 2.0, width: widest }
+      expect (width, i, gap(number, floors[i]) > 0.0) == (width, i, true)
+      expect drawn.height >= em
+        and if height > width {
+          picture.x < number.x and number.x + number.width < picture.x + picture.width
+        } else {
+          picture.y < number.y and number.y + number.height < picture.y + picture.height
+        }
+    }
+  }
+}
