@@ -38,6 +38,7 @@ pub view Courtyard(
               room={room}
               occupant={occupant(@announcement, clock, housed, room)}
               has_sign={has_signs and @vacancies.has(room) and not housed.has(room)}
+              is_turned={window.is_turned}
             />
           }
         </g>

@@ -6,8 +6,13 @@ import ../vector { Vector }
 import ../yard
 import ./marks { hue, placed }
 
-pub view HotelRoom(room: Room, occupant: Occupant, has_sign: Bool) {
+pub view HotelRoom(room: Room, occupant: Occupant, has_sign: Bool, is_turned: Bool) {
   live flip = if yard.is_odd(room) { 1 } else { -1 }
+
+  // The number is on the wall behind the room. With the hotel on end, that has to hold the number's
+  // width and not its height, so the room is shallower and its furniture smaller.
+  live size = if is_turned { 0.75 } else { 1.0 }
+  live back = -66.0 * @size
 
   <g
     id="room-{room}"
@@ -19,8 +24,16 @@ pub view HotelRoom(room: Room, occupant: Occupant, has_sign: Bool) {
     transform={placed(yard.door(room))}
   >
     <g transform="scale(1 {@flip})">
-      <rect class="floor" x="-37" y="-66" width="74" height="61" rx="3"/>
-      <rect class="light" x="-37" y="-66" width="74" height="61" rx="3" fill="url(#lamplight)"/>
+      <rect class="floor" x="-37" y={@back} width="74" height={-5.0 - @back} rx="3"/>
+      <rect
+        class="light"
+        x="-37"
+        y={@back}
+        width="74"
+        height={-5.0 - @back}
+        rx="3"
+        fill="url(#lamplight)"
+      />
       <rect class="doorway" x={-yard.door_width / 2.0} y="-6" width={yard.door_width} height="6"/>
       <rect
         class="mat"
@@ -29,16 +42,18 @@ pub view HotelRoom(room: Room, occupant: Occupant, has_sign: Bool) {
         height={yard.mat_depth}
         rx="4"
       />
-      <circle class="lamp" cx="-27" cy="-56" r="5"/>
-      <rect class="bed" x="-16" y="-64" width="32" height="46" rx="4"/>
-      <rect class="pillow" x="-12" y="-62" width="24" height="12" rx="5"/>
-      match occupant {
-        :guest(from) => <g style.color="hsl({hue(from)} 75% 62%)"><Sleeper/></g>
-        :newcomer | :coach_party => <Sleeper/>
-        :nobody => {}
-      }
+      <g transform="scale({@size})">
+        <circle class="lamp" cx="-27" cy="-56" r="5"/>
+        <rect class="bed" x="-16" y="-64" width="32" height="46" rx="4"/>
+        <rect class="pillow" x="-12" y="-62" width="24" height="12" rx="5"/>
+        match occupant {
+          :guest(from) => <g style.color="hsl({hue(from)} 75% 62%)"><Sleeper/></g>
+          :newcomer | :coach_party => <Sleeper/>
+          :nobody => {}
+        }
+      </g>
     </g>
-    <g transform={placed(Vector { y: F64(@flip) * -81.0 })}>
+    <g transform={placed(Vector { y: F64(@flip) * (@back - yard.room_depth) / 2.0 })}>
       <text class="room-number upright">{room}</text>
     </g>
   </g>
