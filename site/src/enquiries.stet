@@ -1,5 +1,6 @@
 // The answers that the manager's desk gives about a rule.
-import ./rule { Rule }
+import ./game { Game }
+import ./rule { Rule, nobody_comes_to }
 import ./step { Room }
 import ./stretch { Stretch }
 import ./wording
@@ -12,6 +13,20 @@ pub fn vacancy_summary(rule: Rule, stretch: Stretch) -> Text {
   among = "from {stretch.first_room()} to {stretch.last_room()}"
   if rooms.is_empty() { return "No room {among} is left vacant." }
   "Vacant {among}: {wording.room_list(rooms)}"
+}
+
+pub fn can_rehearse(rule: Rule, stretch: Stretch) -> Bool {
+  claim result == any room: Room { stretch.has(room) and nobody_comes_to(rule, room) }
+
+  not stretch.vacancies(rule).is_empty()
+}
+
+// Whether to warn that a rehearsal has nowhere to wait. This asks the rehearsal itself.
+pub fn needs_warning(rule: Rule, stretch: Stretch) -> Bool {
+  spec opening = Game(:rehearsal(rule, stretch)).round
+  claim result == (can_rehearse(rule, stretch) and opening.newcomer is :aboard)
+
+  can_rehearse(rule, stretch) and not Game(:rehearsal(rule, stretch)).round.has_refuge()
 }
 
 // What happens to the room whose number someone has typed.

@@ -1,3 +1,5 @@
+import ./program { Program }
+import ./round { Round }
 import ./step { Step }
 
 const evens = Rule { steps: [:double_evens] }
@@ -13,6 +15,19 @@ expect about_room(evens, "1000")
 test "anything that isn't a room number gets a hint" {
   typed = each("0", "-4", "2.5", "seven", ",", "1000000000000001", "99999999999999999999999")
   expect about_room(evens, typed) == "Type a whole number from 1 to 1,000,000,000,000,000."
+}
+
+test "the desk warns of just those rehearsals whose newcomers climb aboard, in any round" (
+  a: Step,
+  b: Step,
+  c: Step,
+  stretch: Stretch,
+  number: u8,
+) {
+  rule = Rule { steps: [a, b, c] }
+  round = Round.first(Program.rehearsal(rule, stretch).announcement(1 + Int(number)))
+  has_vacancy = not stretch.vacancies(rule).is_empty()
+  expect needs_warning(rule, stretch) == (has_vacancy and round.newcomer == :aboard)
 }
 
 test "the largest room can be asked about under any three steps" (a: Step, b: Step, c: Step) {

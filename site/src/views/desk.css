@@ -12,6 +12,11 @@ li { margin: 0 }
 .fields { display: flex; flex-wrap: wrap; align-items: center; gap: 0.4rem }
 i { color: var(--gold); font: italic 1.1rem var(--font-heading) }
 .formula { color: #9fd8ff; font: italic 1rem var(--font-heading) }
+
+/* It comes after the steps so as not to move them, and stays in view when they fill the screen. */
+.notice { position: sticky; bottom: 0; width: min(100%, 80rem); margin-inline: auto; padding-inline: 1rem; background: var(--night) }
+.notice p { margin-bottom: 0.5rem }
+
 .vacancies { color: var(--vacant); font-weight: 600 }
 
 @media (orientation: portrait), (max-height: 32rem) {

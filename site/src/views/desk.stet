@@ -30,7 +30,7 @@ pub view Desk() {
           <button on.click={session.go_to_lobby()}>"Back to the lobby"</button>
           <button
             class="primary"
-            disabled={@watched.vacancies(@drafted).is_empty()}
+            disabled={not enquiries.can_rehearse(@drafted, @watched)}
             on.click={session.start(:rehearsal(@drafted, @watched))}
           >
             "Rehearse it"
@@ -39,6 +39,11 @@ pub view Desk() {
       </div>
       <Draft/>
     </header>
+    <div class="notice" role="status">
+      if enquiries.needs_warning(@drafted, @watched) {
+        <p class="alert warning">"Nowhere safe to wait. A rehearsal may not be winnable."</p>
+      }
+    </div>
     <div class="stage">
       <Showing announcement={@announcement} window={controls.window} has_signs={true}/>
     </div>

@@ -125,6 +125,57 @@ test "a rehearsal with no refuge starts with the newcomer aboard, and says why" 
   expect timer(tab) == "Guests move in 9"
 }
 
+const warning = "Nowhere safe to wait. A rehearsal may not be winnable."
+
+test "the warning follows the steps and the rooms, and doesn't stop a rehearsal" {
+  tab = open_desk()
+  tab.type("Step 1", "Double")
+  expect not tab.is_visible(warning)
+  tab.type("Rooms to watch", "Rooms 31 to 60")
+  expect tab.is_visible(warning) and tab.is_enabled("Rehearse it")
+  tab.type("Rooms to watch", "Rooms 1 to 30")
+  expect not tab.is_visible(warning)
+
+  tab.type("Rooms to watch", "Rooms 31 to 60")
+  tab.click("Remove step 2")
+  expect tab.is_visible(warning)
+  tab.type("Step 1", "Move up")
+  expect not tab.is_visible(warning)
+  tab.type("Step 1", "Double")
+  expect tab.is_visible(warning)
+  tab.click("Rehearse it")
+  expect tab.count(css(".newcomer")) == 0 and tab.count(css(".passenger")) == 1
+}
+
+test "a rule that can't be rehearsed gets no warning, on any stretch" {
+  tab = open_desk()
+  tab.click("Remove step 2")
+  expect tab.value("Step 1") == "reverse_blocks" and tab.value("Step 1 of") == "7"
+  for first in [1, 11, 21, 31] {
+    tab.type("Rooms to watch", "Rooms {first} to {first + 29}")
+    expect tab.is_disabled("Rehearse it") and not tab.is_visible(warning)
+  }
+}
+
+test "the warning is in view on any phone, and moves no control as it comes" {
+  set_time_limit(2m)
+  (width, height) = each((390, 800), (320, 568), (667, 330), (568, 260))
+  tab = open_desk()
+  tab.resize(width, height)
+  tab.click("Add a step")
+  tab.type("Step 1", "Double")
+  tab.type("Step 3", "Make way")
+  expect not tab.is_visible(warning)
+  tab.focus("Rooms to watch")
+  controls = tab.bounding_boxes(css("header :is(button, select)"))
+
+  tab.type("Rooms to watch", "Rooms 31 to 60")
+  box = tab.bounding_box(css(".alert", text: warning))
+  expect box.y >= 0.0 and box.y + box.height <= F64(height)
+  expect not tab.overflows_horizontally(css("html, .desk, .alert"))
+  expect tab.bounding_boxes(css("header :is(button, select)")) == controls
+}
+
 test "the mouse still leads the cart further along the hotel" {
   tab = open_desk()
   tab.type("Rooms to watch", "Rooms 31 to 60")
