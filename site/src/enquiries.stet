@@ -29,6 +29,13 @@ pub fn needs_warning(rule: Rule, stretch: Stretch) -> Bool {
   can_rehearse(rule, stretch) and not Game(:rehearsal(rule, stretch)).round.has_refuge()
 }
 
+// The warning is as true of a rehearsal's later rounds as of its first.
+pub proof fn warning_holds_in_every_round(rule: Rule, stretch: Stretch, game: Game) {
+  require game.program == :rehearsal(rule, stretch)
+  claim needs_warning(rule, stretch)
+    == (can_rehearse(rule, stretch) and not game.round.has_refuge())
+}
+
 // What happens to the room whose number someone has typed.
 pub fn about_room(rule: Rule, typed: Str) -> Text {
   if typed.is_blank() { return "Any room will do, however far off the screen it is." }
