@@ -1,3 +1,4 @@
+import ./arc { Arc }
 import ./patient_porter { Plan }
 import ./porter
 import ./yard
@@ -51,6 +52,27 @@ test "a patient porter loses no star in a night that goes on past the fastest pa
 
     expect (game.score(), game.stars) == (number, 5)
   }
+}
+
+test "the night with seed 2 glides back to room 1 for its thirteenth announcement" {
+  var game = Game(:night(2))
+  for number in 1..=12 {
+    plan = Plan(game.round.traffic.announcement)
+    while game.round_number() == number and not game.is_over() {
+      _ = game.advance(porter.reaction_time, plan.steer(game.round))
+    }
+  }
+
+  expect game.round_number() == 13 and game.round.left_edge() > 750.0
+  _ = game.advance(1200, :coast)
+  round = game.round
+  expect round.register.rule.steps == [:add(3), :triple] and round.phase() == :preview
+  expect round.left_edge() == 0.0 and 13.0 <= round.cart.position.x <= 1187.0
+  expect (round.traffic.journeys[0].from, round.traffic.journeys[0].to) == (1, 12)
+
+  arcs = round.traffic.journeys.map(journey => Arc(journey))
+  mats = arcs.filter_map(arc => yard.mat_at(arc.at(arc.progress_at_mat())))
+  expect mats.filter(room => room <= 30) == [12, 15, 18, 21, 24, 27, 30]
 }
 
 test "housing nobody costs a star each time, and the game stops at the last" {

@@ -38,10 +38,13 @@ fn movers(first: Int, rule: fn(Int) -> Int) -> List<Int> {
   })
 }
 
+// These begin a column before `first`, if there is one.
+fn drawn_rooms(first: Int) -> List<Int> { List.filled_by(34, i => max(first - 2, 1) + i) }
+
 fn expect_preview(tab: BrowserTab, first: Int, rule: fn(Int) -> Int) {
   expect left_edge(tab) == F64((first - 1) * 40)
-  expect tab.texts(css(".room.lit .room-number")) == List.filled_by(34, i => "{first - 2 + i}")
-  for room in first - 2..first + 32 { expect position(tab, "#room-{room}") == inside(room, 0.0) }
+  expect tab.texts(css(".room.lit .room-number")) == drawn_rooms(first).map(room => "{room}")
+  for room in drawn_rooms(first) { expect position(tab, "#room-{room}") == inside(room, 0.0) }
 
   guests = movers(first, rule)
   expect tab.count(css(".path")) == guests.size and tab.count(css(".arrow")) == guests.size
@@ -58,6 +61,7 @@ fn expect_preview(tab: BrowserTab, first: Int, rule: fn(Int) -> Int) {
     })
 
     expect (from, [path[0], path[3]]) == (from, ends)
+    expect yard.mat_at(position(tab, "#path-{from} .arrow")) == rule(from)
   }
 }
 
@@ -128,9 +132,13 @@ test "the bags follow their guest along the same path" {
   }
 }
 
-// Fetches the newcomer for one of the set announcements, and waits until the guests are well out.
+// The page draws the same random numbers in every test, and so plays the night with this seed.
+const seed = 330_359_800
+
+// Fetches the newcomer for one of that night's announcements, and waits until the guests are well
+// out.
 fn take_refuge(tab: BrowserTab, number: Int) -> Plan {
-  plan = Plan(program.announcement(number, 0))
+  plan = Plan(program.announcement(number, seed))
   fetch_newcomer(tab)
   lead_to(tab, plan.refuge)
   wait(7s)
@@ -157,8 +165,9 @@ fn expect_on_paths(tab: BrowserTab, guests: [Int], paths: [List<Vector>]) {
 
 // Plays an announcement to which the view glides, from just after the last one's doors closed.
 fn expect_glide(tab: BrowserTab, number: Int, first: Int, rule: fn(Int) -> Int) {
+  (start, end) = (left_edge(tab), F64((first - 1) * 40))
   wait(2800ms)
-  expect F64((first - 11) * 40) < left_edge(tab) < F64((first - 1) * 40)
+  expect min(start, end) < left_edge(tab) < max(start, end)
   wait(1s)
   expect_preview(tab, first, rule)
 
@@ -169,6 +178,8 @@ fn expect_glide(tab: BrowserTab, number: Int, first: Int, rule: fn(Int) -> Int) 
     expect ((mat.x + mat.width / 2.0 - picture.x) * 1280.0 / picture.width).is_near(middle, 2.0)
   }
 
+  expect 13.0 <= position(tab, ".porter").x - end <= 1187.0
+
   guests = movers(first, rule)
   paths = guests.map(from => path_of(tab, from))
   plan = take_refuge(tab, number)
@@ -176,19 +187,25 @@ fn expect_glide(tab: BrowserTab, number: Int, first: Int, rule: fn(Int) -> Int) 
 
   dash(tab, plan)
   taken = List.filled_by(300, i => rule(i + 1))
-  spare = List.filled_by(34, i => first - 2 + i).filter(it => it != plan.room and not taken.has(it))
+  spare = drawn_rooms(first).filter(it => it != plan.room and not taken.has(it))
   expect not taken.has(plan.room) and tab.texts(css(".housed .room-number")) == ["{plan.room}"]
   expect tab.texts(css(".coach-party .room-number")) == spare.map(room => "{room}")
   expect tab.count(css(".room.lit")) == 34
 }
 
-test "after the view has glided, the paths, the guests and the vacancies follow the new rule" {
-  set_time_limit(5m)
+test "after the view has glided on or back, the rooms, paths and vacancies are the new rule's" {
+  set_time_limit(8m)
   tab = begin_playing()
-  for number in 1..=11 {
+  for number in 1..=15 {
     match number {
       9 => expect_glide(tab, number, 11, n => 2 * n - 1)
       11 => expect_glide(tab, number, 21, n => if n % 2 == 1 { 2 * (n + 1) } else { n + 1 })
+      13 => expect_glide(tab, number, 1, n => 2 * if n >= 10 { n + 3 } else { n })
+      14 => expect_glide(tab, number, 21, n => 2 * (n + 5 - 2 * ((n - 1) % 6)))
+      15 => expect_glide(tab, number, 11, n => {
+        halved = if n % 4 == 0 { n / 2 } else { 2 * n + 1 }
+        if halved >= 18 { halved + 7 } else { halved }
+      })
       else => {
         wait(2400ms)
         dash(tab, take_refuge(tab, number))
@@ -196,7 +213,8 @@ test "after the view has glided, the paths, the guests and the vacancies follow 
     }
 
     expect (score(tab), stars(tab)) == ("{number}", "5 of 5 stars")
+    if number == 11 {
+      expect tab.texts(css(".steps b")) == ["Move up 1 room", "then evens double, odds stay"]
+    }
   }
-
-  expect tab.texts(css(".steps b")) == ["Move up 1 room", "then evens double, odds stay"]
 }
