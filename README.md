@@ -19,7 +19,8 @@ It's written in Stet, whose pages are experimental. It has only been tried in Ch
   pauses too.
 - **Hold either Shift key to creep.** A tap of a tenth of a second then moves the cart 3 units in
   place of 42, which is fine enough to park it wherever a newcomer waits. The cart is 26 wide. Shift
-  can go down or up while a direction is held, and does nothing by itself or to the pointer.
+  can go down or up while a direction is held, and does nothing by itself or to the pointer. Let it
+  go to use P or M.
 - **Fetch the newcomer** in the green hat. The ring round the cart is green where nobody will cross.
 - **Stop on the doormat of a vacant room** once the bags are out, and then go back for more. Vacant
   rooms are marked only for the first two announcements.
@@ -46,10 +47,11 @@ progress.
 |-|-|-|
 | No announcement sends two guests to the same room. | For any list of steps, and room numbers of any size. | That the manager's words describe the arithmetic. |
 | A room is vacant exactly when no room maps to it, including rooms off the screen. | A room is called vacant exactly when no guest, however far away, is sent to it. A room that's taken is empty just while its guest is on the way. A vacant one has a newcomer exactly when one was housed there, and otherwise nobody until the coach party comes. | That the page shows these answers. |
-| Every guest's path follows the rule. | The list of journeys has every guest who leaves, enters or passes the round's rooms, once each, with the rule's destination. They all set off when the preview ends, and from then on each is either in the courtyard or in their new room, never both. Nobody else travels. | That each journey is drawn through the right two doorways, with its arrow on the right mat, which is tried for every length up to 2,000 rooms. That its guest and bags keep to that curve. Paths are read back on all four stretches, and after the view has glided forward. |
+| Every guest's path follows the rule. | The list of journeys has every guest who leaves, enters or passes the round's rooms, once each, with the rule's destination. They all set off when the preview ends, and from then on each is either in the courtyard or in their new room, never both. Nobody else travels. | That each journey is drawn through the right two doorways, with its arrow on the right mat, which is tried for every length up to 2,000 rooms. That its guest and bags keep to that curve. Paths are read back on all four stretches, and after the view has glided forward and back. |
 | Every path is previewed before the move. | The list doesn't change during a round, and nobody travels or bumps the cart in its preview, which is at least four seconds. A round starts from 0, and only once the last is over. Its clock never runs ahead of the time played, and the page plays at most a tenth of a second at once. | That the time played is the browser's. The lobby and the desk, which have no porter, show just the last 2.5 seconds of a preview, and a hidden tab doesn't skip them. |
 | A newcomer is delivered to a vacant room. | A door answers only a porter who has a newcomer aboard, on that room's mat, while the doors are open. A full knock at a door that hasn't answered yet houses the newcomer if the room is vacant, and otherwise names the guest who's coming. No newcomer shares a room. | Finding which mat is under the cart, and the exact times at which the doors open and close. |
 | A newcomer waits where nobody will cross. | A newcomer waits only at a place that was found clear of this round's paths, and boards when the cart comes near. Newcomers keep coming until as many have been housed as the round's rooms have vacancies. | That a place that's found clear is never crossed, and that the search finds such places. |
+| The desk warns of a rehearsal with nowhere to wait. | A warning is called for exactly when one of the rooms is vacant, so that the rehearsal can be started, and its first newcomer begins aboard. That's also exactly when each of its rounds has found no place to wait. | That the desk shows the warning, and as above, the search for those places. |
 | The score is the number of guests housed. | It starts at 0, and rises by one for each newcomer who is checked in. | The score on the page, and the saved best. |
 | The night ends with the last star. | The stars start at five, and change by one for each bump, wrong door, empty-handed round and won-back star that the game reports, stopping at none. After that, nothing changes. | When an empty-handed round or a won-back star is reported, how near a guest has to come to bump, and how long the cart is then spared. |
 
@@ -63,9 +65,14 @@ for 1.2 seconds after the last bag is in, however fast the guests go, and tests 
 for the dash. A simulated porter who steers by pointer, and just waits and dashes, wins untouched at
 random announcements of random nights, and all through three nights of 36. The pace stops rising at
 the 31st. Another porter, who dodges, gets through the first twenty of one night. A rehearsal gets
-no such check, and may be unwinnable.
+no such check, and may be unwinnable even without a warning.
 
-The cart's motion, the green ring, the controls and the layout are only tested. So are the notes of
+**On the keys,** a simulated porter who waits and dashes in the same way, with taps of 100 ms, plays
+the first 36 announcements of twelve nights. Creeping, it houses someone at all 432 and is bumped at
+none. Without Shift it's bumped at 231. It judges the cart's slide better than a person would. It
+also parks, with its ring green, at random waiting places of random rules.
+
+The cart's motion, creeping, the green ring, the controls and the layout are only tested. So are the notes of
 the waltz, and nobody has listened to the sound. Bumps are looked for every 10 ms, so a slight graze
 can be missed, as can a whole bag late in a rehearsal of the very fastest rules.
 
