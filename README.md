@@ -15,8 +15,8 @@ It's written in Stet, whose pages are experimental. It has only been tried in Ch
 ## How to play
 
 - **Steer** with the mouse, the arrow keys or W, A, S and D, or by dragging any finger. The
-  pointer does nothing while a key is held. P pauses, M mutes, and ? opens the help. Leaving the tab
-  pauses too.
+  pointer does nothing while one of those keys is held. P pauses, M mutes, and ? opens the help.
+  Leaving the tab pauses too.
 - **Hold either Shift key to creep.** A tap of a tenth of a second then moves the cart 3 units in
   place of 42, which is fine enough to park it wherever a newcomer waits. The cart is 26 wide. Shift
   can go down or up while a direction is held, and does nothing by itself or to the pointer. Let it
@@ -69,12 +69,12 @@ no such check, and may be unwinnable even without a warning.
 
 **On the keys,** a simulated porter who waits and dashes in the same way, with taps of 100 ms, plays
 the first 36 announcements of twelve nights. Creeping, it houses someone at all 432 and is bumped at
-none. Without Shift it's bumped at 231. It judges the cart's slide better than a person would. It
-also parks, with its ring green, at random waiting places of random rules.
+none. Without Shift it's bumped at 231. It judges the cart's slide better than a person would.
+Creeping, it also parks with its ring green at random waiting places of random rules.
 
-The cart's motion, creeping, the green ring, the controls and the layout are only tested. So are the notes of
-the waltz, and nobody has listened to the sound. Bumps are looked for every 10 ms, so a slight graze
-can be missed, as can a whole bag late in a rehearsal of the very fastest rules.
+The cart's motion, creeping, the green ring, the controls and the layout are only tested. So are the
+notes of the waltz, and nobody has listened to the sound. Bumps are looked for every 10 ms, so a
+slight graze can be missed, as can a whole bag late in a rehearsal of the very fastest rules.
 
 ## The code
 
