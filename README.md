@@ -33,10 +33,33 @@ After each move a coach party, which doesn't score, takes any rooms that are lef
 full again. The first twelve announcements are always the same. After those the manager improvises,
 with two and then three rules at once.
 
+### Wishes
+
+From a night's announcement 4 on, a newcomer names a friend by the room that the friend has before
+the move: "By my friend from room 7, please." A vacant room grants the wish if it's *by* the friend's
+new room: next door on the same wall, or directly facing. So 19, 22 and 23 are by 21.
+
+- **The friend** is picked at random when the newcomer appears, among the guests who move to one of
+  the announcement's 30 rooms, even from off the screen. One of those 30 rooms has to be by their new
+  room, vacant, without a newcomer, and have its mat within a room's width of a safe place. If nobody
+  qualifies, the newcomer has no wish. One who's still aboard at the next announcement wishes afresh.
+- **Granting a wish earns a tip.** Every fifth tip wins back a star, unless there are five already or
+  the night is over, and it isn't saved for later. One knock can win both that star and the one for
+  housing three. Tips never add to the score or the best. The report marks the rooms that earned one.
+- **From announcement 13 on, newcomers insist:** "Only by my friend from room 7." At any other vacant
+  room they stay aboard and say so, once for each door. That costs no star, and the room stays free.
+  Until then they take any vacancy, without a tip.
+- **The wish is written under the hotel** until the newcomer is housed or the doors close. At a
+  night's announcement 4 alone, the friend's path and the mats that would grant it are picked out.
+  When a wish is missed, the page says where the friend went, and which rooms would have done.
+
+### The desk
+
 **Be the manager** lets you make up a rule of up to three steps, watch it, ask what happens to any
 room up to 10^15, and rehearse it as a game that sets no record. If your rule leaves newcomers
 nowhere safe to wait, the desk warns you. You can still rehearse it: each newcomer climbs straight
-onto the cart, and the countdown starts at once.
+onto the cart, and the countdown starts at once. Tick "Newcomers insist on friends", and they wish
+and insist from the first round. Without that, a rehearsal has no wishes and shows no tips.
 
 A reload keeps the best score and the choice of sound, but not the desk's rule or a night in
 progress.
