@@ -1,6 +1,7 @@
 // The ground that guests will cross, and the gaps that nobody will.
 import ./arc { Arc, outline_error }
 import ./cart
+import ./step { Room }
 import ./stretch { Stretch }
 import ./traffic { Traffic, guest_radius }
 import ./vector { Vector }
@@ -8,6 +9,9 @@ import ./yard
 
 // A cart whose center is this far from every outline can't be touched.
 const safe_distance = guest_radius + cart.radius + outline_error
+
+// After the last bag is in, a cart has time to go this far and knock before the doors close.
+pub const longest_dash = 80.0
 
 pub type Lanes { outlines: List<List<Vector>> }
 
@@ -49,4 +53,8 @@ pub fn Lanes.refuges(self, stretch: Stretch) -> List<Vector> {
   }
 
   found
+}
+
+pub fn is_dash_away(place: Vector, room: Room) -> Bool {
+  place.distance_to(yard.mat_middle(room)) <= longest_dash
 }

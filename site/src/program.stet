@@ -1,17 +1,12 @@
 // What the manager announces through the night: a dozen set pieces, and then whatever comes to
 // mind.
 import random { Rng }
-import ./lanes { Lanes }
+import ./lanes { Lanes, is_dash_away }
 import ./rule { Rule }
-import ./step { Room, Step }
+import ./step { Step }
 import ./stretch { FirstColumn, Stretch }
 import ./timetable { Timetable, shortest_preview }
 import ./traffic { Announcement, Traffic }
-import ./vector { Vector }
-import ./yard
-
-// After the last bag is in, a cart has time to go this far and knock before the doors close.
-const longest_dash = 80.0
 
 data Draft { steps: List<Step>, first_column: FirstColumn = 0 }
 
@@ -103,8 +98,4 @@ fn is_fair(announcement: Announcement) -> Bool {
 
   refuges = Lanes(traffic).refuges(stretch)
   refuges.size >= 10 and refuges.any(place => vacancies.any(room => is_dash_away(place, room)))
-}
-
-fn is_dash_away(place: Vector, room: Room) -> Bool {
-  place.distance_to(yard.mat_middle(room)) <= longest_dash
 }

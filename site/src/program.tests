@@ -2,10 +2,13 @@ import codec
 import sha256
 import ./arc { Arc }
 import ./key_porter { keys_toward, tap_time }
+import ./lanes { longest_dash }
 import ./patient_porter { Plan }
 import ./porter { reaction_time }
 import ./round { Event, Round }
+import ./vector { Vector }
 import ./wording
+import ./yard
 
 test "every set piece leaves a room to find and a place to wait" {
   piece = announcement(each(1..=12), 0)
