@@ -18,7 +18,8 @@ pub fn jingle(news: News) -> List<Note> {
     :event(:housed(_)) => run_of([12, 16, 19, 24], 0.07)
     :event(:refused(_, _)) => run_of([-5, -6], 0.16, length: 0.3)
     :event(:bumped(_)) => run_of([-11, -12, -17], 0.02, length: 0.35)
-    :event(:began(_)) => []
+    :event(:tipped(_)) => [Note { pitch: 36, delay: 0.3, length: 0.3, volume: 0.08 }]
+    :event(:began(_) | :missed(_)) => []
     :nobody_housed => run_of([0, -1, -2, -3], 0.2, length: 0.4)
     :star_regained => [Note { pitch: 28, delay: 0.35 }, Note { pitch: 31, delay: 0.45 }]
   }

@@ -10,11 +10,12 @@ import ./yard
 
 pub data Plan { refuge: Vector, room: Room }
 
-// The plan with the shortest dash.
+// The plan with the shortest dash, to a room that grants the first newcomer's wish if there is one.
 pub fn Plan.new(announcement: Announcement) -> Plan {
-  vacancies = announcement.stretch.vacancies(announcement.rule)
+  wish = Round.first(announcement).wish
+  rooms = wish?.rooms else announcement.stretch.vacancies(announcement.rule)
   refuges = Lanes(Traffic(announcement)).refuges(announcement.stretch)
-  plans = refuges.flat_map(refuge => vacancies.map(room => Plan { refuge, room }))
+  plans = refuges.flat_map(refuge => rooms.map(room => Plan { refuge, room }))
   best = plans.min_by(plan => plan.refuge.distance_to(yard.mat_middle(plan.room)))
   best else panic("there's no refuge, or no vacancy")
 }

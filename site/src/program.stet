@@ -6,7 +6,7 @@ import ./rule { Rule }
 import ./step { Step }
 import ./stretch { FirstColumn, Stretch }
 import ./timetable { Timetable, shortest_preview }
-import ./traffic { Announcement, Traffic }
+import ./traffic { Announcement, Mood, Traffic }
 
 data Draft { steps: List<Step>, first_column: FirstColumn = 0 }
 
@@ -29,6 +29,9 @@ const set_pieces: List<Draft> = [
 
 const last_resort = Draft { steps: [:double] }
 
+// The announcement of a night at which newcomers begin to wish.
+pub const first_wishes = 4
+
 // A rehearsal repeats one rule of the player's own, at the pace of a real night.
 pub type Program = night(seed: Int) | rehearsal(rule: Rule, stretch: Stretch)
 
@@ -41,8 +44,18 @@ pub fn Program.announcement(self, number: Int) -> Announcement {
   }
 }
 
-// `number` counts from 1, and `seed` decides what's improvised.
+// `number` counts from 1, and `seed` decides what's improvised and which friends are named.
 pub fn announcement(number: Int, seed: Int) -> Announcement {
+  mood: Mood = if number < first_wishes { :easygoing } else { :hopeful }
+  Announcement { ..choose_move(number, seed), mood, wish_seed: wish_seed_for(number, seed) }
+}
+
+fn wish_seed_for(number: Int, seed: Int) -> u64 {
+  var rng = random.stream(seed, number)
+  rng.next()
+}
+
+fn choose_move(number: Int, seed: Int) -> Announcement {
   if set_pieces.get(number - 1) is some(draft) { return draft.scheduled(number) }
 
   var rng = random.stream(seed, number)

@@ -61,7 +61,8 @@ test "any announcement of any night can be won, from a corner of any stretch" (
 
   var round = before.next(made)
   plan = Plan(made)
-  expect follow(edit round, plan) == [:housed(plan.room)]
+  tips: List<Event> = if round.wish is none { [] } else { [:tipped(plan.room)] }
+  expect follow(edit round, plan) == [Event.housed(plan.room)] + tips
 }
 
 test "every dash that counts as fair is made in time, at the fastest pace" {
@@ -75,37 +76,58 @@ test "every dash that counts as fair is made in time, at the fastest pace" {
   }
 }
 
-// Of the first 36 announcements of twelve nights, at how many the porter on the keys houses
-// someone, and at how many they're bumped. The nights go on even if the stars would have run out.
-fn record_on_keys(may_creep: Bool) -> (Int, Int) {
-  var housed = 0, bumped = 0
+// These count announcements. `wished` are those whose first newcomer had a wish.
+data Record { housed: Int = 0, bumped: Int = 0, wished: Int = 0, tipped: Int = 0 }
+
+// How the porter on the keys fares in the first 36 announcements of twelve nights. The nights go on
+// even if the stars would have run out.
+fn record_on_keys(may_creep: Bool, announce: fn(Int, Int) -> Announcement) -> Record {
+  var record = Record {}
   for seed in 1..=12 {
-    var round = Round.first(announcement(1, seed))
+    var round = Round.first(announce(1, seed))
     for number in 1..=36 {
       plan = Plan(round.traffic.announcement)
+      if round.wish is not none { record.wished += 1 }
       var events = List<Event>()
       while not round.is_over() {
         keys = keys_toward(plan.goal(round), round.cart, may_creep)
         for _ in 0..tap_time / 10 { events.append(round.advance(10, keys)) }
       }
 
-      if events.has(:housed(plan.room)) { housed += 1 }
-      if events.any(event => event is :bumped(_)) { bumped += 1 }
-      round = round.next(announcement(number + 1, seed))
+      if events.has(:housed(plan.room)) { record.housed += 1 }
+      if events.has(:tipped(plan.room)) { record.tipped += 1 }
+      if events.any(event => event is :bumped(_)) { record.bumped += 1 }
+      round = round.next(announce(number + 1, seed))
     }
   }
 
-  (housed, bumped)
+  record
+}
+
+fn without_wishes(number: Int, seed: Int) -> Announcement {
+  Announcement { ..announcement(number, seed), mood: :easygoing }
 }
 
 test "a porter on the keys who creeps wins 432 announcements untouched" {
   set_time_limit(2m)
-  expect record_on_keys(true) == (432, 0)
+  expect record_on_keys(true, without_wishes) == Record { housed: 432, bumped: 0 }
 }
 
 test "the same porter without Shift is bumped at 231 of them" {
   set_time_limit(2m)
-  expect record_on_keys(false) == (432, 231)
+  expect record_on_keys(false, without_wishes) == Record { housed: 432, bumped: 231 }
+}
+
+test "heeding wishes, the porter who creeps grants every one untouched" {
+  set_time_limit(2m)
+  expect record_on_keys(true, announcement)
+    == Record { housed: 432, bumped: 0, wished: 394, tipped: 394 }
+}
+
+test "heeding wishes without Shift, the porter is bumped often and misses a few" {
+  set_time_limit(2m)
+  expect record_on_keys(false, announcement)
+    == Record { housed: 423, bumped: 173, wished: 394, tipped: 385 }
 }
 
 test "each night improvises differently" {
@@ -117,7 +139,7 @@ test "each night improvises differently" {
 fn fingerprint(seed: Int) -> Text {
   var digest = sha256.Sha256()
   for number in 1..=40 {
-    Announcement { rule, stretch, timetable } = announcement(number, seed)
+    Announcement { rule, stretch, timetable, .. } = announcement(number, seed)
     digest.add("{wording.summary(rule)} from {stretch.first_room()} until {timetable.end()}")
     digest.add(wording.room_list(stretch.vacancies(rule)))
     for journey in stretch.journeys(rule) {

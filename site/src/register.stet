@@ -2,7 +2,11 @@
 import ./rule { Rule, after_steps, nobody_comes_to }
 import ./step { Room }
 
-pub type Register { pub readonly rule: Rule, pub readonly housed: List<Room> }
+pub type Register {
+  pub readonly rule: Rule,
+  pub readonly housed: List<Room>,
+  pub readonly tipped: List<Room> = [],  // Those of them that granted a wish.
+}
   // A newcomer never shares a room, either with a guest or with another newcomer.
   claim every room in @housed { nobody_comes_to(@rule, room) }
   claim every later in 0..@housed.size {
@@ -17,7 +21,7 @@ pub fn Register.new(take rule: Rule) -> Register {
   Register { rule, housed: [] }
 }
 
-pub fn Register.check_in(edit self, room: Room) -> Answer {
+pub fn Register.check_in(edit self, room: Room, has_tip: Bool = false) -> Answer {
   claim (result == :welcome) == (nobody_comes_to(@rule, room) and not (old @housed).has(room))
   claim if result is :taken(origin) { after_steps(@rule.steps, origin) == room }
   claim @housed == if result == :welcome { old @housed + [room] } else { old @housed }
@@ -26,5 +30,6 @@ pub fn Register.check_in(edit self, room: Room) -> Answer {
   if @rule.origin(room) is some(origin) { return :taken(origin) }
   if @housed.has(room) { return :has_newcomer }
   @housed.push(room)
+  if has_tip { @tipped.push(room) }
   :welcome
 }

@@ -8,6 +8,7 @@ import ./stretch { Journey, Stretch }
 import ./timetable { Phase }
 import ./traffic { Announcement, Traffic }
 import ./vector { Vector }
+import ./wish { Wish, make_wish }
 import ./yard
 
 // Times are in milliseconds.
@@ -28,6 +29,8 @@ pub type Event =
   | began(Phase)
   | boarded
   | housed(room: Room)
+  | tipped(room: Room)  // This follows a housing that granted a wish.
+  | missed(Wish)        // This follows one that didn't.
   | refused(room: Room, by_guest_from: Room)
   | bumped(Journey)
 
@@ -41,6 +44,7 @@ pub type Round {
   pub readonly register: Register,
   pub readonly cart: Cart,
   pub readonly newcomer: Newcomer,
+  pub readonly wish: Wish?,
   pub readonly clock: Int = 0,
   pub readonly is_held: Bool,  // The clock doesn't start until a newcomer is aboard.
   pub readonly knock: Knock? = none,
@@ -98,6 +102,7 @@ fn new_round(announcement: Announcement, previous_stretch: Stretch, cart: Cart) 
     register: Register(announcement.rule),
     cart,
     newcomer: send_for_newcomer(refuges, cart.position),
+    wish: make_wish(announcement, refuges, []),
     is_held: false,
     previous_stretch,
     lanes,
@@ -233,7 +238,7 @@ pub fn Round.advance(edit self, time: Int, steering: Steering) -> List<Event> {
   @cart.roll(steering, F64(time) / 1000.0, @left_edge())
   if @collide() is some(event) { events.push(event) }
   if @pick_up() is some(event) { events.push(event) }
-  if @wait_at_door(time) is some(event) { events.push(event) }
+  if @wait_at_door(time) is some(room) { events.append(@deliver(room)) }
   events
 }
 
@@ -253,11 +258,12 @@ fn Round.pick_up(edit self) -> Event? {
   :boarded
 }
 
-fn Round.wait_at_door(edit self, time: Int) -> Event? {
+// Gives the room whose door answers, once the knock has gone on for long enough.
+fn Round.wait_at_door(edit self, time: Int) -> Room? {
   earlier = @knock.take()
   room = try @door_to_try()
   waited = time + if earlier is some(knock) and knock.room == room { knock.time } else { 0 }
-  if waited >= knock_time { return @deliver(room) }
+  if waited >= knock_time { return room }
   @knock = Knock { room, time: waited }
   none
 }
@@ -270,19 +276,26 @@ fn Round.door_to_try(self) -> Room? {
   if @refused.has(room) or @register.housed.has(room) { none } else { room }
 }
 
-fn Round.deliver(edit self, room: Room) -> Event? {
+fn Round.deliver(edit self, room: Room) -> List<Event> {
   proved require @newcomer is :aboard, @knock is none
 
-  match @register.check_in(room) {
+  is_granted = @wish is some(wish) and wish.rooms.has(room)
+  match @register.check_in(room, has_tip: is_granted) {
     :welcome => {
+      var events: List<Event> = [:housed(room)]
+      if @wish is some(wish) {
+        events.push(if is_granted { :tipped(room) } else { :missed(wish) })
+      }
+
       @newcomer = @next_newcomer()
-      :housed(room)
+      @wish = make_wish(@traffic.announcement, @refuges, @register.housed)
+      events
     }
     :taken(origin) => {
       @refused.push(room)
-      :refused(room, origin)
+      [:refused(room, origin)]
     }
-    :has_newcomer => none
+    :has_newcomer => []
   }
 }
 

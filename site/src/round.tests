@@ -1,4 +1,5 @@
 import ./key_porter { keys_toward, tap_time }
+import ./program
 import ./rule { Rule }
 import ./step { Step }
 import ./timetable { Timetable }
@@ -202,4 +203,71 @@ test "a glide in either direction is over, with the cart in sight, early in the 
   _ = play(edit round, 1200)
   expect round.left_edge() == F64(to * 80)
   expect 13.0 <= round.cart.position.x - round.left_edge() <= 1187.0
+}
+
+// The first night in which the first newcomer of an announcement names this friend.
+fn round_naming(friend: Room, number: Int) -> Round {
+  for seed in 0..200 {
+    round = Round.first(program.announcement(number, seed))
+    if friend_of(round) == friend { return round }
+  }
+
+  panic("nobody names the friend from room {friend}")
+}
+
+fn friend_of(round: Round) -> Room? { round.wish.map(wish => wish.friend.from) }
+
+// Waits on a mat for a second, with the newcomer aboard, once everyone is in.
+pub fn knock_on(edit round: Round, room: Room) -> List<Event> {
+  stop_at(edit round, room)
+  play(edit round, 1000)
+}
+
+pub fn stop_at(edit round: Round, room: Room) {
+  round.is_held = false
+  round.newcomer = :aboard
+  round.cart = Cart { position: yard.mat_middle(room) }
+  round.clock = round.traffic.announcement.timetable.closing() - 1100
+}
+
+test "nobody has a wish at a night's first three announcements" (seed: u32) {
+  for number in 1..=3 {
+    expect Round.first(program.announcement(number, seed)).wish is none
+  }
+}
+
+test "the first friend of the fourth announcement varies evenly from night to night" {
+  named = List.filled_by(300, seed => friend_of(Round.first(program.announcement(4, seed))))
+  counts = List.filled_by(10, i => named.count(friend => friend == i + 1))
+  expect counts.sum() == 300 and counts.all(count => 15 <= count <= 45)
+}
+
+test "a room by the friend earns a tip" {
+  var round = round_naming(7, 4)
+  room: Room = each(19, 22, 23)
+  expect knock_on(edit round, room) == [:housed(room), :tipped(room)]
+  expect round.register.housed == [room] and round.register.tipped == [room]
+}
+
+test "another vacancy takes the newcomer without a tip, even one that's diagonally across" {
+  var round = round_naming(7, 4)
+  room: Room = each(20, 17, 1)
+  wish = Wish { friend: Journey { from: 7, to: 21 }, rooms: [19, 22, 23] }
+  expect knock_on(edit round, room) == [:housed(room), :missed(wish)]
+  expect round.register.housed == [room] and round.register.tipped == []
+}
+
+test "each newcomer names a friend who still qualifies, until nobody does" {
+  var round = round_naming(9, 7)
+  expect knock_on(edit round, 4) == [:housed(4), :tipped(4)] and friend_of(round) == 10
+  expect knock_on(edit round, 3) == [:housed(3), :tipped(3)] and round.wish is none
+  expect knock_on(edit round, 1) == [:housed(1)] and round.register.tipped == [4, 3]
+}
+
+test "a wish outlasts a wrong door, and is made afresh at the next announcement" {
+  var round = round_naming(52, 8)
+  expect knock_on(edit round, 26) == [:refused(26, 52)] and friend_of(round) == 52
+
+  following = round.next(program.announcement(7, 0))
+  expect following.newcomer == :aboard and friend_of(following) is some(9 | 10)
 }

@@ -8,7 +8,18 @@ import ./vector { Vector }
 pub const guest_radius = 14.0
 pub const bag_radius = 8.0
 
-pub data Announcement { rule: Rule, stretch: Stretch, timetable: Timetable }
+// How much newcomers care which room they get.
+pub type Mood =
+  | easygoing  // They have no wishes.
+  | hopeful    // They wish, but take any vacancy.
+
+pub data Announcement {
+  rule: Rule,
+  stretch: Stretch,
+  timetable: Timetable,
+  mood: Mood = :easygoing,
+  wish_seed: u64 = 0,  // This decides which friends are named.
+}
 
 // A guest, whose place is 0, or one of the bags behind them.
 pub data Traveler { journey: Journey, place: BagCount, progress: F64 }

@@ -1,4 +1,5 @@
 // A newcomer's wish to be housed by a friend, and who that friend can be.
+import random
 import ./lanes { is_dash_away }
 import ./rule { after_steps, nobody_comes_to }
 import ./step { Room }
@@ -39,6 +40,13 @@ pub spec fn qualifies(
   to != from and announcement.stretch.has(to) and any room: Room {
     is_free_by(announcement, housed, to, room) and refuges.any(place => is_dash_away(place, room))
   }
+}
+
+// The wish of a newcomer who appears once the rooms in `housed` have been filled.
+pub fn make_wish(announcement: Announcement, refuges: [Vector], housed: [Room]) -> Wish? {
+  if announcement.mood == :easygoing { return none }
+  var rng = random.stream(announcement.wish_seed, housed.size)
+  rng.choice(possible_wishes(announcement, refuges, housed))
 }
 
 // One wish for each guest who qualifies as a friend.
