@@ -23,15 +23,15 @@ pub fn can_rehearse(rule: Rule, stretch: Stretch) -> Bool {
 
 // Whether to warn that a rehearsal has nowhere to wait. This asks the rehearsal itself.
 pub fn needs_warning(rule: Rule, stretch: Stretch) -> Bool {
-  spec opening = Game(:rehearsal(rule, stretch)).round
+  spec opening = Game(:rehearsal(rule, stretch, none)).round
   claim result == (can_rehearse(rule, stretch) and opening.newcomer is :aboard)
 
-  can_rehearse(rule, stretch) and not Game(:rehearsal(rule, stretch)).round.has_refuge()
+  can_rehearse(rule, stretch) and not Game(:rehearsal(rule, stretch, none)).round.has_refuge()
 }
 
-// The warning is as true of a rehearsal's later rounds as of its first.
-pub proof fn warning_holds_in_every_round(rule: Rule, stretch: Stretch, game: Game) {
-  require game.program == :rehearsal(rule, stretch)
+// The warning is as true of a rehearsal's later rounds as of its first, with wishes or without.
+pub proof fn warning_holds_in_every_round(rule: Rule, stretch: Stretch, seed: Int?, game: Game) {
+  require game.program == :rehearsal(rule, stretch, seed)
   claim needs_warning(rule, stretch)
     == (can_rehearse(rule, stretch) and not game.round.has_refuge())
 }

@@ -23,9 +23,10 @@ test "the desk warns of just those rehearsals whose newcomers climb aboard, in a
   c: Step,
   stretch: Stretch,
   number: u8,
+  seed: Int?,
 ) {
   rule = Rule { steps: [a, b, c] }
-  round = Round.first(Program.rehearsal(rule, stretch).announcement(1 + Int(number)))
+  round = Round.first(Program.rehearsal(rule, stretch, seed).announcement(1 + Int(number)))
   has_vacancy = not stretch.vacancies(rule).is_empty()
   expect needs_warning(rule, stretch) == (has_vacancy and round.newcomer == :aboard)
 }

@@ -31,7 +31,7 @@ pub fn Game.new(take chosen: Program) -> Game {
 }
 
 pub fn Game.round_number(self) -> Int { @earlier.size + 1 }
-pub fn Game.is_rehearsal(self) -> Bool { @program is :rehearsal(_, _) }
+pub fn Game.is_rehearsal(self) -> Bool { @program is :rehearsal(_, _, _) }
 pub fn Game.is_over(self) -> Bool { @stars == 0 }
 
 // Vacant rooms are marked at first. After that, the player has to work them out.

@@ -16,6 +16,7 @@ pub fn jingle(news: News) -> List<Note> {
     :announced => run_of([16, 12, 7], 0.22, length: 1.2)
     :event(:boarded) => run_of([12, 19], 0.06, length: 0.25)
     :event(:housed(_)) => run_of([12, 16, 19, 24], 0.07)
+    :event(:declined(_)) => run_of([7, 4], 0.16, length: 0.3)
     :event(:refused(_, _)) => run_of([-5, -6], 0.16, length: 0.3)
     :event(:bumped(_)) => run_of([-11, -12, -17], 0.02, length: 0.35)
     :event(:tipped(_)) => [Note { pitch: 36, delay: 0.3, length: 0.3, volume: 0.08 }]

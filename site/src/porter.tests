@@ -11,12 +11,12 @@ pub const reaction_time = 150
 const glance = 25
 const glances = 48
 
-// The waiting newcomer, or else the nearest vacant room.
+// The waiting newcomer, or else the nearest vacant room that's as they wish.
 fn goal(round: Round) -> Vector {
   if round.newcomer is :waiting(place) { return place }
   here = round.cart.position
-  vacancies = round.stretch().vacancies(round.register.rule)
-  mats = vacancies
+  rooms = round.wish?.rooms else round.stretch().vacancies(round.register.rule)
+  mats = rooms
     .filter(room => not round.register.housed.has(room))
     .map(room => yard.out_from(room, 26.0))
   mats.min_by(mat => mat.distance_to(here)) else here

@@ -29,30 +29,40 @@ const set_pieces: List<Draft> = [
 
 const last_resort = Draft { steps: [:double] }
 
-// The announcement of a night at which newcomers begin to wish.
+// The announcements of a night at which newcomers begin to wish, and to insist.
 pub const first_wishes = 4
+pub const first_insisting = 13
 
-// A rehearsal repeats one rule of the player's own, at the pace of a real night.
-pub type Program = night(seed: Int) | rehearsal(rule: Rule, stretch: Stretch)
+// A rehearsal repeats one rule of the player's own, at the pace of a real night. Its newcomers
+// wish, and insist, only if it has a seed to pick their friends by.
+pub type Program = night(seed: Int) | rehearsal(rule: Rule, stretch: Stretch, seed: Int?)
 
 pub fn Program.announcement(self, number: Int) -> Announcement {
-  claim if self is :rehearsal(rule, stretch) { result.rule == rule and result.stretch == stretch }
+  claim if self is :rehearsal(rule, stretch, _) {
+    result.rule == rule and result.stretch == stretch
+  }
 
   match self {
     :night(seed) => announcement(number, seed)
-    :rehearsal(rule, stretch) => schedule(rule, stretch, number)
+    :rehearsal(rule, stretch, none) => schedule(rule, stretch, number)
+    :rehearsal(rule, stretch, some(seed)) =>
+      with_wishes(schedule(rule, stretch, number), :insistent, number, seed)
   }
 }
 
 // `number` counts from 1, and `seed` decides what's improvised and which friends are named.
 pub fn announcement(number: Int, seed: Int) -> Announcement {
-  mood: Mood = if number < first_wishes { :easygoing } else { :hopeful }
-  Announcement { ..choose_move(number, seed), mood, wish_seed: wish_seed_for(number, seed) }
+  with_wishes(choose_move(number, seed), mood_at(number), number, seed)
 }
 
-fn wish_seed_for(number: Int, seed: Int) -> u64 {
+fn mood_at(number: Int) -> Mood {
+  if number < first_wishes { return :easygoing }
+  if number < first_insisting { :hopeful } else { :insistent }
+}
+
+fn with_wishes(plain: Announcement, mood: Mood, number: Int, seed: Int) -> Announcement {
   var rng = random.stream(seed, number)
-  rng.next()
+  Announcement { ..plain, mood, wish_seed: rng.next() }
 }
 
 fn choose_move(number: Int, seed: Int) -> Announcement {

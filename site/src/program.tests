@@ -124,10 +124,10 @@ test "heeding wishes, the porter who creeps grants every one untouched" {
     == Record { housed: 432, bumped: 0, wished: 394, tipped: 394 }
 }
 
-test "heeding wishes without Shift, the porter is bumped often and misses a few" {
+test "heeding wishes without Shift, the porter grants them all but is bumped at 173" {
   set_time_limit(2m)
   expect record_on_keys(false, announcement)
-    == Record { housed: 423, bumped: 173, wished: 394, tipped: 385 }
+    == Record { housed: 432, bumped: 173, wished: 394, tipped: 394 }
 }
 
 test "each night improvises differently" {

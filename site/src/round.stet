@@ -29,8 +29,9 @@ pub type Event =
   | began(Phase)
   | boarded
   | housed(room: Room)
-  | tipped(room: Room)  // This follows a housing that granted a wish.
-  | missed(Wish)        // This follows one that didn't.
+  | tipped(room: Room)    // This follows a housing that granted a wish.
+  | missed(Wish)          // This follows one that didn't.
+  | declined(room: Room)  // It's vacant, but the newcomer insists on another.
   | refused(room: Room, by_guest_from: Room)
   | bumped(Journey)
 
@@ -49,6 +50,7 @@ pub type Round {
   pub readonly is_held: Bool,  // The clock doesn't start until a newcomer is aboard.
   pub readonly knock: Knock? = none,
   pub readonly refused: List<Room> = [],
+  declined: List<Room> = [],  // By this newcomer.
   dazed_until: Int = 0,
   previous_stretch: Stretch,
   lanes: Lanes,
@@ -133,6 +135,10 @@ pub fn Round.is_dazed(self) -> Bool { @clock < @dazed_until }
 pub fn Round.is_cart_clear(self) -> Bool { @lanes.is_clear(@cart.position) }
 pub fn Round.has_refuge(self) -> Bool { not @refuges.is_empty() }
 
+pub fn Round.is_insisting(self) -> Bool {
+  @wish is not none and @traffic.announcement.mood == :insistent
+}
+
 // The view glides along the hotel at the start of the preview, and takes the cart with it.
 pub fn Round.left_edge(self) -> F64 {
   (from, to) = (yard.left_edge(@previous_stretch), yard.left_edge(@stretch()))
@@ -151,7 +157,9 @@ spec fn is_knocking(before: Round, after: Round, room: Room) -> Bool {
     and after.phase() == :open
     and yard.mat_at(after.cart.position) == room
     and not (after.cart.velocity.length() > knocking_speed)
-    and not (before.refused.has(room) or before.register.housed.has(room))
+    and not (before.refused.has(room)
+      or before.declined.has(room)
+      or before.register.housed.has(room))
 }
 
 spec fn is_answered(before: Round, after: Round, time: Int, room: Room) -> Bool {
@@ -273,13 +281,18 @@ fn Round.door_to_try(self) -> Room? {
   if @newcomer != :aboard or @phase() != :open { return none }
   if @cart.velocity.length() > knocking_speed { return none }
   room = try yard.mat_at(@cart.position)
-  if @refused.has(room) or @register.housed.has(room) { none } else { room }
+  if @refused.has(room) or @declined.has(room) or @register.housed.has(room) { none } else { room }
 }
 
 fn Round.deliver(edit self, room: Room) -> List<Event> {
   proved require @newcomer is :aboard, @knock is none
 
   is_granted = @wish is some(wish) and wish.rooms.has(room)
+  if @is_insisting() and not is_granted and @register.rule.leaves_vacant(room) {
+    @declined.push(room)
+    return [:declined(room)]
+  }
+
   match @register.check_in(room, has_tip: is_granted) {
     :welcome => {
       var events: List<Event> = [:housed(room)]
@@ -289,6 +302,7 @@ fn Round.deliver(edit self, room: Room) -> List<Event> {
 
       @newcomer = @next_newcomer()
       @wish = make_wish(@traffic.announcement, @refuges, @register.housed)
+      @declined = []
       events
     }
     :taken(origin) => {

@@ -1,5 +1,5 @@
 import ./key_porter { keys_toward, tap_time }
-import ./program
+import ./program { Program }
 import ./rule { Rule }
 import ./step { Step }
 import ./timetable { Timetable }
@@ -205,10 +205,14 @@ test "a glide in either direction is over, with the cart in sight, early in the 
   expect 13.0 <= round.cart.position.x - round.left_edge() <= 1187.0
 }
 
-// The first night in which the first newcomer of an announcement names this friend.
-fn round_naming(friend: Room, number: Int) -> Round {
-  for seed in 0..200 {
-    round = Round.first(program.announcement(number, seed))
+// One of a night's announcements, with its first newcomer naming this friend.
+fn round_naming(friend: Room, number: Int, seed: Int = 0) -> Round {
+  with_friend(friend, program.announcement(number, seed))
+}
+
+pub fn with_friend(friend: Room, announcement: Announcement) -> Round {
+  for wish_seed in 0..200 {
+    round = Round.first(Announcement { ..announcement, wish_seed: u64(wish_seed) })
     if friend_of(round) == friend { return round }
   }
 
@@ -270,4 +274,59 @@ test "a wish outlasts a wrong door, and is made afresh at the next announcement"
 
   following = round.next(program.announcement(7, 0))
   expect following.newcomer == :aboard and friend_of(following) is some(9 | 10)
+}
+
+test "newcomers insist from a night's thirteenth announcement on" {
+  rounds = List.filled_by(14, i => Round.first(program.announcement(i + 1, 330_359_800)))
+  expect rounds.map(round => round.is_insisting()) == List.filled_by(14, i => i >= 12)
+}
+
+test "one who insists accepts any room by the friend, and no other" {
+  for room in 1..=30 {
+    var round = round_naming(10, 13, seed: 330_359_800)
+    expected: List<Event> = match room {
+      24 | 25 => [:housed(room), :tipped(room)]
+      26 | 28 | 30 => [:refused(room, room / 2 - 3)]
+      _ if room <= 18 and room % 2 == 0 => [:refused(room, room / 2)]
+      else => [:declined(room)]
+    }
+
+    expect knock_on(edit round, room) == expected
+  }
+}
+
+test "a newcomer with no wish takes any vacancy, however late in the night" {
+  var round = Round.first(program.announcement(13, 2))
+  expect round.wish is none and knock_on(edit round, 1) == [:housed(1)]
+}
+
+fn insisting_on(steps: List<Step>, first_column: Int = 0) -> Program {
+  :rehearsal(Rule { steps }, Stretch { first_column }, 0)
+}
+
+test "a room is declined once by each newcomer, and stays free for the next" {
+  var round = with_friend(13, insisting_on([:make_way(13, 4)]).announcement(1))
+  expect knock_on(edit round, 16) == [:declined(16)] and round.newcomer == :aboard
+  expect knock_on(edit round, 14) == [:declined(14)] and knock_on(edit round, 16) == []
+  expect knock_on(edit round, 15) == [:housed(15), :tipped(15)] and friend_of(round) == 14
+  expect knock_on(edit round, 14) == [:declined(14)]
+  expect knock_on(edit round, 16) == [:housed(16), :tipped(16)] and round.wish is none
+  expect knock_on(edit round, 14) == [:housed(14)]
+}
+
+test "a newcomer who's still aboard declines afresh at the next announcement" {
+  rehearsal = insisting_on([:make_way(13, 4)])
+  var round = Round.first(rehearsal.announcement(1))
+  expect knock_on(edit round, 14) == [:declined(14)]
+  round = round.next(rehearsal.announcement(2))
+  expect friend_of(round) is some(13 | 14) and knock_on(edit round, 14) == [:declined(14)]
+}
+
+test "a rehearsal has no wishes unless they're asked for, or if there's nowhere safe" {
+  plain = Program.rehearsal(Rule { steps: [:triple] }, Stretch {}, none)
+  crowded = insisting_on([:double, :double], first_column: 15)
+  number = each(1, 4, 13)
+  expect Round.first(plain.announcement(number)).wish is none
+  expect Round.first(crowded.announcement(number)).wish is none
+  expect Round.first(insisting_on([:triple]).announcement(number)).is_insisting()
 }

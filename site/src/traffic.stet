@@ -12,6 +12,7 @@ pub const bag_radius = 8.0
 pub type Mood =
   | easygoing  // They have no wishes.
   | hopeful    // They wish, but take any vacancy.
+  | insistent  // One who has a wish takes no other room.
 
 pub data Announcement {
   rule: Rule,

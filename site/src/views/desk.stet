@@ -31,7 +31,7 @@ pub view Desk() {
           <button
             class="primary"
             disabled={not enquiries.can_rehearse(@drafted, @watched)}
-            on.click={session.start(:rehearsal(@drafted, @watched))}
+            on.click={session.start(:rehearsal(@drafted, @watched, none))}
           >
             "Rehearse it"
           </button>
