@@ -10,9 +10,12 @@ pub const most_stars = 5
 // Housing this many newcomers during one announcement wins back a star.
 pub const good_review = 3
 
+// So does every tip that makes a multiple of this.
+pub const tips_for_star = 5
+
 pub type Stars = Int where 0 <= it <= most_stars
 
-pub type News = event(Event) | announced | nobody_housed | star_regained
+pub type News = event(Event) | announced | nobody_housed | star_regained | star_for_tips
 
 pub type Game {
   pub readonly round: Round,
@@ -46,6 +49,10 @@ pub fn Game.score(self) -> Int {
   @earlier.sum(register => register.housed.size) + @round.register.housed.size
 }
 
+pub fn Game.tips(self) -> Int {
+  @earlier.sum(register => register.tipped.size) + @round.register.tipped.size
+}
+
 spec fn total_housed(game: Game) -> Int {
   game.earlier.sum(register => register.housed.size) + game.round.register.housed.size
 }
@@ -53,7 +60,7 @@ spec fn total_housed(game: Game) -> Int {
 spec fn housings(news: [News]) -> Int { news.count(it => it is :event(:housed(_))) }
 
 spec fn stars_won(news: [News]) -> Int {
-  news.count(it => it is :star_regained)
+  news.count(it => it is :star_regained | :star_for_tips)
     - news.count(it => it is :event(:bumped(_) | :refused(_, _)) | :nobody_housed)
 }
 
@@ -148,6 +155,10 @@ fn Game.review(edit self, event: Event) -> News? {
     :housed(_) if housed == good_review and 0 < @stars < most_stars => {
       @stars += 1
       return :star_regained
+    }
+    :tipped(_) if @tips() % tips_for_star == 0 and 0 < @stars < most_stars => {
+      @stars += 1
+      return :star_for_tips
     }
     else => {}
   }

@@ -1,6 +1,10 @@
 import ./arc { Arc }
 import ./patient_porter { Plan }
 import ./porter
+import ./round { stop_at, with_friend }
+import ./rule { Rule }
+import ./step { Room }
+import ./stretch { Stretch }
 import ./yard
 
 fn play_round(edit game: Game) -> List<News> {
@@ -35,10 +39,10 @@ test "a careful porter can house someone at each of the first 20 announcements, 
     mishaps = news.filter(it => it is :event(:bumped(_) | :refused(_, _)) | :nobody_housed)
     expect (number, mishaps) == (number, [])
     housed += news.count(it => it is :event(:housed(_)))
-    expect game.score() == housed
+    expect game.score() == housed and news.all(it => it is not :event(:missed(_) | :declined(_)))
   }
 
-  expect game.stars == 5
+  expect (game.score(), game.tips(), game.stars) == (43, 37, 5)
 }
 
 test "a patient porter loses no star in a night that goes on past the fastest pace" {
@@ -109,5 +113,93 @@ test "the third newcomer of a round wins back one star" {
     if is_good { good_rounds += 1 }
   }
 
-  expect good_rounds > 0 and game.stars == min(2 + good_rounds, 5)
+  expect good_rounds > 0 and game.stars == min(2 + good_rounds + game.tips() / 5, 5)
+}
+
+// The fourth announcement of a night, with the first friend going from 7 to 21.
+fn tripling(stars: Stars, tips: Int) -> Game {
+  var earlier = Register(Rule { steps: [:double] })
+  for i in 0..tips { _ = earlier.check_in(2 * i + 1, has_tip: true) }
+  night = Program.night(0)
+  round = with_friend(7, night.announcement(4))
+  Game {
+    round,
+    stars,
+    earlier: [earlier, Register(earlier.rule), Register(earlier.rule)],
+    program: night,
+  }
+}
+
+fn knock(edit game: Game, room: Room) -> List<News> {
+  stop_at(edit game.round, room)
+  game.advance(500, :coast)
+}
+
+fn grant_wish(edit game: Game) -> List<News> {
+  wish = copy game.round.wish else panic("there's no wish")
+  knock(edit game, wish.rooms[0])
+}
+
+// Houses the newcomer in a vacant room that isn't by the friend.
+fn miss_wish(edit game: Game) {
+  wish = copy game.round.wish else panic("there's no wish")
+  register = copy game.round.register
+  vacancies = game.round.stretch().vacancies(register.rule)
+  room = vacancies.first_where(it => not wish.rooms.has(it) and not register.housed.has(it))
+  expect knock(edit game, room else panic("it's full")).has(:event(:missed(wish)))
+}
+
+test "a granted wish adds to the score and the tips, and a missed one only to the score" {
+  (room, tips): (Room, Int) = each((19, 1), (22, 1), (23, 1), (20, 0))
+  var game = tripling(3, 0)
+  _ = knock(edit game, room)
+  expect (game.score(), game.tips(), game.stars) == (1, tips, 3)
+}
+
+test "every fifth tip wins back a star" {
+  for tips in 0..=15 {
+    var game = tripling(3, tips)
+    is_fifth = tips is 4 | 9 | 14
+    expect grant_wish(edit game).has(:star_for_tips) == is_fifth
+    expect game.stars == if is_fifth { 4 } else { 3 }
+  }
+}
+
+test "a housing without a tip doesn't win the fifth tip's star again" {
+  var game = tripling(3, 5)
+  miss_wish(edit game)
+  expect (game.tips(), game.stars) == (5, 3)
+}
+
+test "one knock can win both stars, but there are never more than five" {
+  (before, after): (Stars, Stars) = each((2, 4), (3, 5), (4, 5), (5, 5))
+  var game = tripling(before, 4)
+  for _ in 0..2 { miss_wish(edit game) }
+  expect game.stars == before
+  _ = grant_wish(edit game)
+  expect game.stars == after
+}
+
+test "the star for a fifth tip isn't saved for later" {
+  var game = tripling(5, 4)
+  _ = grant_wish(edit game)
+  expect (game.tips(), game.stars) == (5, 5)
+  bump = Event.bumped(game.round.traffic.journeys[0])
+  _ = game.review(bump)
+  _ = grant_wish(edit game)
+  expect (game.tips(), game.stars) == (6, 4)
+}
+
+test "a fifth tip doesn't reopen a night that a bump has just ended" {
+  var game = tripling(1, 5)
+  bump = Event.bumped(game.round.traffic.journeys[0])
+  _ = game.review_all([bump, :housed(19), :tipped(19)])
+  expect game.is_over()
+}
+
+test "a declined room costs no star, but housing nobody still does" {
+  var game = Game(:rehearsal(Rule { steps: [:make_way(13, 4)] }, Stretch {}, 0))
+  expect knock(edit game, 14) == [:event(:declined(14))] and game.stars == 5
+  play_until(edit game, :coast, news => news == :announced)
+  expect (game.score(), game.tips(), game.stars) == (0, 0, 4) and game.round.newcomer == :aboard
 }
