@@ -2,6 +2,7 @@
 import ./game { News, good_review }
 import ./round { Round }
 import ./step { Room }
+import ./wish { Wish }
 import ./wording
 
 pub type Tone = good | bad
@@ -21,6 +22,7 @@ pub fn remark_on(news: News, round: Round) -> Remark? {
     :event(:bumped(journey)) => {
       bad("Bump!", "You crossed the party going from room {journey.from} to room {journey.to}.")
     }
+    :nobody_housed if round.is_insisting() => bad("Too late!", "You housed nobody.")
     :nobody_housed => bad("Too late!", "You housed nobody. {vacancies_in_words(round)}")
     :star_regained =>
       good("+1 ★", "That's {good_review} at one announcement, which wins back a star.")
@@ -38,6 +40,20 @@ fn vacancies_in_words(round: Round) -> Text {
     0..=5 => "Rooms {wording.room_list(rooms)} were vacant."
     else => "Rooms {wording.room_list(rooms[..5])} and more were vacant."
   }
+}
+
+// What the newcomer asks for. Once the doors have closed, it's what would have pleased them.
+pub fn request(round: Round) -> Text? {
+  wish = try round.wish
+  if round.phase() == :closed { return "My {missed_friend(wish, round)}" }
+  friend = "my friend from room {wish.friend.from}"
+  if round.is_insisting() { "Only by {friend}." } else { "By {friend}, please." }
+}
+
+fn missed_friend(wish: Wish, round: Round) -> Text {
+  working = wording.worked_example(round.register.rule, wish.friend.from)
+  rooms = if wish.rooms.size == 1 { "Room" } else { "Rooms" }
+  "friend went {working}. {rooms} {wording.room_list(wish.rooms)} would have done."
 }
 
 // What to do next.

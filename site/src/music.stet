@@ -22,7 +22,10 @@ pub fn jingle(news: News) -> List<Note> {
     :event(:tipped(_)) => [Note { pitch: 36, delay: 0.3, length: 0.3, volume: 0.08 }]
     :event(:began(_) | :missed(_)) => []
     :nobody_housed => run_of([0, -1, -2, -3], 0.2, length: 0.4)
-    :star_regained | :star_for_tips => [Note { pitch: 28, delay: 0.35 }, Note { pitch: 31, delay: 0.45 }]
+    :star_regained | :star_for_tips => [
+      Note { pitch: 28, delay: 0.35 },
+      Note { pitch: 31, delay: 0.45 },
+    ]
   }
 }
 

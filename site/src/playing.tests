@@ -38,6 +38,7 @@ pub fn fetch_newcomer(tab: BrowserTab) {
 }
 
 pub fn advice(tab: BrowserTab) -> Text { tab.texts(css(".advice")).join("") }
+pub fn wish(tab: BrowserTab) -> Text { tab.texts(css(".wish")).join("") }
 pub fn timer(tab: BrowserTab) -> Text { tab.texts(role(:timer)).join("") }
 pub fn score(tab: BrowserTab) -> Text { tab.texts(css(".score")).join("") }
 pub fn stars(tab: BrowserTab) -> Text { tab.name_of(css(".stars")) }

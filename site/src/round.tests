@@ -234,6 +234,11 @@ pub fn stop_at(edit round: Round, room: Room) {
   round.clock = round.traffic.announcement.timetable.closing() - 1100
 }
 
+pub fn close_doors(edit round: Round) {
+  round.is_held = false
+  round.clock = round.traffic.announcement.timetable.closing()
+}
+
 test "nobody has a wish at a night's first three announcements" (seed: u32) {
   for number in 1..=3 {
     expect Round.first(program.announcement(number, seed)).wish is none

@@ -5,8 +5,10 @@ import ./game as games { Game, News }
 import ./music
 import ./program { Program }
 import ./records
+import ./rule { Rule }
 import ./sound
 import ./stopwatch
+import ./stretch { Stretch }
 import ./vector { Vector }
 
 pub type Screen = lobby | desk | playing | paused | finished
@@ -30,9 +32,20 @@ pub live callout = if @latest is some(made) and @game.round.clock < made.clock +
   none
 }
 
-pub fn start_night() { start(:night(Random.below(1_000_000_000))) }
+pub fn start_night() { start(:night(draw_seed())) }
 
-pub fn start(chosen: Program) {
+// Each rehearsal with wishes picks its friends afresh.
+pub fn rehearse(rule: Rule, stretch: Stretch, has_wishes: Bool) {
+  start(:rehearsal(rule, stretch, if has_wishes { draw_seed() } else { none }))
+}
+
+pub fn rehearse_again() {
+  if @game.program is :rehearsal(rule, stretch, seed) { rehearse(rule, stretch, seed is not none) }
+}
+
+fn draw_seed() -> Int { Random.below(1_000_000_000) }
+
+fn start(chosen: Program) {
   @game = Game(chosen)
   @best_before = records.best
   @latest = none

@@ -5,7 +5,7 @@ header, footer { display: grid; gap: 0.5rem; width: min(100%, 80rem); margin-inl
 h1 { margin: 0 0.75rem 0 0; color: var(--gold); font-size: 1.6rem }
 p { margin: 0 }
 .desk :global(select) { width: auto }
-input { width: 12rem }
+footer input { width: 12rem }
 
 ol { display: flex; flex-wrap: wrap; gap: 0.5rem 1rem; margin: 0; padding: 0; list-style: none; outline: none }
 li { margin: 0 }

@@ -15,6 +15,7 @@ const most_steps = 3
 
 var steps: List<Step> = [:reverse_blocks(7), :double]
 var first_column = 0
+var has_wishes = false
 
 live drafted = Rule { steps: @steps }
 live watched = Stretch { first_column: @first_column }
@@ -26,12 +27,15 @@ pub view Desk() {
       <div class="row">
         <h1>"The manager's desk"</h1>
         <StretchPicker/>
+        <label>
+          <input type="checkbox" checked={edit @has_wishes}/>"Newcomers insist on friends"
+        </label>
         <div class="row end">
           <button on.click={session.go_to_lobby()}>"Back to the lobby"</button>
           <button
             class="primary"
             disabled={not enquiries.can_rehearse(@drafted, @watched)}
-            on.click={session.start(:rehearsal(@drafted, @watched, none))}
+            on.click={session.rehearse(@drafted, @watched, @has_wishes)}
           >
             "Rehearse it"
           </button>

@@ -27,12 +27,15 @@ pub view Play() {
     </div>
     if session.screen == :paused { <PauseCard/> }
   </div>
-  <footer class="advice" role="status">
-    if session.callout is some(callout) {
-      <span class={callout.remark.tone.name}>{callout.remark.text}</span>
-    } else {
-      {commentary.advice(session.game.round, session.game.has_signs())}
-    }
+  <footer>
+    if session.game.has_wishes() { <Request/> }
+    <div class="advice" role="status">
+      if session.callout is some(callout) {
+        <span class={callout.remark.tone.name}>{callout.remark.text}</span>
+      } else {
+        {commentary.advice(session.game.round, session.game.has_signs())}
+      }
+    </div>
   </footer>
   if session.screen == :finished { <Report/> }
 }
@@ -40,6 +43,17 @@ pub view Play() {
 fn cart_in_stretch() -> Vector {
   round = session.game.round
   round.cart.position - Vector { x: round.left_edge() }
+}
+
+// This has a place of its own, so that no remark hides it.
+view Request() {
+  live words = commentary.request(session.game.round)
+
+  <div class="wish" class.spoken={@words is not none} role="status">
+    if @words is some(words) {
+      <p key={session.game.score()} class.missed={session.game.round.phase() == :closed}>{words}</p>
+    }
+  </div>
 }
 
 view Buttons() {

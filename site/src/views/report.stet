@@ -1,5 +1,6 @@
 // The end of a night.
 import widgets/dialog
+import ../commentary
 import ../register { Register }
 import ../records
 import ../session
@@ -17,6 +18,7 @@ table rank(score: Int) -> Str {
 pub view Report() {
   live score = session.game.score()
   live is_rehearsal = session.game.is_rehearsal()
+  live round = session.game.round
 
   fn leave() {
     if @is_rehearsal { session.go_to_desk() } else { session.go_to_lobby() }
@@ -39,7 +41,10 @@ pub view Report() {
       </p>
     </hgroup>
     if session.game.is_over() and session.callout is some(last) {
-      <p class="last-star">"That was the last star. {last.remark.text}"</p>
+      <p class="last-star">
+        "That was the last star. {last.remark.text}"
+        if @round.phase() == :closed and commentary.request(@round) is some(words) { " “{words}”" }
+      </p>
     }
     <ol class="list" aria-label="Announcements" tabindex="0">
       for i, entry in session.game.registers() key i { <Entry entry={entry}/> }
@@ -47,7 +52,7 @@ pub view Report() {
     <footer>
       if @is_rehearsal {
         <button on.click={leave()}>"Back to the desk"</button>
-        <button class="primary" autofocus on.click={session.start(session.game.program)}>
+        <button class="primary" autofocus on.click={session.rehearse_again()}>
           "Rehearse again"
         </button>
       } else {

@@ -1,0 +1,116 @@
+// These play rehearsals with wishes, and read back what the page says of them.
+import test_tabs { BrowserTab, css, open_tab, wait }
+import ../playing { advice, fetch_newcomer, knock_at, lead_to, score, stars, wait_for_timer, wish }
+import ../vector { Vector }
+
+with test_tabs
+
+const checkbox = "Newcomers insist on friends"
+
+// Rooms 13 to 16 are vacant, and the friend is from 13 or 14.
+fn draft_making_way() -> BrowserTab {
+  tab = open_tab("/")
+  tab.set_frame_rate(10)
+  tab.click("Be the manager")
+  tab.click("Remove step 2")
+  tab.type("Step 1", "Make way")
+  tab
+}
+
+fn end_night(tab: BrowserTab) {
+  tab.press("p")
+  tab.click("End the night")
+}
+
+// Rehearses until the first newcomer names the friend from this room.
+fn rehearse_for(tab: BrowserTab, friend: Int) {
+  tab.click(checkbox)
+  tab.click("Rehearse it")
+  for _ in 0..30 {
+    if wish(tab) == "Only by my friend from room {friend}." { return }
+    end_night(tab)
+    tab.click("Rehearse again")
+  }
+
+  panic("nobody names the friend from room {friend}")
+}
+
+// Nobody crosses here when the rooms from 13 on make way.
+const quiet_place = Vector { x: 440.0, y: 224.0 }
+
+fn wait_for_doors(tab: BrowserTab) {
+  fetch_newcomer(tab)
+  lead_to(tab, quiet_place)
+  wait_for_timer(tab, "Doors close in 8")
+}
+
+test "the checkbox is off at first, and gives a rehearsal wishes only while it's ticked" {
+  tab = draft_making_way()
+  expect not tab.is_checked(checkbox)
+  for has_wishes in [false, true, false] {
+    if tab.is_checked(checkbox) != has_wishes { tab.click(checkbox) }
+    for button in ["Rehearse it", "Rehearse again"] {
+      tab.click(button)
+      expect wish(tab).starts_with("Only by my friend from room 1") == has_wishes
+      expect tab.count(css(".wish")) == if has_wishes { 1 } else { 0 }
+      end_night(tab)
+    }
+
+    tab.click("Back to the desk")
+    expect tab.is_checked(checkbox) == has_wishes
+  }
+}
+
+test "rehearsing again can bring either friend" {
+  (tab, friend) = (draft_making_way(), each(13, 14))
+  rehearse_for(tab, friend)
+  expect tab.is_visible("Only by my friend from room {friend}.")
+}
+
+test "the wish can be read during a pause, and during another remark" {
+  set_time_limit(2m)
+  tab = draft_making_way()
+  rehearse_for(tab, 13)
+  wait_for_doors(tab)
+  knock_at(tab, 11)
+  tab.press("p")
+  expect advice(tab) == "The guest in room 11 stays put." and stars(tab) == "4 of 5 stars"
+  expect tab.is_visible("Paused") and tab.is_visible("Only by my friend from room 13.")
+}
+
+test "when the doors close on one who insists, the page gives the friend and no other vacancy" {
+  set_time_limit(2m)
+  tab = draft_making_way()
+  rehearse_for(tab, 13)
+  wait_for_doors(tab)
+  knock_at(tab, 14)
+  wait_for_timer(tab, "Doors closed")
+  expect advice(tab) == "You housed nobody." and (score(tab), stars(tab)) == ("0", "4 of 5 stars")
+  expect wish(tab) == "My friend went 13 → 17. Room 15 would have done."
+
+  wait(2500ms)
+  expect tab.count(css(".passenger")) == 1
+  expect wish(tab) is "Only by my friend from room 13." | "Only by my friend from room 14."
+}
+
+test "the report repeats the wish that was missed with the last star" {
+  set_time_limit(2m)
+  tab = draft_making_way()
+  rehearse_for(tab, 13)
+  wait_for_doors(tab)
+  for room in [11, 9, 7, 5] { knock_at(tab, room) }
+  wait(4s)
+  expect tab.texts(css(".last-star")) == [
+    "That was the last star. You housed nobody. “My friend went 13 → 17. Room 15 would have done.”",
+  ]
+}
+
+test "nobody wishes in a rehearsal with nowhere safe" {
+  tab = open_tab("/")
+  tab.click("Be the manager")
+  tab.type("Step 1", "Double")
+  tab.type("Rooms to watch", "Rooms 31 to 60")
+  tab.click(checkbox)
+  tab.click("Rehearse it")
+  expect tab.count(css(".passenger")) == 1 and wish(tab) == ""
+}
