@@ -1,5 +1,5 @@
 // What the page tells the player as a round goes on.
-import ./game { News, good_review }
+import ./game { News, good_review, tips_for_star }
 import ./round { Round }
 import ./step { Room }
 import ./wish { Wish }
@@ -10,9 +10,17 @@ pub type Tone = good | bad
 // `shout` appears beside the cart, and `text` explains it below the courtyard.
 pub data Remark { shout: Text, text: Text, tone: Tone }
 
-pub fn remark_on(news: News, round: Round) -> Remark? {
+// `batch` is all the news that came with this piece. Only the last remark on it will be seen.
+pub fn remark_on(news: News, round: Round, batch: [News] = []) -> Remark? {
   match news {
     :event(:housed(room)) => good("+1", "Nobody was sent to room {room}, so it's the newcomer's.")
+    :event(:tipped(_)) if batch.has(:star_regained) =>
+      good("+1 ★", "That earns a tip, and {good_review} at one announcement wins back a star.")
+    :event(:tipped(room)) => good("+1, tip!", "Room {room} is by their friend, which earns a tip.")
+    :event(:missed(wish)) if batch.has(:star_regained) =>
+      good("+1 ★", "{good_review} housed wins a star. Their {missed_friend(wish, round)}")
+    :event(:missed(wish)) => good("+1", "No tip. Their {missed_friend(wish, round)}")
+    :event(:declined(room)) => bad("Not here!", "Room {room} is vacant, but it isn't by my friend.")
     :event(:refused(room, from)) if from == room =>
       bad("Taken!", "The guest in room {room} stays put.")
     :event(:refused(room, from)) => {
@@ -26,6 +34,11 @@ pub fn remark_on(news: News, round: Round) -> Remark? {
     :nobody_housed => bad("Too late!", "You housed nobody. {vacancies_in_words(round)}")
     :star_regained =>
       good("+1 ★", "That's {good_review} at one announcement, which wins back a star.")
+    :star_for_tips if batch.has(:star_regained) => good(
+      "+2 ★",
+      "That's {good_review} at one announcement and {tips_for_star} tips, which wins back two stars.",
+    )
+    :star_for_tips => good("+1 ★", "Every {tips_for_star} tips win back a star.")
     else => none
   }
 }

@@ -1,5 +1,6 @@
 import ./program
 import ./round { close_doors, with_friend }
+import ./stretch { Journey }
 
 fn said(news: News, number: Int) -> Text? {
   remark_on(news, Round.first(program.announcement(number, 0))).map(remark => remark.text)
@@ -27,4 +28,30 @@ test "once the doors have closed, the newcomer gives the working and the rooms" 
   var round = with_friend(10, program.announcement(13, 330_359_800))
   close_doors(edit round)
   expect request(round) == "My friend went 10 → 13 → 26. Rooms 24, 25 would have done."
+}
+
+// What's left on the page after a batch of news at the fourth announcement.
+fn last_said(batch: [News]) -> Text? {
+  round = Round.first(program.announcement(4, 0))
+  batch.filter_map(news => remark_on(news, round, batch: batch)).last().map(remark => remark.text)
+}
+
+const by_seven = Wish { friend: Journey { from: 7, to: 21 }, rooms: [19, 22, 23] }
+
+test "a missed wish is explained, even if the same knock wins a star" {
+  expect last_said([:event(:housed(20)), :event(:missed(by_seven))])
+    == "No tip. Their friend went 7 → 21. Rooms 19, 22, 23 would have done."
+  expect last_said([:event(:housed(20)), :star_regained, :event(:missed(by_seven))])
+    == "3 housed wins a star. Their friend went 7 → 21. Rooms 19, 22, 23 would have done."
+}
+
+test "each star that a knock wins is explained" {
+  (housed, tipped) = (News.event(:housed(19)), News.event(:tipped(19)))
+  expect last_said([housed, tipped, :star_for_tips]) == "Every 5 tips win back a star."
+  expect last_said([housed, :star_regained, tipped])
+    == "That earns a tip, and 3 at one announcement wins back a star."
+  expect last_said([housed, :star_regained, tipped, :star_for_tips])
+    == "That's 3 at one announcement and 5 tips, which wins back two stars."
+  expect last_said([housed, :star_regained])
+    == "That's 3 at one announcement, which wins back a star."
 }

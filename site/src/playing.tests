@@ -41,6 +41,7 @@ pub fn advice(tab: BrowserTab) -> Text { tab.texts(css(".advice")).join("") }
 pub fn wish(tab: BrowserTab) -> Text { tab.texts(css(".wish")).join("") }
 pub fn timer(tab: BrowserTab) -> Text { tab.texts(role(:timer)).join("") }
 pub fn score(tab: BrowserTab) -> Text { tab.texts(css(".score")).join("") }
+pub fn tips(tab: BrowserTab) -> Text { tab.texts(css(".tally .tips")).join("") }
 pub fn stars(tab: BrowserTab) -> Text { tab.name_of(css(".stars")) }
 
 // Each look is a trip to the browser, so this takes one only every few frames.

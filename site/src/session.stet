@@ -100,17 +100,18 @@ task play {
 
 fn play_frame(time: Int) {
   before = @game.round.clock
-  for news in @game.advance(time, controls.steering(@game.round.left_edge())) { tell(news) }
+  batch = @game.advance(time, controls.steering(@game.round.left_edge()))
+  for news in batch { tell(news, batch) }
   sound.play(music.waltz(@game.round.traffic.announcement, before, @game.round.clock))
 }
 
-fn tell(news: News) {
+fn tell(news: News, batch: [News]) {
   sound.play(music.jingle(news))
   if news == :announced { @latest = none }
 
   // The score is saved as it's made, so closing the tab doesn't lose a record.
   if news is :event(:housed(_)) and not @game.is_rehearsal() { records.note_score(@game.score()) }
-  if commentary.remark_on(news, @game.round) is some(remark) {
+  if commentary.remark_on(news, @game.round, batch: batch) is some(remark) {
     @latest = Callout { remark, at: @game.round.cart.position, clock: @game.round.clock }
   }
 }

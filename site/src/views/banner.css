@@ -34,9 +34,13 @@ h2 {
 .several .formula { font-size: clamp(0.8rem, 1.25vw, 1rem) }
 
 .tally { grid-area: tally; text-align: center }
+/* It keeps room for its figures to grow, so that they don't rewrap the announcement. */
+.tally:has(.tips) { min-width: 11rem }
 .tally p { margin: 0; line-height: 1.1 }
 .score { display: inline-block; color: var(--vacant); font: 700 2.4rem / 1 var(--font-heading); animation: swell 0.4s }
-.stars { display: flex; gap: 2px; color: var(--gold); font-size: 1.2rem }
+.figures { display: flex; align-items: baseline; justify-content: center; gap: 0.5rem; white-space: nowrap }
+.tips strong { display: inline-block; color: var(--gold); font: 700 1.4rem / 1 var(--font-heading); animation: swell 0.4s }
+.stars { display: flex; justify-content: center; gap: 2px; color: var(--gold); font-size: 1.2rem }
 .stars :global(svg) { fill: currentColor }
 .lost { color: #5b648a; animation: swell 0.5s }
 .lost :global(svg) { fill: none }
@@ -61,6 +65,7 @@ h2 {
       "announcement announcement" minmax(4.75rem, auto)
       "timeline timeline" 1.25rem
       / 1fr auto;
+    column-gap: 0;
     padding: 0.25rem 0.75rem;
   }
 
@@ -77,4 +82,14 @@ h2 {
 @media (max-width: 60rem), (max-height: 32rem) {
   .manager, .several .formula { display: none }
   .score { font-size: 1.7rem }
+  .tally:has(.tips) { min-width: 9rem }
+  .tips strong { font-size: 1.1rem }
+}
+
+/* Each figure goes above its word, to leave room for the stars. */
+@media (width < 28rem) {
+  .tally:has(.tips) { gap: 0.6rem }
+  .tally:has(.tips) p { font-size: 0.7rem }
+  .tally:has(.tips) strong { display: block; font-size: 1.4rem }
+  .tally:has(.tips) .stars { font-size: min(5.3vw, 1.2rem) }
 }

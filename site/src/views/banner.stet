@@ -22,7 +22,10 @@ pub view Banner(children: view()) {
       <Steps key={@playing.round_number()} announced={@rule}/>
     </div>
     <div class="tally">
-      <p><strong class="score" key={@playing.score()}>{@playing.score()}</strong>" housed"</p>
+      <div class="figures">
+        <p><strong class="score" key={@playing.score()}>{@playing.score()}</strong>" housed"</p>
+        if @playing.has_wishes() { <Tips count={@playing.tips()}/> }
+      </div>
       <Stars count={@playing.stars}/>
     </div>
     <div class="buttons">children()</div>
@@ -41,6 +44,10 @@ view Steps(announced: Rule) {
       </li>
     }
   </ol>
+}
+
+view Tips(count: Int) {
+  <p class="tips"><strong key={count}>{count}</strong>{if count == 1 { " tip" } else { " tips" }}</p>
 }
 
 view Stars(count: Int) {

@@ -28,6 +28,7 @@ pub view Report() {
     <hgroup>
       <p class="rank">{rank(@score)}</p>
       <h2>"{@score.with_noun("guest")} housed"</h2>
+      if session.game.has_wishes() { <p class="tips">"{session.game.tips().with_noun("tip")} earned"</p> }
       <p class="best">
         if @is_rehearsal {
           "A rehearsal doesn't count toward your best."
@@ -66,13 +67,15 @@ pub view Report() {
 }
 
 view Entry(entry: Register) {
+  live rooms = entry.housed.map(room => if entry.tipped.has(room) { "{room} (tip)" } else { "{room}" })
+
   <li>
     <div class="rule">{wording.summary(entry.rule)}</div>
     if entry.housed.is_empty() {
       <span class="rooms muted">"nobody"</span>
     } else {
       <span class="rooms filled">
-        "{if entry.housed.size == 1 { "room" } else { "rooms" }} {wording.room_list(entry.housed)}"
+        "{if entry.housed.size == 1 { "room" } else { "rooms" }} {@rooms.join(", ")}"
       </span>
     }
   </li>

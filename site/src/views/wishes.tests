@@ -1,6 +1,8 @@
 // These play rehearsals with wishes, and read back what the page says of them.
 import test_tabs { BrowserTab, css, open_tab, wait }
-import ../playing { advice, fetch_newcomer, knock_at, lead_to, score, stars, wait_for_timer, wish }
+import ../playing {
+  advice, fetch_newcomer, knock_at, lead_to, score, stars, tips, wait_for_timer, wish,
+}
 import ../vector { Vector }
 
 with test_tabs
@@ -35,13 +37,16 @@ fn rehearse_for(tab: BrowserTab, friend: Int) {
   panic("nobody names the friend from room {friend}")
 }
 
-// Nobody crosses here when the rooms from 13 on make way.
-const quiet_place = Vector { x: 440.0, y: 224.0 }
+// Nobody crosses here when the rooms from 13 on make way. From them, the cart can run along the
+// wall to rooms 15 and 16, behind the last bags.
+const by_odd_wall = Vector { x: 480.0, y: 20.0 }
+const by_even_wall = Vector { x: 480.0, y: 428.0 }
 
-fn wait_for_doors(tab: BrowserTab) {
+fn wait_for_doors(tab: BrowserTab, place: Vector) {
   fetch_newcomer(tab)
-  lead_to(tab, quiet_place)
+  lead_to(tab, place)
   wait_for_timer(tab, "Doors close in 8")
+  wait(400ms)
 }
 
 test "the checkbox is off at first, and gives a rehearsal wishes only while it's ticked" {
@@ -53,7 +58,9 @@ test "the checkbox is off at first, and gives a rehearsal wishes only while it's
       tab.click(button)
       expect wish(tab).starts_with("Only by my friend from room 1") == has_wishes
       expect tab.count(css(".wish")) == if has_wishes { 1 } else { 0 }
+      expect tips(tab) == if has_wishes { "0 tips" } else { "" }
       end_night(tab)
+      expect tab.is_visible("0 tips earned") == has_wishes
     }
 
     tab.click("Back to the desk")
@@ -71,18 +78,53 @@ test "the wish can be read during a pause, and during another remark" {
   set_time_limit(2m)
   tab = draft_making_way()
   rehearse_for(tab, 13)
-  wait_for_doors(tab)
+  wait_for_doors(tab, by_odd_wall)
   knock_at(tab, 11)
   tab.press("p")
   expect advice(tab) == "The guest in room 11 stays put." and stars(tab) == "4 of 5 stars"
   expect tab.is_visible("Paused") and tab.is_visible("Only by my friend from room 13.")
 }
 
+test "one who insists declines a vacancy just once, and can still be housed by their friend" {
+  set_time_limit(2m)
+  tab = draft_making_way()
+  rehearse_for(tab, 13)
+  wait_for_doors(tab, by_even_wall)
+  knock_at(tab, 16)
+  expect advice(tab) == "Room 16 is vacant, but it isn't by my friend."
+  expect tab.texts(css(".shout")) == ["Not here!"]
+  wait(3s)
+  expect tab.count(css(".shout, .knock")) == 0 and tab.count(css(".passenger")) == 1
+  expect (score(tab), stars(tab)) == ("0", "5 of 5 stars")
+
+  knock_at(tab, 15)
+  wait(700ms)
+  expect advice(tab) == "Room 15 is by their friend, which earns a tip."
+  expect (score(tab), tips(tab), wish(tab)) == ("1", "1 tip", "Only by my friend from room 14.")
+}
+
+test "two wishes granted make a score of 2 and 2 tips, which the report marks" {
+  set_time_limit(2m)
+  tab = draft_making_way()
+  rehearse_for(tab, 13)
+  wait_for_doors(tab, by_odd_wall)
+  knock_at(tab, 15)
+  fetch_newcomer(tab)
+  knock_at(tab, 16)
+  wait(1s)
+  expect (score(tab), tips(tab), wish(tab)) == ("2", "2 tips", "")
+
+  end_night(tab)
+  expect tab.texts(css(".report h2, .report .tips")) == ["2 guests housed", "2 tips earned"]
+  expect tab.texts(css(".report .rooms")) == ["rooms 15 (tip), 16 (tip)"]
+  expect tab.stored(:local, "best") is none
+}
+
 test "when the doors close on one who insists, the page gives the friend and no other vacancy" {
   set_time_limit(2m)
   tab = draft_making_way()
   rehearse_for(tab, 13)
-  wait_for_doors(tab)
+  wait_for_doors(tab, by_even_wall)
   knock_at(tab, 14)
   wait_for_timer(tab, "Doors closed")
   expect advice(tab) == "You housed nobody." and (score(tab), stars(tab)) == ("0", "4 of 5 stars")
@@ -97,7 +139,7 @@ test "the report repeats the wish that was missed with the last star" {
   set_time_limit(2m)
   tab = draft_making_way()
   rehearse_for(tab, 13)
-  wait_for_doors(tab)
+  wait_for_doors(tab, by_odd_wall)
   for room in [11, 9, 7, 5] { knock_at(tab, room) }
   wait(4s)
   expect tab.texts(css(".last-star")) == [
