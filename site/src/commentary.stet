@@ -70,7 +70,7 @@ fn missed_friend(wish: Wish, round: Round) -> Text {
 }
 
 // What to do next.
-pub fn advice(round: Round, has_signs: Bool) -> Text {
+pub fn advice(round: Round, has_signs: Bool, is_wish_marked: Bool) -> Text {
   if round.is_held {
     return "Steer to the newcomer in the green hat. The manager will wait."
   }
@@ -80,6 +80,14 @@ pub fn advice(round: Round, has_signs: Bool) -> Text {
       "Any rooms that are left go to an endless coach party, so the hotel is full again."
     (_, :nobody) => "That was the last vacancy in reach. Keep clear until everyone is in."
     (_, :waiting(_)) => "Fetch the newcomer in the green hat."
+    (:preview | :open, _) if is_wish_marked =>
+      "The gold doormats earn a tip. They're next door to the friend's new room, or face it."
+    (:open, _) if round.is_insisting() =>
+      "Only a vacancy next door to the friend's new room, or facing it, will do."
+    (:open, _) if round.wish is not none =>
+      "Any vacancy will do. One next door to the friend's new room, or facing it, earns a tip."
+    (:preview, _) if round.wish is not none =>
+      "Work out the friend's new room and a vacancy by it, and wait where your ring is green."
     (:open, _) if has_signs => "Stop on a green doormat to knock."
     (:open, _) => "Stop on the doormat of a room that nobody was sent to."
     (:leaving, _) => "Wait for the bags to come out."

@@ -1,5 +1,5 @@
 import ./program
-import ./round { close_doors, with_friend }
+import ./round { close_doors, stop_at, with_friend }
 import ./stretch { Journey }
 
 fn said(news: News, number: Int) -> Text? {
@@ -54,4 +54,18 @@ test "each star that a knock wins is explained" {
     == "That's 3 at one announcement and 5 tips, which wins back two stars."
   expect last_said([housed, :star_regained])
     == "That's 3 at one announcement, which wins back a star."
+}
+
+test "the advice says what a wish is worth" {
+  var hopeful = Round.first(program.announcement(5, 0))
+  var insisting = Round.first(program.announcement(13, 330_359_800))
+  var wishless = Round.first(program.announcement(13, 2))
+  stop_at(edit hopeful, 2)
+  stop_at(edit insisting, 1)
+  stop_at(edit wishless, 1)
+  expect advice(hopeful, false, false)
+    == "Any vacancy will do. One next door to the friend's new room, or facing it, earns a tip."
+  expect advice(insisting, each(false, true), false)
+    == "Only a vacancy next door to the friend's new room, or facing it, will do."
+  expect advice(wishless, false, false) == "Stop on the doormat of a room that nobody was sent to."
 }

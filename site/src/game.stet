@@ -1,9 +1,10 @@
 // A night's work: one round after another, until the hotel has lost all of its stars.
 import ./cart { Steering }
-import ./program { Program }
+import ./program { Program, first_wishes }
 import ./register { Register }
 import ./round { Event, Round, longest_moment }
 import ./timetable { shortest_preview }
+import ./wish { Wish }
 
 pub const most_stars = 5
 
@@ -40,6 +41,12 @@ pub fn Game.is_over(self) -> Bool { @stars == 0 }
 
 // Vacant rooms are marked at first. After that, the player has to work them out.
 pub fn Game.has_signs(self) -> Bool { @round_number() <= 2 }
+
+// In the same way, a night's first wishes are worked out for the player, until the doors close.
+pub fn Game.marked_wish(self) -> Wish? {
+  is_lesson = not @is_rehearsal() and @round_number() == first_wishes
+  if is_lesson and @round.phase() != :closed { @round.wish } else { none }
+}
 
 pub fn Game.registers(self) -> List<Register> { @earlier + [@round.register] }
 

@@ -1,7 +1,7 @@
 import ./arc { Arc }
 import ./patient_porter { Plan }
 import ./porter
-import ./round { stop_at, with_friend }
+import ./round { close_doors, stop_at, with_friend }
 import ./rule { Rule }
 import ./step { Room }
 import ./stretch { Stretch }
@@ -202,4 +202,17 @@ test "a declined room costs no star, but housing nobody still does" {
   expect knock(edit game, 14) == [:event(:declined(14))] and game.stars == 5
   play_until(edit game, :coast, news => news == :announced)
   expect (game.score(), game.tips(), game.stars) == (0, 0, 4) and game.round.newcomer == :aboard
+}
+
+test "a wish is marked at a night's fourth announcement alone, until the doors close" {
+  rehearsal = Program.rehearsal(Rule { steps: [:triple] }, Stretch {}, 0)
+  var game = Game(each(Program.night(0), rehearsal))
+  for number in 1..=14 {
+    is_marked = number == 4 and game.program != rehearsal
+    expect game.marked_wish() == if is_marked { game.round.wish } else { none }
+    expect number < 4 or game.round.wish is not none
+    close_doors(edit game.round)
+    expect game.marked_wish() is none
+    game.begin_next_round()
+  }
 }

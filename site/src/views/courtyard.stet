@@ -3,6 +3,7 @@ import ../frame { Frame }
 import ../occupancy { occupant }
 import ../step { Room }
 import ../traffic { Traffic }
+import ../wish { Wish }
 import ../yard
 import ./crowd { Bag, Guest, Path, Sprites }
 import ./rooms { HotelRoom }
@@ -14,6 +15,7 @@ pub view Courtyard(
   window: Frame,
   housed: List<Room> = [],
   has_signs: Bool = false,
+  marked_wish: Wish? = none,
   children: view(),
   ...svg,
 ) {
@@ -29,7 +31,13 @@ pub view Courtyard(
       <g transform="translate({-left} 0)">
         <Ground from={F64(@first_column) * yard.room_width}/>
         <g key={@announcement}>
-          for journey in traffic.journeys { <Path journey={journey} has_arrow={@is_preview}/> }
+          for journey in traffic.journeys {
+            <Path
+              journey={journey}
+              has_arrow={@is_preview}
+              is_friend={marked_wish?.friend == journey}
+            />
+          }
         </g>
         <Walls from={F64(@first_column) * yard.room_width}/>
         <g>
@@ -38,6 +46,7 @@ pub view Courtyard(
               room={room}
               occupant={occupant(@announcement, clock, housed, room)}
               has_sign={has_signs and @vacancies.has(room) and not housed.has(room)}
+              is_wished={marked_wish is some(wish) and wish.rooms.has(room)}
               is_turned={window.is_turned}
             />
           }

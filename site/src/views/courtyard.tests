@@ -2,7 +2,8 @@
 import test_tabs { BrowserTab, css, open_tab, wait }
 import ../patient_porter { Plan }
 import ../playing {
-  begin_playing, fetch_newcomer, lead_to, left_edge, position, score, stars, wait_for_timer,
+  advice, begin_playing, fetch_newcomer, lead_to, left_edge, position, score, stars, tips,
+  wait_for_timer, wish,
 }
 import ../program
 import ../vector { Vector }
@@ -135,6 +136,19 @@ test "the bags follow their guest along the same path" {
 // The page draws the same random numbers in every test, and so plays the night with this seed.
 const seed = 330_359_800
 
+// Whom that night's first newcomers name, from its fourth announcement on.
+const friends: List<Int> = [10, 12, 3, 10, 13, 12, 8, 13, 32, 7, 15, 13]
+
+fn expect_wish(tab: BrowserTab, number: Int) {
+  expect wish(tab) == match number {
+    ..=3 => ""
+    4..=12 => "By my friend from room {friends[number - 4]}, please."
+    else => "Only by my friend from room {friends[number - 4]}."
+  }
+
+  expect (tab.count(css(".friend, .wished")) > 0) == (number == 4)
+}
+
 // Fetches the newcomer for one of that night's announcements, and waits until the guests are well
 // out.
 fn take_refuge(tab: BrowserTab, number: Int) -> Plan {
@@ -143,6 +157,7 @@ fn take_refuge(tab: BrowserTab, number: Int) -> Plan {
   lead_to(tab, plan.refuge)
   wait(7s)
   wait_for_timer(tab, "Doors close in 6")
+  expect_wish(tab, number)
   plan
 }
 
@@ -213,8 +228,41 @@ test "after the view has glided on or back, the rooms, paths and vacancies are t
     }
 
     expect (score(tab), stars(tab)) == ("{number}", "5 of 5 stars")
+    expect tips(tab) == max(number - 3, 0).with_noun("tip")
     if number == 11 {
       expect tab.texts(css(".steps b")) == ["Move up 1 room", "then evens double, odds stay"]
     }
   }
+}
+
+// Plays until the fourth announcement is about to be made.
+fn play_three_announcements() -> BrowserTab {
+  tab = begin_playing()
+  for number in 1..=3 {
+    wait(2400ms)
+    dash(tab, take_refuge(tab, number))
+  }
+
+  tab
+}
+
+test "the first wish is picked out, and explained when it's missed" {
+  set_time_limit(4m)
+  tab = play_three_announcements()
+  wait(2400ms)
+  expect tab.count(css(".friend")) == 1 and tab.count(css("#path-10.friend")) == 1
+  expect tab.texts(css(".wished .room-number")) == ["28", "29"]
+
+  plan = take_refuge(tab, 4)
+  expect advice(tab).starts_with("The gold doormats earn a tip.")
+  dash(tab, Plan { ..plan, room: 26 })
+  expect (score(tab), tips(tab), stars(tab)) == ("4", "0 tips", "5 of 5 stars")
+
+  // The doors have just closed on the next newcomer, and neither explanation hides the other.
+  expect advice(tab) == "No tip. Their friend went 10 → 30. Rooms 28, 29 would have done."
+  expect wish(tab).starts_with("My friend went ") and tab.count(css(".friend, .wished")) == 0
+
+  tab.press("p")
+  tab.click("End the night")
+  expect tab.texts(css(".report .rooms"))[3] == "room 26" and tab.is_visible("0 tips earned")
 }

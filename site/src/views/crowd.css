@@ -4,6 +4,10 @@
 .line.previewed { stroke-width: 2; stroke-opacity: 0.9; animation: draw 1s ease-out }
 .arrow { fill: currentColor; animation: fade-in 0.3s 0.8s backwards }
 
+.friend .band { stroke: var(--gold); stroke-opacity: 0.3 }
+.friend .line { stroke: #fff; stroke-width: 4; stroke-opacity: 1 }
+.friend .arrow { fill: #fff }
+
 .guest text { fill: #171c36; font: 800 12px var(--font-sans) }
 
 @keyframes draw {

@@ -5,13 +5,13 @@ import ../traffic { Traveler, guest_radius }
 import ./marks { coordinates, hue, placed, pointing }
 
 // The band is as wide as a guest, so the paving between the bands is what nobody will cross.
-pub view Path(journey: Journey, has_arrow: Bool) {
+pub view Path(journey: Journey, has_arrow: Bool, is_friend: Bool) {
   live arc = Arc(journey)
   live curve = "M {coordinates(@arc.start)} C {coordinates(@arc.pull_out)}"
     + " {coordinates(@arc.pull_in)} {coordinates(@arc.end)}"
   live at_mat = @arc.progress_at_mat()
 
-  <g id="path-{journey.from}" class="path" style.color="hsl({hue(journey.from)} 90% 68%)">
+  <g id="path-{journey.from}" class="path" class.friend={is_friend} style.color="hsl({hue(journey.from)} 90% 68%)">
     <path class="band" d={@curve} stroke-width={guest_radius * 2.0}/>
     <path class="line" class.previewed={has_arrow} d={@curve} pathLength="1"/>
     if has_arrow {

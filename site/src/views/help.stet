@@ -1,7 +1,8 @@
 import widgets/dialog
 import widgets/shortcuts
 import ../commands
-import ../game { good_review, most_stars }
+import ../game { good_review, most_stars, tips_for_star }
+import ../program { first_insisting, first_wishes }
 
 pub view Help(on.close) {
   <dialog.Dialog class="help" aria-label="How to play" on.close={on.close()}>
@@ -25,10 +26,17 @@ pub view Help(on.close) {
         <b>"Stop on the doormat of a vacant room, "</b>
         "one that nobody is sent to, and then go back for more. Some guests come from off the screen."
       </li>
+      <li>
+        <b>"Grant wishes. "</b>
+        "From announcement {first_wishes}, a newcomer names a friend by the room that the friend has before"
+        " the move. A vacant room by the friend's new one, next door on the same wall or directly facing,"
+        " earns a tip. From announcement {first_insisting}, a newcomer with a wish takes no other room."
+      </li>
     </ol>
     <p>
       "The hotel has {most_stars} stars. It loses one for a bump, for a wrong door, and for an"
       " announcement at which you house nobody. House {good_review} at one announcement to win one back."
+      " Every {tips_for_star} tips win one back too."
     </p>
     <shortcuts.Sheet commands={commands.in_game}/>
     <footer><button class="primary" on.click={on.close()}>"Got it"</button></footer>

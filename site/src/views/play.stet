@@ -13,6 +13,8 @@ import ./porter { Porter, WaitingNewcomer }
 import ./report { Report }
 
 pub view Play() {
+  live playing = session.game
+
   <Banner><Buttons/></Banner>
   <div class="stage">
     // This fills the stage, so that a thumb can steer from beside the picture.
@@ -28,12 +30,12 @@ pub view Play() {
     if session.screen == :paused { <PauseCard/> }
   </div>
   <footer>
-    if session.game.has_wishes() { <Request/> }
+    if @playing.has_wishes() { <Request/> }
     <div class="advice" role="status">
       if session.callout is some(callout) {
         <span class={callout.remark.tone.name}>{callout.remark.text}</span>
       } else {
-        {commentary.advice(session.game.round, session.game.has_signs())}
+        {commentary.advice(@playing.round, @playing.has_signs(), @playing.marked_wish() is not none)}
       }
     </div>
   </footer>
@@ -107,6 +109,7 @@ view Scene() {
     window={controls.window}
     housed={@round.register.housed}
     has_signs={session.game.has_signs()}
+    marked_wish={session.game.marked_wish()}
     aria-label="The courtyard, from room {@round.stretch().first_room()} to room {@round.stretch().last_room()}"
   >
     if @round.newcomer is :waiting(place) { <WaitingNewcomer at={place}/> }

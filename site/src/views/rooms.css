@@ -23,6 +23,8 @@
 .signed .mat { fill: #8ff0a433; stroke: var(--vacant); stroke-width: 2.5 }
 :is(.signed, .housed, .coach-party) .room-number { fill: var(--vacant) }
 
+.wished .mat { fill: #e9c46a66; stroke: var(--gold); stroke-width: 4 }
+
 .housed { color: var(--vacant) }
 .housed :is(.floor, .doorway) { fill: #2f8a5b }
 

@@ -6,7 +6,7 @@ import ../vector { Vector }
 import ../yard
 import ./marks { hue, placed }
 
-pub view HotelRoom(room: Room, occupant: Occupant, has_sign: Bool, is_turned: Bool) {
+pub view HotelRoom(room: Room, occupant: Occupant, has_sign: Bool, is_wished: Bool, is_turned: Bool) {
   live flip = if yard.is_odd(room) { 1 } else { -1 }
 
   // The number is on the wall behind the room. With the hotel on end, that has to hold the number's
@@ -21,6 +21,7 @@ pub view HotelRoom(room: Room, occupant: Occupant, has_sign: Bool, is_turned: Bo
     class.housed={occupant == :newcomer}
     class.coach-party={occupant == :coach_party}
     class.signed={has_sign}
+    class.wished={is_wished}
     transform={placed(yard.door(room))}
   >
     <g transform="scale(1 {@flip})">
