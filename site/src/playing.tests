@@ -1,5 +1,5 @@
 // What the page tests share: ways to play the game as a person would, by looking at the picture.
-import test_tabs { BrowserTab, becomes_true, css, open_tab, role, wait }
+import test_tabs { BoundingBox, BrowserTab, becomes_true, css, open_tab, role, wait }
 import ./vector { Vector }
 import ./yard
 
@@ -69,4 +69,29 @@ pub fn ready_to_knock() -> BrowserTab {
 pub fn knock_at(tab: BrowserTab, room: Int) {
   lead_to(tab, yard.out_from(room, 20.0))
   wait(1500ms)
+}
+
+// Where the picture is on each of several screens, which include the narrowest of each layout. On
+// all of them, the wish and the advice have to be whole, apart, and below the picture.
+pub fn pictures_on_screens(tab: BrowserTab) -> List<BoundingBox> {
+  tab.press("p")
+  var pictures = List<BoundingBox>()
+  for (width, height) in [
+    (320, 568), (390, 800), (540, 320), (568, 260), (768, 1024), (844, 390), (970, 640), (1280, 800),
+  ] {
+    tab.resize(width, height)
+    picture = tab.bounding_box(css(".courtyard"))
+    words = tab.bounding_boxes(css(".wish p, .advice"))
+    for box in words {
+      expect picture.y + picture.height <= box.y + 0.5 and box.y + box.height <= F64(height) + 0.5
+    }
+
+    expect words.size == 1 or not words[0].overlaps(words[1])
+    expect not tab.overflows_horizontally(css("html, header, .tally, .wish, .advice"))
+    expect not tab.bounding_box(css(".stars")).overlaps(tab.bounding_box(css(".buttons")))
+    pictures.push(picture)
+  }
+
+  tab.press("p")
+  pictures
 }

@@ -82,14 +82,13 @@ h2 {
 @media (max-width: 60rem), (max-height: 32rem) {
   .manager, .several .formula { display: none }
   .score { font-size: 1.7rem }
-  .tally:has(.tips) { min-width: 9rem }
+  .tally:has(.tips) { min-width: 0; font-size: 0.7rem }
   .tips strong { font-size: 1.1rem }
 }
 
 /* Each figure goes above its word, to leave room for the stars. */
 @media (width < 28rem) {
   .tally:has(.tips) { gap: 0.6rem }
-  .tally:has(.tips) p { font-size: 0.7rem }
   .tally:has(.tips) strong { display: block; font-size: 1.4rem }
   .tally:has(.tips) .stars { font-size: min(5.3vw, 1.2rem) }
 }

@@ -2,8 +2,8 @@
 import test_tabs { BrowserTab, css, open_tab, wait }
 import ../patient_porter { Plan }
 import ../playing {
-  advice, begin_playing, fetch_newcomer, lead_to, left_edge, position, score, stars, tips,
-  wait_for_timer, wish,
+  advice, begin_playing, fetch_newcomer, lead_to, left_edge, pictures_on_screens, position, score,
+  stars, tips, wait_for_timer, wish,
 }
 import ../program
 import ../vector { Vector }
@@ -236,19 +236,17 @@ test "after the view has glided on or back, the rooms, paths and vacancies are t
 }
 
 // Plays until the fourth announcement is about to be made.
-fn play_three_announcements() -> BrowserTab {
-  tab = begin_playing()
+fn play_three_announcements(tab: BrowserTab) {
   for number in 1..=3 {
     wait(2400ms)
     dash(tab, take_refuge(tab, number))
   }
-
-  tab
 }
 
 test "the first wish is picked out, and explained when it's missed" {
   set_time_limit(4m)
-  tab = play_three_announcements()
+  tab = begin_playing()
+  play_three_announcements(tab)
   wait(2400ms)
   expect tab.count(css(".friend")) == 1 and tab.count(css("#path-10.friend")) == 1
   expect tab.texts(css(".wished .room-number")) == ["28", "29"]
@@ -265,4 +263,20 @@ test "the first wish is picked out, and explained when it's missed" {
   tab.press("p")
   tab.click("End the night")
   expect tab.texts(css(".report .rooms"))[3] == "room 26" and tab.is_visible("0 tips earned")
+}
+
+test "the picture doesn't jump as a wish comes, is missed or goes, on any screen" {
+  set_time_limit(6m)
+  tab = begin_playing()
+  expect wish(tab) == ""
+  before = pictures_on_screens(tab)
+  play_three_announcements(tab)
+  wait(2400ms)
+  plan = take_refuge(tab, 4)
+  expect pictures_on_screens(tab) == before
+
+  lead_to(tab, plan.refuge)
+  dash(tab, Plan { ..plan, room: 26 })
+  expect advice(tab).starts_with("No tip.") and wish(tab).starts_with("My friend went ")
+  expect pictures_on_screens(tab) == before
 }

@@ -32,9 +32,9 @@
 
 /* A wish takes its room from the advice, or has room kept for it, so the picture doesn't jump. */
 footer { display: flex; width: min(100%, 84rem); margin-inline: auto }
-.advice { flex: 3 }
+.advice { flex: 5; padding-inline: 0.5rem }
 .wish { display: grid; place-items: center; text-align: center }
-.wish.spoken { flex: 2; padding-left: 0.5rem }
+.wish.spoken { flex: 4; padding-left: 0.5rem }
 
 .wish p {
   margin: 0;
@@ -43,14 +43,20 @@ footer { display: flex; width: min(100%, 84rem); margin-inline: auto }
   color: var(--night);
   background: var(--vacant);
   font: 700 clamp(0.85rem, 2vw, 1.3rem) / 1.15 var(--font-heading);
+  white-space: nowrap;
   animation: fade-in 0.3s;
 }
 
-.wish .missed { padding: 0; color: var(--gold); background: none; font: clamp(0.8rem, 1.4vw, 1.1rem) / 1.15 var(--font-sans) }
+.wish .missed {
+  padding: 0;
+  color: var(--gold);
+  background: none;
+  font: clamp(0.8rem, 1.4vw, 1.1rem) / 1.15 var(--font-sans);
+  white-space: normal;
+}
 
 @media (width < 35rem) {
   footer { display: block }
   .wish, .wish.spoken { min-height: 1.85rem; padding: 0 0.5rem }
   .wish p:not(.missed) { font-size: 1rem }
-  .advice { padding-inline: 0.5rem }
 }

@@ -1,7 +1,8 @@
 // These play rehearsals with wishes, and read back what the page says of them.
 import test_tabs { BrowserTab, css, open_tab, wait }
 import ../playing {
-  advice, fetch_newcomer, knock_at, lead_to, score, stars, tips, wait_for_timer, wish,
+  advice, fetch_newcomer, knock_at, lead_to, pictures_on_screens, score, stars, tips,
+  wait_for_timer, wish,
 }
 import ../vector { Vector }
 
@@ -155,4 +156,23 @@ test "nobody wishes in a rehearsal with nowhere safe" {
   tab.click(checkbox)
   tab.click("Rehearse it")
   expect tab.count(css(".passenger")) == 1 and wish(tab) == ""
+}
+
+test "the working of three steps doesn't move the picture either" {
+  set_time_limit(4m)
+  tab = draft_making_way()
+  for _ in 0..2 { tab.click("Add a step") }
+  for name in ["Step 1", "Step 2", "Step 3"] { tab.type(name, "Multiples of 4 halve") }
+  tab.click(checkbox)
+  tab.click("Rehearse it")
+  wait(1s)
+  expect wish(tab).starts_with("Only by my friend")
+  before = pictures_on_screens(tab)
+
+  // The cart stays where the newcomer was waiting.
+  fetch_newcomer(tab)
+  wait(15s)
+  wait_for_timer(tab, "Doors closed")
+  expect wish(tab).split_text("→").list().size == 4
+  expect pictures_on_screens(tab) == before
 }
