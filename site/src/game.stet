@@ -28,7 +28,7 @@ pub type Game {
   claim @round.traffic.announcement == @program.announcement(@earlier.size + 1)
 
 pub fn Game.new(take chosen: Program) -> Game {
-  claim total_housed(result) == 0 and result.program == chosen
+  claim total_housed(result) == 0 and total_tips(result) == 0 and result.program == chosen
   claim result.stars == most_stars and result.earlier.is_empty() and result.round.clock == 0
 
   Game { round: Round.first(chosen.announcement(1)), program: chosen }
@@ -58,12 +58,20 @@ pub fn Game.score(self) -> Int {
 }
 
 pub fn Game.tips(self) -> Int {
+  claim result == total_tips(self)
+
   @earlier.sum(register => register.tipped.size) + @round.register.tipped.size
 }
 
 spec fn total_housed(game: Game) -> Int {
   game.earlier.sum(register => register.housed.size) + game.round.register.housed.size
 }
+
+spec fn total_tips(game: Game) -> Int {
+  game.earlier.sum(register => register.tipped.size) + game.round.register.tipped.size
+}
+
+spec fn tippings(news: [News]) -> Int { news.count(it => it is :event(:tipped(_))) }
 
 spec fn housings(news: [News]) -> Int { news.count(it => it is :event(:housed(_))) }
 
@@ -95,6 +103,7 @@ spec fn keeps_up(before: Game, after: Game, time: Int) -> Bool {
 
 pub fn Game.advance(edit self, time: Int, steering: Steering) -> List<News> {
   claim total_housed(self) == total_housed(old self) + housings(result)
+  claim total_tips(self) == total_tips(old self) + tippings(result)
   claim @stars == max(old @stars + stars_won(result), 0)
   claim if old @is_over() { identical(self, old self) and result.is_empty() }
 
@@ -113,6 +122,7 @@ pub fn Game.advance(edit self, time: Int, steering: Steering) -> List<News> {
   var news = List<News>(), left = time
   while left > 0 and not @is_over() {
     invariant total_housed(self) == total_housed(old self) + housings(news)
+    invariant total_tips(self) == total_tips(old self) + tippings(news)
     invariant @stars == max(old @stars + stars_won(news), 0)
     invariant min(time, 0) <= left <= time
     invariant skips_nothing(old self, self, time - left)
@@ -137,6 +147,7 @@ pub fn Game.advance(edit self, time: Int, steering: Steering) -> List<News> {
 fn Game.review_all(edit self, events: [Event]) -> List<News> {
   claim identical(self, Game { ..old self, stars: @stars })
   claim housings(result) == events.count(it => it is :housed(_))
+  claim tippings(result) == events.count(it => it is :tipped(_))
   claim result.count(it => it is :announced) == 0
   claim @stars == max(old @stars + stars_won(result), 0)
 
@@ -178,7 +189,7 @@ fn Game.review(edit self, event: Event) -> News? {
 fn Game.lose_star(edit self) { @stars = max(@stars - 1, 0) }
 
 fn Game.begin_next_round(edit self) {
-  claim total_housed(self) == total_housed(old self)
+  claim total_housed(self) == total_housed(old self) and total_tips(self) == total_tips(old self)
   claim @earlier.size == old @earlier.size + 1
 
   announcement = @program.announcement(@round_number() + 1)

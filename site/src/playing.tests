@@ -77,7 +77,8 @@ pub fn pictures_on_screens(tab: BrowserTab) -> List<BoundingBox> {
   tab.press("p")
   var pictures = List<BoundingBox>()
   for (width, height) in [
-    (320, 568), (390, 800), (540, 320), (568, 260), (768, 1024), (844, 390), (970, 640), (1280, 800),
+    (320, 568), (390, 800), (540, 320), (568, 260), (768, 1024), (844, 390), (970, 640),
+    (1280, 800),
   ] {
     tab.resize(width, height)
     picture = tab.bounding_box(css(".courtyard"))

@@ -42,6 +42,17 @@ pub fn Program.announcement(self, number: Int) -> Announcement {
     result.rule == rule and result.stretch == stretch
   }
 
+  claim result.mood == match self {
+    :night(_) => if number >= 13 {
+      Mood.insistent
+    } else if number >= 4 {
+      :hopeful
+    } else {
+      :easygoing
+    }
+    :rehearsal(_, _, seed) => if seed is none { :easygoing } else { :insistent }
+  }
+
   match self {
     :night(seed) => announcement(number, seed)
     :rehearsal(rule, stretch, none) => schedule(rule, stretch, number)

@@ -12,11 +12,12 @@ pub type Register {
   claim every later in 0..@housed.size {
     every earlier in 0..later { @housed[earlier] != @housed[later] }
   }
+  claim every room in @tipped { @housed.has(room) }
 
 pub type Answer = welcome | taken(by_guest_from: Room) | has_newcomer
 
 pub fn Register.new(take rule: Rule) -> Register {
-  claim result.rule == rule and result.housed.is_empty()
+  claim result.rule == rule and result.housed.is_empty() and result.tipped.is_empty()
 
   Register { rule, housed: [] }
 }
@@ -25,6 +26,7 @@ pub fn Register.check_in(edit self, room: Room, has_tip: Bool = false) -> Answer
   claim (result == :welcome) == (nobody_comes_to(@rule, room) and not (old @housed).has(room))
   claim if result is :taken(origin) { after_steps(@rule.steps, origin) == room }
   claim @housed == if result == :welcome { old @housed + [room] } else { old @housed }
+  claim @tipped == if result == :welcome and has_tip { old @tipped + [room] } else { old @tipped }
   claim @rule == old @rule
 
   if @rule.origin(room) is some(origin) { return :taken(origin) }

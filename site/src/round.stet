@@ -1,6 +1,6 @@
 // One announcement as it's played: the porter fetches newcomers, dodges guests and knocks on doors.
 import ./cart { Cart, Steering }
-import ./lanes { Lanes }
+import ./lanes { Lanes, is_dash_away }
 import ./register { Register }
 import ./rule { after_steps, nobody_comes_to }
 import ./step { Room }
@@ -8,7 +8,7 @@ import ./stretch { Journey, Stretch }
 import ./timetable { Phase }
 import ./traffic { Announcement, Traffic }
 import ./vector { Vector }
-import ./wish { Wish, make_wish }
+import ./wish { Wish, is_by, is_sound, is_worth_wishing, make_wish }
 import ./yard
 
 // Times are in milliseconds.
@@ -73,9 +73,33 @@ pub type Round {
   claim if @newcomer is :nobody {
     @register.housed.size == @traffic.announcement.stretch.vacancies(@register.rule).size
   }
+  // There's a wish whenever it's time for one and a guest qualifies, and it names such a guest.
+  claim (@wish is not none) == is_worth_wishing(@traffic.announcement, @refuges, @register.housed)
+  claim if @wish is some(wish) {
+    is_sound(wish, @traffic.announcement, @refuges, @register.housed)
+  }
+  // A room stays declined only for a newcomer who wouldn't take it anyway.
+  claim every room in @declined {
+    @traffic.announcement.mood == :insistent
+      and @wish is some(wish)
+      and not is_by(room, wish.friend.to)
+  }
+
+// No wish is hopeless. A dash from a refuge, a door by the friend will take the newcomer.
+pub proof fn wish_can_be_granted(round: Round) {
+  require round.wish is not none
+  claim any room: Room {
+    is_by_friend(round, room)
+      and round.stretch().has(room)
+      and nobody_comes_to(round.register.rule, room)
+      and not has_answered(round, room)
+      and round.refuges.any(place => is_dash_away(place, room))
+  }
+}
 
 pub fn Round.first(announcement: Announcement) -> Round {
   claim result.clock == 0 and result.register.housed.is_empty() and result.refused.is_empty()
+  claim result.register.tipped.is_empty() and result.declined.is_empty()
   claim result.traffic.announcement == announcement
 
   start = Vector { x: yard.left_edge(announcement.stretch) + 400.0, y: yard.depth / 2.0 }
@@ -87,6 +111,7 @@ pub fn Round.first(announcement: Announcement) -> Round {
 // The cart stays where it is, with any newcomer who's on it.
 pub fn Round.next(self, announcement: Announcement) -> Round {
   claim result.clock == 0 and result.register.housed.is_empty() and result.refused.is_empty()
+  claim result.register.tipped.is_empty() and result.declined.is_empty()
   claim result.traffic.announcement == announcement
   claim not result.is_held and if @newcomer is :aboard { result.newcomer is :aboard }
 
@@ -146,6 +171,21 @@ pub fn Round.left_edge(self) -> F64 {
   from + (to - from) * share * share * (3.0 - 2.0 * share)
 }
 
+// The room is by the one that the rule sends the newcomer's friend to.
+spec fn is_by_friend(round: Round, room: Room) -> Bool {
+  round.wish is some(wish) and is_by(room, after_steps(round.register.rule.steps, wish.friend.from))
+}
+
+spec fn would_decline(round: Round, room: Room) -> Bool {
+  round.traffic.announcement.mood == :insistent
+    and round.wish is not none
+    and not is_by_friend(round, room)
+}
+
+spec fn has_answered(round: Round, room: Room) -> Bool {
+  round.refused.has(room) or round.declined.has(room) or round.register.housed.has(room)
+}
+
 // These compare the round before a moment with the round after it.
 spec fn is_boarding(before: Round, after: Round) -> Bool {
   before.newcomer is :waiting(place)
@@ -157,9 +197,7 @@ spec fn is_knocking(before: Round, after: Round, room: Room) -> Bool {
     and after.phase() == :open
     and yard.mat_at(after.cart.position) == room
     and not (after.cart.velocity.length() > knocking_speed)
-    and not (before.refused.has(room)
-      or before.declined.has(room)
-      or before.register.housed.has(room))
+    and not has_answered(before, room)
 }
 
 spec fn is_answered(before: Round, after: Round, time: Int, room: Room) -> Bool {
@@ -181,7 +219,7 @@ pub fn Round.advance(edit self, time: Int, steering: Steering) -> List<Event> {
 
   // Nobody is housed or turned away from an empty cart, at a shut door, or at another room's mat.
   claim every event in result {
-    if event is :housed(room) | :refused(room, _) {
+    if event is :housed(room) | :declined(room) | :refused(room, _) {
       old @newcomer is :aboard and @phase() == :open and yard.mat_at(@cart.position) == room
     }
   }
@@ -193,10 +231,20 @@ pub fn Round.advance(edit self, time: Int, steering: Steering) -> List<Event> {
     time_knocked(self, room) == if goes_on { waited } else { 0 }
   }
 
-  // A door that answers takes the newcomer if its room is vacant, and otherwise says who's coming.
+  // A door that answers takes the newcomer if its room is vacant, unless they insist on another. If
+  // it isn't vacant, it says who's coming.
   claim every room: Room {
     is_vacant = nobody_comes_to(@register.rule, room)
-    result.has(:housed(room)) == (is_answered(old self, self, time, room) and is_vacant)
+    result.has(:housed(room))
+      == (is_answered(old self, self, time, room)
+        and is_vacant
+        and not would_decline(old self, room))
+  }
+
+  claim every room: Room {
+    is_vacant = nobody_comes_to(@register.rule, room)
+    result.has(:declined(room))
+      == (is_answered(old self, self, time, room) and is_vacant and would_decline(old self, room))
   }
 
   claim every room: Room {
@@ -204,6 +252,29 @@ pub fn Round.advance(edit self, time: Int, steering: Steering) -> List<Event> {
       is_coming = after_steps(@register.rule.steps, from) == room
       result.has(:refused(room, from)) == (is_answered(old self, self, time, room) and is_coming)
     }
+  }
+
+  // A tip comes exactly with a housing by the friend, and one who insists is housed nowhere else.
+  claim every room: Room {
+    result.has(:tipped(room)) == (result.has(:housed(room)) and is_by_friend(old self, room))
+  }
+
+  claim every room: Room {
+    if old @is_insisting() and result.has(:housed(room)) { result.has(:tipped(room)) }
+  }
+
+  claim every room: Room {
+    if result.has(:tipped(room)) { @register.tipped == old @register.tipped + [room] }
+  }
+
+  claim @register.tipped.size == old @register.tipped.size + result.count(it => it is :tipped(_))
+
+  // A wish lasts until its newcomer is housed, and so does their memory of the rooms they declined.
+  claim result.any(it => it is :housed(_)) or identical(@wish, old @wish)
+  claim every room: Room {
+    @declined.has(room)
+      == (not result.any(it => it is :housed(_))
+        and (old @declined.has(room) or result.has(:declined(room))))
   }
 
   // A door counts as having turned the porter away only once it has.
@@ -287,7 +358,7 @@ fn Round.door_to_try(self) -> Room? {
 fn Round.deliver(edit self, room: Room) -> List<Event> {
   proved require @newcomer is :aboard, @knock is none
 
-  is_granted = @wish is some(wish) and wish.rooms.has(room)
+  is_granted = @wish is some(wish) and wish.is_by_friend(room)
   if @is_insisting() and not is_granted and @register.rule.leaves_vacant(room) {
     @declined.push(room)
     return [:declined(room)]
@@ -300,9 +371,9 @@ fn Round.deliver(edit self, room: Room) -> List<Event> {
         events.push(if is_granted { :tipped(room) } else { :missed(wish) })
       }
 
-      @newcomer = @next_newcomer()
       @wish = make_wish(@traffic.announcement, @refuges, @register.housed)
       @declined = []
+      @newcomer = @next_newcomer()
       events
     }
     :taken(origin) => {

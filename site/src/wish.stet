@@ -37,22 +37,71 @@ pub spec fn qualifies(
   from: Room,
 ) -> Bool {
   to = after_steps(announcement.rule.steps, from)
-  to != from and announcement.stretch.has(to) and any room: Room {
-    is_free_by(announcement, housed, to, room) and refuges.any(place => is_dash_away(place, room))
-  }
+  to != from
+    and announcement.stretch.first_room() <= to <= announcement.stretch.last_room()
+    and any room: Room {
+      is_free_by(announcement, housed, to, room) and refuges.any(place => is_dash_away(place, room))
+    }
+}
+
+// The friend qualifies, and the wish has the right answers for them.
+pub spec fn is_sound(
+  wish: Wish,
+  announcement: Announcement,
+  refuges: [Vector],
+  housed: [Room],
+) -> Bool {
+  qualifies(announcement, refuges, housed, wish.friend.from)
+    and wish.friend.to == after_steps(announcement.rule.steps, wish.friend.from)
+    and every room: Room {
+      wish.rooms.has(room) == is_free_by(announcement, housed, wish.friend.to, room)
+    }
+}
+
+pub spec fn is_worth_wishing(
+  announcement: Announcement,
+  refuges: [Vector],
+  housed: [Room],
+) -> Bool {
+  announcement.mood != :easygoing
+    and any from: Room { qualifies(announcement, refuges, housed, from) }
+}
+
+pub fn Wish.is_by_friend(self, room: Room) -> Bool {
+  claim result == is_by(room, @friend.to)
+
+  neighbors(@friend.to).has(room)
 }
 
 // The wish of a newcomer who appears once the rooms in `housed` have been filled.
 pub fn make_wish(announcement: Announcement, refuges: [Vector], housed: [Room]) -> Wish? {
+  claim (result is not none) == is_worth_wishing(announcement, refuges, housed)
+  claim if result is some(wish) { is_sound(wish, announcement, refuges, housed) }
+
   if announcement.mood == :easygoing { return none }
+  wishes = possible_wishes(announcement, refuges, housed)
   var rng = random.stream(announcement.wish_seed, housed.size)
-  rng.choice(possible_wishes(announcement, refuges, housed))
+  if wishes.is_empty() { none } else { wishes[rng.below(wishes.size)] }
 }
 
 // One wish for each guest who qualifies as a friend.
 fn possible_wishes(announcement: Announcement, refuges: [Vector], housed: [Room]) -> List<Wish> {
+  claim every wish in result { is_sound(wish, announcement, refuges, housed) }
+  claim every from: Room {
+    if qualifies(announcement, refuges, housed, from) {
+      any wish in result { wish.friend.from == from }
+    }
+  }
+
   var wishes = List<Wish>()
   for to in announcement.stretch.first_room()..=announcement.stretch.last_room() {
+    invariant every other: Room {
+      if qualifies(announcement, refuges, housed, other)
+          and after_steps(announcement.rule.steps, other) < to {
+        any wish in wishes { wish.friend.from == other }
+      }
+    }
+
     from = announcement.rule.origin(to) else continue
     rooms = free_rooms_by(announcement, housed, to)
     if from != to and rooms.any(room => refuges.any(place => is_dash_away(place, room))) {
@@ -64,9 +113,12 @@ fn possible_wishes(announcement: Announcement, refuges: [Vector], housed: [Room]
 }
 
 fn free_rooms_by(announcement: Announcement, housed: [Room], new_room: Room) -> List<Room> {
-  facing = if new_room % 2 == 1 { new_room + 1 } else { new_room - 1 }
+  claim every room: Room {
+    result.has(room) == is_free_by(announcement, housed, new_room, room)
+  }
+
   var rooms = List<Room>()
-  for room in [new_room - 2, facing, new_room + 2] {
+  for room in neighbors(new_room) {
     if announcement.stretch.has(room)
         and announcement.rule.leaves_vacant(room)
         and not housed.has(room) {
@@ -75,4 +127,9 @@ fn free_rooms_by(announcement: Announcement, housed: [Room], new_room: Room) -> 
   }
 
   rooms
+}
+
+// For rooms 1 and 2, the first of these is no room at all.
+fn neighbors(room: Room) -> [Int; 3] {
+  [room - 2, if room % 2 == 1 { room + 1 } else { room - 1 }, room + 2]
 }

@@ -47,7 +47,9 @@ view Steps(announced: Rule) {
 }
 
 view Tips(count: Int) {
-  <p class="tips"><strong key={count}>{count}</strong>{if count == 1 { " tip" } else { " tips" }}</p>
+  <p class="tips">
+    <strong key={count}>{count}</strong>{if count == 1 { " tip" } else { " tips" }}
+  </p>
 }
 
 view Stars(count: Int) {

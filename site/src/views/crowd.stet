@@ -11,7 +11,12 @@ pub view Path(journey: Journey, has_arrow: Bool, is_friend: Bool) {
     + " {coordinates(@arc.pull_in)} {coordinates(@arc.end)}"
   live at_mat = @arc.progress_at_mat()
 
-  <g id="path-{journey.from}" class="path" class.friend={is_friend} style.color="hsl({hue(journey.from)} 90% 68%)">
+  <g
+    id="path-{journey.from}"
+    class="path"
+    class.friend={is_friend}
+    style.color="hsl({hue(journey.from)} 90% 68%)"
+  >
     <path class="band" d={@curve} stroke-width={guest_radius * 2.0}/>
     <path class="line" class.previewed={has_arrow} d={@curve} pathLength="1"/>
     if has_arrow {

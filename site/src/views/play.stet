@@ -35,7 +35,13 @@ pub view Play() {
       if session.callout is some(callout) {
         <span class={callout.remark.tone.name}>{callout.remark.text}</span>
       } else {
-        {commentary.advice(@playing.round, @playing.has_signs(), @playing.marked_wish() is not none)}
+        {
+          commentary.advice(
+            @playing.round,
+            @playing.has_signs(),
+            @playing.marked_wish() is not none,
+          )
+        }
       }
     </div>
   </footer>

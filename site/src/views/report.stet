@@ -28,7 +28,9 @@ pub view Report() {
     <hgroup>
       <p class="rank">{rank(@score)}</p>
       <h2>"{@score.with_noun("guest")} housed"</h2>
-      if session.game.has_wishes() { <p class="tips">"{session.game.tips().with_noun("tip")} earned"</p> }
+      if session.game.has_wishes() {
+        <p class="tips">"{session.game.tips().with_noun("tip")} earned"</p>
+      }
       <p class="best">
         if @is_rehearsal {
           "A rehearsal doesn't count toward your best."
@@ -67,7 +69,8 @@ pub view Report() {
 }
 
 view Entry(entry: Register) {
-  live rooms = entry.housed.map(room => if entry.tipped.has(room) { "{room} (tip)" } else { "{room}" })
+  live rooms =
+    entry.housed.map(room => if entry.tipped.has(room) { "{room} (tip)" } else { "{room}" })
 
   <li>
     <div class="rule">{wording.summary(entry.rule)}</div>

@@ -6,7 +6,13 @@ import ../vector { Vector }
 import ../yard
 import ./marks { hue, placed }
 
-pub view HotelRoom(room: Room, occupant: Occupant, has_sign: Bool, is_wished: Bool, is_turned: Bool) {
+pub view HotelRoom(
+  room: Room,
+  occupant: Occupant,
+  has_sign: Bool,
+  is_wished: Bool,
+  is_turned: Bool,
+) {
   live flip = if yard.is_odd(room) { 1 } else { -1 }
 
   // The number is on the wall behind the room. With the hotel on end, that has to hold the number's
