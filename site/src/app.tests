@@ -94,6 +94,24 @@ test "the longest words in the lobby and the game are whole and apart, on any sc
   }
 }
 
+test "the tips and the wish fit beside the longest rule, on any screen" {
+  set_time_limit(4m)
+  tab = open_tab("/")
+  tab.set_frame_rate(10)
+  tab.click("Be the manager")
+  tab.click("Add a step")
+  for name in ["Step 1", "Step 2", "Step 3"] { tab.type(name, "Multiples of 4 halve") }
+  tab.click("Newcomers insist on friends")
+  tab.click("Rehearse it")
+  wait(1s)
+  for (width, height) in screen_sizes() {
+    tab.resize(width, height)
+    expect_laid_out(tab, [
+      ".announcement", ".figures", ".stars", ".buttons", ".courtyard", ".wish p", ".advice",
+    ])
+  }
+}
+
 test "the best score shows in full in the lobby of a phone" {
   tab = open_tab("/")
   tab.resize(360, 640)

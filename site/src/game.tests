@@ -47,15 +47,18 @@ test "a careful porter can house someone at each of the first 20 announcements, 
 
 test "a patient porter loses no star in a night that goes on past the fastest pace" {
   set_time_limit(2m)
-  var game = Game(:night(each(2, 3, 999_999_999)))
+  var game = Game(:night(each(2, 3, 999_999_999))), wishes = 0
   for number in 1..=36 {
     plan = Plan(game.round.traffic.announcement)
+    if game.round.wish is not none { wishes += 1 }
     while game.round_number() == number and game.stars == 5 {
       _ = game.advance(porter.reaction_time, plan.steer(game.round))
     }
 
-    expect (game.score(), game.stars) == (number, 5)
+    expect (game.score(), game.tips(), game.stars) == (number, wishes, 5)
   }
+
+  expect wishes >= 30
 }
 
 test "the night with seed 2 glides back to room 1 for its thirteenth announcement" {
