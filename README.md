@@ -51,7 +51,8 @@ new room: next door on the same wall, or directly facing. So 19, 22 and 23 are b
   Until then they take any vacancy, without a tip.
 - **The wish is written under the hotel** until the newcomer is housed or the doors close. At a
   night's announcement 4 alone, the friend's path and the mats that would grant it are picked out.
-  When a wish is missed, the page says where the friend went, and which rooms would have done.
+  When a wish is missed, the page says where the friend went, and which rooms would have done. If the
+  doors closed on it, that takes the wish's place, even for a newcomer who had only just appeared.
 
 ### The desk
 
@@ -61,8 +62,8 @@ nowhere safe to wait, the desk warns you. You can still rehearse it: each newcom
 onto the cart, and the countdown starts at once. Tick "Newcomers insist on friends", and they wish
 and insist from the first round. Without that, a rehearsal has no wishes and shows no tips.
 
-A reload keeps the best score and the choice of sound, but not the desk's rule or a night in
-progress.
+A reload keeps the best score and the choice of sound, but not the desk's rule or checkbox, or a
+night in progress.
 
 ## The rules that it keeps
 
@@ -72,11 +73,14 @@ progress.
 | A room is vacant exactly when no room maps to it, including rooms off the screen. | A room is called vacant exactly when no guest, however far away, is sent to it. A room that's taken is empty just while its guest is on the way. A vacant one has a newcomer exactly when one was housed there, and otherwise nobody until the coach party comes. | That the page shows these answers. |
 | Every guest's path follows the rule. | The list of journeys has every guest who leaves, enters or passes the round's rooms, once each, with the rule's destination. They all set off when the preview ends, and from then on each is either in the courtyard or in their new room, never both. Nobody else travels. | That each journey is drawn through the right two doorways, with its arrow on the right mat, which is tried for every length up to 2,000 rooms. That its guest and bags keep to that curve. Paths are read back on all four stretches, and after the view has glided forward and back. |
 | Every path is previewed before the move. | The list doesn't change during a round, and nobody travels or bumps the cart in its preview, which is at least four seconds. A round starts from 0, and only once the last is over. Its clock never runs ahead of the time played, and the page plays at most a tenth of a second at once. | That the time played is the browser's. The lobby and the desk, which have no porter, show just the last 2.5 seconds of a preview, and a hidden tab doesn't skip them. |
-| A newcomer is delivered to a vacant room. | A door answers only a porter who has a newcomer aboard, on that room's mat, while the doors are open. A full knock at a door that hasn't answered yet houses the newcomer if the room is vacant, and otherwise names the guest who's coming. No newcomer shares a room. | Finding which mat is under the cart, and the exact times at which the doors open and close. |
+| A newcomer is delivered to a vacant room. | A door answers only a porter who has a newcomer aboard, on that room's mat, while the doors are open. A full knock at a door that hasn't answered yet houses the newcomer if the room is vacant, unless they insist on another. If it isn't vacant, it names the guest who's coming. No newcomer shares a room. | Finding which mat is under the cart, and the exact times at which the doors open and close. |
+| A wish can always be granted. | A newcomer has a wish exactly when the announcement calls for wishes and a guest qualifies, and names such a guest. It doesn't change until they're housed or the next announcement comes. Until the doors close, one of the 30 rooms is by the friend's new room, vacant, without a newcomer, willing to answer, and within a room's width of a place that was found clear. | That the pick is even, and how that distance is measured. That the dash can be made in time, which is tried for the first newcomer of an announcement; a later one may appear too late. That the page shows the wish and explains a miss. |
+| A tip comes exactly with a room by the friend. | A tip is reported exactly when a newcomer is housed by the room that the rule sends their friend to. The tips start at 0, and rise by one for each. | The tips on the page and in the report. |
+| One who insists is housed nowhere else. | Nights have wishes from announcement 4 and insisting from 13, and a rehearsal has both or neither. One who insists is never housed without a tip. They decline any other vacant room, once in an announcement, and stay aboard. That costs no star, and isn't held against the room for the next newcomer. | That the checkbox reaches the rehearsal. |
 | A newcomer waits where nobody will cross. | A newcomer waits only at a place that was found clear of this round's paths, and boards when the cart comes near. Newcomers keep coming until as many have been housed as the round's rooms have vacancies. | That a place that's found clear is never crossed, and that the search finds such places. |
 | The desk warns of a rehearsal with nowhere to wait. | A warning is called for exactly when one of the rooms is vacant, so that the rehearsal can be started, and its first newcomer begins aboard. That's also exactly when each of its rounds has found no place to wait. | That the desk shows the warning, and as above, the search for those places. |
 | The score is the number of guests housed. | It starts at 0, and rises by one for each newcomer who is checked in. | The score on the page, and the saved best. |
-| The night ends with the last star. | The stars start at five, and change by one for each bump, wrong door, empty-handed round and won-back star that the game reports, stopping at none. After that, nothing changes. | When an empty-handed round or a won-back star is reported, how near a guest has to come to bump, and how long the cart is then spared. |
+| The night ends with the last star. | The stars start at five, and change by one for each bump, wrong door, empty-handed round and won-back star that the game reports, stopping at none. After that, nothing changes. | When an empty-handed round or a won-back star is reported, including the one for every fifth tip, how near a guest has to come to bump, and how long the cart is then spared. |
 
 The proofs stop at the values that the views are given, and are about calls that return. The code
 counts in 64 bits, and would panic before it gave a wrong room. Tests ask about room 10^15 under
@@ -85,15 +89,20 @@ three steps, which is as far as the page lets you go.
 **That an announcement can be won isn't proved.** Each improvised one is checked as it's made: it
 needs three vacancies, and a safe place within a room's width of a vacant mat. The doors stay open
 for 1.2 seconds after the last bag is in, however fast the guests go, and tests show that's enough
-for the dash. A simulated porter who steers by pointer, and just waits and dashes, wins untouched at
-random announcements of random nights, and all through three nights of 36. The pace stops rising at
-the 31st. Another porter, who dodges, gets through the first twenty of one night. A rehearsal gets
-no such check, and may be unwinnable even without a warning.
+for the dash. The pace stops rising at the 31st. A rehearsal gets no such check, and may be
+unwinnable even without a warning.
+
+**Simulated porters heed the wishes.** One who steers by pointer, and just waits and dashes, grants
+the first newcomer's wish untouched at random announcements of random nights, and all through three
+nights of 36. Another, who dodges and goes back for more, gets through the first twenty of one night
+untouched, with 43 housed and 37 tips. None of them needs any time for the arithmetic.
 
 **On the keys,** a simulated porter who waits and dashes in the same way, with taps of 100 ms, plays
-the first 36 announcements of twelve nights. Creeping, it houses someone at all 432 and is bumped at
-none. Without Shift it's bumped at 231. It judges the cart's slide better than a person would.
-Creeping, it also parks with its ring green at random waiting places of random rules.
+the first 36 announcements of twelve nights. The first newcomer has a wish at 394 of the 432.
+Creeping, it houses someone at all 432, grants all 394, and is bumped at none. Without Shift it
+grants them all too, but is bumped at 173. (With the wishes left out, it waits in other places, and
+is bumped at none and at 231.) It judges the cart's slide better than a person would. Creeping, it
+also parks with its ring green at random waiting places of random rules.
 
 The cart's motion, creeping, the green ring, the controls and the layout are only tested. So are the
 notes of the waltz, and nobody has listened to the sound. Bumps are looked for every 10 ms, so a
@@ -107,7 +116,7 @@ It's all in site/src.
 |-|-|
 | step, rule, stretch, register, occupancy | The arithmetic, and most of the proofs |
 | yard, arc, timetable, traffic, lanes, cart, frame, vector | Where everything is, and when |
-| round, game, program | A round, a night, and what's announced |
+| round, wish, game, program | A round, its wishes, a night, and what's announced |
 | wording, commentary, enquiries, music | What's said and played |
 | session, stopwatch, controls, commands, records, sound | The page's state and its input |
 | app, views/ | What's drawn |
