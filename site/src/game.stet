@@ -190,7 +190,7 @@ fn Game.lose_star(edit self) { @stars = max(@stars - 1, 0) }
 
 fn Game.begin_next_round(edit self) {
   claim total_housed(self) == total_housed(old self) and total_tips(self) == total_tips(old self)
-  claim @earlier.size == old @earlier.size + 1
+  claim @earlier.size == old @earlier.size + 1 and not @round.is_over()
 
   announcement = @program.announcement(@round_number() + 1)
   @earlier.push(@round.register)
