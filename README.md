@@ -52,7 +52,9 @@ new room: next door on the same wall, or directly facing. So 19, 22 and 23 are b
 - **The wish is written under the hotel** until the newcomer is housed or the doors close. At a
   night's announcement 4 alone, the friend's path and the mats that would grant it are picked out.
   When a wish is missed, the page says where the friend went, and which rooms would have done. If the
-  doors closed on it, that takes the wish's place, even for a newcomer who had only just appeared.
+  doors closed on it, that takes the wish's place. But once someone has been housed at an
+  announcement, it does so only for a newcomer who's aboard as the doors close. Otherwise the wish
+  just goes, and fetching its newcomer afterward doesn't bring it back.
 
 ### The desk
 
@@ -62,8 +64,29 @@ nowhere safe to wait, the desk warns you. You can still rehearse it: each newcom
 onto the cart, and the countdown starts at once. Tick "Newcomers insist on friends", and they wish
 and insist from the first round. Without that, a rehearsal has no wishes and shows no tips.
 
-A reload keeps the best score and the choice of sound, but not the desk's rule or checkbox, or a
-night in progress.
+A reload keeps the best score and the choice of sound, but not the desk's rule, sign or checkbox, or
+a night in progress.
+
+### Do not disturb
+
+Type a room from 1 to 60 into the desk's "Do not disturb" field, and a sign hangs on its door. Its
+guest sleeps through the whole announcement, with no path and no bags, and everyone else follows the
+steps. So when everyone doubles and the sign is on 7, room 7 isn't vacant, and 14 is.
+
+- **The field** takes digits alone, whichever rooms are being watched. Spaces around them and zeros
+  in front don't matter. An empty field means no sign.
+- **The sign can't hang on a room that another guest is sent to,** such as 8 when everyone doubles.
+  The guest from 4 would have to share it, or else disobey the rule, and SPEC.md allows neither. Only
+  where a guest ends up counts, and not the numbers that they pass between steps.
+- **When the desk can't use the field,** for either reason, it says why and disables "Rehearse it".
+  The picture, the vacancies, the warning and the answers are then those of the steps alone.
+- **A rehearsal keeps the sign** in every round, and says "Room 7: do not disturb" with the rule, in
+  the report too. A knock there is a wrong door, and its guest is never named as a friend. Nights
+  have no sign.
+
+**A question for the owner:** is it right to refuse a room that another guest is sent to? The ticket
+doesn't say what becomes of that guest. They could go on to the room that the sleeper would have
+had, but then their path wouldn't follow the announced rule.
 
 ## The rules that it keeps
 
