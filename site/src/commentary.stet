@@ -55,10 +55,11 @@ fn vacancies_in_words(round: Round) -> Text {
   }
 }
 
-// What the newcomer asks for. Once the doors have closed, it's what would have pleased them.
+// What the newcomer asks for. After the doors close, they may say what would have pleased them.
 pub fn request(round: Round) -> Text? {
   wish = try round.wish
-  if round.phase() == :closed { return "My {missed_friend(wish, round)}" }
+  if round.is_wish_explained() { return "My {missed_friend(wish, round)}" }
+  if round.phase() == :closed { return none }
   friend = "my friend from room {wish.friend.from}"
   if round.is_insisting() { "Only by {friend}." } else { "By {friend}, please." }
 }

@@ -50,7 +50,8 @@ pub type Round {
   pub readonly is_held: Bool,  // The clock doesn't start until a newcomer is aboard.
   pub readonly knock: Knock? = none,
   pub readonly refused: List<Room> = [],
-  declined: List<Room> = [],  // By this newcomer.
+  declined: List<Room> = [],       // By this newcomer.
+  has_boarded_late: Bool = false,  // The newcomer was fetched after the doors had closed.
   dazed_until: Int = 0,
   previous_stretch: Stretch,
   lanes: Lanes,
@@ -162,6 +163,13 @@ pub fn Round.has_refuge(self) -> Bool { not @refuges.is_empty() }
 
 pub fn Round.is_insisting(self) -> Bool {
   @wish is not none and @traffic.announcement.mood == :insistent
+}
+
+// Whether to say what would have granted the wish that the doors closed on. After a housing, one
+// who was never fetched keeps quiet, or they'd be taken for the newcomer who has just gone in.
+pub fn Round.is_wish_explained(self) -> Bool {
+  was_aboard = @newcomer is :aboard and not @has_boarded_late
+  @wish is not none and @phase() == :closed and (@register.housed.is_empty() or was_aboard)
 }
 
 // The view glides along the hotel at the start of the preview, and takes the cart with it.
@@ -334,6 +342,7 @@ fn Round.pick_up(edit self) -> Event? {
   if place.distance_to(@cart.position) > boarding_distance { return none }
   @newcomer = :aboard
   @is_held = false
+  @has_boarded_late = @phase() == :closed
   :boarded
 }
 

@@ -327,6 +327,20 @@ test "a newcomer who's still aboard declines afresh at the next announcement" {
   expect friend_of(round) is some(13 | 14) and knock_on(edit round, 14) == [:declined(14)]
 }
 
+test "after a housing, a wish is explained only if its newcomer is aboard as the doors close" {
+  // The knock leaves a tenth of a second until they do.
+  var round = with_friend(13, insisting_on([:make_way(13, 4)]).announcement(1))
+  expect knock_on(edit round, 15) == [:housed(15), :tipped(15)]
+  :waiting(place) = round.newcomer else panic("nobody is waiting")
+
+  (delay, is_explained) = each((0, true), (80, true), (90, false), (1000, false))
+  _ = play(edit round, delay)
+  expect not round.is_wish_explained()
+  round.cart = Cart { position: place }
+  expect play(edit round, 200).has(:boarded) and round.phase() == :closed
+  expect round.is_wish_explained() == is_explained
+}
+
 test "a rehearsal has no wishes unless they're asked for, or if there's nowhere safe" {
   plain = Program.rehearsal(Rule { steps: [:triple] }, Stretch {}, none)
   crowded = insisting_on([:double, :double], first_column: 15)

@@ -1,7 +1,7 @@
 // These play rehearsals with wishes, and read back what the page says of them.
 import test_tabs { BrowserTab, css, open_tab, wait }
 import ../playing {
-  advice, fetch_newcomer, knock_at, lead_to, pictures_on_screens, score, stars, tips,
+  advice, fetch_newcomer, knock_at, lead_to, pictures_on_screens, score, stars, timer, tips,
   wait_for_timer, wish,
 }
 import ../vector { Vector }
@@ -134,6 +134,59 @@ test "when the doors close on one who insists, the page gives the friend and no 
   wait(2500ms)
   expect tab.count(css(".passenger")) == 1
   expect wish(tab) is "Only by my friend from room 13." | "Only by my friend from room 14."
+}
+
+fn grant_first_wish() -> BrowserTab {
+  tab = draft_making_way()
+  rehearse_for(tab, 13)
+  wait_for_doors(tab, by_odd_wall)
+  knock_at(tab, 15)
+  expect (tips(tab), wish(tab)) == ("1 tip", "Only by my friend from room 14.")
+  tab
+}
+
+test "after a housing, the wish of a newcomer who's left waiting just goes" {
+  set_time_limit(4m)
+  tab = grant_first_wish()
+  before = pictures_on_screens(tab)
+  wait_for_timer(tab, "Doors closed")
+  expect wish(tab) == "" and not tab.screen().contains("would have done")
+  expect pictures_on_screens(tab) == before
+
+  // It doesn't come back if they're fetched now.
+  fetch_newcomer(tab)
+  expect (timer(tab), wish(tab)) == ("Doors closed", "")
+}
+
+test "after a housing, the wish of a newcomer who's aboard is explained" {
+  set_time_limit(2m)
+  tab = grant_first_wish()
+  fetch_newcomer(tab)
+  wait_for_timer(tab, "Doors closed")
+  wait(1900ms)
+  expect wish(tab) == "My friend went 14 → 18. Room 16 would have done."
+  wait(400ms)
+  expect wish(tab).starts_with("Only by my friend")
+}
+
+test "with nobody housed, the wish of a newcomer who was never fetched is explained" {
+  set_time_limit(2m)
+  tab = draft_making_way()
+  rehearse_for(tab, 13)
+
+  // The first round waits for the porter, so it's in the second that nobody is fetched.
+  wait_for_doors(tab, by_odd_wall)
+  knock_at(tab, 15)
+  wait_for_timer(tab, "Guests move in 7")
+  lead_to(tab, by_odd_wall)
+  explanation = match wish(tab) {
+    "Only by my friend from room 13." => "My friend went 13 → 17. Room 15 would have done."
+    else => "My friend went 14 → 18. Room 16 would have done."
+  }
+
+  wait_for_timer(tab, "Doors closed")
+  expect tab.count(css(".newcomer")) == 1 and tab.count(css(".passenger")) == 0
+  expect (advice(tab), wish(tab)) == ("You housed nobody.", explanation)
 }
 
 test "the report repeats the wish that was missed with the last star" {
