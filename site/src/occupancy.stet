@@ -1,5 +1,5 @@
 // Who is in each room at each moment of an announcement.
-import ./rule { after_steps, nobody_comes_to }
+import ./rule { after_rule, nobody_comes_to }
 import ./step { Room }
 import ./stretch { Journey }
 import ./traffic { Announcement, Traffic }
@@ -13,14 +13,14 @@ pub fn occupant(announcement: Announcement, clock: Int, housed: [Room], room: Ro
   claim if phase == :preview { result == :guest(room) }
   claim if phase == :closed { result != :nobody }
   claim if phase != :preview and result is :guest(from) {
-    after_steps(announcement.rule.steps, from) == room
+    after_rule(announcement.rule, from) == room
   }
 
   claim if result is :newcomer | :coach_party { nobody_comes_to(announcement.rule, room) }
 
   // A room that's taken is empty just while its guest is on the way.
   claim every from: Room {
-    if phase != :preview and after_steps(announcement.rule.steps, from) == room {
+    if phase != :preview and after_rule(announcement.rule, from) == room {
       is_on_the_way = from != room and clock < announcement.timetable.arrival()
       if is_on_the_way { result == :nobody } else { result == :guest(from) }
     }

@@ -1,5 +1,5 @@
 // The rooms that newcomers have been given during one announcement.
-import ./rule { Rule, after_steps, nobody_comes_to }
+import ./rule { Rule, after_rule, nobody_comes_to }
 import ./step { Room }
 
 pub type Register {
@@ -24,7 +24,7 @@ pub fn Register.new(take rule: Rule) -> Register {
 
 pub fn Register.check_in(edit self, room: Room, has_tip: Bool = false) -> Answer {
   claim (result == :welcome) == (nobody_comes_to(@rule, room) and not (old @housed).has(room))
-  claim if result is :taken(origin) { after_steps(@rule.steps, origin) == room }
+  claim if result is :taken(origin) { after_rule(@rule, origin) == room }
   claim @housed == if result == :welcome { old @housed + [room] } else { old @housed }
   claim @tipped == if result == :welcome and has_tip { old @tipped + [room] } else { old @tipped }
   claim @rule == old @rule

@@ -2,7 +2,7 @@
 import ./cart { Cart, Steering }
 import ./lanes { Lanes, is_dash_away }
 import ./register { Register }
-import ./rule { after_steps, nobody_comes_to }
+import ./rule { after_rule, nobody_comes_to }
 import ./step { Room }
 import ./stretch { Journey, Stretch }
 import ./timetable { Phase }
@@ -181,7 +181,7 @@ pub fn Round.left_edge(self) -> F64 {
 
 // The room is by the one that the rule sends the newcomer's friend to.
 spec fn is_by_friend(round: Round, room: Room) -> Bool {
-  round.wish is some(wish) and is_by(room, after_steps(round.register.rule.steps, wish.friend.from))
+  round.wish is some(wish) and is_by(room, after_rule(round.register.rule, wish.friend.from))
 }
 
 spec fn would_decline(round: Round, room: Room) -> Bool {
@@ -257,7 +257,7 @@ pub fn Round.advance(edit self, time: Int, steering: Steering) -> List<Event> {
 
   claim every room: Room {
     every from: Room {
-      is_coming = after_steps(@register.rule.steps, from) == room
+      is_coming = after_rule(@register.rule, from) == room
       result.has(:refused(room, from)) == (is_answered(old self, self, time, room) and is_coming)
     }
   }

@@ -341,6 +341,15 @@ test "after a housing, a wish is explained only if its newcomer is aboard as the
   expect round.is_wish_explained() == is_explained
 }
 
+test "the sign's room is a wrong door, and the one that its guest would have had is free" {
+  rehearsal = Program.rehearsal(Rule { steps: [:make_way(13, 4)], undisturbed: 13 }, Stretch {}, 0)
+  (friend, room) = each((14, 16), (14, 17), (15, 17))
+  var round = with_friend(friend, rehearsal.announcement(each(1, 2, 40)))
+  expect knock_on(edit round, 13) == [:refused(13, 13)]
+  if friend == 15 { expect knock_on(edit round, 16) == [:declined(16)] }
+  expect knock_on(edit round, room) == [:housed(room), :tipped(room)]
+}
+
 test "a rehearsal has no wishes unless they're asked for, or if there's nowhere safe" {
   plain = Program.rehearsal(Rule { steps: [:triple] }, Stretch {}, none)
   crowded = insisting_on([:double, :double], first_column: 15)

@@ -1,7 +1,9 @@
 // An announcement: steps that every guest applies to their room number, one after another.
 import ./step { AnyRoom, Room, Step, after_step, step_keeps_guests_apart }
 
-pub data Rule { steps: List<Step> }
+// `undisturbed` is the room with the "Do not disturb" sign, whose guest sleeps through the steps.
+pub data Rule { steps: List<Step>, undisturbed: Room? = none }
+  where if undisturbed is some(room) { intruder(steps, room) is none } else { true }
 
 // What a list of steps means.
 pub spec fn after_steps(steps: [Step], n: Int) -> Int {
@@ -11,31 +13,60 @@ pub spec fn after_steps(steps: [Step], n: Int) -> Int {
   after_step(last, after_steps(steps[..steps.size - 1], n))
 }
 
-// What it means for a room to be vacant: no room in the whole hotel maps to it.
-pub spec fn nobody_comes_to(rule: Rule, room: Int) -> Bool {
+// What a rule means.
+pub spec fn after_rule(rule: Rule, n: Int) -> Int {
+  claim if n >= 1 { result >= 1 }
+
+  if rule.undisturbed is some(room) and room == n { n } else { after_steps(rule.steps, n) }
+}
+
+// What it takes for a room's guest to stay and not share, while everyone else follows the steps.
+pub spec fn no_other_guest_comes_to(steps: [Step], room: Int) -> Bool {
   every other: AnyRoom {
-    other.number < 1 or after_steps(rule.steps, other.number) != room
+    other.number < 1 or other.number == room or after_steps(steps, other.number) != room
   }
 }
 
+// What it means for a room to be vacant: no room in the whole hotel maps to it.
+pub spec fn nobody_comes_to(rule: Rule, room: Int) -> Bool {
+  every other: AnyRoom { other.number < 1 or after_rule(rule, other.number) != room }
+}
+
 // No announcement, however many steps it has, sends two guests to the same room.
-pub proof fn no_room_is_shared(steps: [Step], a: Int, b: Int) {
+pub proof fn no_room_is_shared(rule: Rule, a: Int, b: Int) {
+  require a >= 1, b >= 1, a != b
+  claim after_rule(rule, a) != after_rule(rule, b)
+
+  steps_keep_guests_apart(rule.steps, a, b)
+}
+
+proof fn steps_keep_guests_apart(steps: [Step], a: Int, b: Int) {
   require a >= 1, b >= 1, a != b
   claim after_steps(steps, a) != after_steps(steps, b)
 
   if steps.last() is some(last) {
     earlier = steps[..steps.size - 1]
-    no_room_is_shared(earlier, a, b)
+    steps_keep_guests_apart(earlier, a, b)
 
     // The earlier steps have kept these two apart, and the last step does too.
     step_keeps_guests_apart(last, after_steps(earlier, a), after_steps(earlier, b))
   }
 }
 
+// The room of another guest whom the steps send to `room`.
+pub fn intruder(steps: [Step], room: Room) -> Room? {
+  claim (result is none) == no_other_guest_comes_to(steps, room)
+  claim if result is some(from) { from != room and after_steps(steps, from) == room }
+
+  from = try undo(steps, room)
+  if from == room { none } else { from }
+}
+
 // Where the guest in `room` ends up.
 pub fn Rule.destination(self, room: Room) -> Room {
-  claim result == after_steps(@steps, room)
+  claim result == after_rule(self, room)
 
+  if @undisturbed == room { return room }
   var reached = room
   for step in @steps { reached = step.destination(reached) }
 
@@ -45,14 +76,16 @@ pub fn Rule.destination(self, room: Room) -> Room {
 // The room whose guest ends up in `room`, or none if nobody does. It undoes the steps instead of
 // searching, so it finds a guest who starts any distance away.
 pub fn Rule.origin(self, room: Room) -> Room? {
-  claim if result is some(origin) { after_steps(@steps, origin) == room }
+  claim if result is some(origin) { after_rule(self, origin) == room }
   claim every other: AnyRoom {
-    if other.number >= 1 and after_steps(@steps, other.number) == room { result == other.number }
+    if other.number >= 1 and after_rule(self, other.number) == room { result == other.number }
   }
 
   claim (result is none) == nobody_comes_to(self, room)
 
-  undo(@steps, room)
+  if @undisturbed == room { return room }
+  from = try undo(@steps, room)
+  if @undisturbed == from { none } else { from }
 }
 
 fn undo(steps: [Step], room: Room) -> Room? {

@@ -2,7 +2,7 @@
 //
 // Odd rooms line one side of the courtyard and even rooms the other, like houses in a street, so
 // each column has two rooms that face each other.
-import ./rule { Rule, after_steps, nobody_comes_to }
+import ./rule { Rule, after_rule, nobody_comes_to }
 import ./step { AnyRoom, Room }
 
 pub const column_count = 15
@@ -34,18 +34,18 @@ spec fn is_seen(stretch: Stretch, from: Int, to: Int) -> Bool {
 // Every journey that begins, ends or passes by on the screen.
 pub fn Stretch.journeys(self, rule: Rule) -> List<Journey> {
   claim every journey in result {
-    journey.to == after_steps(rule.steps, journey.from) and is_seen(self, journey.from, journey.to)
+    journey.to == after_rule(rule, journey.from) and is_seen(self, journey.from, journey.to)
   }
 
   claim every room: AnyRoom {
-    if room.number >= 1 and is_seen(self, room.number, after_steps(rule.steps, room.number)) {
+    if room.number >= 1 and is_seen(self, room.number, after_rule(rule, room.number)) {
       any journey in result { journey.from == room.number }
     }
   }
 
   // However far the sight goes, it takes in everyone who leaves, enters or passes these rooms.
   claim every room: AnyRoom {
-    (from, to) = (room.number, after_steps(rule.steps, room.number))
+    (from, to) = (room.number, after_rule(rule, room.number))
     if from >= 1
         and from != to
         and max(from, to) >= @first_room()
@@ -63,7 +63,7 @@ pub fn Stretch.journeys(self, rule: Rule) -> List<Journey> {
   var journeys = List<Journey>()
   for room in 1..=@last_in_sight() {
     invariant every other: AnyRoom {
-      reached = after_steps(rule.steps, other.number)
+      reached = after_rule(rule, other.number)
       if other.number >= 1
           and is_seen(self, other.number, reached)
           and (other.number < room or (other.number > @last_in_sight() and reached < room)) {
@@ -72,7 +72,7 @@ pub fn Stretch.journeys(self, rule: Rule) -> List<Journey> {
     }
 
     invariant every journey in journeys {
-      journey.to == after_steps(rule.steps, journey.from)
+      journey.to == after_rule(rule, journey.from)
         and if journey.from > @last_in_sight() { journey.to < room } else { journey.from < room }
     }
 

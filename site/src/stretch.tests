@@ -30,3 +30,9 @@ expect Stretch {}.vacancies(Rule { steps: [:reverse_blocks(4)] }) == []
 
 expect Stretch { first_column: 5 }.vacancies(Rule { steps: [:double_evens] })
   == [14, 18, 22, 26, 30, 34, 38]
+
+test "the guest behind the sign makes no journey, and everyone else makes the same one" {
+  (steps, asleep) = each(([Step.double], 7), ([Step.add(3)], 2), ([Step.double_evens], 9))
+  expect Stretch {}.journeys(Rule { steps, undisturbed: asleep })
+    == Stretch {}.journeys(Rule { steps }).filter(journey => journey.from != asleep)
+}

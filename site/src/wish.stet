@@ -1,7 +1,7 @@
 // A newcomer's wish to be housed by a friend, and who that friend can be.
 import random
 import ./lanes { is_dash_away }
-import ./rule { after_steps, nobody_comes_to }
+import ./rule { after_rule, nobody_comes_to }
 import ./step { Room }
 import ./stretch { Journey }
 import ./traffic { Announcement }
@@ -36,7 +36,7 @@ pub spec fn qualifies(
   housed: [Room],
   from: Room,
 ) -> Bool {
-  to = after_steps(announcement.rule.steps, from)
+  to = after_rule(announcement.rule, from)
   to != from
     and announcement.stretch.first_room() <= to <= announcement.stretch.last_room()
     and any room: Room {
@@ -52,7 +52,7 @@ pub spec fn is_sound(
   housed: [Room],
 ) -> Bool {
   qualifies(announcement, refuges, housed, wish.friend.from)
-    and wish.friend.to == after_steps(announcement.rule.steps, wish.friend.from)
+    and wish.friend.to == after_rule(announcement.rule, wish.friend.from)
     and every room: Room {
       wish.rooms.has(room) == is_free_by(announcement, housed, wish.friend.to, room)
     }
@@ -97,7 +97,7 @@ fn possible_wishes(announcement: Announcement, refuges: [Vector], housed: [Room]
   for to in announcement.stretch.first_room()..=announcement.stretch.last_room() {
     invariant every other: Room {
       if qualifies(announcement, refuges, housed, other)
-          and after_steps(announcement.rule.steps, other) < to {
+          and after_rule(announcement.rule, other) < to {
         any wish in wishes { wish.friend.from == other }
       }
     }

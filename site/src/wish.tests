@@ -1,6 +1,6 @@
 import ./lanes { Lanes }
 import ./program
-import ./rule { Rule }
+import ./rule { NearRoom, Rule, intruder }
 import ./step { Step }
 import ./stretch { Stretch }
 import ./traffic { Traffic }
@@ -39,6 +39,11 @@ test "a friend may start off the screen" {
 
 test "a guest who stays put isn't named" {
   expect choices(program.announcement(3, 0)) == [(13, [15]), (14, [16])]
+}
+
+test "nor is the guest behind the sign, though the room that they'd have had can grant a wish" {
+  making_way = program.schedule(Rule { steps: [:make_way(13, 4)], undisturbed: 13 }, Stretch {}, 1)
+  expect choices(making_way) == [(14, [16, 17]), (15, [17])]
 }
 
 test "a friend needs one room that's near safety, and then the others count too" {
@@ -80,8 +85,14 @@ test "the friends and their rooms are those of a slow model, under any rule" (
   more: [Step?; 2],
   stretch: Stretch,
   is_filled: [Bool; 30],
+  asleep: NearRoom,
 ) {
-  announcement = program.schedule(Rule { steps: [a] + more.filter_map(it => it) }, stretch, 1)
-  housed = stretch.vacancies(announcement.rule).filter(room => is_filled[room % 30])
-  expect choices(announcement, housed: housed) == model_choices(announcement, housed)
+  plain = Rule { steps: [a] + more.filter_map(it => it) }
+  var rules: List<Rule> = [plain]
+  if intruder(plain.steps, asleep) is none { rules.push(Rule { ..plain, undisturbed: asleep }) }
+  for rule in rules {
+    announcement = program.schedule(rule, stretch, 1)
+    housed = stretch.vacancies(rule).filter(room => is_filled[room % 30])
+    expect choices(announcement, housed: housed) == model_choices(announcement, housed)
+  }
 }

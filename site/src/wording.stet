@@ -43,6 +43,7 @@ pub fn summary(rule: Rule) -> Text {
 
 // One guest's number after each step, as in "5 → 10 → 13".
 pub fn worked_example(rule: Rule, room: Room) -> Text {
+  if rule.undisturbed == room { return "{room} → {room}" }
   var reached = room, words = "{room}"
   for step in rule.steps {
     reached = step.destination(reached)
