@@ -13,6 +13,10 @@ li { margin: 0 }
 i { color: var(--gold); font: italic 1.1rem var(--font-heading) }
 .formula { color: #9fd8ff; font: italic 1rem var(--font-heading) }
 
+header .row { align-items: center }
+.sign-field { display: flex; align-items: center; gap: 0.5rem; margin-inline-end: 0.5rem; white-space: nowrap }
+.sign-field input { width: 5rem }
+
 /* It comes after the steps so as not to move them, and stays in view when they fill the screen. */
 .notice { position: sticky; bottom: 0; width: min(100%, 80rem); margin-inline: auto; padding-inline: 1rem; background: var(--night) }
 .notice p { margin-bottom: 0.5rem }

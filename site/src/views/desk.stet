@@ -3,8 +3,8 @@ import icons { Icon }
 import ../controls
 import ../enquiries
 import ../program
-import ../rule { Rule }
 import ../session
+import ../sign
 import ../step { Step }
 import ../stretch { Stretch, farthest_column }
 import ../wording
@@ -14,10 +14,12 @@ import ./step_editor { StepEditor }
 const most_steps = 3
 
 var steps: List<Step> = [:reverse_blocks(7), :double]
+var typed_sign = ""
 var first_column = 0
 var has_wishes = false
 
-live drafted = Rule { steps: @steps }
+live reading = sign.read_field(@steps, @typed_sign)
+live drafted = @reading.rule
 live watched = Stretch { first_column: @first_column }
 live announcement = program.schedule(@drafted, @watched, 8)
 
@@ -27,6 +29,7 @@ pub view Desk() {
       <div class="row">
         <h1>"The manager's desk"</h1>
         <StretchPicker/>
+        <SignField/>
         <label>
           <input type="checkbox" checked={edit @has_wishes}/>"Newcomers insist on friends"
         </label>
@@ -34,7 +37,9 @@ pub view Desk() {
           <button on.click={session.go_to_lobby()}>"Back to the lobby"</button>
           <button
             class="primary"
-            disabled={not enquiries.can_rehearse(@drafted, @watched)}
+            disabled={
+              @reading.objection is not none or not enquiries.can_rehearse(@drafted, @watched)
+            }
             on.click={session.rehearse(@drafted, @watched, @has_wishes)}
           >
             "Rehearse it"
@@ -44,6 +49,9 @@ pub view Desk() {
       <Draft/>
     </header>
     <div class="notice" role="status">
+      if @reading.objection is some(objection) {
+        <p id="objection" class="alert danger">{objection.in_words()}</p>
+      }
       if enquiries.needs_warning(@drafted, @watched) {
         <p class="alert warning">"Nowhere safe to wait. A rehearsal may not be winnable."</p>
       }
@@ -65,6 +73,20 @@ view StretchPicker() {
       <option value="{column}">"Rooms {choice.first_room()} to {choice.last_room()}"</option>
     }
   </select>
+}
+
+view SignField() {
+  <label class="sign-field">
+    "Do not disturb"
+    <input
+      placeholder="Room"
+      inputmode="numeric"
+      autocomplete="off"
+      aria-invalid={@reading.objection is not none}
+      aria-describedby="objection"
+      value={edit @typed_sign}
+    />
+  </label>
 }
 
 view Draft() {

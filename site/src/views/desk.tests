@@ -6,14 +6,14 @@ import ../vector { Vector }
 
 with test_tabs
 
-fn open_desk() -> BrowserTab {
+pub fn open_desk() -> BrowserTab {
   tab = open_tab("/")
   tab.set_frame_rate(10)
   tab.click("Be the manager")
   tab
 }
 
-fn vacancies(tab: BrowserTab) -> Text { tab.texts(css(".vacancies")).join("") }
+pub fn vacancies(tab: BrowserTab) -> Text { tab.texts(css(".vacancies")).join("") }
 
 test "the vacancies and the green doormats follow the steps as they're changed" {
   tab = open_desk()
@@ -125,7 +125,7 @@ test "a rehearsal with no refuge starts with the newcomer aboard, and says why" 
   expect timer(tab) == "Guests move in 9"
 }
 
-const warning = "Nowhere safe to wait. A rehearsal may not be winnable."
+pub const warning = "Nowhere safe to wait. A rehearsal may not be winnable."
 
 test "the warning follows the steps and the rooms, and doesn't stop a rehearsal" {
   tab = open_desk()

@@ -1,0 +1,36 @@
+// The desk's "Do not disturb" field.
+import unicode
+import ./rule { Rule, intruder }
+import ./step { Room, Step }
+
+const last_room = 60
+
+// Why the desk can't use what's in the field.
+pub type Objection = not_a_room | would_share(room: Room, with_guest_from: Room)
+
+// `rule` has no sign if there's an objection.
+pub data Reading { rule: Rule, objection: Objection? = none }
+
+pub fn read_field(steps: [Step], typed: Str) -> Reading {
+  plain = Rule { steps }
+  digits = unicode.trim(typed)
+  if digits.is_empty() { return Reading { rule: plain } }
+  room = read_room(digits) else return Reading { rule: plain, objection: :not_a_room }
+  match intruder(steps, room) {
+    some(from) => Reading { rule: plain, objection: :would_share(room, from) }
+    none => Reading { rule: Rule { steps, undisturbed: room } }
+  }
+}
+
+fn read_room(digits: Str) -> Room? {
+  number = try digits.bytes.parse_digits(10)
+  if 1 <= number <= last_room { number } else { none }
+}
+
+pub fn Objection.in_words(self) -> Text {
+  match self {
+    :not_a_room => "The sign needs one room from 1 to {last_room}, in digits."
+    :would_share(room, from) =>
+      "Room {room} can't have the sign: the guest from room {from} is sent there."
+  }
+}

@@ -1,0 +1,150 @@
+// These hang the "Do not disturb" sign at the desk, and read back what the page makes of it.
+import test_tabs { BrowserTab, css }
+import ./desk { open_desk, vacancies, warning }
+
+with test_tabs
+
+const field = "Do not disturb"
+const odd_rooms = "Vacant from 1 to 30: 1, 3, 5, 7, 9, 11, 13, 15, 17, 19, 21, 23, 25, 27, 29"
+
+fn draft(step: Str, typed: Str) -> BrowserTab {
+  tab = open_desk()
+  tab.click("Remove step 2")
+  tab.type("Step 1", step)
+  tab.type(field, typed)
+  tab
+}
+
+fn ask_about(tab: BrowserTab, room: Int) -> Text {
+  tab.type("Ask about a room", "{room}")
+  tab.texts(css(".answer")).join("")
+}
+
+fn objection(tab: BrowserTab) -> Text { tab.texts(css("#objection")).join("") }
+
+// The curve that's drawn from each of the first 32 rooms.
+fn paths(tab: BrowserTab) -> List<Text?> {
+  List.filled_by(32, i => {
+    line = css("#path-{i + 1} .line")
+    if tab.count(line) == 0 { none } else { tab.attribute(line, "d") }
+  })
+}
+
+test "the guest behind the sign has no path, and leaves another room vacant" {
+  tab = draft("Double", "")
+  var expected = paths(tab)
+  expect expected[6] is not none
+  expected[6] = none
+
+  tab.type(field, "7")
+  expect paths(tab) == expected
+  expect vacancies(tab)
+    == "Vacant from 1 to 30: 1, 3, 5, 9, 11, 13, 14, 15, 17, 19, 21, 23, 25, 27, 29"
+  expect tab.count(css("#room-14.signed")) == 1 and tab.count(css("#room-7.signed")) == 0
+  expect ask_about(tab, 7) == "Room 7 keeps its guest."
+  expect ask_about(tab, 14) == "Room 14 will be vacant. Its own guest goes to 28."
+}
+
+test "clearing the field takes the sign away" {
+  tab = draft("Move up", "2")
+  expect vacancies(tab) == "Vacant from 1 to 30: 1, 3, 5"
+  tab.type(field, "")
+  expect vacancies(tab) == "Vacant from 1 to 30: 1, 2, 3"
+}
+
+test "a sign for a guest who stays anyway changes no path or vacancy" {
+  tab = draft("Evens double", "")
+  before = (paths(tab), vacancies(tab))
+  tab.type(field, "9")
+  expect (paths(tab), vacancies(tab)) == before and tab.is_enabled("Rehearse it")
+}
+
+test "the field is empty at first, and its guest sleeps through both steps of the opening rule" {
+  tab = open_desk()
+  expect tab.value(field) == ""
+  tab.type(field, " 9 ")
+  expect vacancies(tab)
+    == "Vacant from 1 to 30: 1, 3, 5, 7, 11, 13, 15, 17, 19, 21, 23, 25, 26, 27, 29"
+}
+
+test "a sign that's out of sight still leaves a vacancy" {
+  tab = draft("Double", "17")
+  tab.type("Rooms to watch", "Rooms 31 to 60")
+  expect vacancies(tab)
+    == "Vacant from 31 to 60: 31, 33, 34, 35, 37, 39, 41, 43, 45, 47, 49, 51, 53, 55, 57, 59"
+}
+
+test "the desk asks for a room until it's given one" {
+  tab = draft("Double", "7")
+  for typed in ["0", "61", "seven", "1,5"] {
+    tab.type(field, typed)
+    expect objection(tab) == "The sign needs one room from 1 to 60, in digits."
+    expect vacancies(tab) == odd_rooms and tab.is_disabled("Rehearse it")
+    expect tab.attribute(field, "aria-invalid") == "true"
+  }
+
+  tab.type(field, "15")
+  expect objection(tab) == "" and tab.is_enabled("Rehearse it")
+  expect vacancies(tab)
+    == "Vacant from 1 to 30: 1, 3, 5, 7, 9, 11, 13, 17, 19, 21, 23, 25, 27, 29, 30"
+}
+
+test "the sign comes down for as long as the steps send another guest to its room" {
+  tab = draft("Triple", "8")
+  expect objection(tab) == "" and ask_about(tab, 8) == "Room 8 keeps its guest."
+
+  tab.type("Step 1", "Double")
+  expect objection(tab) == "Room 8 can't have the sign: the guest from room 4 is sent there."
+  expect vacancies(tab) == odd_rooms and tab.is_disabled("Rehearse it")
+  expect tab.texts(css(".answer")) == ["Room 8 gets the guest from 4. Its own guest goes to 16."]
+  expect tab.count(css("#path-4, #path-8")) == 2
+
+  tab.type("Step 1", "Double, take away 1")
+  expect objection(tab) == "" and tab.is_enabled("Rehearse it") and tab.value(field) == "8"
+  expect tab.texts(css(".answer")) == ["Room 8 keeps its guest."]
+}
+
+test "a sign that takes the only vacancy leaves nothing to rehearse" {
+  tab = draft("Make way", "30")
+  tab.type("Step 1 from", "30")
+  expect vacancies(tab) == "No room from 1 to 30 is left vacant."
+  expect objection(tab) == "" and tab.is_disabled("Rehearse it")
+}
+
+test "the warning goes when the sleeper's path was all that crossed a place to wait" {
+  tab = draft("Double", "")
+  tab.type("Rooms to watch", "Rooms 31 to 60")
+  for (typed, is_warned) in [("", true), ("17", false), ("59", true), ("31", false), ("32", true)] {
+    tab.type(field, typed)
+    expect (typed, tab.is_visible(warning)) == (typed, is_warned)
+  }
+}
+
+test "the field lasts as long as the steps do" {
+  tab = draft("Triple", "7")
+  tab.click("Back to the lobby")
+  tab.click("Be the manager")
+  expect (tab.value("Step 1"), tab.value(field)) == ("triple", "7")
+  tab.reload()
+  tab.click("Be the manager")
+  expect (tab.value("Step 1"), tab.value(field)) == ("reverse_blocks", "")
+}
+
+test "an objection is in view on any phone, and neither covers the field nor moves a control" {
+  set_time_limit(2m)
+  tab = draft("Double", "")
+  tab.type("Rooms to watch", "Rooms 31 to 60")
+  for (width, height) in [(390, 800), (320, 568), (667, 330), (568, 260)] {
+    tab.resize(width, height)
+    tab.type(field, "17")
+    controls = tab.bounding_boxes(css("header :is(button, select, input)"))
+
+    // The warning comes with it.
+    tab.type(field, "32")
+    (box, typed) = (tab.bounding_box(css("#objection")), tab.bounding_box(field))
+    expect tab.is_visible(warning) and typed.y >= 0.0
+    expect typed.y + typed.height <= box.y and box.y + box.height <= F64(height)
+    expect not tab.overflows_horizontally(css("html, .desk, .alert"))
+    expect tab.bounding_boxes(css("header :is(button, select, input)")) == controls
+  }
+}
