@@ -47,6 +47,7 @@ pub view Courtyard(
               occupant={occupant(@announcement, clock, housed, room)}
               has_sign={has_signs and @vacancies.has(room) and not housed.has(room)}
               is_wished={marked_wish is some(wish) and wish.rooms.has(room)}
+              is_undisturbed={@announcement.rule.undisturbed == room}
               is_turned={window.is_turned}
             />
           }

@@ -25,6 +25,10 @@
 
 .wished .mat { fill: #e9c46a66; stroke: var(--gold); stroke-width: 4 }
 
+.door, .handle { fill: #b8860b }
+.tag, .bar { fill: #fff8ea }
+.no-entry { fill: #e5383b }
+
 .housed { color: var(--vacant) }
 .housed :is(.floor, .doorway) { fill: #2f8a5b }
 

@@ -11,6 +11,7 @@ pub view HotelRoom(
   occupant: Occupant,
   has_sign: Bool,
   is_wished: Bool,
+  is_undisturbed: Bool,
   is_turned: Bool,
 ) {
   live flip = if yard.is_odd(room) { 1 } else { -1 }
@@ -59,9 +60,23 @@ pub view HotelRoom(
           :nobody => {}
         }
       </g>
+      if is_undisturbed { <DoNotDisturb/> }
     </g>
     <g transform={placed(Vector { y: F64(@flip) * (@back - yard.room_depth) / 2.0 })}>
       <text class="room-number upright">{room}</text>
+    </g>
+  </g>
+}
+
+// The door is shut, and the sign hangs from its handle. It has no words, which would be too small.
+view DoNotDisturb() {
+  <g class="do-not-disturb">
+    <rect class="door" x={-yard.door_width / 2.0} y="-6" width={yard.door_width} height="6"/>
+    <rect class="tag" x="-12" y="-9" width="24" height="38" rx="7"/>
+    <circle class="handle" cy="-2" r="3.5"/>
+    <g transform="translate(0 16)">
+      <circle class="no-entry" r="9"/>
+      <rect class="bar upright" x="-6" y="-2" width="12" height="4"/>
     </g>
   </g>
 }

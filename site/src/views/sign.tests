@@ -22,6 +22,11 @@ fn ask_about(tab: BrowserTab, room: Int) -> Text {
 
 fn objection(tab: BrowserTab) -> Text { tab.texts(css("#objection")).join("") }
 
+// The rooms whose doors are drawn with the sign.
+fn signed_doors(tab: BrowserTab) -> List<Text> {
+  tab.texts(css(".room:has(.do-not-disturb) .room-number"))
+}
+
 // The curve that's drawn from each of the first 32 rooms.
 fn paths(tab: BrowserTab) -> List<Text?> {
   List.filled_by(32, i => {
@@ -37,7 +42,7 @@ test "the guest behind the sign has no path, and leaves another room vacant" {
   expected[6] = none
 
   tab.type(field, "7")
-  expect paths(tab) == expected
+  expect paths(tab) == expected and signed_doors(tab) == ["7"]
   expect vacancies(tab)
     == "Vacant from 1 to 30: 1, 3, 5, 9, 11, 13, 14, 15, 17, 19, 21, 23, 25, 27, 29"
   expect tab.count(css("#room-14.signed")) == 1 and tab.count(css("#room-7.signed")) == 0
@@ -49,7 +54,7 @@ test "clearing the field takes the sign away" {
   tab = draft("Move up", "2")
   expect vacancies(tab) == "Vacant from 1 to 30: 1, 3, 5"
   tab.type(field, "")
-  expect vacancies(tab) == "Vacant from 1 to 30: 1, 2, 3"
+  expect vacancies(tab) == "Vacant from 1 to 30: 1, 2, 3" and signed_doors(tab) == []
 }
 
 test "a sign for a guest who stays anyway changes no path or vacancy" {
@@ -57,6 +62,7 @@ test "a sign for a guest who stays anyway changes no path or vacancy" {
   before = (paths(tab), vacancies(tab))
   tab.type(field, "9")
   expect (paths(tab), vacancies(tab)) == before and tab.is_enabled("Rehearse it")
+  expect signed_doors(tab) == ["9"]
 }
 
 test "the field is empty at first, and its guest sleeps through both steps of the opening rule" {
@@ -70,6 +76,7 @@ test "the field is empty at first, and its guest sleeps through both steps of th
 test "a sign that's out of sight still leaves a vacancy" {
   tab = draft("Double", "17")
   tab.type("Rooms to watch", "Rooms 31 to 60")
+  expect signed_doors(tab) == []
   expect vacancies(tab)
     == "Vacant from 31 to 60: 31, 33, 34, 35, 37, 39, 41, 43, 45, 47, 49, 51, 53, 55, 57, 59"
 }
@@ -80,7 +87,7 @@ test "the desk asks for a room until it's given one" {
     tab.type(field, typed)
     expect objection(tab) == "The sign needs one room from 1 to 60, in digits."
     expect vacancies(tab) == odd_rooms and tab.is_disabled("Rehearse it")
-    expect tab.attribute(field, "aria-invalid") == "true"
+    expect tab.attribute(field, "aria-invalid") == "true" and signed_doors(tab) == []
   }
 
   tab.type(field, "15")
@@ -97,11 +104,11 @@ test "the sign comes down for as long as the steps send another guest to its roo
   expect objection(tab) == "Room 8 can't have the sign: the guest from room 4 is sent there."
   expect vacancies(tab) == odd_rooms and tab.is_disabled("Rehearse it")
   expect tab.texts(css(".answer")) == ["Room 8 gets the guest from 4. Its own guest goes to 16."]
-  expect tab.count(css("#path-4, #path-8")) == 2
+  expect tab.count(css("#path-4, #path-8")) == 2 and signed_doors(tab) == []
 
   tab.type("Step 1", "Double, take away 1")
   expect objection(tab) == "" and tab.is_enabled("Rehearse it") and tab.value(field) == "8"
-  expect tab.texts(css(".answer")) == ["Room 8 keeps its guest."]
+  expect tab.texts(css(".answer")) == ["Room 8 keeps its guest."] and signed_doors(tab) == ["8"]
 }
 
 test "a sign that takes the only vacancy leaves nothing to rehearse" {
@@ -146,5 +153,17 @@ test "an objection is in view on any phone, and neither covers the field nor mov
     expect typed.y + typed.height <= box.y and box.y + box.height <= F64(height)
     expect not tab.overflows_horizontally(css("html, .desk, .alert"))
     expect tab.bounding_boxes(css("header :is(button, select, input)")) == controls
+  }
+}
+
+test "on either wall and any screen, the sign is on its door and covers no number" {
+  set_time_limit(2m)
+  (step, room) = each(("Double", 29), ("Triple", 10))
+  tab = draft(step, "{room}")
+  for (width, height) in [(320, 568), (390, 800), (844, 390), (1280, 800)] {
+    tab.resize(width, height)
+    hanging = tab.bounding_box(css(".do-not-disturb .tag"))
+    expect hanging.overlaps(tab.bounding_box(css("#room-{room} .doorway")))
+    expect not tab.bounding_boxes(css(".room-number")).any(number => number.overlaps(hanging))
   }
 }
