@@ -31,6 +31,8 @@ pub fn formula(step: Step) -> Text {
   }
 }
 
+pub fn sign_on(room: Room) -> Text { "Room {room}: do not disturb" }
+
 // The whole rule on one line, as in "Double your number; then move up 3 rooms".
 pub fn summary(rule: Rule) -> Text {
   var words = ""
@@ -38,6 +40,7 @@ pub fn summary(rule: Rule) -> Text {
     words.add(if i == 0 { sentence(step) } else { "; then {clause(step)}" })
   }
 
+  if rule.undisturbed is some(room) { words.add(". {sign_on(room)}") }
   words
 }
 

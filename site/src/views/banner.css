@@ -32,6 +32,7 @@ h2 {
 .steps i { color: var(--gold); font-weight: 400 }
 .formula { color: #9fd8ff; font: italic 1.1rem / 1.3 var(--font-heading); text-wrap: balance }
 .several .formula { font-size: clamp(0.8rem, 1.25vw, 1rem) }
+.sign { margin: 0; color: var(--alarm); font-size: 0.85rem; font-weight: 600; line-height: 1.2 }
 
 .tally { grid-area: tally; text-align: center }
 /* It keeps room for its figures to grow, so that they don't rewrap the announcement. */

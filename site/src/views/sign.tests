@@ -1,6 +1,11 @@
 // These hang the "Do not disturb" sign at the desk, and read back what the page makes of it.
-import test_tabs { BrowserTab, css }
+import test_tabs { BrowserTab, css, wait }
+import ../playing {
+  advice, corner, fetch_newcomer, knock_at, lead_to, score, stars, tips, wait_for_timer,
+}
+import ../vector { Vector }
 import ./desk { open_desk, vacancies, warning }
+import ./wishes { end_night, rehearse_for, wait_for_doors }
 
 with test_tabs
 
@@ -166,4 +171,94 @@ test "on either wall and any screen, the sign is on its door and covers no numbe
     expect hanging.overlaps(tab.bounding_box(css("#room-{room} .doorway")))
     expect not tab.bounding_boxes(css(".room-number")).any(number => number.overlaps(hanging))
   }
+}
+
+fn is_seven_asleep(tab: BrowserTab) -> Bool {
+  tab.count(css("#room-7.lit .sleeper, #room-7 .do-not-disturb")) == 2
+    and tab.count(css("#guest-7, #path-7")) == 0
+    and tab.texts(css(".announcement .sign")) == ["Room 7: do not disturb"]
+}
+
+test "in a rehearsal the sign's room is a wrong door, and the one its guest gave up is vacant" {
+  set_time_limit(4m)
+  tab = draft("Double", "7")
+  tab.click("Rehearse it")
+  always(
+    () => is_seven_asleep(tab),
+    () => {
+      fetch_newcomer(tab)
+      lead_to(tab, Vector { x: 280.0, y: 64.0 })
+      wait_for_timer(tab, "Doors close in 7")
+
+      // Of the 32 guests in sight, 31 are out, with three bags each.
+      expect (tab.count(css(".guest")), tab.count(css(".bag"))) == (31, 93)
+      knock_at(tab, 7)
+      expect (advice(tab), stars(tab)) == ("The guest in room 7 stays put.", "4 of 5 stars")
+
+      wait_for_timer(tab, "Doors close in 3")
+      knock_at(tab, 14)
+      wait(700ms)
+      expect (score(tab), stars(tab)) == ("1", "4 of 5 stars")
+      wait_for_timer(tab, "Guests move in 7")
+    },
+  )
+
+  expect tab.has_text(css(".announcement h2"), "Announcement 2")
+  end_night(tab)
+  expect tab.texts(css(".report .rooms")) == ["room 14", "nobody"]
+  expect tab.texts(css(".report .rule"))
+    == List.filled(2, "Double your number. Room 7: do not disturb")
+}
+
+test "the sign is there for another rehearsal and at the desk, but not for a night" {
+  set_time_limit(2m)
+  tab = draft("Double", "7")
+  for button in ["Rehearse it", "Rehearse again"] {
+    tab.click(button)
+    expect is_seven_asleep(tab)
+    end_night(tab)
+  }
+
+  tab.click("Back to the desk")
+  expect tab.value(field) == "7" and signed_doors(tab) == ["7"]
+  tab.click("Back to the lobby")
+  tab.click("Start the night shift")
+  expect tab.count(css(".do-not-disturb, .sign")) == 0
+
+  fetch_newcomer(tab)
+  lead_to(tab, corner)
+  wait(10s)
+  wait_for_timer(tab, "Guests move in 7")
+  expect tab.texts(css(".steps b")) == ["Double your number"]
+  expect tab.count(css(".do-not-disturb, .sign")) == 0
+  expect tab.count(css("#room-7.signed, #path-7")) == 2
+}
+
+test "the sign is read out with the longest rule on any screen" {
+  set_time_limit(2m)
+  tab = draft("Multiples of 4 halve", "17")
+  for name in ["Step 2", "Step 3"] {
+    tab.click("Add a step")
+    tab.type(name, "Multiples of 4 halve")
+  }
+
+  tab.click("Rehearse it")
+  for (width, height) in [(320, 568), (390, 800), (568, 260), (844, 390), (1280, 800)] {
+    tab.resize(width, height)
+    words = tab.bounding_box(css(".sign", text: "Room 17: do not disturb"))
+    expect tab.is_visible("Room 17: do not disturb") and words.height >= 14.0
+    expect not tab.bounding_boxes(css(".steps, .tally, .timeline, .courtyard"))
+      .any(box => box.overlaps(words))
+    expect not tab.overflows_horizontally(css("html, header, .sign"))
+  }
+}
+
+test "a wish names another guest than the sleeper, and the room that they gave up grants it" {
+  set_time_limit(2m)
+  tab = draft("Make way", "13")
+  expect vacancies(tab) == "Vacant from 1 to 30: 14, 15, 16, 17"
+  rehearse_for(tab, each(14, 15))
+  wait_for_doors(tab, Vector { x: 560.0, y: 20.0 })
+  knock_at(tab, 17)
+  expect (score(tab), tips(tab), stars(tab)) == ("1", "1 tip", "5 of 5 stars")
 }

@@ -20,13 +20,13 @@ fn draft_making_way() -> BrowserTab {
   tab
 }
 
-fn end_night(tab: BrowserTab) {
+pub fn end_night(tab: BrowserTab) {
   tab.press("p")
   tab.click("End the night")
 }
 
 // Rehearses until the first newcomer names the friend from this room.
-fn rehearse_for(tab: BrowserTab, friend: Int) {
+pub fn rehearse_for(tab: BrowserTab, friend: Int) {
   tab.click(checkbox)
   tab.click("Rehearse it")
   for _ in 0..30 {
@@ -43,7 +43,7 @@ fn rehearse_for(tab: BrowserTab, friend: Int) {
 const by_odd_wall = Vector { x: 480.0, y: 20.0 }
 const by_even_wall = Vector { x: 480.0, y: 428.0 }
 
-fn wait_for_doors(tab: BrowserTab, place: Vector) {
+pub fn wait_for_doors(tab: BrowserTab, place: Vector) {
   fetch_newcomer(tab)
   lead_to(tab, place)
   wait_for_timer(tab, "Doors close in 8")
