@@ -42,6 +42,8 @@ pub fn Program.announcement(self, number: Int) -> Announcement {
     result.rule == rule and result.stretch == stretch
   }
 
+  claim if self is :night(_) { result.rule.undisturbed is none }
+
   claim result.mood == match self {
     :night(_) => if number >= 13 {
       Mood.insistent

@@ -68,6 +68,7 @@ pub type Round {
   }
   claim @clock >= 0 and if @is_held { @clock == 0 and @newcomer is :waiting(_) }
   claim if @knock is not none { @newcomer is :aboard }
+  claim if @has_boarded_late { @phase() == :closed }
   // A vacant room is never among those that have turned the porter away, and so won't answer.
   claim every room in @refused { not nobody_comes_to(@register.rule, room) }
   // Newcomers keep coming until there have been as many as the stretch has vacancies.
@@ -284,6 +285,16 @@ pub fn Round.advance(edit self, time: Int, steering: Steering) -> List<Event> {
       == (not result.any(it => it is :housed(_))
         and (old @declined.has(room) or result.has(:declined(room))))
   }
+
+  // Whether a wish is explained is settled as the doors close, and stays so for the time to read.
+  claim @is_wish_explained()
+    == if old @phase() == :closed {
+      old @is_wish_explained()
+    } else {
+      @phase() == :closed
+        and old @wish is not none
+        and (old @register.housed.is_empty() or old @newcomer is :aboard)
+    }
 
   // A door counts as having turned the porter away only once it has.
   claim every room in @refused {

@@ -66,6 +66,9 @@ pub fn intruder(steps: [Step], room: Room) -> Room? {
 pub fn Rule.destination(self, room: Room) -> Room {
   claim result == after_rule(self, room)
 
+  // A sign stops just its own guest.
+  claim result == if @undisturbed == room { room } else { after_steps(@steps, room) }
+
   if @undisturbed == room { return room }
   var reached = room
   for step in @steps { reached = step.destination(reached) }

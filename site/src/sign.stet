@@ -1,6 +1,6 @@
 // The desk's "Do not disturb" field.
 import unicode
-import ./rule { Rule, intruder }
+import ./rule { Rule, after_steps, intruder, no_other_guest_comes_to }
 import ./step { Room, Step }
 
 const last_room = 60
@@ -12,6 +12,22 @@ pub type Objection = not_a_room | would_share(room: Room, with_guest_from: Room)
 pub data Reading { rule: Rule, objection: Objection? = none }
 
 pub fn read_field(steps: [Step], typed: Str) -> Reading {
+  spec number = unicode.trim(typed).bytes.parse_digits(10)
+  claim result.rule.steps == steps
+
+  // The sign hangs on the room that was typed, exactly when that's in range and isn't shared.
+  claim every room: Room {
+    (result.rule.undisturbed == room)
+      == (number == room and room <= 60 and no_other_guest_comes_to(steps, room))
+  }
+
+  // Whatever else is typed gets an objection, and a guest who's named really is sent there.
+  claim (result.objection is none)
+    == (unicode.trim(typed).is_empty() or result.rule.undisturbed is not none)
+  claim if result.objection is some(:would_share(room, from)) {
+    number == room and from != room and after_steps(steps, from) == room
+  }
+
   plain = Rule { steps }
   digits = unicode.trim(typed)
   if digits.is_empty() { return Reading { rule: plain } }
