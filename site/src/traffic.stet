@@ -77,7 +77,16 @@ pub fn Traffic.travelers(self, clock: Int) -> List<Traveler> {
     }
 
     progress = timetable.progress(place, clock) else continue
-    for journey in @journeys { travelers.push(Traveler { journey, place, progress }) }
+    spec earlier = travelers
+    for i, journey in @journeys {
+      // Saying what the list keeps and gains makes the proof quick.
+      invariant every traveler in earlier { travelers.has(traveler) }
+      invariant every done in @journeys[..i] {
+        travelers.has(Traveler { journey: done, place, progress })
+      }
+
+      travelers.push(Traveler { journey, place, progress })
+    }
   }
 
   travelers
