@@ -12,6 +12,12 @@ leaves empty.
 
 It's written in Stet, whose pages are experimental. It has only been tried in Chromium.
 
+## An open question
+
+Should the desk refuse a ["Do not disturb" sign](#do-not-disturb) on a room that another guest is
+sent to? It does now, since nothing says what becomes of that guest. They could go on to the room
+that the sleeper would have had, but then their path wouldn't follow the announced rule.
+
 ## How to play
 
 - **Steer** with the mouse, the arrow keys or W, A, S and D, or by dragging any finger. The
@@ -84,24 +90,23 @@ steps. So when everyone doubles and the sign is on 7, room 7 isn't vacant, and 1
   the report too. A knock there is a wrong door, and its guest is never named as a friend. Nights
   have no sign.
 
-**A question for the owner:** is it right to refuse a room that another guest is sent to? The ticket
-doesn't say what becomes of that guest. They could go on to the room that the sleeper would have
-had, but then their path wouldn't follow the announced rule.
-
 ## The rules that it keeps
 
 | Rule | Proved | Only tested |
 |-|-|-|
-| No announcement sends two guests to the same room. | For any list of steps, and room numbers of any size. | That the manager's words describe the arithmetic. |
+| No announcement sends two guests to the same room. | For any list of steps, with a sign or without, and room numbers of any size. | That the manager's words describe the arithmetic. |
 | A room is vacant exactly when no room maps to it, including rooms off the screen. | A room is called vacant exactly when no guest, however far away, is sent to it. A room that's taken is empty just while its guest is on the way. A vacant one has a newcomer exactly when one was housed there, and otherwise nobody until the coach party comes. | That the page shows these answers. |
 | Every guest's path follows the rule. | The list of journeys has every guest who leaves, enters or passes the round's rooms, once each, with the rule's destination. They all set off when the preview ends, and from then on each is either in the courtyard or in their new room, never both. Nobody else travels. | That each journey is drawn through the right two doorways, with its arrow on the right mat, which is tried for every length up to 2,000 rooms. That its guest and bags keep to that curve. Paths are read back on all four stretches, and after the view has glided forward and back. |
 | Every path is previewed before the move. | The list doesn't change during a round, and nobody travels or bumps the cart in its preview, which is at least four seconds. A round starts from 0, and only once the last is over. Its clock never runs ahead of the time played, and the page plays at most a tenth of a second at once. | That the time played is the browser's. The lobby and the desk, which have no porter, show just the last 2.5 seconds of a preview, and a hidden tab doesn't skip them. |
+| The guest behind the sign never leaves their room. | They're in it at every moment. It isn't vacant, no journey begins or ends there, and no bag leaves it. Every other guest goes where the steps say. A rehearsal has the same rule and sign in every round, and a night has no sign. | That the page draws the sign and says its words, and that it reaches the rehearsal and "Rehearse again". |
+| The desk hangs the sign that was typed, or objects. | The sign is on a room exactly when the field has its number, from 1 to 60, and the steps send no other guest there. Anything else but a blank gets an objection, and a guest whom that names is sent there. | That the desk shows the objection, and disables "Rehearse it". |
 | A newcomer is delivered to a vacant room. | A door answers only a porter who has a newcomer aboard, on that room's mat, while the doors are open. A full knock at a door that hasn't answered yet houses the newcomer if the room is vacant, unless they insist on another. If it isn't vacant, it names the guest who's coming. No newcomer shares a room. | Finding which mat is under the cart, and the exact times at which the doors open and close. |
 | A wish can always be granted. | A newcomer has a wish exactly when the announcement calls for wishes and a guest qualifies, and names such a guest. It doesn't change until they're housed or the next announcement comes. Until the doors close, one of the 30 rooms is by the friend's new room, vacant, without a newcomer, willing to answer, and within a room's width of a place that was found clear. | That the pick is even, and how that distance is measured. That the dash can be made in time, which is tried for the first newcomer of an announcement; a later one may appear too late. That the page shows the wish and explains a miss. |
+| After a housing, only a newcomer who's aboard explains their wish. | A wish that the doors close on is due an explanation exactly when nobody has been housed at that announcement, or its newcomer is aboard at that moment. That doesn't change until the next announcement. | That the page shows just those explanations, and their words. |
 | A tip comes exactly with a room by the friend. | A tip is reported exactly when a newcomer is housed by the room that the rule sends their friend to. The tips start at 0, and rise by one for each. | The tips on the page and in the report. |
 | One who insists is housed nowhere else. | Nights have wishes from announcement 4 and insisting from 13, and a rehearsal has both or neither. One who insists is never housed without a tip. They decline any other vacant room, once in an announcement, and stay aboard. That costs no star, and isn't held against the room for the next newcomer. | That the checkbox reaches the rehearsal. |
 | A newcomer waits where nobody will cross. | A newcomer waits only at a place that was found clear of this round's paths, and boards when the cart comes near. Newcomers keep coming until as many have been housed as the round's rooms have vacancies. | That a place that's found clear is never crossed, and that the search finds such places. |
-| The desk warns of a rehearsal with nowhere to wait. | A warning is called for exactly when one of the rooms is vacant, so that the rehearsal can be started, and its first newcomer begins aboard. That's also exactly when each of its rounds has found no place to wait. | That the desk shows the warning, and as above, the search for those places. |
+| The desk warns of a rehearsal with nowhere to wait. | A warning is called for exactly when one of the rooms is vacant, and a rehearsal of the rule that's shown would begin with its newcomer aboard. That's also exactly when each of its rounds has found no place to wait. | That the desk shows the warning, and as above, the search for those places. |
 | The score is the number of guests housed. | It starts at 0, and rises by one for each newcomer who is checked in. | The score on the page, and the saved best. |
 | The night ends with the last star. | The stars start at five, and change by one for each bump, wrong door, empty-handed round and won-back star that the game reports, stopping at none. After that, nothing changes. | When an empty-handed round or a won-back star is reported, including the one for every fifth tip, how near a guest has to come to bump, and how long the cart is then spared. |
 
@@ -140,7 +145,7 @@ It's all in site/src.
 | step, rule, stretch, register, occupancy | The arithmetic, and most of the proofs |
 | yard, arc, timetable, traffic, lanes, cart, frame, vector | Where everything is, and when |
 | round, wish, game, program | A round, its wishes, a night, and what's announced |
-| wording, commentary, enquiries, music | What's said and played |
+| wording, commentary, enquiries, sign, music | What's said and played, and the desk's answers |
 | session, stopwatch, controls, commands, records, sound | The page's state and its input |
 | app, views/ | What's drawn |
 
