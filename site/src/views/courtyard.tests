@@ -2,8 +2,8 @@
 import test_tabs { BrowserTab, css, open_tab, wait }
 import ../patient_porter { Plan }
 import ../playing {
-  advice, begin_playing, fetch_newcomer, lead_to, left_edge, pictures_on_screens, position, score,
-  stars, tips, wait_for_timer, wish,
+  advice, begin_playing, fetch_newcomer, knock_at, lead_to, left_edge, pictures_on_screens,
+  position, score, stars, tips, wait_for_timer, wish,
 }
 import ../program
 import ../vector { Vector }
@@ -256,9 +256,9 @@ test "the first wish is picked out, and explained when it's missed" {
   dash(tab, Plan { ..plan, room: 26 })
   expect (score(tab), tips(tab), stars(tab)) == ("4", "0 tips", "5 of 5 stars")
 
-  // The doors have just closed on the next newcomer, and neither explanation hides the other.
+  // The doors have just closed on the next newcomer, who was never fetched and so keeps quiet.
   expect advice(tab) == "No tip. Their friend went 10 → 30. Rooms 28, 29 would have done."
-  expect wish(tab).starts_with("My friend went ") and tab.count(css(".friend, .wished")) == 0
+  expect wish(tab) == "" and tab.count(css(".friend, .wished")) == 0
 
   tab.press("p")
   tab.click("End the night")
@@ -275,8 +275,12 @@ test "the picture doesn't jump as a wish comes, is missed or goes, on any screen
   plan = take_refuge(tab, 4)
   expect pictures_on_screens(tab) == before
 
+  // The next newcomer is aboard as the doors close, so there are two explanations to fit in.
   lead_to(tab, plan.refuge)
-  dash(tab, Plan { ..plan, room: 26 })
+  wait_for_timer(tab, "Doors close in 3")
+  knock_at(tab, 26)
+  fetch_newcomer(tab)
+  wait_for_timer(tab, "Doors closed")
   expect advice(tab).starts_with("No tip.") and wish(tab).starts_with("My friend went ")
   expect pictures_on_screens(tab) == before
 }
