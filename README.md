@@ -92,27 +92,36 @@ steps. So when everyone doubles and the sign is on 7, room 7 isn't vacant, and 1
 
 ## The rules that it keeps
 
-| Rule | Proved | Only tested |
-|-|-|-|
-| No announcement sends two guests to the same room. | For any list of steps, with a sign or without, and room numbers of any size. | That the manager's words describe the arithmetic. |
-| A room is vacant exactly when no room maps to it, including rooms off the screen. | A room is called vacant exactly when no guest, however far away, is sent to it. A room that's taken is empty just while its guest is on the way. A vacant one has a newcomer exactly when one was housed there, and otherwise nobody until the coach party comes. | That the page shows these answers. |
-| Every guest's path follows the rule. | The list of journeys has every guest who leaves, enters or passes the round's rooms, once each, with the rule's destination. They all set off when the preview ends, and from then on each is either in the courtyard or in their new room, never both. Nobody else travels. | That each journey is drawn through the right two doorways, with its arrow on the right mat, which is tried for every length up to 2,000 rooms. That its guest and bags keep to that curve. Paths are read back on all four stretches, and after the view has glided forward and back. |
-| Every path is previewed before the move. | The list doesn't change during a round, and nobody travels or bumps the cart in its preview, which is at least four seconds. A round starts from 0, and only once the last is over. Its clock never runs ahead of the time played, and the page plays at most a tenth of a second at once. | That the time played is the browser's. The lobby and the desk, which have no porter, show just the last 2.5 seconds of a preview, and a hidden tab doesn't skip them. |
-| The guest behind the sign never leaves their room. | They're in it at every moment. It isn't vacant, no journey begins or ends there, and no bag leaves it. Every other guest goes where the steps say. A rehearsal has the same rule and sign in every round, and a night has no sign. | That the page draws the sign and says its words, and that it reaches the rehearsal and "Rehearse again". |
-| The desk hangs the sign that was typed, or objects. | The sign is on a room exactly when the field has its number, from 1 to 60, and the steps send no other guest there. Anything else but a blank gets an objection, and a guest whom that names is sent there. | That the desk shows the objection, and disables "Rehearse it". |
-| A newcomer is delivered to a vacant room. | A door answers only a porter who has a newcomer aboard, on that room's mat, while the doors are open. A full knock at a door that hasn't answered yet houses the newcomer if the room is vacant, unless they insist on another. If it isn't vacant, it names the guest who's coming. No newcomer shares a room. | Finding which mat is under the cart, and the exact times at which the doors open and close. |
-| A wish can always be granted. | A newcomer has a wish exactly when the announcement calls for wishes and a guest qualifies, and names such a guest. It doesn't change until they're housed or the next announcement comes. Until the doors close, one of the 30 rooms is by the friend's new room, vacant, without a newcomer, willing to answer, and within a room's width of a place that was found clear. | That the pick is even, and how that distance is measured. That the dash can be made in time, which is tried for the first newcomer of an announcement; a later one may appear too late. That the page shows the wish and explains a miss. |
-| After a housing, only a newcomer who's aboard explains their wish. | A wish that the doors close on is due an explanation exactly when nobody has been housed at that announcement, or its newcomer is aboard at that moment. That doesn't change until the next announcement. | That the page shows just those explanations, and their words. |
-| A tip comes exactly with a room by the friend. | A tip is reported exactly when a newcomer is housed by the room that the rule sends their friend to. The tips start at 0, and rise by one for each. | The tips on the page and in the report. |
-| One who insists is housed nowhere else. | Nights have wishes from announcement 4 and insisting from 13, and a rehearsal has both or neither. One who insists is never housed without a tip. They decline any other vacant room, once in an announcement, and stay aboard. That costs no star, and isn't held against the room for the next newcomer. | That the checkbox reaches the rehearsal. |
-| A newcomer waits where nobody will cross. | A newcomer waits only at a place that was found clear of this round's paths, and boards when the cart comes near. Newcomers keep coming until as many have been housed as the round's rooms have vacancies. | That a place that's found clear is never crossed, and that the search finds such places. |
-| The desk warns of a rehearsal with nowhere to wait. | A warning is called for exactly when one of the rooms is vacant, and a rehearsal of the rule that's shown would begin with its newcomer aboard. That's also exactly when each of its rounds has found no place to wait. | That the desk shows the warning, and as above, the search for those places. |
-| The score is the number of guests housed. | It starts at 0, and rises by one for each newcomer who is checked in. | The score on the page, and the saved best. |
-| The night ends with the last star. | The stars start at five, and change by one for each bump, wrong door, empty-handed round and won-back star that the game reports, stopping at none. After that, nothing changes. | When an empty-handed round or a won-back star is reported, including the one for every fifth tip, how near a guest has to come to bump, and how long the cart is then spared. |
+The proofs cover the game's rules, and stop short of the page. For every rule below, it's only
+tested that the page draws and says what the game has worked out, and that what you choose at the
+desk reaches the rehearsal.
 
-The proofs stop at the values that the views are given, and are about calls that return. The code
-counts in 64 bits, and would panic before it gave a wrong room. Tests ask about room 10^15 under
-three steps, which is as far as the page lets you go.
+Several rules speak of *safe places*, where newcomers wait. The game searches for them among each
+announcement's paths. It's only tested that nobody crosses a place that it finds. The search also
+misses some tight spots against the walls, so the desk can say "Nowhere safe to wait" although the
+cart has somewhere to park with its ring green.
+
+| Rule | Proved | Also only tested |
+|-|-|-|
+| No announcement sends two guests to the same room. | It holds for any steps, with a sign or without, and for room numbers of any size. | That the manager's words describe the arithmetic. |
+| A room is vacant exactly when no room maps to it, including rooms off the screen. | It holds however far away a guest starts. After the move, a vacant room has the newcomer who was housed there, or else nobody until the coach party comes. Any other room is empty only while its guest is on the way. | |
+| Every guest's path follows the rule. | Each guest who leaves, enters or passes the 30 rooms has one path, to the room that the rule gives. They all set off when the preview ends, and are then either in the courtyard or in their new room, never both. Nobody travels without a path. | That the curve goes through the right two doorways, with its arrow on the right mat, for journeys of up to 2,000 rooms. That the guest and the bags keep to it. |
+| Every path is previewed before the move. | The paths don't change during an announcement. Its preview lasts at least four seconds, in which nobody travels or bumps the cart. A stalled frame can't skip it, since no frame plays more than a tenth of a second. | That the game keeps the browser's time. That a hidden tab doesn't skip the previews in the lobby and at the desk, which last just 2.5 seconds. |
+| The guest behind the sign never leaves their room. | They're in it at every moment. It isn't vacant, no path begins or ends there, and no bag leaves it. Every other guest goes where the steps say. A rehearsal has the same rule and sign in every round, and a night has no sign. | |
+| The desk hangs the sign that was typed, or objects. | A room has the sign exactly when the field has its number, from 1 to 60, and the steps send no other guest there. Anything else gets an objection, unless the field is blank. If the objection names a guest, they really are sent there. | That an objection disables "Rehearse it". |
+| A newcomer is delivered to a vacant room. | A door answers only while the doors are open, and the cart is on its mat with a newcomer aboard. Stay there long enough, and a vacant room takes the newcomer, unless they insist on another. A room that a guest is sent to names that guest, once. No newcomer shares a room. | Which mat the cart is on, and the exact times at which the doors open and close. |
+| A wish can always be granted. | When it's time for wishes, a newcomer has one exactly when some guest [qualifies as a friend](#wishes), and names such a guest. The wish stays the same until they're housed or the next announcement comes. Until the doors close, one of the 30 rooms would grant it, and is near a safe place. | That the friend is picked evenly, and that "near" is a room's width. That there's time to get there, which is tested only for an announcement's first newcomer. A later one may appear too late. |
+| After a housing, only a newcomer who's aboard explains their wish. | When the doors close on a wish, it's explained exactly when its newcomer is aboard, or nobody was housed at that announcement. Fetching them afterward changes nothing. | |
+| A tip comes exactly with a room by the friend. | You get a tip exactly when you house a newcomer by the room that the rule sends their friend to. The tips start at 0, and rise by one each time. | |
+| One who insists is housed nowhere else. | Nights have wishes from announcement 4 and insisting from 13, and a rehearsal has both or neither. One who insists is housed only by their friend. They decline each other vacant room at most once in an announcement, and stay aboard. The next newcomer can still have that room. | That declining costs no star. |
+| A newcomer waits where nobody will cross. | A newcomer waits only at a safe place, and boards when the cart comes near. Newcomers keep coming until every vacancy in the 30 rooms is filled. | |
+| The desk warns of a rehearsal with nowhere to wait. | It warns exactly when one of the 30 rooms is vacant and the search finds no safe place. The rehearsal then begins with its newcomer aboard, and no later round finds a safe place either. | |
+| The score is the number of guests housed. | It starts at 0, and rises by one for each newcomer who's housed. | The saved best. |
+| The night ends with the last star. | The stars start at five, and change by one for each loss or win that the game reports. Once they're gone, nothing more happens. | What costs or wins a star: that a bump, a wrong door and housing nobody each cost one, and that housing three or a fifth tip wins one back. How near a guest has to come to bump, and how long the cart is then spared. |
+
+The proofs don't rule out that the page stops with an error. The code counts in 64 bits, and would
+stop before it gave a wrong room. Tests ask about room 10^15 under three steps, which is as far as
+the page lets you go.
 
 **That an announcement can be won isn't proved.** Each improvised one is checked as it's made: it
 needs three vacancies, and a safe place within a room's width of a vacant mat. The doors stay open
