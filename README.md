@@ -109,11 +109,11 @@ cart has somewhere to park with its ring green.
 | Every path is previewed before the move. | The paths don't change during an announcement. Its preview lasts at least four seconds, in which nobody travels or bumps the cart. A stalled frame can't skip it, since no frame plays more than a tenth of a second. | That the game keeps the browser's time. That a hidden tab doesn't skip the previews in the lobby and at the desk, which last just 2.5 seconds. |
 | The guest behind the sign never leaves their room. | They're in it at every moment. It isn't vacant, no path begins or ends there, and no bag leaves it. Every other guest goes where the steps say. A rehearsal has the same rule and sign in every round, and a night has no sign. | |
 | The desk hangs the sign that was typed, or objects. | A room has the sign exactly when the field has its number, from 1 to 60, and the steps send no other guest there. Anything else gets an objection, unless the field is blank. If the objection names a guest, they really are sent there. | That an objection disables "Rehearse it". |
-| A newcomer is delivered to a vacant room. | A door answers only while the doors are open, and the cart is on its mat with a newcomer aboard. Stay there long enough, and a vacant room takes the newcomer, unless they insist on another. A room that a guest is sent to names that guest, once. No newcomer shares a room. | Which mat the cart is on, and the exact times at which the doors open and close. |
+| A newcomer is delivered to a vacant room. | A door answers only while the doors are open, and the cart is on its mat with a newcomer aboard. Stop there long enough, and a room that's still vacant takes the newcomer, unless they insist on another. A wrong door names the guest who's sent there. No newcomer shares a room. | Which mat the cart is on, the exact times at which the doors open and close, and that a wrong door answers just once in an announcement. |
 | A wish can always be granted. | When it's time for wishes, a newcomer has one exactly when some guest [qualifies as a friend](#wishes), and names such a guest. The wish stays the same until they're housed or the next announcement comes. Until the doors close, one of the 30 rooms would grant it, and is near a safe place. | That the friend is picked evenly, and that "near" is a room's width. That there's time to get there, which is tested only for an announcement's first newcomer. A later one may appear too late. |
 | After a housing, only a newcomer who's aboard explains their wish. | When the doors close on a wish, it's explained exactly when its newcomer is aboard, or nobody was housed at that announcement. Fetching them afterward changes nothing. | |
 | A tip comes exactly with a room by the friend. | You get a tip exactly when you house a newcomer by the room that the rule sends their friend to. The tips start at 0, and rise by one each time. | |
-| One who insists is housed nowhere else. | Nights have wishes from announcement 4 and insisting from 13, and a rehearsal has both or neither. One who insists is housed only by their friend. They decline each other vacant room at most once in an announcement, and stay aboard. The next newcomer can still have that room. | That declining costs no star. |
+| One who insists is housed nowhere else. | Nights have wishes from announcement 4 and insisting from 13, and a rehearsal has both or neither. One who insists is housed only by their friend. They decline any other vacant room, just once in an announcement, and stay aboard. The next newcomer can still have that room. | That declining costs no star. |
 | A newcomer waits where nobody will cross. | A newcomer waits only at a safe place, and boards when the cart comes near. Newcomers keep coming until every vacancy in the 30 rooms is filled. | |
 | The desk warns of a rehearsal with nowhere to wait. | It warns exactly when one of the 30 rooms is vacant and the search finds no safe place. The rehearsal then begins with its newcomer aboard, and no later round finds a safe place either. | |
 | The score is the number of guests housed. | It starts at 0, and rises by one for each newcomer who's housed. | The saved best. |
