@@ -39,3 +39,45 @@ README.md names each of these gaps, so none is counted as a bug.
    and then house the first newcomer. At each of announcements 4 to 20, the next one appears with a
    wish and 0.7 seconds left, half of which a knock would take. It costs no star. Should a newcomer
    who can't be housed in time wish at all?
+
+## 2027-01-09, at 521f004
+
+**No bug found.** The review above played its nights without the page, so this one played the built
+page, in Chromium.
+
+### What was tried
+
+- **Four nights of 36 announcements,** each on a different size of screen, with a simulated clock. A
+  porter played from what was drawn, and made mistakes on purpose. A separate model took each rule
+  from the manager's words. It agreed with 5,406 paths and their arrows, the waiting places, wishes,
+  tips, stars and beds, and every line of the reports. Each night's score was saved as the best.
+- **24 rehearsals** of the released site, checked in the same way for up to three rounds. Each had
+  two steps, a sign, and "Newcomers insist on friends" ticked. None set a record.
+- **Changing an earlier entry at the desk:** 500 random edits, such as removing a middle step, with
+  trips to a rehearsal or the lobby among them. The menus, the sign's field, the green mats and
+  "Rehearse it" always matched the model.
+- **The keys** after pauses, dialogs and restarts, P behind the help, M in the desk's fields, and
+  taps at 10 to 250 frames a second. **An emulated finger** was dragged, held still, canceled, and
+  left down as the screen turned.
+- **The browser:** storage that's blocked or holds junk, no audio, high contrast, text at twice the
+  size, and leaving a night and coming back by the Back button. No notes are started while the game
+  is muted or paused. Twenty simulated minutes in the lobby and 45 restarts left no elements or
+  listeners piling up.
+
+Other browsers and a real touch screen still weren't tried, and nobody has listened to the sound.
+
+### For the owner to decide
+
+Nothing in SPEC.md or the tickets rules these out, so none is counted as a bug. The three questions
+above are still open too.
+
+1. **In a very small window, the words crowd out the hotel.** Start a night in a window of 427 by
+   267, which is what 1280 by 800 comes to at 300% zoom. The hotel is 115 by 57 pixels. At 320 by
+   200, or 400%, it isn't drawn at all, and the countdown still runs. At 200% it's fine. Should the
+   hotel have a least size, as it does at the desk?
+2. **A finger that has pushed the cart into a wall has to come all the way back.** At 390 by 800,
+   drag about 80 pixels further once the cart has met the wall, and then 50 back. The cart doesn't
+   move, and nothing shows why. Lifting the finger cures it. Every mat is against a wall, so this can
+   delay a dodge. Should the cart leave as soon as the finger turns back?
+3. **P and M do nothing with a Russian keyboard layout,** where those keys type з and ь. The buttons
+   can be used instead. Should they go by the key's place, as W, A, S and D do?
