@@ -12,12 +12,6 @@ leaves empty.
 
 It's written in Stet, whose pages are experimental. It has only been tried in Chromium.
 
-## An open question
-
-Should the desk refuse a ["Do not disturb" sign](#do-not-disturb) on a room that another guest is
-sent to? It does now, since nothing says what becomes of that guest. They could go on to the room
-that the sleeper would have had, but then their path wouldn't follow the announced rule.
-
 ## How to play
 
 - **Steer** with the mouse, the arrow keys or W, A, S and D, or by dragging any finger. The
@@ -48,7 +42,8 @@ new room: next door on the same wall, or directly facing. So 19, 22 and 23 are b
 - **The friend** is picked at random when the newcomer appears, among the guests who move to one of
   the announcement's 30 rooms, even from off the screen. One of those 30 rooms has to be by their new
   room, vacant, without a newcomer, and have its mat within a room's width of a safe place. If nobody
-  qualifies, the newcomer has no wish. One who's still aboard at the next announcement wishes afresh.
+  qualifies, the newcomer has no wish. One who appears too late to be housed still wishes, and one
+  who's still aboard at the next announcement wishes afresh.
 - **Granting a wish earns a tip.** Every fifth tip wins back a star, unless there are five already or
   the night is over, and it isn't saved for later. One knock can win both that star and the one for
   housing three. Tips never add to the score or the best. The report marks the rooms that earned one.
