@@ -157,5 +157,36 @@ test fingerprint {
   999_999_999 => "9ab97c4ebc0b"
 }
 
+// A digest of 20 rounds: their waiting places, where the first newcomer is, and what they wish for.
+fn newcomers_fingerprint(chosen: Program) -> Text {
+  var digest = sha256.Sha256()
+  for number in 1..=20 {
+    round = Round.first(chosen.announcement(number))
+    var places = Lanes(round.traffic).refuges(round.stretch())
+    if round.newcomer is :waiting(place) { places.push(place) }
+    for place in places { digest.add(" {place.x} {place.y}") }
+    if round.wish is some(wish) {
+      digest.add(" {wish.friend.from} {wording.room_list(wish.rooms)}")
+    }
+  }
+
+  codec.hex(digest.digest()[..6])
+}
+
+test "newcomers wait in the same places and make the same wishes as ever" {
+  last = Stretch { first_column: 15 }
+  programs: List<Program> = [
+    :night(1),
+    :night(2),
+    :rehearsal(Rule { steps: [:reverse_blocks(7), :double] }, Stretch {}, 1),
+    :rehearsal(Rule { steps: [:double, :double] }, last, 1),
+    :rehearsal(Rule { steps: [:add(3), :double] }, last, 1),
+    :rehearsal(Rule { steps: [:add(3), :double], undisturbed: 25 }, last, 1),
+  ]
+  expect programs.map(newcomers_fingerprint) == [
+    "aa0a2c0a12b7", "31b00df3a48a", "33dd70975c76", "e3b0c44298fc", "f586d505748d", "832687a5d22f",
+  ]
+}
+
 expect announcement(1, 0).timetable == Timetable { preview: 7000, flight: 8080, bags: 3 }
 expect announcement(40, 0).timetable == Timetable { preview: 8500, flight: 4500, bags: 7 }
