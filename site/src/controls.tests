@@ -162,6 +162,27 @@ test "any finger that's down moves the cart as far as it slides, whatever came b
   }
 }
 
+// Where the middle of the cart is on the screen.
+fn cart_on_screen(tab: BrowserTab) -> Vector {
+  ring = tab.bounding_box(css(".porter .ring"))
+  Vector { x: ring.x + ring.width / 2.0, y: ring.y + ring.height / 2.0 }
+}
+
+test "a cart that's been dragged into a wall leaves it as soon as the finger turns back" {
+  tab = begin_playing()
+  tab.resize(390, 800)
+  start = cart_on_screen(tab)
+  tab.finger_down(css(".pad"), 370.0, 300.0)
+  tab.finger_move(css(".pad"), 190.0, 300.0)
+  wait(3s)
+  at_wall = cart_on_screen(tab)
+  expect position(tab, ".porter").y.round() == 13.0 and start.x - at_wall.x <= 100.0
+
+  tab.finger_move(css(".pad"), 240.0, 300.0)
+  wait(3s)
+  expect (cart_on_screen(tab).x - at_wall.x).is_near(50.0, 3.0)
+}
+
 // How far a cart at rest goes, in all, for a tap of 100 ms.
 fn tap_travel(tab: BrowserTab, key: Str) -> Vector {
   wait(200ms)
