@@ -1,5 +1,5 @@
-import random
-import test_tabs { BrowserTab, css, open_tab, wait }
+import random { Rng }
+import test_tabs { BoundingBox, BrowserTab, css, open_tab, wait }
 import ./playing { fetch_newcomer, hold_key, lead_to, position, stars, begin_playing }
 
 with test_tabs
@@ -181,6 +181,52 @@ test "a cart that's been dragged into a wall leaves it as soon as the finger tur
   tab.finger_move(css(".pad"), 240.0, 300.0)
   wait(3s)
   expect (cart_on_screen(tab).x - at_wall.x).is_near(50.0, 3.0)
+}
+
+fn anywhere_in(box: BoundingBox, edit rng: Rng) -> Vector {
+  Vector { x: 1.0 + rng.float() * (box.width - 2.0), y: 1.0 + rng.float() * (box.height - 2.0) }
+}
+
+test "each stroke of a finger moves the cart as far as the walls and the ends allow" {
+  set_time_limit(4m)
+  (width, height) = each((390, 800), (1280, 800))
+  tab = begin_playing()
+  tab.resize(width, height)
+  (pad, picture) = (tab.bounding_box(css(".pad")), tab.bounding_box(css(".courtyard")))
+
+  // In a picture of 1280 by 640, the cart's middle stops 53 from each end and 109 from each side.
+  margins = if height > width { Vector { x: 109.0, y: 53.0 } } else { Vector { x: 53.0, y: 109.0 } }
+  inset = margins * (max(picture.width, picture.height) / 1280.0)
+  low = Vector { x: picture.x, y: picture.y } + inset
+  high = low + Vector { x: picture.width, y: picture.height } - inset * 2.0
+
+  var rng = random.new(width), edges_met = Set<Int>()
+  for _ in 0..12 {
+    var finger = anywhere_in(pad, edit rng), expected = cart_on_screen(tab)
+    tab.finger_down(css(".pad"), finger.x, finger.y)
+    for _ in 0..3 {
+      next = anywhere_in(pad, edit rng)
+      tab.finger_move(css(".pad"), next.x, next.y)
+      wait(100ms * rng.below(8))
+      free = expected + next - finger
+      for edge, is_met in [free.x < low.x, free.x > high.x, free.y < low.y, free.y > high.y] {
+        if is_met { edges_met.add(edge) }
+      }
+
+      expected = Vector { x: free.x.clamp(low.x, high.x), y: free.y.clamp(low.y, high.y) }
+      finger = next
+    }
+
+    // All of this fits in the first preview, so nobody bumps the cart.
+    wait(4s)
+    expect cart_on_screen(tab).distance_to(expected) < 3.0
+    tab.finger_up()
+    tab.click("Pause")
+    tab.click("End the night")
+    tab.click("Work another night")
+  }
+
+  expect edges_met.size == 4
 }
 
 // How far a cart at rest goes, in all, for a tap of 100 ms.
