@@ -17,6 +17,8 @@ It's written in Stet, whose pages are experimental. It has only been tried in Ch
 - **Steer** with the mouse, the arrow keys or W, A, S and D, or by dragging any finger. The
   pointer does nothing while one of those keys is held. P pauses, M mutes, and ? opens the help.
   Leaving the tab pauses too.
+- **Dragging a finger beyond a wall,** or beyond either end of the courtyard, counts for nothing.
+  The cart slides along the wall, and leaves it as soon as the finger turns back.
 - **Hold either Shift key to creep.** A tap of a tenth of a second then moves the cart 3 units in
   place of 42, which is fine enough to park it wherever a newcomer waits. The cart is 26 wide. Shift
   can go down or up while a direction is held, and does nothing by itself or to the pointer. Let it

@@ -39,6 +39,14 @@ pub fn Cart.roll(edit self, steering: Steering, seconds: F64, left: F64) {
   }
 }
 
+// The nearest place to `point` that a cart can get to, measured from the start of the stretch.
+pub fn within_reach(point: Vector) -> Vector {
+  Vector {
+    x: point.x.clamp(radius, yard.stretch_width - radius),
+    y: point.y.clamp(radius, yard.depth - radius),
+  }
+}
+
 // Which way the porter pushes, with a length of 1 for as hard as they can.
 fn Cart.effort(self, steering: Steering) -> Vector {
   match steering {

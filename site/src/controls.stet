@@ -1,5 +1,5 @@
 // The keys, the mouse and a finger, all turned into steering for the cart.
-import ./cart { Steering }
+import ./cart { Steering, within_reach }
 import ./frame { Frame }
 import ./vector { Vector }
 
@@ -82,7 +82,8 @@ pub fn move_pointer(event: PointerEvent, cart: Vector) {
   if not event.touch {
     aim_at(point)
   } else if @touches.get(event.id) is some(last) {
-    aim_at((@target else cart) + point - last)
+    // Nothing shows where a finger is aiming, so it mustn't get beyond a wall.
+    aim_at(within_reach((@target else cart) + point - last))
     @touches[event.id] = point
   }
 }
