@@ -147,6 +147,63 @@ test "the warning follows the steps and the rooms, and doesn't stop a rehearsal"
   expect tab.count(css(".newcomer")) == 0 and tab.count(css(".passenger")) == 1
 }
 
+pub const no_place = "No waiting place was found, so newcomers climb straight aboard."
+pub const far_away = "Newcomers wait far from any vacancy. You may have to dodge."
+
+pub fn warning_shown(tab: BrowserTab) -> Text { tab.texts(css(".alert.warning")).join("") }
+
+// Drafts one or two steps, on rooms 31 to 60.
+fn draft_far_along(steps: [Text]) -> BrowserTab {
+  tab = open_desk()
+  if steps.size == 1 { tab.click("Remove step 2") }
+  for i, step in steps { tab.type("Step {i + 1}", step) }
+  tab.type("Rooms to watch", "Rooms 31 to 60")
+  tab
+}
+
+test "if no waiting place was found, the desk and the rehearsal say just that" {
+  tab = if each(1, 2) == 1 {
+    draft_far_along(["Double"])
+  } else {
+    draft_far_along(["Double", "Double"])
+  }
+
+  expect warning_shown(tab) == no_place
+  tab.click("Rehearse it")
+  expect tab.count(css(".newcomer")) == 0 and tab.count(css(".passenger")) == 1
+  expect advice(tab) == no_place
+}
+
+test "the desk warns if every waiting place is far from the vacancies, and can still rehearse" {
+  (first, second) = each(("Move up", "Double"), ("Evens double", "Evens double"))
+  tab = draft_far_along([first, second])
+  expect warning_shown(tab) == far_away
+  tab.click("Rehearse it")
+  wait(1s)
+  expect tab.count(css(".newcomer")) == 1 and timer(tab) == "Waiting for the porter"
+}
+
+test "that warning goes while a sign or other rooms bring a vacancy near" {
+  tab = draft_far_along(["Move up", "Double"])
+  expect tab.value("Step 1 by") == "3"
+  tab.type("Do not disturb", "25")
+  expect vacancies(tab).contains(" 56,") and warning_shown(tab) == ""
+  tab.type("Do not disturb", "")
+  expect warning_shown(tab) == far_away
+  tab.type("Rooms to watch", "Rooms 1 to 30")
+  expect warning_shown(tab) == ""
+}
+
+test "there's no warning with a waiting place by a vacancy, or with no vacancy" {
+  tab = open_desk()
+  expect warning_shown(tab) == ""
+  tab.click("Remove step 1")
+  expect tab.value("Step 1") == "double" and warning_shown(tab) == ""
+  tab.type("Step 1", "Move up")
+  tab.type("Rooms to watch", "Rooms 31 to 60")
+  expect vacancies(tab) == "No room from 31 to 60 is left vacant." and warning_shown(tab) == ""
+}
+
 test "a rule that can't be rehearsed gets no warning, on any stretch" {
   tab = open_desk()
   tab.click("Remove step 2")
