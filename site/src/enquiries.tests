@@ -28,7 +28,8 @@ test "the desk warns of just those rehearsals whose newcomers climb aboard, in a
   rule = Rule { steps: [a, b, c] }
   round = Round.first(Program.rehearsal(rule, stretch, seed).announcement(1 + Int(number)))
   has_vacancy = not stretch.vacancies(rule).is_empty()
-  expect needs_warning(rule, stretch) == (has_vacancy and round.newcomer == :aboard)
+  expect (warning(rule, stretch) == :no_waiting_place)
+    == (has_vacancy and round.newcomer == :aboard)
 }
 
 test "the largest room can be asked about under any three steps" (a: Step, b: Step, c: Step) {

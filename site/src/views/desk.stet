@@ -52,8 +52,8 @@ pub view Desk() {
       if @reading.objection is some(objection) {
         <p id="objection" class="alert danger">{objection.in_words()}</p>
       }
-      if enquiries.needs_warning(@drafted, @watched) {
-        <p class="alert warning">"Nowhere safe to wait. A rehearsal may not be winnable."</p>
+      if enquiries.warning(@drafted, @watched) is some(warning) {
+        <p class="alert warning">{warning.words}</p>
       }
     </div>
     <div class="stage">
