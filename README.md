@@ -62,10 +62,17 @@ new room: next door on the same wall, or directly facing. So 19, 22 and 23 are b
 ### The desk
 
 **Be the manager** lets you make up a rule of up to three steps, watch it, ask what happens to any
-room up to 10^15, and rehearse it as a game that sets no record. If your rule leaves newcomers
-nowhere safe to wait, the desk warns you. You can still rehearse it: each newcomer climbs straight
-onto the cart, and the countdown starts at once. Tick "Newcomers insist on friends", and they wish
-and insist from the first round. Without that, a rehearsal has no wishes and shows no tips.
+room up to 10^15, and rehearse it as a game that sets no record. Tick "Newcomers insist on
+friends", and they wish and insist from the first round. Without that, a rehearsal has no wishes and
+shows no tips.
+
+When one of the 30 rooms is vacant, the desk may warn of what the
+[search for waiting places](#the-rules-that-it-keeps) found. Neither warning stops a rehearsal.
+
+- **"No waiting place was found, so newcomers climb straight aboard."** The countdown then starts at
+  once, and the rehearsal's advice says the same.
+- **"Newcomers wait far from any vacancy. You may have to dodge."** It found some places, but none
+  within a room's width of the middle of a vacant mat.
 
 A reload keeps the best score and the choice of sound, but not the desk's rule, sign or checkbox, or
 a night in progress.
@@ -94,9 +101,13 @@ tested that the page draws and says what the game has worked out, and that what 
 desk reaches the rehearsal.
 
 Several rules speak of *safe places*, where newcomers wait. The game searches for them among each
-announcement's paths. It's only tested that nobody crosses a place that it finds. The search also
-misses some tight spots against the walls, so the desk can say "Nowhere safe to wait" although the
-cart has somewhere to park with its ring green.
+announcement's paths. It's only tested that nobody crosses a place that it finds.
+
+**The search has a limit.** It tries only the points of a grid, 10 units apart along the courtyard
+and 40 across, and wants 3 to spare all round the cart. It takes no point on a mat, and looks no
+nearer than 24 to a wall or 40 to an end, though the cart's middle can come within 13. So there may
+be a tight spot to park with the ring green where it found none, as there is just left of room 34's
+mat under Double then Double.
 
 | Rule | Proved | Also only tested |
 |-|-|-|
@@ -112,7 +123,7 @@ cart has somewhere to park with its ring green.
 | A tip comes exactly with a room by the friend. | You get a tip exactly when you house a newcomer by the room that the rule sends their friend to. The tips start at 0, and rise by one each time. | |
 | One who insists is housed nowhere else. | Nights have wishes from announcement 4 and insisting from 13, and a rehearsal has both or neither. One who insists is housed only by their friend. They decline any other vacant room, just once in an announcement, and stay aboard. The next newcomer can still have that room. | That declining costs no star. |
 | A newcomer waits where nobody will cross. | A newcomer waits only at a safe place, and boards when the cart comes near. Newcomers keep coming until every vacancy in the 30 rooms is filled. | |
-| The desk warns of a rehearsal with nowhere to wait. | It warns exactly when one of the 30 rooms is vacant and the search finds no safe place. The rehearsal then begins with its newcomer aboard, and no later round finds a safe place either. | |
+| The desk's warning is true of every round of the rehearsal. | It warns exactly when one of the 30 rooms is vacant, and no safe place is within a room's width of a vacant mat. It's the first warning exactly when there's no safe place at all, and then no newcomer ever waits. After the second, no newcomer ever waits that near a vacant mat. Every round has the same findings, with wishes or without. | |
 | The score is the number of guests housed. | It starts at 0, and rises by one for each newcomer who's housed. | The saved best. |
 | The night ends with the last star. | The stars start at five, and change by one for each loss or win that the game reports. Once they're gone, nothing more happens. | What costs or wins a star: that a bump, a wrong door and housing nobody each cost one, and that housing three or a fifth tip wins one back. How near a guest has to come to bump, and how long the cart is then spared. |
 
@@ -123,8 +134,8 @@ the page lets you go.
 **That an announcement can be won isn't proved.** Each improvised one is checked as it's made: it
 needs three vacancies, and a safe place within a room's width of a vacant mat. The doors stay open
 for 1.2 seconds after the last bag is in, however fast the guests go, and tests show that's enough
-for the dash. The pace stops rising at the 31st. A rehearsal gets no such check, and may be
-unwinnable even without a warning.
+for the dash. The pace stops rising at the 31st. A rehearsal isn't held to that check, and
+may be unwinnable even without a warning.
 
 **Simulated porters heed the wishes.** One who steers by pointer, and just waits and dashes, grants
 the first newcomer's wish untouched at random announcements of random nights, and all through three

@@ -1,4 +1,5 @@
 // What the page tells the player as a round goes on.
+import ./enquiries { Warning }
 import ./game { News, good_review, tips_for_star }
 import ./round { Round }
 import ./step { Room }
@@ -92,8 +93,7 @@ pub fn advice(round: Round, has_signs: Bool, is_wish_marked: Bool) -> Text {
     (:open, _) if has_signs => "Stop on a green doormat to knock."
     (:open, _) => "Stop on the doormat of a room that nobody was sent to."
     (:leaving, _) => "Wait for the bags to come out."
-    (:preview, _) if not round.has_refuge() =>
-      "This crowd leaves newcomers nowhere to wait, so they climb straight aboard."
+    (:preview, _) if not round.has_refuge() => Warning.no_waiting_place.words
     (:preview, _) if has_signs =>
       "Wait between the paths. Your ring is green where nobody will cross."
     (:preview, _) => "Work out which rooms nobody is sent to, and wait where your ring is green."

@@ -25,7 +25,7 @@ pub fn can_rehearse(rule: Rule, stretch: Stretch) -> Bool {
 }
 
 pub table Warning    | words: Str {
-  no_waiting_place   | "Nowhere safe to wait. A rehearsal may not be winnable."
+  no_waiting_place   | "No waiting place was found, so newcomers climb straight aboard."
   far_from_vacancies | "Newcomers wait far from any vacancy. You may have to dodge."
 }
 
@@ -36,7 +36,9 @@ pub fn warning(rule: Rule, stretch: Stretch) -> Warning? {
     == (can_rehearse(rule, stretch) and opening.newcomer is :aboard)
 
   if not can_rehearse(rule, stretch) { return none }
-  if Game(:rehearsal(rule, stretch, none)).round.has_refuge() { none } else { :no_waiting_place }
+  round = Game(:rehearsal(rule, stretch, none)).round
+  if not round.has_refuge() { return :no_waiting_place }
+  if round.has_refuge_by_vacancy() { none } else { :far_from_vacancies }
 }
 
 spec fn is_near_vacancy(place: Vector, rule: Rule, stretch: Stretch) -> Bool {

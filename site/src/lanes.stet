@@ -58,3 +58,7 @@ pub fn Lanes.refuges(self, stretch: Stretch) -> List<Vector> {
 pub fn is_dash_away(place: Vector, room: Room) -> Bool {
   place.distance_to(yard.mat_middle(room)) <= longest_dash
 }
+
+pub fn is_any_dash_away(places: [Vector], rooms: [Room]) -> Bool {
+  places.any(place => rooms.any(room => is_dash_away(place, room)))
+}

@@ -1,7 +1,7 @@
 // What the manager announces through the night: a dozen set pieces, and then whatever comes to
 // mind.
 import random { Rng }
-import ./lanes { Lanes, is_dash_away }
+import ./lanes { Lanes, is_any_dash_away }
 import ./rule { Rule }
 import ./step { Step }
 import ./stretch { FirstColumn, Stretch }
@@ -133,5 +133,5 @@ fn is_fair(announcement: Announcement) -> Bool {
   if vacancies.size < 3 or not is_good_crowd { return false }
 
   refuges = Lanes(traffic).refuges(stretch)
-  refuges.size >= 10 and refuges.any(place => vacancies.any(room => is_dash_away(place, room)))
+  refuges.size >= 10 and is_any_dash_away(refuges, vacancies)
 }

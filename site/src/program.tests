@@ -2,7 +2,7 @@ import codec
 import sha256
 import ./arc { Arc }
 import ./key_porter { keys_toward, tap_time }
-import ./lanes { longest_dash }
+import ./lanes { is_dash_away, longest_dash }
 import ./patient_porter { Plan }
 import ./porter { reaction_time }
 import ./round { Event, Round }

@@ -1,6 +1,6 @@
 // One announcement as it's played: the porter fetches newcomers, dodges guests and knocks on doors.
 import ./cart { Cart, Steering }
-import ./lanes { Lanes, is_dash_away }
+import ./lanes { Lanes, is_any_dash_away, is_dash_away }
 import ./register { Register }
 import ./rule { after_rule, nobody_comes_to }
 import ./step { Room }
@@ -161,6 +161,10 @@ pub fn Round.is_over(self) -> Bool { @clock >= @traffic.announcement.timetable.e
 pub fn Round.is_dazed(self) -> Bool { @clock < @dazed_until }
 pub fn Round.is_cart_clear(self) -> Bool { @lanes.is_clear(@cart.position) }
 pub fn Round.has_refuge(self) -> Bool { not @refuges.is_empty() }
+
+pub fn Round.has_refuge_by_vacancy(self) -> Bool {
+  is_any_dash_away(@refuges, @stretch().vacancies(@register.rule))
+}
 
 pub fn Round.is_insisting(self) -> Bool {
   @wish is not none and @traffic.announcement.mood == :insistent

@@ -15,6 +15,11 @@ pub fn open_desk() -> BrowserTab {
 
 pub fn vacancies(tab: BrowserTab) -> Text { tab.texts(css(".vacancies")).join("") }
 
+pub const no_place = "No waiting place was found, so newcomers climb straight aboard."
+pub const far_away = "Newcomers wait far from any vacancy. You may have to dodge."
+
+pub fn warning_shown(tab: BrowserTab) -> Text { tab.texts(css(".alert.warning")).join("") }
+
 test "the vacancies and the green doormats follow the steps as they're changed" {
   tab = open_desk()
   tab.type("Step 1", "Triple")
@@ -120,37 +125,29 @@ test "a rehearsal with no refuge starts with the newcomer aboard, and says why" 
   tab.click("Rehearse it")
   wait(1500ms)
   expect tab.count(css(".newcomer")) == 0 and tab.count(css(".passenger")) == 1
-  expect advice(tab)
-    == "This crowd leaves newcomers nowhere to wait, so they climb straight aboard."
+  expect advice(tab) == no_place
   expect timer(tab) == "Guests move in 9"
 }
-
-pub const warning = "Nowhere safe to wait. A rehearsal may not be winnable."
 
 test "the warning follows the steps and the rooms, and doesn't stop a rehearsal" {
   tab = open_desk()
   tab.type("Step 1", "Double")
-  expect not tab.is_visible(warning)
+  expect warning_shown(tab) == ""
   tab.type("Rooms to watch", "Rooms 31 to 60")
-  expect tab.is_visible(warning) and tab.is_enabled("Rehearse it")
+  expect warning_shown(tab) == no_place and tab.is_enabled("Rehearse it")
   tab.type("Rooms to watch", "Rooms 1 to 30")
-  expect not tab.is_visible(warning)
+  expect warning_shown(tab) == ""
 
   tab.type("Rooms to watch", "Rooms 31 to 60")
   tab.click("Remove step 2")
-  expect tab.is_visible(warning)
+  expect warning_shown(tab) == no_place
   tab.type("Step 1", "Move up")
-  expect not tab.is_visible(warning)
+  expect warning_shown(tab) == ""
   tab.type("Step 1", "Double")
-  expect tab.is_visible(warning)
+  expect warning_shown(tab) == no_place
   tab.click("Rehearse it")
   expect tab.count(css(".newcomer")) == 0 and tab.count(css(".passenger")) == 1
 }
-
-pub const no_place = "No waiting place was found, so newcomers climb straight aboard."
-pub const far_away = "Newcomers wait far from any vacancy. You may have to dodge."
-
-pub fn warning_shown(tab: BrowserTab) -> Text { tab.texts(css(".alert.warning")).join("") }
 
 // Drafts one or two steps, on rooms 31 to 60.
 fn draft_far_along(steps: [Text]) -> BrowserTab {
@@ -210,7 +207,7 @@ test "a rule that can't be rehearsed gets no warning, on any stretch" {
   expect tab.value("Step 1") == "reverse_blocks" and tab.value("Step 1 of") == "7"
   for first in [1, 11, 21, 31] {
     tab.type("Rooms to watch", "Rooms {first} to {first + 29}")
-    expect tab.is_disabled("Rehearse it") and not tab.is_visible(warning)
+    expect tab.is_disabled("Rehearse it") and warning_shown(tab) == ""
   }
 }
 
@@ -222,12 +219,12 @@ test "the warning is in view on any phone, and moves no control as it comes" {
   tab.click("Add a step")
   tab.type("Step 1", "Double")
   tab.type("Step 3", "Make way")
-  expect not tab.is_visible(warning)
+  expect warning_shown(tab) == ""
   tab.focus("Rooms to watch")
   controls = tab.bounding_boxes(css("header :is(button, select)"))
 
   tab.type("Rooms to watch", "Rooms 31 to 60")
-  box = tab.bounding_box(css(".alert", text: warning))
+  box = tab.bounding_box(css(".alert", text: no_place))
   expect box.y >= 0.0 and box.y + box.height <= F64(height)
   expect not tab.overflows_horizontally(css("html, .desk, .alert"))
   expect tab.bounding_boxes(css("header :is(button, select)")) == controls

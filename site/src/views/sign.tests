@@ -4,7 +4,7 @@ import ../playing {
   advice, corner, fetch_newcomer, knock_at, lead_to, score, stars, tips, wait_for_timer,
 }
 import ../vector { Vector }
-import ./desk { open_desk, vacancies, warning }
+import ./desk { no_place, open_desk, vacancies, warning_shown }
 import ./wishes { end_night, rehearse_for, wait_for_doors }
 
 with test_tabs
@@ -126,9 +126,15 @@ test "a sign that takes the only vacancy leaves nothing to rehearse" {
 test "the warning goes when the sleeper's path was all that crossed a place to wait" {
   tab = draft("Double", "")
   tab.type("Rooms to watch", "Rooms 31 to 60")
-  for (typed, is_warned) in [("", true), ("17", false), ("59", true), ("31", false), ("32", true)] {
+  for (typed, words) in [
+    ("", no_place),
+    ("17", ""),
+    ("59", no_place),
+    ("31", ""),
+    ("32", no_place),
+  ] {
     tab.type(field, typed)
-    expect (typed, tab.is_visible(warning)) == (typed, is_warned)
+    expect (typed, warning_shown(tab)) == (typed, words)
   }
 }
 
@@ -154,7 +160,7 @@ test "an objection is in view on any phone, and neither covers the field nor mov
     // The warning comes with it.
     tab.type(field, "32")
     (box, typed) = (tab.bounding_box(css("#objection")), tab.bounding_box(field))
-    expect tab.is_visible(warning) and typed.y >= 0.0
+    expect warning_shown(tab) == no_place and typed.y >= 0.0
     expect typed.y + typed.height <= box.y and box.y + box.height <= F64(height)
     expect not tab.overflows_horizontally(css("html, .desk, .alert"))
     expect tab.bounding_boxes(css("header :is(button, select, input)")) == controls
