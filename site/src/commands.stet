@@ -11,8 +11,6 @@ pub const in_game: List<Command<Action>> = [
   Command { id: :help, label: "How to play", keys: "?" },
 ]
 
-var listener = shortcuts.Listener()
-
 pub fn press_key(event: KeyEvent) {
   match try_key(event) {
     some(:pause) => session.toggle_pause()
@@ -24,5 +22,9 @@ pub fn press_key(event: KeyEvent) {
 
 // A key that's held down would otherwise flip its setting over and over.
 fn try_key(event: KeyEvent) -> Action? {
-  if event.repeat { none } else { @listener.press(event, in_game) }
+  if event.repeat { return none }
+
+  // No shortcut is a sequence of keys, so the listener has nothing to remember.
+  var listener = shortcuts.Listener()
+  listener.press(event, in_game)
 }
