@@ -21,8 +21,10 @@ It's written in Stet, whose pages are experimental. It has only been tried in Ch
   The cart slides along the wall, and leaves it as soon as the finger turns back.
 - **Hold either Shift key to creep.** A tap of a tenth of a second then moves the cart 3 units in
   place of 42, which is fine enough to park it wherever a newcomer waits. The cart is 26 wide. Shift
-  can go down or up while a direction is held, and does nothing by itself or to the pointer. Let it
-  go to use P or M.
+  can go down or up while a direction is held, and does nothing by itself or to the pointer.
+- **P and M** are the keys that type those letters, with Shift or without. Where the key in P's or
+  M's usual place types a letter of a non-Latin alphabet, such as з or ь, it works too. Neither acts
+  with Ctrl, Alt or Meta, on a key's repeats, or in the desk's fields.
 - **Fetch the newcomer** in the green hat. The ring round the cart is green where nobody will cross.
 - **Stop on the doormat of a vacant room** once the bags are out, and then go back for more. Vacant
   rooms are marked only for the first two announcements.
