@@ -82,6 +82,28 @@ test "the desk answers for a room far off the screen, under the rule as it now s
     == ["Room 1,000,001 gets the guest from 500,001. Its own guest goes to 2,000,001."]
 }
 
+fn answer_to(tab: BrowserTab, typed: Str) -> Text {
+  tab.type("Ask about a room", typed)
+  tab.texts(css(".answer")).join("")
+}
+
+test "the desk takes a comma or a space in a number only between its threes" {
+  tab = open_desk()
+  tab.click("Remove step 1")
+  for typed in ["3, 4", "1,5", "1 5", "12,34", "15,", ",15", "1234,567"] {
+    expect (typed, answer_to(tab, typed))
+      == (typed, "Type a whole number from 1 to 1,000,000,000,000,000.")
+  }
+
+  for typed in ["1000", "1,000", " 1 000 "] {
+    expect answer_to(tab, typed)
+      == "Room 1,000 gets the guest from 500. Its own guest goes to 2,000."
+  }
+
+  expect answer_to(tab, "1,000,000,000,000,000")
+    .starts_with("Room 1,000,000,000,000,000 gets the guest from 500,000,000,000,000.")
+}
+
 test "the page's arithmetic is exact beyond what a float can hold" {
   tab = open_desk()
   tab.click("Add a step")
