@@ -76,6 +76,11 @@ When one of the 30 rooms is vacant, the desk may warn of what the
 - **"Newcomers wait far from any vacancy. You may have to dodge."** It found some places, but none
   within a room's width of the middle of a vacant mat.
 
+**"Ask about a room"** takes one whole number. A single comma or a single space may come inside it
+only where that divides the digits into threes, counting from the right. So "1,000" and "1 000" are
+answered, and "1,5", "3, 4" and "1234,567" aren't. Spaces around the number don't matter, and nor do
+zeros or a plus sign in front.
+
 A reload keeps the best score and the choice of sound, but not the desk's rule, sign or checkbox, or
 a night in progress.
 

@@ -75,7 +75,11 @@ pub fn about_room(rule: Rule, typed: Str) -> Text {
 }
 
 fn read_room(typed: Str) -> Room? {
-  number = try typed.replace(",", "").replace(" ", "").to_int()
+  written = typed.trim().replace(" ", ",")
+  groups = (written.strip_prefix("+") else written).split(',').list()
+  is_in_threes = 1 <= groups[0].size <= 3 and groups[1..].all(group => group.size == 3)
+  if groups.size > 1 and not is_in_threes { return none }
+  number = try groups.join("").bytes.parse_digits(10)
   if 1 <= number <= largest_room { number } else { none }
 }
 
