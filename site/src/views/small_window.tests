@@ -1,6 +1,7 @@
 // These play in windows that are too small for both the words and the hotel.
-import test_tabs { BrowserTab, css }
-import ../playing { begin_playing }
+import test_tabs { BrowserTab, css, wait }
+import ../playing { begin_playing, lead_to, position }
+import ../vector { Vector }
 import ./desk { open_desk }
 
 with test_tabs
@@ -24,4 +25,84 @@ test "the hotel is at least 220 pixels long in a window that's zoomed to 300% or
   tab = if each(true, false) { begin_playing() } else { begin_longest_rehearsal() }
   tab.resize(width, height)
   expect hotel_length(tab) >= 220.0
+}
+
+// Turns the wheel, and gives how far down the page then is.
+fn scroll(tab: BrowserTab, distance: F64) -> F64 {
+  tab.scroll_by(css(".pad"), 0.0, distance)
+  wait(300ms)
+  scrolled(tab)
+}
+
+fn scrolled(tab: BrowserTab) -> F64 { -tab.bounding_box(css("header")).y }
+
+const parts = ".announcement, .figures, .stars, .buttons, .timeline, .pad, .wish p, .advice"
+
+test "in any window the hotel is long enough, and all the words can be scrolled to, apart" {
+  set_time_limit(4m)
+  tab = if each(true, false) { begin_playing() } else { begin_longest_rehearsal() }
+  wait(1s)
+  for width in [320, 427, 543, 544, 560, 844, 1280] {
+    // The hotel turns on end once the window is taller than it's wide.
+    for height in [200, 267, width, width + 1, 800] {
+      tab.resize(width, height)
+      length = hotel_length(tab)
+      expect (width, height, length >= 220.0) == (width, height, true)
+      expect not tab.overflows_horizontally(css("html, {parts}"))
+
+      // The page scrolls only once the hotel has given up all that it can.
+      expect scroll(tab, 1000.0) == 0.0 or length == 220.0
+      expect tab.bounding_boxes(css(parts)).all(box => box.y + box.height <= F64(height) + 0.5)
+      expect scroll(tab, -1000.0) == 0.0
+      boxes = tab.bounding_boxes(css(parts))
+      for i, box in boxes {
+        expect box.y >= 0.0 and not boxes[..i].any(other => other.overlaps(box))
+      }
+    }
+  }
+}
+
+test "after a scroll, the keys, the mouse and a finger steer the cart and leave the page be" {
+  set_time_limit(2m)
+  (width, height) = each((427, 267), (320, 200), (320, 330))
+  tab = begin_longest_rehearsal()
+  tab.resize(width, height)
+  _ = scroll(tab, 1000.0)
+  top = scroll(tab, -20.0)
+  expect top > 0.0
+
+  lead_to(tab, Vector { x: 300.0, y: 250.0 })
+  wait(3s)
+  expect position(tab, ".porter").distance_to(Vector { x: 300.0, y: 250.0 }) < 6.0
+
+  for key in ["down", "up"] {
+    before = tab.bounding_box(css(".porter .ring")).y
+    tab.key_down(key)
+    tab.key_repeat(key)
+    wait(200ms)
+    tab.key_up(key)
+    wait(1s)
+    moved = tab.bounding_box(css(".porter .ring")).y - before
+    expect scrolled(tab) == top and if key == "down" { moved > 5.0 } else { moved < -5.0 }
+  }
+
+  parked = position(tab, ".porter")
+  tab.finger_down(css(".pad"), 20.0, 60.0)
+  tab.finger_move(css(".pad"), 20.0, 30.0)
+  tab.finger_up()
+  wait(1s)
+  expect scrolled(tab) == top and position(tab, ".porter").distance_to(parked) > 100.0
+}
+
+test "nothing scrolls on a phone or a desktop, and the picture is where it's always been" {
+  tab = begin_playing()
+  var pictures = List<List<F64>>()
+  for (width, height) in [(390, 800), (1280, 800)] {
+    tab.resize(width, height)
+    expect scroll(tab, 1000.0) == 0.0
+    box = tab.bounding_box(css(".courtyard"))
+    pictures.push([box.x, box.y, box.width, box.height].map(it => it.round()))
+  }
+
+  expect pictures == [[47.0, 144.0, 295.0, 590.0], [12.0, 124.0, 1256.0, 628.0]]
 }
