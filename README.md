@@ -37,6 +37,10 @@ After each move a coach party, which doesn't score, takes any rooms that are lef
 full again. The first twelve announcements are always the same. After those the manager improvises,
 with two and then three rules at once.
 
+In a night or a rehearsal, the hotel is at least 220 pixels long in any window of 320 by 200 or more.
+Where the words then don't fit, the page scrolls. Steering never scrolls it, and scrolling doesn't
+steer, so a cart that the mouse has parked stays there until the mouse moves.
+
 ### Wishes
 
 From a night's announcement 4 on, a newcomer names a friend by the room that the friend has before

@@ -26,6 +26,9 @@ main {
   --accent: #2a3560;
 }
 
+/* A game that doesn't fit in the window makes the page scroll. */
+main:has(.pad) { height: auto; min-height: 100dvh }
+
 /* The picture inside takes the largest size that fits, and keeps its shape. */
 .stage {
   position: relative;

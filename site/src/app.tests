@@ -1,4 +1,5 @@
 import test_tabs { BoundingBox, BrowserTab, css, open_blank_tab, open_tab, wait }
+import ./playing { hotel_length }
 
 with test_tabs
 
@@ -53,12 +54,14 @@ test "the longest announcement fits above the courtyard on any screen" {
   expect picture.y + picture.height <= F64(height)
 }
 
-// Each of these is wholly on the screen, holds its own words, and is clear of the others.
-fn expect_laid_out(tab: BrowserTab, parts: [Text]) {
-  screen = tab.bounding_box(css("main"))
+// Each of these is wholly on the page, holds its own words, and is clear of the others. The page is
+// taller than the screen only when the hotel is at its shortest.
+fn expect_laid_out(tab: BrowserTab, height: Int, parts: [Text]) {
+  page = tab.bounding_box(css("main"))
+  expect page.height == F64(height) or hotel_length(tab) == 220.0
   boxes = parts.map(part => tab.bounding_box(css(part)))
   for i, box in boxes {
-    expect (parts[i], is_inside(box, screen)) == (parts[i], true)
+    expect (parts[i], is_inside(box, page)) == (parts[i], true)
     expect not tab.overflows_horizontally(css(parts[i]))
     expect boxes[..i].filter(other => other.overlaps(box)) == []
   }
@@ -78,7 +81,7 @@ test "the longest words in the lobby and the game are whole and apart, on any sc
   tab.store(:local, "best", "120")
   for (width, height) in screen_sizes() {
     tab.resize(width, height)
-    expect_laid_out(tab, ["header", ".courtyard", ".advice > span"])
+    expect_laid_out(tab, height, ["header", ".courtyard", ".advice > span"])
   }
 
   tab.click("Be the manager")
@@ -88,7 +91,7 @@ test "the longest words in the lobby and the game are whole and apart, on any sc
   wait(1s)
   for (width, height) in screen_sizes() {
     tab.resize(width, height)
-    expect_laid_out(tab, [
+    expect_laid_out(tab, height, [
       ".announcement", ".tally", ".buttons", ".timeline", ".courtyard", ".advice",
     ])
   }
@@ -106,7 +109,7 @@ test "the tips and the wish fit beside the longest rule, on any screen" {
   wait(1s)
   for (width, height) in screen_sizes() {
     tab.resize(width, height)
-    expect_laid_out(tab, [
+    expect_laid_out(tab, height, [
       ".announcement", ".figures", ".stars", ".buttons", ".courtyard", ".wish p", ".advice",
     ])
   }
@@ -146,10 +149,10 @@ fn is_inside(inner: BoundingBox, outer: BoundingBox) -> Bool {
     and inner.y + inner.height <= outer.y + outer.height + 0.5
 }
 
-fn expect_dialog_in_view(tab: BrowserTab) {
+fn expect_dialog_in_view(tab: BrowserTab, width: Int, height: Int) {
   wait(500ms)
   dialog = tab.bounding_box(css("dialog"))
-  expect is_inside(dialog, tab.bounding_box(css("main")))
+  expect is_inside(dialog, BoundingBox { x: 0.0, y: 0.0, width: F64(width), height: F64(height) })
   for part in ["dialog > :first-child", "dialog button:focus"] {
     expect (part, is_inside(tab.bounding_box(css(part)), dialog)) == (part, true)
   }
@@ -166,10 +169,10 @@ test "every dialog opens with its beginning and its button in view, on any scree
   for (width, height) in [(1280, 800), (320, 568), (360, 640), (844, 390), (667, 330), (568, 260)] {
     tab.resize(width, height)
     tab.press("?")
-    expect_dialog_in_view(tab)
+    expect_dialog_in_view(tab, width, height)
     tab.click("Got it")
     tab.click("End the night")
-    expect_dialog_in_view(tab)
+    expect_dialog_in_view(tab, width, height)
     tab.click("Rehearse again")
   }
 }

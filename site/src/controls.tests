@@ -1,6 +1,8 @@
 import random { Rng }
 import test_tabs { BoundingBox, BrowserTab, css, open_tab, wait }
-import ./playing { fetch_newcomer, hold_key, lead_to, position, stars, begin_playing }
+import ./playing {
+  cart_on_screen, fetch_newcomer, hold_key, lead_to, position, stars, begin_playing,
+}
 
 with test_tabs
 
@@ -160,12 +162,6 @@ test "any finger that's down moves the cart as far as it slides, whatever came b
 
     expect position(tab, ".porter").distance_to(expected) < 3.0
   }
-}
-
-// Where the middle of the cart is on the screen.
-fn cart_on_screen(tab: BrowserTab) -> Vector {
-  ring = tab.bounding_box(css(".porter .ring"))
-  Vector { x: ring.x + ring.width / 2.0, y: ring.y + ring.height / 2.0 }
 }
 
 test "a cart that's been dragged into a wall leaves it as soon as the finger turns back" {

@@ -21,6 +21,17 @@ pub fn position(tab: BrowserTab, selector: Str) -> Vector {
 // How far along the courtyard the picture begins.
 pub fn left_edge(tab: BrowserTab) -> F64 { -position(tab, ".courtyard > g > g").x }
 
+pub fn hotel_length(tab: BrowserTab) -> F64 {
+  picture = tab.bounding_box(css(".courtyard"))
+  max(picture.width, picture.height)
+}
+
+// Where the middle of the cart is on the screen.
+pub fn cart_on_screen(tab: BrowserTab) -> Vector {
+  ring = tab.bounding_box(css(".porter .ring"))
+  Vector { x: ring.x + ring.width / 2.0, y: ring.y + ring.height / 2.0 }
+}
+
 // Points at a place in the courtyard.
 pub fn lead_to(tab: BrowserTab, place: Vector) {
   tab.point_at(css(".courtyard"), place.x - left_edge(tab) + 40.0, place.y + 96.0)
@@ -72,7 +83,8 @@ pub fn knock_at(tab: BrowserTab, room: Int) {
 }
 
 // Where the picture is on each of several screens, which include the narrowest of each layout. On
-// all of them, the wish and the advice have to be whole, apart, and below the picture.
+// all of them, the wish and the advice have to be whole, apart, and below the picture. The page
+// may be taller than the screen only when the hotel is at its shortest.
 pub fn pictures_on_screens(tab: BrowserTab) -> List<BoundingBox> {
   tab.press("p")
   var pictures = List<BoundingBox>()
@@ -83,8 +95,11 @@ pub fn pictures_on_screens(tab: BrowserTab) -> List<BoundingBox> {
     tab.resize(width, height)
     picture = tab.bounding_box(css(".courtyard"))
     words = tab.bounding_boxes(css(".wish p, .advice"))
+    page = tab.bounding_box(css("main"))
+    expect page.height == F64(height) or hotel_length(tab) == 220.0
     for box in words {
-      expect picture.y + picture.height <= box.y + 0.5 and box.y + box.height <= F64(height) + 0.5
+      expect picture.y + picture.height <= box.y + 0.5
+      expect box.y + box.height <= page.y + page.height + 0.5
     }
 
     expect words.size == 1 or not words[0].overlaps(words[1])

@@ -28,7 +28,20 @@
 
 .paused h2 { margin: 0 0.5rem 0 0; color: var(--gold); font-size: 1.4rem }
 
-.pad { position: absolute; inset: 0; display: grid; place-items: center; touch-action: none; cursor: crosshair }
+/* The hotel is twice as long as it's broad, so these keep it at least 220 pixels long. */
+.stage { min-height: 110px }
+.stage.on-end { min-height: 220px }
+
+/* The picture is measured against this, since a stage in a page that can grow has no set height. */
+.pad {
+  position: absolute;
+  inset: 0;
+  display: grid;
+  place-items: center;
+  container-type: size;
+  touch-action: none;
+  cursor: crosshair;
+}
 
 /* A wish takes its room from the advice, or has room kept for it, so the picture doesn't jump. */
 footer { display: flex; width: min(100%, 84rem); margin-inline: auto }

@@ -16,7 +16,7 @@ pub view Play() {
   live playing = session.game
 
   <Banner><Buttons/></Banner>
-  <div class="stage">
+  <div class="stage" class.on-end={controls.window.is_turned}>
     // This fills the stage, so that a thumb can steer from beside the picture.
     <div
       class="pad"

@@ -1,6 +1,6 @@
 // These play in windows that are too small for both the words and the hotel.
 import test_tabs { BrowserTab, css, wait }
-import ../playing { begin_playing, lead_to, position }
+import ../playing { begin_playing, cart_on_screen, hotel_length, position }
 import ../vector { Vector }
 import ./desk { open_desk }
 
@@ -13,11 +13,6 @@ fn begin_longest_rehearsal() -> BrowserTab {
   tab.click("Newcomers insist on friends")
   tab.click("Rehearse it")
   tab
-}
-
-fn hotel_length(tab: BrowserTab) -> F64 {
-  picture = tab.bounding_box(css(".courtyard"))
-  max(picture.width, picture.height)
 }
 
 test "the hotel is at least 220 pixels long in a window that's zoomed to 300% or 400%" {
@@ -71,18 +66,20 @@ test "after a scroll, the keys, the mouse and a finger steer the cart and leave 
   top = scroll(tab, -20.0)
   expect top > 0.0
 
-  lead_to(tab, Vector { x: 300.0, y: 250.0 })
+  pad = tab.bounding_box(css(".pad"))
+  pointed = Vector { x: pad.width / 2.0 + 15.0, y: pad.height / 2.0 - 10.0 }
+  tab.point_at(css(".pad"), pointed.x, pointed.y)
   wait(3s)
-  expect position(tab, ".porter").distance_to(Vector { x: 300.0, y: 250.0 }) < 6.0
+  expect cart_on_screen(tab).distance_to(Vector { x: pad.x, y: pad.y } + pointed) < 1.0
 
   for key in ["down", "up"] {
-    before = tab.bounding_box(css(".porter .ring")).y
+    before = cart_on_screen(tab).y
     tab.key_down(key)
     tab.key_repeat(key)
     wait(200ms)
     tab.key_up(key)
     wait(1s)
-    moved = tab.bounding_box(css(".porter .ring")).y - before
+    moved = cart_on_screen(tab).y - before
     expect scrolled(tab) == top and if key == "down" { moved > 5.0 } else { moved < -5.0 }
   }
 
