@@ -160,7 +160,8 @@ grants them all too, but is bumped at 173. (With the wishes left out, it waits i
 is bumped at none and at 231.) It judges the cart's slide better than a person would. Creeping, it
 also parks with its ring green at random waiting places of random rules.
 
-The cart's motion, creeping, the green ring, the controls and the layout are only tested. So are the
+The cart's motion, creeping, the green ring, the controls and the layout are only tested. So is how
+"Ask about a room" reads a number, with every mix of up to nine digits, commas and spaces. So are the
 notes of the waltz, and nobody has listened to the sound. Bumps are looked for every 10 ms, so a
 slight graze can be missed, as can a whole bag late in a rehearsal of the very fastest rules.
 

@@ -1,5 +1,7 @@
 # Reviews
 
+The owner has since settled all six of the questions below, and README.md has today's rules.
+
 ## 2027-01-09, at 9aa3a33
 
 **No bug found.**
