@@ -118,7 +118,7 @@ announcement's paths. It's only tested that nobody crosses a place that it finds
 and 40 across, and wants 3 to spare all round the cart. It takes no point on a mat, and looks no
 nearer than 24 to a wall or 40 to an end, though the cart's middle can come within 13. So there may
 be a tight spot to park with the ring green where it found none, as there is just left of room 34's
-mat under Double then Double.
+mat under Double then Double, on rooms 31 to 60.
 
 | Rule | Proved | Also only tested |
 |-|-|-|
@@ -134,7 +134,7 @@ mat under Double then Double.
 | A tip comes exactly with a room by the friend. | You get a tip exactly when you house a newcomer by the room that the rule sends their friend to. The tips start at 0, and rise by one each time. | |
 | One who insists is housed nowhere else. | Nights have wishes from announcement 4 and insisting from 13, and a rehearsal has both or neither. One who insists is housed only by their friend. They decline any other vacant room, just once in an announcement, and stay aboard. The next newcomer can still have that room. | That declining costs no star. |
 | A newcomer waits where nobody will cross. | A newcomer waits only at a safe place, and boards when the cart comes near. Newcomers keep coming until every vacancy in the 30 rooms is filled. | |
-| The desk's warning is true of every round of the rehearsal. | It warns exactly when one of the 30 rooms is vacant, and no safe place is within a room's width of a vacant mat. It's the first warning exactly when there's no safe place at all, and then no newcomer ever waits. After the second, no newcomer ever waits that near a vacant mat. Every round has the same findings, with wishes or without. | |
+| The desk's warning is true of every round of the rehearsal. | It warns exactly when one of the 30 rooms is vacant, and no safe place is within a room's width of a vacant mat. It says that none was found if there's no safe place at all, and then no newcomer ever waits. Otherwise it says that they wait far away, and none ever waits that near a vacant mat. That holds in every round, with wishes or without. | |
 | The score is the number of guests housed. | It starts at 0, and rises by one for each newcomer who's housed. | The saved best. |
 | The night ends with the last star. | The stars start at five, and change by one for each loss or win that the game reports. Once they're gone, nothing more happens. | What costs or wins a star: that a bump, a wrong door and housing nobody each cost one, and that housing three or a fifth tip wins one back. How near a guest has to come to bump, and how long the cart is then spared. |
 
