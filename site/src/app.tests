@@ -1,5 +1,5 @@
 import test_tabs { BoundingBox, BrowserTab, css, open_blank_tab, open_tab, wait }
-import ./playing { hotel_length }
+import ./helpers/layout { hotel_length }
 
 with test_tabs
 

@@ -1,6 +1,7 @@
 import test_tabs { BrowserTab, wait }
-import ./playing { begin_playing, position }
-import ./views/desk { open_desk }
+import ./helpers/drafting { open_desk }
+import ./helpers/playing { begin_playing }
+import ./helpers/reading { position }
 
 fn is_muted(tab: BrowserTab) -> Bool { tab.attribute("Mute", "aria-pressed") == "true" }
 

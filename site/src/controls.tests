@@ -1,8 +1,7 @@
 import random { Rng }
 import test_tabs { BoundingBox, BrowserTab, css, open_tab, wait }
-import ./playing {
-  cart_on_screen, fetch_newcomer, hold_key, lead_to, position, stars, begin_playing,
-}
+import ./helpers/playing { begin_playing, fetch_newcomer, hold_key, lead_to }
+import ./helpers/reading { cart_on_screen, position, stars }
 
 with test_tabs
 

@@ -1,8 +1,9 @@
 import test_tabs { css, open_tab, role, wait }
-import ./playing {
-  advice, corner, fetch_newcomer, knock_at, lead_to, position, ready_to_knock, score, stars,
-  begin_playing, timer, wait_for_timer,
+import ./helpers/playing {
+  begin_playing, corner, end_early, fetch_newcomer, knock_at, lead_to, ready_to_knock,
+  wait_for_timer,
 }
+import ./helpers/reading { advice, position, score, stars, timer }
 
 with test_tabs
 
@@ -141,8 +142,7 @@ test "the best score outlasts a reload in the middle of a night, and a worse nig
   expect tab.texts(css(".best")) == ["Best night: 1 housed."]
 
   tab.click("Start the night shift")
-  tab.press("p")
-  tab.click("End the night")
+  end_early(tab)
   expect tab.texts(css(".report h2, .report .best")) == ["0 guests housed", "Your best is 1."]
   expect tab.texts(css(".rank")) == ["Still looking for the lobby"]
   tab.click("Back to the lobby")

@@ -1,35 +1,17 @@
 // These read back the picture further along the hotel. Each rule is worked out here by hand.
 import test_tabs { BrowserTab, css, open_tab, wait }
-import ../patient_porter { Plan }
-import ../playing {
-  advice, begin_playing, fetch_newcomer, knock_at, lead_to, left_edge, pictures_on_screens,
-  position, score, stars, tips, wait_for_timer, wish,
+import ../helpers/layout { pictures_on_screens }
+import ../helpers/playing {
+  begin_playing, end_early, fetch_newcomer, knock_at, lead_to, wait_for_timer,
 }
+import ../helpers/reading {
+  advice, along, inside, left_edge, path_of, position, score, stars, tips, wish,
+}
+import ../patient_porter { Plan }
 import ../program
 import ../vector { Vector }
 
 with test_tabs
-
-// The point that's `depth` inside a room's door.
-fn inside(room: Int, depth: F64) -> Vector {
-  Vector { x: F64((room - 1) / 2 * 80 + 40), y: if room % 2 == 1 { -depth } else { 448.0 + depth } }
-}
-
-// The four points of a guest's path, which is drawn as "M x y C x y x y x y".
-fn path_of(tab: BrowserTab, from: Int) -> List<Vector> {
-  curve = tab.attribute(css("#path-{from} .line"), "d") else panic("room {from} has no path")
-  numbers = curve.split(' ').list().filter_map(word => word.to_float())
-  List.filled_by(4, i => Vector { x: numbers[2 * i], y: numbers[2 * i + 1] })
-}
-
-// De Casteljau's construction.
-fn along(points: [Vector], share: F64) -> Vector {
-  if points.size == 1 { return points[0] }
-  along(
-    List.filled_by(points.size - 1, i => points[i] + (points[i + 1] - points[i]) * share),
-    share,
-  )
-}
 
 // The guests who leave, enter or pass the 30 rooms from `first` on, or the two at either edge.
 fn movers(first: Int, rule: fn(Int) -> Int) -> List<Int> {
@@ -260,8 +242,7 @@ test "the first wish is picked out, and explained when it's missed" {
   expect advice(tab) == "No tip. Their friend went 10 → 30. Rooms 28, 29 would have done."
   expect wish(tab) == "" and tab.count(css(".friend, .wished")) == 0
 
-  tab.press("p")
-  tab.click("End the night")
+  end_early(tab)
   expect tab.texts(css(".report .rooms"))[3] == "room 26" and tab.is_visible("0 tips earned")
 }
 

@@ -1,24 +1,13 @@
-import test_tabs { BrowserTab, css, open_tab, wait }
-import ../playing {
-  advice, fetch_newcomer, knock_at, lead_to, position, score, stars, timer, wait_for_timer,
+import test_tabs { BrowserTab, css, wait }
+import ../helpers/drafting { answer_to, open_desk }
+import ../helpers/playing { end_early, fetch_newcomer, knock_at, lead_to, wait_for_timer }
+import ../helpers/reading {
+  advice, along, far_away, inside, no_place, path_of, position, score, stars, timer, vacancies,
+  warning_shown,
 }
 import ../vector { Vector }
 
 with test_tabs
-
-pub fn open_desk() -> BrowserTab {
-  tab = open_tab("/")
-  tab.set_frame_rate(10)
-  tab.click("Be the manager")
-  tab
-}
-
-pub fn vacancies(tab: BrowserTab) -> Text { tab.texts(css(".vacancies")).join("") }
-
-pub const no_place = "No waiting place was found, so newcomers climb straight aboard."
-pub const far_away = "Newcomers wait far from any vacancy. You may have to dodge."
-
-pub fn warning_shown(tab: BrowserTab) -> Text { tab.texts(css(".alert.warning")).join("") }
 
 test "the vacancies and the green doormats follow the steps as they're changed" {
   tab = open_desk()
@@ -74,17 +63,11 @@ test "a preview that was left for another tab is still there on coming back" {
 test "the desk answers for a room far off the screen, under the rule as it now stands" {
   tab = open_desk()
   tab.click("Remove step 1")
-  tab.type("Ask about a room", "1,000,001")
-  expect tab.texts(css(".answer"))
-    == ["Room 1,000,001 will be vacant. Its own guest goes to 2,000,002."]
+  expect answer_to(tab, "1,000,001")
+    == "Room 1,000,001 will be vacant. Its own guest goes to 2,000,002."
   tab.type("Step 1", "Double, take away 1")
   expect tab.texts(css(".answer"))
     == ["Room 1,000,001 gets the guest from 500,001. Its own guest goes to 2,000,001."]
-}
-
-fn answer_to(tab: BrowserTab, typed: Str) -> Text {
-  tab.type("Ask about a room", typed)
-  tab.texts(css(".answer")).join("")
 }
 
 test "the desk takes a comma or a space in a number only between its threes" {
@@ -108,8 +91,8 @@ test "the page's arithmetic is exact beyond what a float can hold" {
   tab = open_desk()
   tab.click("Add a step")
   for name in ["Step 1", "Step 2", "Step 3"] { tab.type(name, "Triple") }
-  tab.type("Ask about a room", "999999999999999")
-  expect tab.has_text(css(".answer"), "Its own guest goes to 26,999,999,999,999,973.")
+  expect answer_to(tab, "999999999999999")
+    .ends_with("Its own guest goes to 26,999,999,999,999,973.")
 }
 
 test "a rehearsal plays the rule that was drafted, and sets no record" {
@@ -128,8 +111,7 @@ test "a rehearsal plays the rule that was drafted, and sets no record" {
   knock_at(tab, 13)
   expect score(tab) == "1" and stars(tab) == "4 of 5 stars"
 
-  tab.press("p")
-  tab.click("End the night")
+  end_early(tab)
   expect tab.texts(css(".report .rooms")) == ["room 13"]
   tab.click("Back to the desk")
   expect vacancies(tab) == "Vacant from 1 to 30: 13, 14, 15, 16"
@@ -261,12 +243,6 @@ test "the mouse still leads the cart further along the hotel" {
   expect position(tab, ".porter").distance_to(Vector { x: 1400.0, y: 100.0 }) < 3.0
 }
 
-// The point of an SVG path "M x y C x y x y x y" that's halfway along in time.
-fn middle_of(path: Str) -> Vector {
-  n = path.split(' ').list().filter_map(word => word.to_float())
-  Vector { x: n[0] + 3.0 * (n[2] + n[4]) + n[6], y: n[1] + 3.0 * (n[3] + n[5]) + n[7] } / 8.0
-}
-
 test "every guest sails along the path that was previewed, to the door that the rule gives" {
   set_time_limit(2m)
   tab = open_desk()
@@ -276,16 +252,16 @@ test "every guest sails along the path that was previewed, to the door that the 
   // Room 56 is far off the screen, and its guest comes to 31, which just shows at the edge.
   rooms = List.filled_by(32, i => i + 1) + [36, 40, 44, 48, 52, 56]
   expect tab.count(css(".path")) == rooms.size
-  paths = rooms.map(room => tab.attribute(css("#path-{room} .line"), "d") else "")
+  paths = rooms.map(room => path_of(tab, room))
   for i, from in rooms {
     to = 3 + if from % 4 == 0 { from / 2 } else { 2 * from + 1 }
-    expect paths[i].ends_with(" {(to - 1) / 2 * 80 + 40} {if to % 2 == 1 { -34 } else { 482 }}")
+    expect paths[i][3] == inside(to, 34.0)
   }
 
   // The desk shows 2.5 seconds of preview, and then the guests take 7.24.
   tab.set_frame_rate(50)
   wait(6140ms)
   for i, from in rooms {
-    expect position(tab, "#guest-{from}").distance_to(middle_of(paths[i])) < 8.0
+    expect position(tab, "#guest-{from}").distance_to(along(paths[i], 0.5)) < 8.0
   }
 }

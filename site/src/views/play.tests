@@ -1,9 +1,9 @@
 // These read back what's drawn during a game.
 import test_tabs { BrowserTab, css, wait }
-import ../playing {
-  advice, begin_playing, corner, fetch_newcomer, knock_at, lead_to, position, ready_to_knock,
-  wait_for_timer,
+import ../helpers/playing {
+  begin_playing, corner, fetch_newcomer, knock_at, lead_to, ready_to_knock, wait_for_timer,
 }
+import ../helpers/reading { advice, position }
 
 with test_tabs
 

@@ -1,11 +1,13 @@
 // These hang the "Do not disturb" sign at the desk, and read back what the page makes of it.
 import test_tabs { BrowserTab, css, wait }
-import ../playing {
-  advice, corner, fetch_newcomer, knock_at, lead_to, score, stars, tips, wait_for_timer,
+import ../helpers/drafting { answer_to, open_desk, rehearse_for }
+import ../helpers/playing {
+  corner, end_early, fetch_newcomer, knock_at, lead_to, wait_for_doors, wait_for_timer,
+}
+import ../helpers/reading {
+  advice, no_place, objection, score, stars, tips, vacancies, warning_shown,
 }
 import ../vector { Vector }
-import ./desk { no_place, open_desk, vacancies, warning_shown }
-import ./wishes { end_night, rehearse_for, wait_for_doors }
 
 with test_tabs
 
@@ -19,13 +21,6 @@ fn draft(step: Str, typed: Str) -> BrowserTab {
   tab.type(field, typed)
   tab
 }
-
-fn ask_about(tab: BrowserTab, room: Int) -> Text {
-  tab.type("Ask about a room", "{room}")
-  tab.texts(css(".answer")).join("")
-}
-
-fn objection(tab: BrowserTab) -> Text { tab.texts(css("#objection")).join("") }
 
 // The rooms whose doors are drawn with the sign.
 fn signed_doors(tab: BrowserTab) -> List<Text> {
@@ -51,8 +46,8 @@ test "the guest behind the sign has no path, and leaves another room vacant" {
   expect vacancies(tab)
     == "Vacant from 1 to 30: 1, 3, 5, 9, 11, 13, 14, 15, 17, 19, 21, 23, 25, 27, 29"
   expect tab.count(css("#room-14.signed")) == 1 and tab.count(css("#room-7.signed")) == 0
-  expect ask_about(tab, 7) == "Room 7 keeps its guest."
-  expect ask_about(tab, 14) == "Room 14 will be vacant. Its own guest goes to 28."
+  expect answer_to(tab, "7") == "Room 7 keeps its guest."
+  expect answer_to(tab, "14") == "Room 14 will be vacant. Its own guest goes to 28."
 }
 
 test "clearing the field takes the sign away" {
@@ -103,7 +98,7 @@ test "the desk asks for a room until it's given one" {
 
 test "the sign comes down for as long as the steps send another guest to its room" {
   tab = draft("Triple", "8")
-  expect objection(tab) == "" and ask_about(tab, 8) == "Room 8 keeps its guest."
+  expect objection(tab) == "" and answer_to(tab, "8") == "Room 8 keeps its guest."
 
   tab.type("Step 1", "Double")
   expect objection(tab) == "Room 8 can't have the sign: the guest from room 4 is sent there."
@@ -210,7 +205,7 @@ test "in a rehearsal the sign's room is a wrong door, and the one its guest gave
   )
 
   expect tab.has_text(css(".announcement h2"), "Announcement 2")
-  end_night(tab)
+  end_early(tab)
   expect tab.texts(css(".report .rooms")) == ["room 14", "nobody"]
   expect tab.texts(css(".report .rule"))
     == List.filled(2, "Double your number. Room 7: do not disturb")
@@ -222,7 +217,7 @@ test "the sign is there for another rehearsal and at the desk, but not for a nig
   for button in ["Rehearse it", "Rehearse again"] {
     tab.click(button)
     expect is_seven_asleep(tab)
-    end_night(tab)
+    end_early(tab)
   }
 
   tab.click("Back to the desk")

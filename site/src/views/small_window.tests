@@ -1,8 +1,10 @@
 // These play in windows that are too small for both the words and the hotel.
 import test_tabs { BrowserTab, css, wait }
-import ../playing { begin_playing, cart_on_screen, hotel_length, position }
+import ../helpers/drafting { open_desk }
+import ../helpers/layout { hotel_length }
+import ../helpers/playing { begin_playing }
+import ../helpers/reading { cart_on_screen, position }
 import ../vector { Vector }
-import ./desk { open_desk }
 
 with test_tabs
 

@@ -1,14 +1,14 @@
 // These play rehearsals with wishes, and read back what the page says of them.
 import test_tabs { BrowserTab, css, open_tab, wait }
-import ../playing {
-  advice, fetch_newcomer, knock_at, lead_to, pictures_on_screens, score, stars, timer, tips,
-  wait_for_timer, wish,
+import ../helpers/drafting { rehearse_for, wishes_checkbox }
+import ../helpers/layout { pictures_on_screens }
+import ../helpers/playing {
+  end_early, fetch_newcomer, knock_at, lead_to, wait_for_doors, wait_for_timer,
 }
+import ../helpers/reading { advice, score, stars, timer, tips, wish }
 import ../vector { Vector }
 
 with test_tabs
-
-const checkbox = "Newcomers insist on friends"
 
 // Rooms 13 to 16 are vacant, and the friend is from 13 or 14.
 fn draft_making_way() -> BrowserTab {
@@ -20,52 +20,27 @@ fn draft_making_way() -> BrowserTab {
   tab
 }
 
-pub fn end_night(tab: BrowserTab) {
-  tab.press("p")
-  tab.click("End the night")
-}
-
-// Rehearses until the first newcomer names the friend from this room.
-pub fn rehearse_for(tab: BrowserTab, friend: Int) {
-  tab.click(checkbox)
-  tab.click("Rehearse it")
-  for _ in 0..30 {
-    if wish(tab) == "Only by my friend from room {friend}." { return }
-    end_night(tab)
-    tab.click("Rehearse again")
-  }
-
-  panic("nobody names the friend from room {friend}")
-}
-
 // Nobody crosses here when the rooms from 13 on make way. From them, the cart can run along the
 // wall to rooms 15 and 16, behind the last bags.
 const by_odd_wall = Vector { x: 480.0, y: 20.0 }
 const by_even_wall = Vector { x: 480.0, y: 428.0 }
 
-pub fn wait_for_doors(tab: BrowserTab, place: Vector) {
-  fetch_newcomer(tab)
-  lead_to(tab, place)
-  wait_for_timer(tab, "Doors close in 8")
-  wait(400ms)
-}
-
 test "the checkbox is off at first, and gives a rehearsal wishes only while it's ticked" {
   tab = draft_making_way()
-  expect not tab.is_checked(checkbox)
+  expect not tab.is_checked(wishes_checkbox)
   for has_wishes in [false, true, false] {
-    if tab.is_checked(checkbox) != has_wishes { tab.click(checkbox) }
+    if tab.is_checked(wishes_checkbox) != has_wishes { tab.click(wishes_checkbox) }
     for button in ["Rehearse it", "Rehearse again"] {
       tab.click(button)
       expect wish(tab).starts_with("Only by my friend from room 1") == has_wishes
       expect tab.count(css(".wish")) == if has_wishes { 1 } else { 0 }
       expect tips(tab) == if has_wishes { "0 tips" } else { "" }
-      end_night(tab)
+      end_early(tab)
       expect tab.is_visible("0 tips earned") == has_wishes
     }
 
     tab.click("Back to the desk")
-    expect tab.is_checked(checkbox) == has_wishes
+    expect tab.is_checked(wishes_checkbox) == has_wishes
   }
 }
 
@@ -115,7 +90,7 @@ test "two wishes granted make a score of 2 and 2 tips, which the report marks" {
   wait(1s)
   expect (score(tab), tips(tab), wish(tab)) == ("2", "2 tips", "")
 
-  end_night(tab)
+  end_early(tab)
   expect tab.texts(css(".report h2, .report .tips")) == ["2 guests housed", "2 tips earned"]
   expect tab.texts(css(".report .rooms")) == ["rooms 15 (tip), 16 (tip)"]
   expect tab.stored(:local, "best") is none
@@ -206,7 +181,7 @@ test "nobody wishes in a rehearsal with nowhere safe" {
   tab.click("Be the manager")
   tab.type("Step 1", "Double")
   tab.type("Rooms to watch", "Rooms 31 to 60")
-  tab.click(checkbox)
+  tab.click(wishes_checkbox)
   tab.click("Rehearse it")
   expect tab.count(css(".passenger")) == 1 and wish(tab) == ""
 }
@@ -216,7 +191,7 @@ test "the working of three steps doesn't move the picture either" {
   tab = draft_making_way()
   for _ in 0..2 { tab.click("Add a step") }
   for name in ["Step 1", "Step 2", "Step 3"] { tab.type(name, "Multiples of 4 halve") }
-  tab.click(checkbox)
+  tab.click(wishes_checkbox)
   tab.click("Rehearse it")
   wait(1s)
   expect wish(tab).starts_with("Only by my friend")
