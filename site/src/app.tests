@@ -1,7 +1,12 @@
 import test_tabs { BoundingBox, BrowserTab, css, open_blank_tab, open_tab, wait }
+import ./helpers/drafting { choose_steps, draft, longest_rule, rehearse }
 import ./helpers/layout { hotel_length }
+import ./step { Step }
 
 with test_tabs
+
+// These steps have the most fields at the desk, or the longest words.
+const long_rule: List<Step> = [:reverse_blocks(7), :halve_fours, :make_way(13, 4)]
 
 test "the first screen previews a doubling, and then the guests make it" {
   tab = open_tab("/")
@@ -40,12 +45,10 @@ test "the longest announcement fits above the courtyard on any screen" {
   expect not tab.overflows_horizontally(css("html"))
 
   tab.click("Be the manager")
-  tab.click("Add a step")
-  tab.type("Step 2", "Multiples of 4 halve")
-  tab.type("Step 3", "Make way")
+  choose_steps(tab, long_rule)
   expect not tab.overflows_horizontally(css("html, .desk"))
 
-  tab.click("Rehearse it")
+  rehearse(tab)
   wait(1s)
   words = tab.bounding_box(css(".steps"))
   picture = tab.bounding_box(css(".courtyard"))
@@ -85,9 +88,8 @@ test "the longest words in the lobby and the game are whole and apart, on any sc
   }
 
   tab.click("Be the manager")
-  tab.click("Add a step")
-  for name in ["Step 1", "Step 2", "Step 3"] { tab.type(name, "Multiples of 4 halve") }
-  tab.click("Rehearse it")
+  choose_steps(tab, longest_rule)
+  rehearse(tab)
   wait(1s)
   for (width, height) in screen_sizes() {
     tab.resize(width, height)
@@ -99,13 +101,8 @@ test "the longest words in the lobby and the game are whole and apart, on any sc
 
 test "the tips and the wish fit beside the longest rule, on any screen" {
   set_time_limit(4m)
-  tab = open_tab("/")
-  tab.set_frame_rate(10)
-  tab.click("Be the manager")
-  tab.click("Add a step")
-  for name in ["Step 1", "Step 2", "Step 3"] { tab.type(name, "Multiples of 4 halve") }
-  tab.click("Newcomers insist on friends")
-  tab.click("Rehearse it")
+  tab = draft(longest_rule)
+  rehearse(tab, has_wishes: true)
   wait(1s)
   for (width, height) in screen_sizes() {
     tab.resize(width, height)
@@ -126,10 +123,8 @@ test "a long announcement isn't cut off on a small phone that's on its side" {
   tab = open_tab("/")
   tab.resize(667, 330)
   tab.click("Be the manager")
-  tab.click("Add a step")
-  tab.type("Step 2", "Multiples of 4 halve")
-  tab.type("Step 3", "Make way")
-  tab.click("Rehearse it")
+  choose_steps(tab, long_rule)
+  rehearse(tab)
   wait(1s)
   expect is_inside(tab.bounding_box(css(".announcement")), tab.bounding_box(css("main")))
 }
@@ -160,12 +155,8 @@ fn expect_dialog_in_view(tab: BrowserTab, width: Int, height: Int) {
 
 test "every dialog opens with its beginning and its button in view, on any screen" {
   set_time_limit(2m)
-  tab = open_tab("/")
-  tab.set_frame_rate(10)
-  tab.click("Be the manager")
-  tab.click("Add a step")
-  for name in ["Step 1", "Step 2", "Step 3"] { tab.type(name, "Multiples of 4 halve") }
-  tab.click("Rehearse it")
+  tab = draft(longest_rule)
+  rehearse(tab)
   for (width, height) in [(1280, 800), (320, 568), (360, 640), (844, 390), (667, 330), (568, 260)] {
     tab.resize(width, height)
     tab.press("?")

@@ -1,5 +1,5 @@
 import test_tabs { BrowserTab, wait }
-import ./helpers/drafting { open_desk }
+import ./helpers/drafting { open_desk, rehearse }
 import ./helpers/playing { begin_playing }
 import ./helpers/reading { position }
 
@@ -126,7 +126,7 @@ test "Ctrl and P don't pause, and M doesn't mute from the desk's fields" with te
   tab = open_desk()
   tab.press_in(field, pressed)
   tab.type("Do not disturb", "")
-  tab.click("Rehearse it")
+  rehearse(tab)
   tab.press("ctrl+p")
   expect not is_muted(tab) and not tab.is_visible("Paused")
 }

@@ -1,7 +1,9 @@
 import random { Rng }
-import test_tabs { BoundingBox, BrowserTab, css, open_tab, wait }
+import test_tabs { BoundingBox, BrowserTab, css, wait }
+import ./helpers/drafting { draft, rehearse }
 import ./helpers/playing { begin_playing, fetch_newcomer, hold_key, lead_to }
 import ./helpers/reading { cart_on_screen, position, stars }
+import ./step { Step }
 
 with test_tabs
 
@@ -331,21 +333,16 @@ test "the keys alone park the cart, with its ring green, in the tightest of pock
   set_time_limit(2m)
 
   // Under each of these, the newcomer waits with less than 4 units to spare.
-  (first, second, rooms) = each(
-    ("Double", "Double", "Rooms 1 to 30"),
-    ("Move up", "Multiples of 4 halve", "Rooms 1 to 30"),
-    ("Evens double", "Move up", "Rooms 31 to 60"),
+  (first, second, first_room) = each(
+    (Step.double, Step.double, 1),
+    (Step.add(3), Step.halve_fours, 1),
+    (Step.double_evens, Step.add(3), 31),
   )
   is_upright = each(false, true)
   keys = if is_upright { [("s", "w"), ("a", "d")] } else { [("left", "right"), ("up", "down")] }
-  tab = open_tab("/")
-  tab.set_frame_rate(10)
+  tab = draft([first, second], first_room: first_room)
   if is_upright { tab.resize(390, 800) }
-  tab.click("Be the manager")
-  tab.type("Step 1", first)
-  tab.type("Step 2", second)
-  tab.type("Rooms to watch", rooms)
-  tab.click("Rehearse it")
+  rehearse(tab)
   wait(200ms)
 
   place = position(tab, ".newcomer")

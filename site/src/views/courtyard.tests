@@ -1,5 +1,6 @@
 // These read back the picture further along the hotel. Each rule is worked out here by hand.
 import test_tabs { BrowserTab, css, open_tab, wait }
+import ../helpers/drafting { choose_steps, draft }
 import ../helpers/layout { pictures_on_screens }
 import ../helpers/playing {
   begin_playing, end_early, fetch_newcomer, knock_at, lead_to, wait_for_timer,
@@ -50,25 +51,16 @@ fn expect_preview(tab: BrowserTab, first: Int, rule: fn(Int) -> Int) {
 
 test "the desk previews every path on each further stretch" {
   first = each(11, 21, 31)
-  tab = open_tab("/")
-  tab.click("Be the manager")
-  tab.type("Step 1", "Multiples of 4 halve")
-  tab.type("Step 2", "Move up")
-  tab.type("Rooms to watch", "Rooms {first} to {first + 29}")
+  tab = draft([:halve_fours, :add(3)], first_room: first)
   expect_preview(tab, first, n => 3 + if n % 4 == 0 { n / 2 } else { 2 * n + 1 })
 
   // Now some guests only pass by, with both of their rooms out of sight.
-  tab.type("Step 1", "Triple")
-  tab.type("Step 2", "Triple")
+  choose_steps(tab, [:triple, :triple])
   expect_preview(tab, first, n => 9 * n)
 }
 
 test "a guest who's going a long way still comes out of their own door" {
-  tab = open_tab("/")
-  tab.click("Be the manager")
-  tab.click("Add a step")
-  tab.type("Step 1", "Triple")
-  tab.type("Step 3", "Triple")
+  tab = draft([:triple, :double, :triple])
 
   // The wall hides the start of the path from room 29 to room 522.
   path = path_of(tab, 29)
@@ -78,12 +70,7 @@ test "a guest who's going a long way still comes out of their own door" {
 }
 
 test "the arrowhead of a guest from a long way off is still on their new room's mat" {
-  tab = open_tab("/")
-  tab.click("Be the manager")
-  tab.click("Add a step")
-  tab.type("Step 1", "Multiples of 4 halve")
-  tab.type("Step 2", "Multiples of 4 halve")
-  tab.type("Rooms to watch", "Rooms 31 to 60")
+  tab = draft([:halve_fours, :halve_fours, :add(1)], first_room: 31)
   expect yard.mat_at(position(tab, "#path-224 .arrow")) == 224 / 2 / 2 + 1
 }
 
@@ -97,12 +84,8 @@ test "a mat is drawn where a cart has to stop" {
 }
 
 test "the bags follow their guest along the same path" {
-  tab = open_tab("/")
+  tab = draft([:make_way(32, 4)])
   tab.set_frame_rate(50)
-  tab.click("Be the manager")
-  tab.click("Remove step 2")
-  tab.type("Step 1", "Make way")
-  tab.type("Step 1 from", "32")
   path = path_of(tab, 32)
 
   // The only guest in sight is now halfway, and each bag is a fourteenth of the way behind the

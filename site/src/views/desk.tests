@@ -1,20 +1,17 @@
-import test_tabs { BrowserTab, css, wait }
-import ../helpers/drafting { answer_to, open_desk }
+import test_tabs { css, wait }
+import ../helpers/drafting { answer_to, choose_steps, draft, open_desk, rehearse, watch_from }
 import ../helpers/playing { end_early, fetch_newcomer, knock_at, lead_to, wait_for_timer }
 import ../helpers/reading {
   advice, along, far_away, inside, no_place, path_of, position, score, stars, timer, vacancies,
   warning_shown,
 }
+import ../step { Step }
 import ../vector { Vector }
 
 with test_tabs
 
 test "the vacancies and the green doormats follow the steps as they're changed" {
-  tab = open_desk()
-  tab.type("Step 1", "Triple")
-  tab.type("Step 2", "Make way")
-  tab.type("Step 2 from", "20")
-  tab.type("Step 2 by", "2")
+  tab = draft([:triple, :make_way(20, 2)])
   expect tab.texts(css(".formula")) == ["n → 3n", "n → n + 2 if n ≥ 20"]
   expect vacancies(tab)
     == "Vacant from 1 to 30: 1, 2, 4, 5, 7, 8, 10, 11, 13, 14, 16, 17, 19, 20, 21, 22, 24, 25, 27, 28, 30"
@@ -24,8 +21,19 @@ test "the vacancies and the green doormats follow the steps as they're changed" 
   expect tab.texts(css(".signed .room-number")) == ["20", "21"]
   expect tab.value("Step 1 from") == "20"
 
-  tab.type("Rooms to watch", "Rooms 21 to 50")
+  watch_from(tab, 21)
   expect vacancies(tab) == "Vacant from 21 to 50: 21"
+}
+
+test "the desk opens with two steps, and each new step starts with numbers of its own" {
+  tab = open_desk()
+  tab.click("Add a step")
+  expect tab.texts(css(".formula")) == ["1…7 → 7…1, and so on", "n → 2n", "n → n + 1"]
+
+  tab.type("Step 1", "Move up")
+  tab.type("Step 2", "Make way")
+  tab.type("Step 3", "Reverse blocks")
+  expect tab.texts(css(".formula")) == ["n → n + 3", "n → n + 4 if n ≥ 13", "1…6 → 6…1, and so on"]
 }
 
 test "an announcement has from one to three steps" {
@@ -61,8 +69,7 @@ test "a preview that was left for another tab is still there on coming back" {
 }
 
 test "the desk answers for a room far off the screen, under the rule as it now stands" {
-  tab = open_desk()
-  tab.click("Remove step 1")
+  tab = draft([:double])
   expect answer_to(tab, "1,000,001")
     == "Room 1,000,001 will be vacant. Its own guest goes to 2,000,002."
   tab.type("Step 1", "Double, take away 1")
@@ -71,8 +78,7 @@ test "the desk answers for a room far off the screen, under the rule as it now s
 }
 
 test "the desk takes a comma or a space in a number only between its threes" {
-  tab = open_desk()
-  tab.click("Remove step 1")
+  tab = draft([:double])
   for typed in ["3, 4", "1,5", "1 5", "12,34", "15,", ",15", "1234,567"] {
     expect (typed, answer_to(tab, typed))
       == (typed, "Type a whole number from 1 to 1,000,000,000,000,000.")
@@ -88,19 +94,15 @@ test "the desk takes a comma or a space in a number only between its threes" {
 }
 
 test "the page's arithmetic is exact beyond what a float can hold" {
-  tab = open_desk()
-  tab.click("Add a step")
-  for name in ["Step 1", "Step 2", "Step 3"] { tab.type(name, "Triple") }
+  tab = draft([:triple, :triple, :triple])
   expect answer_to(tab, "999999999999999")
     .ends_with("Its own guest goes to 26,999,999,999,999,973.")
 }
 
 test "a rehearsal plays the rule that was drafted, and sets no record" {
   set_time_limit(2m)
-  tab = open_desk()
-  tab.click("Remove step 2")
-  tab.type("Step 1", "Make way")
-  tab.click("Rehearse it")
+  tab = draft([:make_way(13, 4)])
+  rehearse(tab)
   expect tab.texts(css(".steps b")) == ["From room 13 on, move up 4"]
 
   fetch_newcomer(tab)
@@ -119,14 +121,8 @@ test "a rehearsal plays the rule that was drafted, and sets no record" {
 }
 
 test "a rehearsal with no refuge starts with the newcomer aboard, and says why" {
-  tab = open_desk()
-  tab.click("Add a step")
-  tab.type("Step 1", "Double, take away 1")
-  tab.type("Step 2", "Move up")
-  tab.type("Step 2 by", "6")
-  tab.type("Step 3", "Evens double")
-  tab.type("Rooms to watch", "Rooms 21 to 50")
-  tab.click("Rehearse it")
+  tab = draft([:double_less_one, :add(6), :double_evens], first_room: 21)
+  rehearse(tab)
   wait(1500ms)
   expect tab.count(css(".newcomer")) == 0 and tab.count(css(".passenger")) == 1
   expect advice(tab) == no_place
@@ -134,64 +130,48 @@ test "a rehearsal with no refuge starts with the newcomer aboard, and says why" 
 }
 
 test "the warning follows the steps and the rooms, and doesn't stop a rehearsal" {
-  tab = open_desk()
-  tab.type("Step 1", "Double")
+  tab = draft([:double, :double])
   expect warning_shown(tab) == ""
-  tab.type("Rooms to watch", "Rooms 31 to 60")
+  watch_from(tab, 31)
   expect warning_shown(tab) == no_place and tab.is_enabled("Rehearse it")
-  tab.type("Rooms to watch", "Rooms 1 to 30")
+  watch_from(tab, 1)
   expect warning_shown(tab) == ""
 
-  tab.type("Rooms to watch", "Rooms 31 to 60")
+  watch_from(tab, 31)
   tab.click("Remove step 2")
   expect warning_shown(tab) == no_place
   tab.type("Step 1", "Move up")
   expect warning_shown(tab) == ""
   tab.type("Step 1", "Double")
   expect warning_shown(tab) == no_place
-  tab.click("Rehearse it")
+  rehearse(tab)
   expect tab.count(css(".newcomer")) == 0 and tab.count(css(".passenger")) == 1
 }
 
-// Drafts one or two steps, on rooms 31 to 60.
-fn draft_far_along(steps: [Text]) -> BrowserTab {
-  tab = open_desk()
-  if steps.size == 1 { tab.click("Remove step 2") }
-  for i, step in steps { tab.type("Step {i + 1}", step) }
-  tab.type("Rooms to watch", "Rooms 31 to 60")
-  tab
-}
-
 test "if no waiting place was found, the desk and the rehearsal say just that" {
-  tab = if each(1, 2) == 1 {
-    draft_far_along(["Double"])
-  } else {
-    draft_far_along(["Double", "Double"])
-  }
-
+  tab = draft(List.filled(each(1, 2), Step.double), first_room: 31)
   expect warning_shown(tab) == no_place
-  tab.click("Rehearse it")
+  rehearse(tab)
   expect tab.count(css(".newcomer")) == 0 and tab.count(css(".passenger")) == 1
   expect advice(tab) == no_place
 }
 
 test "the desk warns if every waiting place is far from the vacancies, and can still rehearse" {
-  (first, second) = each(("Move up", "Double"), ("Evens double", "Evens double"))
-  tab = draft_far_along([first, second])
+  (first, second) = each((Step.add(3), Step.double), (Step.double_evens, Step.double_evens))
+  tab = draft([first, second], first_room: 31)
   expect warning_shown(tab) == far_away
-  tab.click("Rehearse it")
+  rehearse(tab)
   wait(1s)
   expect tab.count(css(".newcomer")) == 1 and timer(tab) == "Waiting for the porter"
 }
 
 test "that warning goes while a sign or other rooms bring a vacancy near" {
-  tab = draft_far_along(["Move up", "Double"])
-  expect tab.value("Step 1 by") == "3"
+  tab = draft([:add(3), :double], first_room: 31)
   tab.type("Do not disturb", "25")
   expect vacancies(tab).contains(" 56,") and warning_shown(tab) == ""
   tab.type("Do not disturb", "")
   expect warning_shown(tab) == far_away
-  tab.type("Rooms to watch", "Rooms 1 to 30")
+  watch_from(tab, 1)
   expect warning_shown(tab) == ""
 }
 
@@ -201,7 +181,7 @@ test "there's no warning with a waiting place by a vacancy, or with no vacancy" 
   tab.click("Remove step 1")
   expect tab.value("Step 1") == "double" and warning_shown(tab) == ""
   tab.type("Step 1", "Move up")
-  tab.type("Rooms to watch", "Rooms 31 to 60")
+  watch_from(tab, 31)
   expect vacancies(tab) == "No room from 31 to 60 is left vacant." and warning_shown(tab) == ""
 }
 
@@ -210,7 +190,7 @@ test "a rule that can't be rehearsed gets no warning, on any stretch" {
   tab.click("Remove step 2")
   expect tab.value("Step 1") == "reverse_blocks" and tab.value("Step 1 of") == "7"
   for first in [1, 11, 21, 31] {
-    tab.type("Rooms to watch", "Rooms {first} to {first + 29}")
+    watch_from(tab, first)
     expect tab.is_disabled("Rehearse it") and warning_shown(tab) == ""
   }
 }
@@ -220,14 +200,12 @@ test "the warning is in view on any phone, and moves no control as it comes" {
   (width, height) = each((390, 800), (320, 568), (667, 330), (568, 260))
   tab = open_desk()
   tab.resize(width, height)
-  tab.click("Add a step")
-  tab.type("Step 1", "Double")
-  tab.type("Step 3", "Make way")
+  choose_steps(tab, [:double, :double, :make_way(13, 4)])
   expect warning_shown(tab) == ""
   tab.focus("Rooms to watch")
   controls = tab.bounding_boxes(css("header :is(button, select)"))
 
-  tab.type("Rooms to watch", "Rooms 31 to 60")
+  watch_from(tab, 31)
   box = tab.bounding_box(css(".alert", text: no_place))
   expect box.y >= 0.0 and box.y + box.height <= F64(height)
   expect not tab.overflows_horizontally(css("html, .desk, .alert"))
@@ -236,8 +214,8 @@ test "the warning is in view on any phone, and moves no control as it comes" {
 
 test "the mouse still leads the cart further along the hotel" {
   tab = open_desk()
-  tab.type("Rooms to watch", "Rooms 31 to 60")
-  tab.click("Rehearse it")
+  watch_from(tab, 31)
+  rehearse(tab)
   tab.point_at(css(".courtyard"), 240.0, 196.0)
   wait(3s)
   expect position(tab, ".porter").distance_to(Vector { x: 1400.0, y: 100.0 }) < 3.0
@@ -245,9 +223,7 @@ test "the mouse still leads the cart further along the hotel" {
 
 test "every guest sails along the path that was previewed, to the door that the rule gives" {
   set_time_limit(2m)
-  tab = open_desk()
-  tab.type("Step 1", "Multiples of 4 halve")
-  tab.type("Step 2", "Move up")
+  tab = draft([:halve_fours, :add(3)])
 
   // Room 56 is far off the screen, and its guest comes to 31, which just shows at the edge.
   rooms = List.filled_by(32, i => i + 1) + [36, 40, 44, 48, 52, 56]

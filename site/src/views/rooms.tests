@@ -1,5 +1,6 @@
 // The room numbers are what the player has to read.
 import test_tabs { BoundingBox, BrowserTab, css, open_tab }
+import ../helpers/drafting { open_desk, watch_from }
 
 with test_tabs
 
@@ -30,7 +31,7 @@ test "on an upright phone, the numbers of two digits are whole and clear of thei
 
   tab.reload()
   tab.click("Be the manager")
-  tab.type("Rooms to watch", "Rooms 31 to 60")
+  watch_from(tab, 31)
   expect_clear_numbers(tab, 31, 60, 16.0)
 }
 
@@ -39,10 +40,8 @@ const widest_digit = 0.7
 
 test "on any screen, every number is whole and clear of its room, even in a wide font" {
   set_time_limit(2m)
-  tab = open_tab("/")
-  tab.set_frame_rate(10)
-  tab.click("Be the manager")
-  tab.type("Rooms to watch", each("Rooms 1 to 30", "Rooms 31 to 60"))
+  tab = open_desk()
+  watch_from(tab, each(1, 31))
   for (width, height) in [
     (320, 568), (320, 900), (390, 800), (768, 1024), (844, 390), (1280, 800),
   ] {

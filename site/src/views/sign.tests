@@ -1,26 +1,19 @@
 // These hang the "Do not disturb" sign at the desk, and read back what the page makes of it.
 import test_tabs { BrowserTab, css, wait }
-import ../helpers/drafting { answer_to, open_desk, rehearse_for }
+import ../helpers/drafting { answer_to, draft, longest_rule, open_desk, rehearse, rehearse_for }
 import ../helpers/playing {
   corner, end_early, fetch_newcomer, knock_at, lead_to, wait_for_doors, wait_for_timer,
 }
 import ../helpers/reading {
   advice, no_place, objection, score, stars, tips, vacancies, warning_shown,
 }
+import ../step { Step }
 import ../vector { Vector }
 
 with test_tabs
 
 const field = "Do not disturb"
 const odd_rooms = "Vacant from 1 to 30: 1, 3, 5, 7, 9, 11, 13, 15, 17, 19, 21, 23, 25, 27, 29"
-
-fn draft(step: Str, typed: Str) -> BrowserTab {
-  tab = open_desk()
-  tab.click("Remove step 2")
-  tab.type("Step 1", step)
-  tab.type(field, typed)
-  tab
-}
 
 // The rooms whose doors are drawn with the sign.
 fn signed_doors(tab: BrowserTab) -> List<Text> {
@@ -36,7 +29,7 @@ fn paths(tab: BrowserTab) -> List<Text?> {
 }
 
 test "the guest behind the sign has no path, and leaves another room vacant" {
-  tab = draft("Double", "")
+  tab = draft([:double])
   var expected = paths(tab)
   expect expected[6] is not none
   expected[6] = none
@@ -51,14 +44,14 @@ test "the guest behind the sign has no path, and leaves another room vacant" {
 }
 
 test "clearing the field takes the sign away" {
-  tab = draft("Move up", "2")
+  tab = draft([:add(3)], sign: "2")
   expect vacancies(tab) == "Vacant from 1 to 30: 1, 3, 5"
   tab.type(field, "")
   expect vacancies(tab) == "Vacant from 1 to 30: 1, 2, 3" and signed_doors(tab) == []
 }
 
 test "a sign for a guest who stays anyway changes no path or vacancy" {
-  tab = draft("Evens double", "")
+  tab = draft([:double_evens])
   before = (paths(tab), vacancies(tab))
   tab.type(field, "9")
   expect (paths(tab), vacancies(tab)) == before and tab.is_enabled("Rehearse it")
@@ -74,15 +67,14 @@ test "the field is empty at first, and its guest sleeps through both steps of th
 }
 
 test "a sign that's out of sight still leaves a vacancy" {
-  tab = draft("Double", "17")
-  tab.type("Rooms to watch", "Rooms 31 to 60")
+  tab = draft([:double], first_room: 31, sign: "17")
   expect signed_doors(tab) == []
   expect vacancies(tab)
     == "Vacant from 31 to 60: 31, 33, 34, 35, 37, 39, 41, 43, 45, 47, 49, 51, 53, 55, 57, 59"
 }
 
 test "the desk asks for a room until it's given one" {
-  tab = draft("Double", "7")
+  tab = draft([:double], sign: "7")
   for typed in ["0", "61", "seven", "1,5"] {
     tab.type(field, typed)
     expect objection(tab) == "The sign needs one room from 1 to 60, in digits."
@@ -97,7 +89,7 @@ test "the desk asks for a room until it's given one" {
 }
 
 test "the sign comes down for as long as the steps send another guest to its room" {
-  tab = draft("Triple", "8")
+  tab = draft([:triple], sign: "8")
   expect objection(tab) == "" and answer_to(tab, "8") == "Room 8 keeps its guest."
 
   tab.type("Step 1", "Double")
@@ -112,15 +104,13 @@ test "the sign comes down for as long as the steps send another guest to its roo
 }
 
 test "a sign that takes the only vacancy leaves nothing to rehearse" {
-  tab = draft("Make way", "30")
-  tab.type("Step 1 from", "30")
+  tab = draft([:make_way(30, 4)], sign: "30")
   expect vacancies(tab) == "No room from 1 to 30 is left vacant."
   expect objection(tab) == "" and tab.is_disabled("Rehearse it")
 }
 
 test "the warning goes when the sleeper's path was all that crossed a place to wait" {
-  tab = draft("Double", "")
-  tab.type("Rooms to watch", "Rooms 31 to 60")
+  tab = draft([:double], first_room: 31)
   for (typed, words) in [
     ("", no_place),
     ("17", ""),
@@ -134,7 +124,7 @@ test "the warning goes when the sleeper's path was all that crossed a place to w
 }
 
 test "the field lasts as long as the steps do" {
-  tab = draft("Triple", "7")
+  tab = draft([:triple], sign: "7")
   tab.click("Back to the lobby")
   tab.click("Be the manager")
   expect (tab.value("Step 1"), tab.value(field)) == ("triple", "7")
@@ -145,8 +135,7 @@ test "the field lasts as long as the steps do" {
 
 test "an objection is in view on any phone, and neither covers the field nor moves a control" {
   set_time_limit(2m)
-  tab = draft("Double", "")
-  tab.type("Rooms to watch", "Rooms 31 to 60")
+  tab = draft([:double], first_room: 31)
   for (width, height) in [(390, 800), (320, 568), (667, 330), (568, 260)] {
     tab.resize(width, height)
     tab.type(field, "17")
@@ -164,8 +153,8 @@ test "an objection is in view on any phone, and neither covers the field nor mov
 
 test "on either wall and any screen, the sign is on its door and covers no number" {
   set_time_limit(2m)
-  (step, room) = each(("Double", 29), ("Triple", 10))
-  tab = draft(step, "{room}")
+  (step, room) = each((Step.double, 29), (Step.triple, 10))
+  tab = draft([step], sign: "{room}")
   for (width, height) in [(320, 568), (390, 800), (844, 390), (1280, 800)] {
     tab.resize(width, height)
     hanging = tab.bounding_box(css(".do-not-disturb .tag"))
@@ -182,8 +171,8 @@ fn is_seven_asleep(tab: BrowserTab) -> Bool {
 
 test "in a rehearsal the sign's room is a wrong door, and the one its guest gave up is vacant" {
   set_time_limit(4m)
-  tab = draft("Double", "7")
-  tab.click("Rehearse it")
+  tab = draft([:double], sign: "7")
+  rehearse(tab)
   always(
     () => is_seven_asleep(tab),
     () => {
@@ -213,7 +202,7 @@ test "in a rehearsal the sign's room is a wrong door, and the one its guest gave
 
 test "the sign is there for another rehearsal and at the desk, but not for a night" {
   set_time_limit(2m)
-  tab = draft("Double", "7")
+  tab = draft([:double], sign: "7")
   for button in ["Rehearse it", "Rehearse again"] {
     tab.click(button)
     expect is_seven_asleep(tab)
@@ -237,13 +226,8 @@ test "the sign is there for another rehearsal and at the desk, but not for a nig
 
 test "the sign is read out with the longest rule on any screen" {
   set_time_limit(2m)
-  tab = draft("Multiples of 4 halve", "17")
-  for name in ["Step 2", "Step 3"] {
-    tab.click("Add a step")
-    tab.type(name, "Multiples of 4 halve")
-  }
-
-  tab.click("Rehearse it")
+  tab = draft(longest_rule, sign: "17")
+  rehearse(tab)
   for (width, height) in [(320, 568), (390, 800), (568, 260), (844, 390), (1280, 800)] {
     tab.resize(width, height)
     words = tab.bounding_box(css(".sign", text: "Room 17: do not disturb"))
@@ -256,7 +240,7 @@ test "the sign is read out with the longest rule on any screen" {
 
 test "a wish names another guest than the sleeper, and the room that they gave up grants it" {
   set_time_limit(2m)
-  tab = draft("Make way", "13")
+  tab = draft([:make_way(13, 4)], sign: "13")
   expect vacancies(tab) == "Vacant from 1 to 30: 14, 15, 16, 17"
   rehearse_for(tab, each(14, 15))
   wait_for_doors(tab, Vector { x: 560.0, y: 20.0 })

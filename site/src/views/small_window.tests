@@ -1,6 +1,6 @@
 // These play in windows that are too small for both the words and the hotel.
 import test_tabs { BrowserTab, css, wait }
-import ../helpers/drafting { open_desk }
+import ../helpers/drafting { draft, longest_rule, rehearse }
 import ../helpers/layout { hotel_length }
 import ../helpers/playing { begin_playing }
 import ../helpers/reading { cart_on_screen, position }
@@ -8,18 +8,17 @@ import ../vector { Vector }
 
 with test_tabs
 
-fn begin_longest_rehearsal() -> BrowserTab {
-  tab = open_desk()
-  tab.click("Add a step")
-  for name in ["Step 1", "Step 2", "Step 3"] { tab.type(name, "Multiples of 4 halve") }
-  tab.click("Newcomers insist on friends")
-  tab.click("Rehearse it")
+// A night has the fewest words at first, and this rehearsal has the most.
+fn begin_game(is_night: Bool = false) -> BrowserTab {
+  if is_night { return begin_playing() }
+  tab = draft(longest_rule)
+  rehearse(tab, has_wishes: true)
   tab
 }
 
 test "the hotel is at least 220 pixels long in a window that's zoomed to 300% or 400%" {
   (width, height) = each((427, 267), (320, 200))
-  tab = if each(true, false) { begin_playing() } else { begin_longest_rehearsal() }
+  tab = begin_game(is_night: each(true, false))
   tab.resize(width, height)
   expect hotel_length(tab) >= 220.0
 }
@@ -37,7 +36,7 @@ const parts = ".announcement, .figures, .stars, .buttons, .timeline, .pad, .wish
 
 test "in any window the hotel is long enough, and all the words can be scrolled to, apart" {
   set_time_limit(4m)
-  tab = if each(true, false) { begin_playing() } else { begin_longest_rehearsal() }
+  tab = begin_game(is_night: each(true, false))
   wait(1s)
   for width in [320, 427, 543, 544, 560, 844, 1280] {
     // The hotel turns on end once the window is taller than it's wide.
@@ -62,7 +61,7 @@ test "in any window the hotel is long enough, and all the words can be scrolled 
 test "after a scroll, the keys, the mouse and a finger steer the cart and leave the page be" {
   set_time_limit(2m)
   (width, height) = each((427, 267), (320, 200), (320, 330))
-  tab = begin_longest_rehearsal()
+  tab = begin_game(is_night: false)
   tab.resize(width, height)
   _ = scroll(tab, 1000.0)
   top = scroll(tab, -20.0)

@@ -1,24 +1,18 @@
 // These play rehearsals with wishes, and read back what the page says of them.
-import test_tabs { BrowserTab, css, open_tab, wait }
-import ../helpers/drafting { rehearse_for, wishes_checkbox }
+import test_tabs { BrowserTab, css, wait }
+import ../helpers/drafting { draft, longest_rule, rehearse, rehearse_for, wishes_checkbox }
 import ../helpers/layout { pictures_on_screens }
 import ../helpers/playing {
   end_early, fetch_newcomer, knock_at, lead_to, wait_for_doors, wait_for_timer,
 }
 import ../helpers/reading { advice, score, stars, timer, tips, wish }
+import ../step { Step }
 import ../vector { Vector }
 
 with test_tabs
 
 // Rooms 13 to 16 are vacant, and the friend is from 13 or 14.
-fn draft_making_way() -> BrowserTab {
-  tab = open_tab("/")
-  tab.set_frame_rate(10)
-  tab.click("Be the manager")
-  tab.click("Remove step 2")
-  tab.type("Step 1", "Make way")
-  tab
-}
+const making_way: List<Step> = [:make_way(13, 4)]
 
 // Nobody crosses here when the rooms from 13 on make way. From them, the cart can run along the
 // wall to rooms 15 and 16, behind the last bags.
@@ -26,7 +20,7 @@ const by_odd_wall = Vector { x: 480.0, y: 20.0 }
 const by_even_wall = Vector { x: 480.0, y: 428.0 }
 
 test "the checkbox is off at first, and gives a rehearsal wishes only while it's ticked" {
-  tab = draft_making_way()
+  tab = draft(making_way)
   expect not tab.is_checked(wishes_checkbox)
   for has_wishes in [false, true, false] {
     if tab.is_checked(wishes_checkbox) != has_wishes { tab.click(wishes_checkbox) }
@@ -45,14 +39,14 @@ test "the checkbox is off at first, and gives a rehearsal wishes only while it's
 }
 
 test "rehearsing again can bring either friend" {
-  (tab, friend) = (draft_making_way(), each(13, 14))
+  (tab, friend) = (draft(making_way), each(13, 14))
   rehearse_for(tab, friend)
   expect tab.is_visible("Only by my friend from room {friend}.")
 }
 
 test "the wish can be read during a pause, and during another remark" {
   set_time_limit(2m)
-  tab = draft_making_way()
+  tab = draft(making_way)
   rehearse_for(tab, 13)
   wait_for_doors(tab, by_odd_wall)
   knock_at(tab, 11)
@@ -63,7 +57,7 @@ test "the wish can be read during a pause, and during another remark" {
 
 test "one who insists declines a vacancy just once, and can still be housed by their friend" {
   set_time_limit(2m)
-  tab = draft_making_way()
+  tab = draft(making_way)
   rehearse_for(tab, 13)
   wait_for_doors(tab, by_even_wall)
   knock_at(tab, 16)
@@ -81,7 +75,7 @@ test "one who insists declines a vacancy just once, and can still be housed by t
 
 test "two wishes granted make a score of 2 and 2 tips, which the report marks" {
   set_time_limit(2m)
-  tab = draft_making_way()
+  tab = draft(making_way)
   rehearse_for(tab, 13)
   wait_for_doors(tab, by_odd_wall)
   knock_at(tab, 15)
@@ -98,7 +92,7 @@ test "two wishes granted make a score of 2 and 2 tips, which the report marks" {
 
 test "when the doors close on one who insists, the page gives the friend and no other vacancy" {
   set_time_limit(2m)
-  tab = draft_making_way()
+  tab = draft(making_way)
   rehearse_for(tab, 13)
   wait_for_doors(tab, by_even_wall)
   knock_at(tab, 14)
@@ -112,7 +106,7 @@ test "when the doors close on one who insists, the page gives the friend and no 
 }
 
 fn grant_first_wish() -> BrowserTab {
-  tab = draft_making_way()
+  tab = draft(making_way)
   rehearse_for(tab, 13)
   wait_for_doors(tab, by_odd_wall)
   knock_at(tab, 15)
@@ -146,7 +140,7 @@ test "after a housing, the wish of a newcomer who's aboard is explained" {
 
 test "with nobody housed, the wish of a newcomer who was never fetched is explained" {
   set_time_limit(2m)
-  tab = draft_making_way()
+  tab = draft(making_way)
   rehearse_for(tab, 13)
 
   // The first round waits for the porter, so it's in the second that nobody is fetched.
@@ -166,7 +160,7 @@ test "with nobody housed, the wish of a newcomer who was never fetched is explai
 
 test "the report repeats the wish that was missed with the last star" {
   set_time_limit(2m)
-  tab = draft_making_way()
+  tab = draft(making_way)
   rehearse_for(tab, 13)
   wait_for_doors(tab, by_odd_wall)
   for room in [11, 9, 7, 5] { knock_at(tab, room) }
@@ -177,22 +171,15 @@ test "the report repeats the wish that was missed with the last star" {
 }
 
 test "nobody wishes in a rehearsal with nowhere safe" {
-  tab = open_tab("/")
-  tab.click("Be the manager")
-  tab.type("Step 1", "Double")
-  tab.type("Rooms to watch", "Rooms 31 to 60")
-  tab.click(wishes_checkbox)
-  tab.click("Rehearse it")
+  tab = draft([:double, :double], first_room: 31)
+  rehearse(tab, has_wishes: true)
   expect tab.count(css(".passenger")) == 1 and wish(tab) == ""
 }
 
 test "the working of three steps doesn't move the picture either" {
   set_time_limit(4m)
-  tab = draft_making_way()
-  for _ in 0..2 { tab.click("Add a step") }
-  for name in ["Step 1", "Step 2", "Step 3"] { tab.type(name, "Multiples of 4 halve") }
-  tab.click(wishes_checkbox)
-  tab.click("Rehearse it")
+  tab = draft(longest_rule)
+  rehearse(tab, has_wishes: true)
   wait(1s)
   expect wish(tab).starts_with("Only by my friend")
   before = pictures_on_screens(tab)
