@@ -1,6 +1,6 @@
 import test_tabs { BoundingBox, BrowserTab, css, open_blank_tab, open_tab, wait }
 import ./helpers/drafting { choose_steps, draft, longest_rule, rehearse }
-import ./helpers/layout { hotel_length }
+import ./helpers/layout { expect_whole_and_apart, is_inside, parts_of_game, wish_part }
 import ./step { Step }
 
 with test_tabs
@@ -57,19 +57,6 @@ test "the longest announcement fits above the courtyard on any screen" {
   expect picture.y + picture.height <= F64(height)
 }
 
-// Each of these is wholly on the page, holds its own words, and is clear of the others. The page is
-// taller than the screen only when the hotel is at its shortest.
-fn expect_laid_out(tab: BrowserTab, height: Int, parts: [Text]) {
-  page = tab.bounding_box(css("main"))
-  expect page.height == F64(height) or hotel_length(tab) == 220.0
-  boxes = parts.map(part => tab.bounding_box(css(part)))
-  for i, box in boxes {
-    expect (parts[i], is_inside(box, page)) == (parts[i], true)
-    expect not tab.overflows_horizontally(css(parts[i]))
-    expect boxes[..i].filter(other => other.overlaps(box)) == []
-  }
-}
-
 // These are on either side of each size at which the styles change, in both orientations.
 fn screen_sizes() -> List<(Int, Int)> {
   [320, 360, 540, 550, 700, 710, 960, 970, 1280].flat_map(width => {
@@ -84,7 +71,7 @@ test "the longest words in the lobby and the game are whole and apart, on any sc
   tab.store(:local, "best", "120")
   for (width, height) in screen_sizes() {
     tab.resize(width, height)
-    expect_laid_out(tab, height, ["header", ".courtyard", ".advice > span"])
+    expect_whole_and_apart(tab, height, ["header", ".courtyard", ".advice > span"])
   }
 
   tab.click("Be the manager")
@@ -93,9 +80,7 @@ test "the longest words in the lobby and the game are whole and apart, on any sc
   wait(1s)
   for (width, height) in screen_sizes() {
     tab.resize(width, height)
-    expect_laid_out(tab, height, [
-      ".announcement", ".tally", ".buttons", ".timeline", ".courtyard", ".advice",
-    ])
+    expect_whole_and_apart(tab, height, parts_of_game(tab))
   }
 }
 
@@ -106,9 +91,9 @@ test "the tips and the wish fit beside the longest rule, on any screen" {
   wait(1s)
   for (width, height) in screen_sizes() {
     tab.resize(width, height)
-    expect_laid_out(tab, height, [
-      ".announcement", ".figures", ".stars", ".buttons", ".courtyard", ".wish p", ".advice",
-    ])
+    parts = parts_of_game(tab)
+    expect parts.has(wish_part)
+    expect_whole_and_apart(tab, height, parts)
   }
 }
 
@@ -135,13 +120,6 @@ test "the help opens at its beginning on a phone that's on its side" {
   tab.click("How to play")
   wait(1s)
   expect tab.bounding_box(css(".help h2")).y >= tab.bounding_box(css(".help")).y
-}
-
-fn is_inside(inner: BoundingBox, outer: BoundingBox) -> Bool {
-  inner.x >= outer.x - 0.5
-    and inner.y >= outer.y - 0.5
-    and inner.x + inner.width <= outer.x + outer.width + 0.5
-    and inner.y + inner.height <= outer.y + outer.height + 0.5
 }
 
 fn expect_dialog_in_view(tab: BrowserTab, width: Int, height: Int) {

@@ -1,7 +1,7 @@
 // These play in windows that are too small for both the words and the hotel.
 import test_tabs { BrowserTab, css, wait }
 import ../helpers/drafting { draft, longest_rule, rehearse }
-import ../helpers/layout { hotel_length }
+import ../helpers/layout { expect_whole_and_apart, hotel_length, parts_of_game }
 import ../helpers/playing { begin_playing }
 import ../helpers/reading { cart_on_screen, position }
 import ../vector { Vector }
@@ -32,8 +32,6 @@ fn scroll(tab: BrowserTab, distance: F64) -> F64 {
 
 fn scrolled(tab: BrowserTab) -> F64 { -tab.bounding_box(css("header")).y }
 
-const parts = ".announcement, .figures, .stars, .buttons, .timeline, .pad, .wish p, .advice"
-
 test "in any window the hotel is long enough, and all the words can be scrolled to, apart" {
   set_time_limit(4m)
   tab = begin_game(is_night: each(true, false))
@@ -44,16 +42,15 @@ test "in any window the hotel is long enough, and all the words can be scrolled 
       tab.resize(width, height)
       length = hotel_length(tab)
       expect (width, height, length >= 220.0) == (width, height, true)
-      expect not tab.overflows_horizontally(css("html, {parts}"))
+      parts = parts_of_game(tab)
+      expect_whole_and_apart(tab, height, parts)
 
       // The page scrolls only once the hotel has given up all that it can.
+      every_part = css(parts.join(", "))
       expect scroll(tab, 1000.0) == 0.0 or length == 220.0
-      expect tab.bounding_boxes(css(parts)).all(box => box.y + box.height <= F64(height) + 0.5)
+      expect tab.bounding_boxes(every_part).all(box => box.y + box.height <= F64(height) + 0.5)
       expect scroll(tab, -1000.0) == 0.0
-      boxes = tab.bounding_boxes(css(parts))
-      for i, box in boxes {
-        expect box.y >= 0.0 and not boxes[..i].any(other => other.overlaps(box))
-      }
+      expect tab.bounding_boxes(every_part).all(box => box.y >= 0.0)
     }
   }
 }
