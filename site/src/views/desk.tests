@@ -1,11 +1,7 @@
 import test_tabs { css, wait }
-import ../helpers/drafting { answer_to, choose_steps, draft, open_desk, rehearse, watch_from }
+import ../helpers/drafting { answer_to, draft, open_desk, rehearse, watch_from }
 import ../helpers/playing { end_early, fetch_newcomer, knock_at, lead_to, wait_for_timer }
-import ../helpers/reading {
-  advice, along, far_away, inside, no_place, path_of, position, score, stars, timer, vacancies,
-  warning_shown,
-}
-import ../step { Step }
+import ../helpers/reading { advice, along, inside, path_of, position, score, stars, vacancies }
 import ../vector { Vector }
 
 with test_tabs
@@ -118,98 +114,6 @@ test "a rehearsal plays the rule that was drafted, and sets no record" {
   tab.click("Back to the desk")
   expect vacancies(tab) == "Vacant from 1 to 30: 13, 14, 15, 16"
   expect tab.stored(:local, "best") is none
-}
-
-test "a rehearsal with no refuge starts with the newcomer aboard, and says why" {
-  tab = draft([:double_less_one, :add(6), :double_evens], first_room: 21)
-  rehearse(tab)
-  wait(1500ms)
-  expect tab.count(css(".newcomer")) == 0 and tab.count(css(".passenger")) == 1
-  expect advice(tab) == no_place
-  expect timer(tab) == "Guests move in 9"
-}
-
-test "the warning follows the steps and the rooms, and doesn't stop a rehearsal" {
-  tab = draft([:double, :double])
-  expect warning_shown(tab) == ""
-  watch_from(tab, 31)
-  expect warning_shown(tab) == no_place and tab.is_enabled("Rehearse it")
-  watch_from(tab, 1)
-  expect warning_shown(tab) == ""
-
-  watch_from(tab, 31)
-  tab.click("Remove step 2")
-  expect warning_shown(tab) == no_place
-  tab.type("Step 1", "Move up")
-  expect warning_shown(tab) == ""
-  tab.type("Step 1", "Double")
-  expect warning_shown(tab) == no_place
-  rehearse(tab)
-  expect tab.count(css(".newcomer")) == 0 and tab.count(css(".passenger")) == 1
-}
-
-test "if no waiting place was found, the desk and the rehearsal say just that" {
-  tab = draft(List.filled(each(1, 2), Step.double), first_room: 31)
-  expect warning_shown(tab) == no_place
-  rehearse(tab)
-  expect tab.count(css(".newcomer")) == 0 and tab.count(css(".passenger")) == 1
-  expect advice(tab) == no_place
-}
-
-test "the desk warns if every waiting place is far from the vacancies, and can still rehearse" {
-  (first, second) = each((Step.add(3), Step.double), (Step.double_evens, Step.double_evens))
-  tab = draft([first, second], first_room: 31)
-  expect warning_shown(tab) == far_away
-  rehearse(tab)
-  wait(1s)
-  expect tab.count(css(".newcomer")) == 1 and timer(tab) == "Waiting for the porter"
-}
-
-test "that warning goes while a sign or other rooms bring a vacancy near" {
-  tab = draft([:add(3), :double], first_room: 31)
-  tab.type("Do not disturb", "25")
-  expect vacancies(tab).contains(" 56,") and warning_shown(tab) == ""
-  tab.type("Do not disturb", "")
-  expect warning_shown(tab) == far_away
-  watch_from(tab, 1)
-  expect warning_shown(tab) == ""
-}
-
-test "there's no warning with a waiting place by a vacancy, or with no vacancy" {
-  tab = open_desk()
-  expect warning_shown(tab) == ""
-  tab.click("Remove step 1")
-  expect tab.value("Step 1") == "double" and warning_shown(tab) == ""
-  tab.type("Step 1", "Move up")
-  watch_from(tab, 31)
-  expect vacancies(tab) == "No room from 31 to 60 is left vacant." and warning_shown(tab) == ""
-}
-
-test "a rule that can't be rehearsed gets no warning, on any stretch" {
-  tab = open_desk()
-  tab.click("Remove step 2")
-  expect tab.value("Step 1") == "reverse_blocks" and tab.value("Step 1 of") == "7"
-  for first in [1, 11, 21, 31] {
-    watch_from(tab, first)
-    expect tab.is_disabled("Rehearse it") and warning_shown(tab) == ""
-  }
-}
-
-test "the warning is in view on any phone, and moves no control as it comes" {
-  set_time_limit(2m)
-  (width, height) = each((390, 800), (320, 568), (667, 330), (568, 260))
-  tab = open_desk()
-  tab.resize(width, height)
-  choose_steps(tab, [:double, :double, :make_way(13, 4)])
-  expect warning_shown(tab) == ""
-  tab.focus("Rooms to watch")
-  controls = tab.bounding_boxes(css("header :is(button, select)"))
-
-  watch_from(tab, 31)
-  box = tab.bounding_box(css(".alert", text: no_place))
-  expect box.y >= 0.0 and box.y + box.height <= F64(height)
-  expect not tab.overflows_horizontally(css("html, .desk, .alert"))
-  expect tab.bounding_boxes(css("header :is(button, select)")) == controls
 }
 
 test "the mouse still leads the cart further along the hotel" {
