@@ -1,3 +1,4 @@
+import ./helpers/seed { page_seed }
 import ./program
 import ./round { close_doors, stop_at, with_friend }
 import ./stretch { Journey }
@@ -20,12 +21,12 @@ test "the example is a guest who moves" {
 test "a newcomer asks nicely at first, and insists later" {
   expect request(Round.first(program.announcement(3, 0))) is none
   expect request(with_friend(7, program.announcement(4, 0))) == "By my friend from room 7, please."
-  expect request(with_friend(10, program.announcement(13, 330_359_800)))
+  expect request(with_friend(10, program.announcement(13, page_seed)))
     == "Only by my friend from room 10."
 }
 
 test "once the doors have closed, the newcomer gives the working and the rooms" {
-  var round = with_friend(10, program.announcement(13, 330_359_800))
+  var round = with_friend(10, program.announcement(13, page_seed))
   close_doors(edit round)
   expect request(round) == "My friend went 10 → 13 → 26. Rooms 24, 25 would have done."
 }
@@ -58,7 +59,7 @@ test "each star that a knock wins is explained" {
 
 test "the advice says what a wish is worth" {
   var hopeful = Round.first(program.announcement(5, 0))
-  var insisting = Round.first(program.announcement(13, 330_359_800))
+  var insisting = Round.first(program.announcement(13, page_seed))
   var wishless = Round.first(program.announcement(13, 2))
   stop_at(edit hopeful, 2)
   stop_at(edit insisting, 1)

@@ -1,3 +1,4 @@
+import ./helpers/seed { page_seed }
 import ./key_porter { keys_toward, tap_time }
 import ./program { Program }
 import ./rule { Rule }
@@ -282,13 +283,13 @@ test "a wish outlasts a wrong door, and is made afresh at the next announcement"
 }
 
 test "newcomers insist from a night's thirteenth announcement on" {
-  rounds = List.filled_by(14, i => Round.first(program.announcement(i + 1, 330_359_800)))
+  rounds = List.filled_by(14, i => Round.first(program.announcement(i + 1, page_seed)))
   expect rounds.map(round => round.is_insisting()) == List.filled_by(14, i => i >= 12)
 }
 
 test "one who insists accepts any room by the friend, and no other" {
   for room in 1..=30 {
-    var round = round_naming(10, 13, seed: 330_359_800)
+    var round = round_naming(10, 13, seed: page_seed)
     expected: List<Event> = match room {
       24 | 25 => [:housed(room), :tipped(room)]
       26 | 28 | 30 => [:refused(room, room / 2 - 3)]

@@ -1,3 +1,4 @@
+import ./helpers/seed { page_seed }
 import ./lanes { Lanes }
 import ./program
 import ./rule { NearRoom, Rule, intruder }
@@ -47,7 +48,7 @@ test "nor is the guest behind the sign, though the room that they'd have had can
 }
 
 test "a friend needs one room that's near safety, and then the others count too" {
-  thirteenth = program.announcement(13, 330_359_800)
+  thirteenth = program.announcement(13, page_seed)
   expect thirteenth.rule.steps == [:make_way(10, 3), :double]
   expect friends(thirteenth) == [1, 2, 3, 4, 5, 6, 7, 8, 9, 10]
   expect choices(thirteenth).last() == (10, [24, 25])

@@ -8,6 +8,7 @@ import ../helpers/playing {
 import ../helpers/reading {
   advice, along, inside, left_edge, path_of, position, score, stars, tips, wish,
 }
+import ../helpers/seed { page_seed }
 import ../patient_porter { Plan }
 import ../program
 import ../vector { Vector }
@@ -98,10 +99,7 @@ test "the bags follow their guest along the same path" {
   }
 }
 
-// The page draws the same random numbers in every test, and so plays the night with this seed.
-const seed = 330_359_800
-
-// Whom that night's first newcomers name, from its fourth announcement on.
+// Whom the first newcomers name in the night that the page plays, from its fourth announcement on.
 const friends: List<Int> = [10, 12, 3, 10, 13, 12, 8, 13, 32, 7, 15, 13]
 
 fn expect_wish(tab: BrowserTab, number: Int) {
@@ -117,7 +115,7 @@ fn expect_wish(tab: BrowserTab, number: Int) {
 // Fetches the newcomer for one of that night's announcements, and waits until the guests are well
 // out.
 fn take_refuge(tab: BrowserTab, number: Int) -> Plan {
-  plan = Plan(program.announcement(number, seed))
+  plan = Plan(program.announcement(number, page_seed))
   fetch_newcomer(tab)
   lead_to(tab, plan.refuge)
   wait(7s)
