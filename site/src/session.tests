@@ -3,7 +3,7 @@ import ./helpers/playing {
   begin_playing, corner, end_early, fetch_newcomer, knock_at, lead_to, ready_to_knock,
   wait_for_timer,
 }
-import ./helpers/reading { advice, position, score, stars, timer }
+import ./helpers/reading { advice, green_mats, position, score, shout, stars, timer }
 
 with test_tabs
 
@@ -13,7 +13,7 @@ test "the first announcement is shown with its paths, and waits for the porter" 
   expect tab.texts(css(".steps b")) == ["Move up 1 room"]
   expect tab.texts(css(".formula")) == ["n → n + 1"]
   expect tab.texts(css(".example")) == ["for example, 5 → 6"]
-  expect tab.texts(css(".signed .room-number")) == ["1"]
+  expect green_mats(tab) == ["1"]
   expect tab.count(css(".arrow")) == 32 and tab.count(css(".guest")) == 0
   expect timer(tab) == "Waiting for the porter"
 
@@ -40,7 +40,7 @@ test "housing a newcomer scores, and the score carries on to the next announceme
   knock_at(tab, 1)
   expect score(tab) == "1" and tab.texts(css(".housed .room-number")) == ["1"]
   expect advice(tab) == "Nobody was sent to room 1, so it's the newcomer's."
-  expect tab.count(css(".porter.clear")) == 0 and tab.count(css(".signed")) == 0
+  expect tab.count(css(".porter.clear")) == 0 and green_mats(tab) == []
 
   lead_to(tab, corner)
   wait_for_timer(tab, "Guests move in 7")
@@ -66,7 +66,7 @@ test "standing on a path gets the cart bumped" {
   wait_for_timer(tab, "Everybody change rooms!")
   wait(2s)
   expect advice(tab) == "You crossed the party going from room 9 to room 10."
-  expect stars(tab) == "4 of 5 stars" and tab.texts(css(".shout")) == ["Bump!"]
+  expect stars(tab) == "4 of 5 stars" and shout(tab) == "Bump!"
 }
 
 test "housing nobody costs a star, and the coach party takes the room" {
@@ -75,6 +75,27 @@ test "housing nobody costs a star, and the coach party takes the room" {
   wait_for_timer(tab, "Doors closed")
   expect advice(tab) == "You housed nobody. Room 1 was vacant."
   expect stars(tab) == "4 of 5 stars" and tab.texts(css(".coach-party .room-number")) == ["1"]
+}
+
+test "a wrong door and a round with nobody housed are each shouted, and each cost a star" {
+  set_time_limit(2m)
+  tab = ready_to_knock()
+  knock_at(tab, 3)
+  expect shout(tab) == "Taken!"
+  lead_to(tab, corner)
+  wait_for_timer(tab, "Doors closed")
+  expect shout(tab) == "Too late!" and stars(tab) == "3 of 5 stars"
+}
+
+test "a housing is shouted, and the advice then tells of the coach party" {
+  set_time_limit(2m)
+  tab = ready_to_knock()
+  knock_at(tab, 1)
+  expect shout(tab) == "+1"
+  lead_to(tab, corner)
+  wait_for_timer(tab, "Doors closed")
+  expect advice(tab)
+    == "Any rooms that are left go to an endless coach party, so the hotel is full again."
 }
 
 test "a pause stops the guests and the clock until the player carries on" {

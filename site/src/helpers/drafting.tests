@@ -2,7 +2,7 @@
 import test_tabs { BrowserTab, css, open_tab }
 import ../step { Step }
 import ./playing { end_early }
-import ./reading { wish }
+import ./reading { answer, wish }
 
 pub const wishes_checkbox = "Newcomers insist on friends"
 
@@ -62,7 +62,7 @@ pub fn watch_from(tab: BrowserTab, first_room: Int) {
 
 pub fn answer_to(tab: BrowserTab, typed: Str) -> Text {
   tab.type("Ask about a room", typed)
-  tab.texts(css(".answer")).join("")
+  answer(tab)
 }
 
 // Starts a rehearsal from the desk, whose checkbox isn't ticked yet.

@@ -4,14 +4,19 @@ import ../vector { Vector }
 
 // What a game says.
 pub fn advice(tab: BrowserTab) -> Text { tab.texts(css(".advice")).join("") }
+pub fn shout(tab: BrowserTab) -> Text { tab.texts(css(".shout")).join("") }
 pub fn wish(tab: BrowserTab) -> Text { tab.texts(css(".wish")).join("") }
 pub fn timer(tab: BrowserTab) -> Text { tab.texts(role(:timer)).join("") }
 pub fn score(tab: BrowserTab) -> Text { tab.texts(css(".score")).join("") }
 pub fn tips(tab: BrowserTab) -> Text { tab.texts(css(".tally .tips")).join("") }
 pub fn stars(tab: BrowserTab) -> Text { tab.name_of(css(".stars")) }
 
+// The rooms whose mats are green.
+pub fn green_mats(tab: BrowserTab) -> List<Text> { tab.texts(css(".signed .room-number")) }
+
 // What the desk says.
 pub fn vacancies(tab: BrowserTab) -> Text { tab.texts(css(".vacancies")).join("") }
+pub fn answer(tab: BrowserTab) -> Text { tab.texts(css(".answer")).join("") }
 pub fn warning_shown(tab: BrowserTab) -> Text { tab.texts(css(".alert.warning")).join("") }
 pub fn objection(tab: BrowserTab) -> Text { tab.texts(css("#objection")).join("") }
 

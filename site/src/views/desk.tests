@@ -1,10 +1,22 @@
 import test_tabs { css, wait }
 import ../helpers/drafting { answer_to, draft, open_desk, rehearse, watch_from }
 import ../helpers/playing { end_early, fetch_newcomer, knock_at, lead_to, wait_for_timer }
-import ../helpers/reading { advice, along, inside, path_of, position, score, stars, vacancies }
+import ../helpers/reading {
+  advice, along, answer, green_mats, inside, path_of, position, score, stars, vacancies,
+}
 import ../vector { Vector }
 
 with test_tabs
+
+test "the example in README.md runs as it's shown" {
+  tab = open_desk()
+  tab.type("Step 1", "Double")
+  tab.type("Step 2", "Move up")
+  expect tab.value("Step 2 by") == "3"
+  expect vacancies(tab)
+    == "Vacant from 1 to 30: 1, 2, 3, 4, 6, 8, 10, 12, 14, 16, 18, 20, 22, 24, 26, 28, 30"
+  expect answer_to(tab, "13") == "Room 13 gets the guest from 5. Its own guest goes to 29."
+}
 
 test "the vacancies and the green doormats follow the steps as they're changed" {
   tab = draft([:triple, :make_way(20, 2)])
@@ -14,7 +26,7 @@ test "the vacancies and the green doormats follow the steps as they're changed" 
 
   tab.click("Remove step 1")
   expect vacancies(tab) == "Vacant from 1 to 30: 20, 21"
-  expect tab.texts(css(".signed .room-number")) == ["20", "21"]
+  expect green_mats(tab) == ["20", "21"]
   expect tab.value("Step 1 from") == "20"
 
   watch_from(tab, 21)
@@ -43,6 +55,14 @@ test "an announcement has from one to three steps" {
   expect tab.is_disabled("Rehearse it")
 }
 
+test "removing the middle step leaves the other two" {
+  tab = draft([:reverse_blocks(5), :double, :triple])
+  tab.click("Remove step 2")
+  expect tab.texts(css(".formula")) == ["1…5 → 5…1, and so on", "n → 3n"]
+  expect vacancies(tab)
+    == "Vacant from 1 to 30: 1, 2, 4, 5, 7, 8, 10, 11, 13, 14, 16, 17, 19, 20, 22, 23, 25, 26, 28, 29"
+}
+
 test "a change in the middle of a move is previewed before anyone moves again" {
   tab = open_desk()
   wait(4s)
@@ -64,13 +84,23 @@ test "a preview that was left for another tab is still there on coming back" {
   expect tab.count(css(".guest")) > 0
 }
 
+test "the desk invites a question, and forgets it after a visit to the lobby" {
+  invitation = "Any room will do, however far off the screen it is."
+  tab = open_desk()
+  expect answer(tab) == invitation
+  expect answer_to(tab, "9") == "Room 9 will be vacant. Its own guest goes to 26."
+  tab.click("Back to the lobby")
+  tab.click("Be the manager")
+  expect tab.value("Ask about a room") == "" and answer(tab) == invitation
+}
+
 test "the desk answers for a room far off the screen, under the rule as it now stands" {
   tab = draft([:double])
   expect answer_to(tab, "1,000,001")
     == "Room 1,000,001 will be vacant. Its own guest goes to 2,000,002."
   tab.type("Step 1", "Double, take away 1")
-  expect tab.texts(css(".answer"))
-    == ["Room 1,000,001 gets the guest from 500,001. Its own guest goes to 2,000,001."]
+  expect answer(tab)
+    == "Room 1,000,001 gets the guest from 500,001. Its own guest goes to 2,000,001."
 }
 
 test "the desk takes a comma or a space in a number only between its threes" {

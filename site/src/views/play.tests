@@ -1,9 +1,11 @@
 // These read back what's drawn during a game.
 import test_tabs { BrowserTab, css, wait }
+import ../helpers/drafting { draft, rehearse }
 import ../helpers/playing {
   begin_playing, corner, fetch_newcomer, knock_at, lead_to, ready_to_knock, wait_for_timer,
 }
-import ../helpers/reading { advice, position }
+import ../helpers/reading { advice, green_mats, position }
+import ../vector { Vector }
 
 with test_tabs
 
@@ -69,9 +71,26 @@ test "the advice follows the game, and the green doormats stop after two announc
 
   wait_for_timer(tab, "Guests move in 7")
   expect advice(tab) == "Fetch the newcomer in the green hat."
-  expect tab.texts(css(".signed .room-number")) == List.filled_by(15, i => "{2 * i + 1}")
+  expect green_mats(tab) == List.filled_by(15, i => "{2 * i + 1}")
   wait_for_timer(tab, "Doors closed")
   wait_for_timer(tab, "Guests move in 7")
   expect tab.texts(css(".steps b")) == ["From room 13 on, move up 4"]
-  expect tab.count(css(".signed")) == 0
+  expect green_mats(tab) == []
+}
+
+test "in a rehearsal too, the green doormats stop after two rounds" {
+  set_time_limit(2m)
+  tab = draft([:make_way(13, 4)])
+  rehearse(tab)
+  fetch_newcomer(tab)
+  lead_to(tab, Vector { x: 440.0, y: 90.0 })
+  for _ in 1..=2 {
+    expect green_mats(tab) == ["13", "14", "15", "16"]
+    expect advice(tab).starts_with("Wait between the paths.")
+    wait_for_timer(tab, "Doors closed")
+    wait_for_timer(tab, "Guests move in 7")
+  }
+
+  expect green_mats(tab) == []
+  expect advice(tab) == "Work out which rooms nobody is sent to, and wait where your ring is green."
 }

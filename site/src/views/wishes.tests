@@ -5,7 +5,7 @@ import ../helpers/layout { pictures_on_screens }
 import ../helpers/playing {
   end_early, fetch_newcomer, knock_at, lead_to, wait_for_doors, wait_for_timer,
 }
-import ../helpers/reading { advice, score, stars, timer, tips, wish }
+import ../helpers/reading { advice, green_mats, score, stars, timer, tips, wish }
 import ../step { Step }
 import ../vector { Vector }
 
@@ -36,6 +36,15 @@ test "the checkbox is off at first, and gives a rehearsal wishes only while it's
     tab.click("Back to the desk")
     expect tab.is_checked(wishes_checkbox) == has_wishes
   }
+}
+
+test "a rehearsal marks the vacancies, and leaves the wish to be worked out" {
+  tab = draft(making_way)
+  rehearse(tab, has_wishes: true)
+  expect green_mats(tab) == ["13", "14", "15", "16"] and tab.count(css(".wished")) == 0
+  fetch_newcomer(tab)
+  expect advice(tab)
+    == "Work out the friend's new room and a vacancy by it, and wait where your ring is green."
 }
 
 test "rehearsing again can bring either friend" {
