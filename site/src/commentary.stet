@@ -72,7 +72,7 @@ fn missed_friend(wish: Wish, round: Round) -> Text {
 }
 
 // What to do next.
-pub fn advice(round: Round, has_signs: Bool, is_wish_marked: Bool) -> Text {
+pub fn advice(round: Round, marks_vacancies: Bool, is_wish_marked: Bool) -> Text {
   if round.is_held {
     return "Steer to the newcomer in the green hat. The manager will wait."
   }
@@ -90,11 +90,11 @@ pub fn advice(round: Round, has_signs: Bool, is_wish_marked: Bool) -> Text {
       "Any vacancy will do. One next door to the friend's new room, or facing it, earns a tip."
     (:preview, _) if round.wish is not none =>
       "Work out the friend's new room and a vacancy by it, and wait where your ring is green."
-    (:open, _) if has_signs => "Stop on a green doormat to knock."
+    (:open, _) if marks_vacancies => "Stop on a green doormat to knock."
     (:open, _) => "Stop on the doormat of a room that nobody was sent to."
     (:leaving, _) => "Wait for the bags to come out."
     (:preview, _) if not round.has_refuge() => Warning.no_waiting_place.words
-    (:preview, _) if has_signs =>
+    (:preview, _) if marks_vacancies =>
       "Wait between the paths. Your ring is green where nobody will cross."
     (:preview, _) => "Work out which rooms nobody is sent to, and wait where your ring is green."
   }

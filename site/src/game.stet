@@ -40,7 +40,7 @@ pub fn Game.has_wishes(self) -> Bool { @program is not :rehearsal(_, _, none) }
 pub fn Game.is_over(self) -> Bool { @stars == 0 }
 
 // Vacant rooms are marked at first. After that, the player has to work them out.
-pub fn Game.has_signs(self) -> Bool { @round_number() <= 2 }
+pub fn Game.marks_vacancies(self) -> Bool { @round_number() <= 2 }
 
 // In the same way, a night's first wishes are worked out for the player, until the doors close.
 pub fn Game.marked_wish(self) -> Wish? {

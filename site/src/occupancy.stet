@@ -52,7 +52,7 @@ pub proof fn guest_is_in_one_place(traffic: Traffic, journey: Journey, clock: In
 // The guest behind the sign is in bed at every moment. No path or bag leaves their room, and nobody
 // comes to it.
 pub proof fn sleeper_is_undisturbed(traffic: Traffic, room: Room, clock: Int, housed: [Room]) {
-  require traffic.announcement.rule.undisturbed == room, clock >= 0
+  require traffic.announcement.rule.sign == room, clock >= 0
   claim occupant(traffic.announcement, clock, housed, room) == :guest(room)
   claim not nobody_comes_to(traffic.announcement.rule, room)
   claim every journey in traffic.journeys { journey.from != room and journey.to != room }

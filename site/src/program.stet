@@ -42,7 +42,7 @@ pub fn Program.announcement(self, number: Int) -> Announcement {
     result.rule == rule and result.stretch == stretch
   }
 
-  claim if self is :night(_) { result.rule.undisturbed is none }
+  claim if self is :night(_) { result.rule.sign is none }
 
   claim result.mood == match self {
     :night(_) => if number >= 13 {

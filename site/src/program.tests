@@ -181,7 +181,7 @@ test "newcomers wait in the same places and make the same wishes as ever" {
     :rehearsal(Rule { steps: [:reverse_blocks(7), :double] }, Stretch {}, 1),
     :rehearsal(Rule { steps: [:double, :double] }, last, 1),
     :rehearsal(Rule { steps: [:add(3), :double] }, last, 1),
-    :rehearsal(Rule { steps: [:add(3), :double], undisturbed: 25 }, last, 1),
+    :rehearsal(Rule { steps: [:add(3), :double], sign: 25 }, last, 1),
   ]
   expect programs.map(newcomers_fingerprint) == [
     "aa0a2c0a12b7", "31b00df3a48a", "33dd70975c76", "e3b0c44298fc", "f586d505748d", "832687a5d22f",

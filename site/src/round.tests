@@ -343,7 +343,7 @@ test "after a housing, a wish is explained only if its newcomer is aboard as the
 }
 
 test "the sign's room is a wrong door, and the one that its guest would have had is free" {
-  rehearsal = Program.rehearsal(Rule { steps: [:make_way(13, 4)], undisturbed: 13 }, Stretch {}, 0)
+  rehearsal = Program.rehearsal(Rule { steps: [:make_way(13, 4)], sign: 13 }, Stretch {}, 0)
   (friend, room) = each((14, 16), (14, 17), (15, 17))
   var round = with_friend(friend, rehearsal.announcement(each(1, 2, 40)))
   expect knock_on(edit round, 13) == [:refused(13, 13)]

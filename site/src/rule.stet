@@ -1,9 +1,9 @@
 // An announcement: steps that every guest applies to their room number, one after another.
 import ./step { AnyRoom, Room, Step, after_step, step_keeps_guests_apart }
 
-// `undisturbed` is the room with the "Do not disturb" sign, whose guest sleeps through the steps.
-pub data Rule { steps: List<Step>, undisturbed: Room? = none }
-  where if undisturbed is some(room) { intruder(steps, room) is none } else { true }
+// `sign` is the room with the "Do not disturb" sign, whose guest sleeps through the steps.
+pub data Rule { steps: List<Step>, sign: Room? = none }
+  where if sign is some(room) { intruder(steps, room) is none } else { true }
 
 // What a list of steps means.
 pub spec fn after_steps(steps: [Step], n: Int) -> Int {
@@ -17,7 +17,7 @@ pub spec fn after_steps(steps: [Step], n: Int) -> Int {
 pub spec fn after_rule(rule: Rule, n: Int) -> Int {
   claim if n >= 1 { result >= 1 }
 
-  if rule.undisturbed is some(room) and room == n { n } else { after_steps(rule.steps, n) }
+  if rule.sign is some(room) and room == n { n } else { after_steps(rule.steps, n) }
 }
 
 // What it takes for a room's guest to stay and not share, while everyone else follows the steps.
@@ -67,9 +67,9 @@ pub fn Rule.destination(self, room: Room) -> Room {
   claim result == after_rule(self, room)
 
   // A sign stops just its own guest.
-  claim result == if @undisturbed == room { room } else { after_steps(@steps, room) }
+  claim result == if @sign == room { room } else { after_steps(@steps, room) }
 
-  if @undisturbed == room { return room }
+  if @sign == room { return room }
   var reached = room
   for step in @steps { reached = step.destination(reached) }
 
@@ -86,9 +86,9 @@ pub fn Rule.origin(self, room: Room) -> Room? {
 
   claim (result is none) == nobody_comes_to(self, room)
 
-  if @undisturbed == room { return room }
+  if @sign == room { return room }
   from = try undo(@steps, room)
-  if @undisturbed == from { none } else { from }
+  if @sign == from { none } else { from }
 }
 
 fn undo(steps: [Step], room: Room) -> Room? {

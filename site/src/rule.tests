@@ -26,7 +26,7 @@ test "the vacant rooms are those that moving every guest leaves empty" (a: Step,
 }
 
 test "the guest behind the sign stays, and the room that they'd have had is vacant" {
-  rule = Rule { steps: [:double], undisturbed: 7 }
+  rule = Rule { steps: [:double], sign: 7 }
   expect (rule.destination(7), rule.origin(7)) == (7, some(7))
   expect rule.leaves_vacant(14) and rule.destination(14) == 28
 }
@@ -38,7 +38,7 @@ test "the sign can't hang where another guest ends up, even one from off the scr
 
 test "a guest may pass the sign's number between two steps" {
   // The guest from 13 is at 9 after the first step.
-  rule = Rule { steps: [:reverse_blocks(7), :double], undisturbed: 9 }
+  rule = Rule { steps: [:reverse_blocks(7), :double], sign: 9 }
   expect rule.destination(13) == 18 and rule.origin(18) == 13
 }
 
@@ -58,7 +58,7 @@ test "a sign is refused just if two guests would share, and otherwise stops one 
   }
 
   expect Set.of(new_rooms).size == 900
-  rule = Rule { ..plain, undisturbed: asleep }
+  rule = Rule { ..plain, sign: asleep }
   for room in 1..=62 {
     expect rule.destination(room) == new_rooms[room - 1]
     expect rule.origin(room) == new_rooms.find(room).map(i => i + 1)

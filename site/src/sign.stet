@@ -17,13 +17,13 @@ pub fn read_field(steps: [Step], typed: Str) -> Reading {
 
   // The sign hangs on the room that was typed, exactly when that's in range and isn't shared.
   claim every room: Room {
-    (result.rule.undisturbed == room)
+    (result.rule.sign == room)
       == (number == room and room <= 60 and no_other_guest_comes_to(steps, room))
   }
 
   // Whatever else is typed gets an objection, and a guest who's named really is sent there.
   claim (result.objection is none)
-    == (unicode.trim(typed).is_empty() or result.rule.undisturbed is not none)
+    == (unicode.trim(typed).is_empty() or result.rule.sign is not none)
   claim if result.objection is some(:would_share(room, from)) {
     number == room and from != room and after_steps(steps, from) == room
   }
@@ -34,7 +34,7 @@ pub fn read_field(steps: [Step], typed: Str) -> Reading {
   room = read_room(digits) else return Reading { rule: plain, objection: :not_a_room }
   match intruder(steps, room) {
     some(from) => Reading { rule: plain, objection: :would_share(room, from) }
-    none => Reading { rule: Rule { steps, undisturbed: room } }
+    none => Reading { rule: Rule { steps, sign: room } }
   }
 }
 

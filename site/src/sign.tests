@@ -8,12 +8,12 @@ test "an empty field means no sign" {
 
 test "spaces around the number and zeros before it don't matter" {
   typed = each("7", " 7 ", "\u{a0}7\t", "007")
-  expect read_doubling(typed) == Reading { rule: Rule { ..doubling, undisturbed: 7 } }
+  expect read_doubling(typed) == Reading { rule: Rule { ..doubling, sign: 7 } }
 }
 
 test "the first and the last room can have the sign" {
-  expect read_doubling("1").rule.undisturbed == 1
-  expect read_field([:double_less_one], "60").rule.undisturbed == 60
+  expect read_doubling("1").rule.sign == 1
+  expect read_field([:double_less_one], "60").rule.sign == 60
 }
 
 test "anything but one room from 1 to 60 in digits is refused" {

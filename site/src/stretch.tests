@@ -33,6 +33,6 @@ expect Stretch { first_column: 5 }.vacancies(Rule { steps: [:double_evens] })
 
 test "the guest behind the sign makes no journey, and everyone else makes the same one" {
   (steps, asleep) = each(([Step.double], 7), ([Step.add(3)], 2), ([Step.double_evens], 9))
-  expect Stretch {}.journeys(Rule { steps, undisturbed: asleep })
+  expect Stretch {}.journeys(Rule { steps, sign: asleep })
     == Stretch {}.journeys(Rule { steps }).filter(journey => journey.from != asleep)
 }

@@ -43,7 +43,7 @@ test "a guest who stays put isn't named" {
 }
 
 test "nor is the guest behind the sign, though the room that they'd have had can grant a wish" {
-  making_way = program.schedule(Rule { steps: [:make_way(13, 4)], undisturbed: 13 }, Stretch {}, 1)
+  making_way = program.schedule(Rule { steps: [:make_way(13, 4)], sign: 13 }, Stretch {}, 1)
   expect choices(making_way) == [(14, [16, 17]), (15, [17])]
 }
 
@@ -90,7 +90,7 @@ test "the friends and their rooms are those of a slow model, under any rule" (
 ) {
   plain = Rule { steps: [a] + more.filter_map(it => it) }
   var rules: List<Rule> = [plain]
-  if intruder(plain.steps, asleep) is none { rules.push(Rule { ..plain, undisturbed: asleep }) }
+  if intruder(plain.steps, asleep) is none { rules.push(Rule { ..plain, sign: asleep }) }
   for rule in rules {
     announcement = program.schedule(rule, stretch, 1)
     housed = stretch.vacancies(rule).filter(room => is_filled[room % 30])

@@ -40,13 +40,13 @@ pub fn summary(rule: Rule) -> Text {
     words.add(if i == 0 { sentence(step) } else { "; then {clause(step)}" })
   }
 
-  if rule.undisturbed is some(room) { words.add(". {sign_on(room)}") }
+  if rule.sign is some(room) { words.add(". {sign_on(room)}") }
   words
 }
 
 // One guest's number after each step, as in "5 → 10 → 13".
 pub fn worked_example(rule: Rule, room: Room) -> Text {
-  if rule.undisturbed == room { return "{room} → {room}" }
+  if rule.sign == room { return "{room} → {room}" }
   var reached = room, words = "{room}"
   for step in rule.steps {
     reached = step.destination(reached)

@@ -16,7 +16,6 @@ expect reading(:halve_fours, 12)
 
 expect summary(Rule { steps: [:double, :add(3)] }) == "Double your number; then move up 3 rooms"
 expect worked_example(Rule { steps: [:double, :add(3)] }, 5) == "5 → 10 → 13"
-expect worked_example(Rule { steps: [:double, :add(3)], undisturbed: 6 }, 6) == "6 → 6"
+expect worked_example(Rule { steps: [:double, :add(3)], sign: 6 }, 6) == "6 → 6"
 
-expect summary(Rule { steps: [:double], undisturbed: 7 })
-  == "Double your number. Room 7: do not disturb"
+expect summary(Rule { steps: [:double], sign: 7 }) == "Double your number. Room 7: do not disturb"

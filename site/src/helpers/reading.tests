@@ -12,7 +12,7 @@ pub fn tips(tab: BrowserTab) -> Text { tab.texts(css(".tally .tips")).join("") }
 pub fn stars(tab: BrowserTab) -> Text { tab.name_of(css(".stars")) }
 
 // The rooms whose mats are green.
-pub fn green_mats(tab: BrowserTab) -> List<Text> { tab.texts(css(".signed .room-number")) }
+pub fn green_mats(tab: BrowserTab) -> List<Text> { tab.texts(css(".marked-vacant .room-number")) }
 
 // What the desk says.
 pub fn vacancies(tab: BrowserTab) -> Text { tab.texts(css(".vacancies")).join("") }

@@ -20,7 +20,7 @@ pub view Banner(children: view()) {
         <span class="example">"for example, {@example}"</span>
       </h2>
       <Steps key={@playing.round_number()} announced={@rule}/>
-      if @rule.undisturbed is some(room) { <p class="sign">{wording.sign_on(room)}</p> }
+      if @rule.sign is some(room) { <p class="sign">{wording.sign_on(room)}</p> }
     </div>
     <div class="tally">
       <div class="figures">

@@ -14,7 +14,7 @@ pub view Courtyard(
   left: F64,
   window: Frame,
   housed: List<Room> = [],
-  has_signs: Bool = false,
+  marks_vacancies: Bool = false,
   marked_wish: Wish? = none,
   children: view(),
   ...svg,
@@ -45,9 +45,9 @@ pub view Courtyard(
             <HotelRoom
               room={room}
               occupant={occupant(@announcement, clock, housed, room)}
-              has_sign={has_signs and @vacancies.has(room) and not housed.has(room)}
+              is_marked_vacant={marks_vacancies and @vacancies.has(room) and not housed.has(room)}
               is_wished={marked_wish is some(wish) and wish.rooms.has(room)}
-              is_undisturbed={@announcement.rule.undisturbed == room}
+              has_sign={@announcement.rule.sign == room}
               is_turned={window.is_turned}
             />
           }

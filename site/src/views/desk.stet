@@ -57,7 +57,7 @@ pub view Desk() {
       }
     </div>
     <div class="stage">
-      <Showing announcement={@announcement} window={controls.window} has_signs={true}/>
+      <Showing announcement={@announcement} window={controls.window} marks_vacancies={true}/>
     </div>
     <footer>
       <p class="vacancies" role="status">{enquiries.vacancy_summary(@drafted, @watched)}</p>

@@ -38,7 +38,7 @@ pub view Play() {
         {
           commentary.advice(
             @playing.round,
-            @playing.has_signs(),
+            @playing.marks_vacancies(),
             @playing.marked_wish() is not none,
           )
         }
@@ -114,7 +114,7 @@ view Scene() {
     left={@round.left_edge()}
     window={controls.window}
     housed={@round.register.housed}
-    has_signs={session.game.has_signs()}
+    marks_vacancies={session.game.marks_vacancies()}
     marked_wish={session.game.marked_wish()}
     aria-label="The courtyard, from room {@round.stretch().first_room()} to room {@round.stretch().last_room()}"
   >

@@ -20,8 +20,8 @@
 
 .room-number { fill: var(--cream); font: 700 23px var(--font-heading) }
 
-.signed .mat { fill: #8ff0a433; stroke: var(--vacant); stroke-width: 2.5 }
-:is(.signed, .housed, .coach-party) .room-number { fill: var(--vacant) }
+.marked-vacant .mat { fill: #8ff0a433; stroke: var(--vacant); stroke-width: 2.5 }
+:is(.marked-vacant, .housed, .coach-party) .room-number { fill: var(--vacant) }
 
 .wished .mat { fill: #e9c46a66; stroke: var(--gold); stroke-width: 4 }
 

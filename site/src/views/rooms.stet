@@ -9,9 +9,9 @@ import ./marks { hue, placed }
 pub view HotelRoom(
   room: Room,
   occupant: Occupant,
-  has_sign: Bool,
+  is_marked_vacant: Bool,
   is_wished: Bool,
-  is_undisturbed: Bool,
+  has_sign: Bool,
   is_turned: Bool,
 ) {
   live flip = if yard.is_odd(room) { 1 } else { -1 }
@@ -27,7 +27,7 @@ pub view HotelRoom(
     class.lit={occupant != :nobody}
     class.housed={occupant == :newcomer}
     class.coach-party={occupant == :coach_party}
-    class.signed={has_sign}
+    class.marked-vacant={is_marked_vacant}
     class.wished={is_wished}
     transform={placed(yard.door(room))}
   >
@@ -60,7 +60,7 @@ pub view HotelRoom(
           :nobody => {}
         }
       </g>
-      if is_undisturbed { <DoNotDisturb/> }
+      if has_sign { <DoNotDisturb/> }
     </g>
     <g transform={placed(Vector { y: F64(@flip) * (@back - yard.room_depth) / 2.0 })}>
       <text class="room-number upright">{room}</text>

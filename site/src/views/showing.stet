@@ -8,7 +8,12 @@ import ./courtyard { Courtyard }
 // Nobody has to get ready, so most of the preview is left out.
 const preview_shown = 2500
 
-pub view Showing(announcement: Announcement, window: Frame, has_signs: Bool = false, on.finish) {
+pub view Showing(
+  announcement: Announcement,
+  window: Frame,
+  marks_vacancies: Bool = false,
+  on.finish,
+) {
   var elapsed = 0
 
   live traffic = Traffic(announcement)
@@ -36,7 +41,7 @@ pub view Showing(announcement: Announcement, window: Frame, has_signs: Bool = fa
     clock={@start + @elapsed}
     left={yard.left_edge(announcement.stretch)}
     window={window}
-    has_signs={has_signs}
+    marks_vacancies={marks_vacancies}
     aria-label="Guests changing rooms across the courtyard"
   />
 }

@@ -16,7 +16,7 @@ const field = "Do not disturb"
 const odd_rooms = "Vacant from 1 to 30: 1, 3, 5, 7, 9, 11, 13, 15, 17, 19, 21, 23, 25, 27, 29"
 
 // The rooms whose doors are drawn with the sign.
-fn signed_doors(tab: BrowserTab) -> List<Text> {
+fn doors_with_sign(tab: BrowserTab) -> List<Text> {
   tab.texts(css(".room:has(.do-not-disturb) .room-number"))
 }
 
@@ -35,10 +35,11 @@ test "the guest behind the sign has no path, and leaves another room vacant" {
   expected[6] = none
 
   tab.type(field, "7")
-  expect paths(tab) == expected and signed_doors(tab) == ["7"]
+  expect paths(tab) == expected and doors_with_sign(tab) == ["7"]
   expect vacancies(tab)
     == "Vacant from 1 to 30: 1, 3, 5, 9, 11, 13, 14, 15, 17, 19, 21, 23, 25, 27, 29"
-  expect tab.count(css("#room-14.signed")) == 1 and tab.count(css("#room-7.signed")) == 0
+  expect tab.count(css("#room-14.marked-vacant")) == 1
+    and tab.count(css("#room-7.marked-vacant")) == 0
   expect answer_to(tab, "7") == "Room 7 keeps its guest."
   expect answer_to(tab, "14") == "Room 14 will be vacant. Its own guest goes to 28."
 }
@@ -47,7 +48,7 @@ test "clearing the field takes the sign away" {
   tab = draft([:add(3)], sign: "2")
   expect vacancies(tab) == "Vacant from 1 to 30: 1, 3, 5"
   tab.type(field, "")
-  expect vacancies(tab) == "Vacant from 1 to 30: 1, 2, 3" and signed_doors(tab) == []
+  expect vacancies(tab) == "Vacant from 1 to 30: 1, 2, 3" and doors_with_sign(tab) == []
 }
 
 test "a sign for a guest who stays anyway changes no path or vacancy" {
@@ -55,7 +56,7 @@ test "a sign for a guest who stays anyway changes no path or vacancy" {
   before = (paths(tab), vacancies(tab))
   tab.type(field, "9")
   expect (paths(tab), vacancies(tab)) == before and tab.is_enabled("Rehearse it")
-  expect signed_doors(tab) == ["9"]
+  expect doors_with_sign(tab) == ["9"]
 }
 
 test "the field is empty at first, and its guest sleeps through both steps of the opening rule" {
@@ -68,7 +69,7 @@ test "the field is empty at first, and its guest sleeps through both steps of th
 
 test "a sign that's out of sight still leaves a vacancy" {
   tab = draft([:double], first_room: 31, sign: "17")
-  expect signed_doors(tab) == []
+  expect doors_with_sign(tab) == []
   expect vacancies(tab)
     == "Vacant from 31 to 60: 31, 33, 34, 35, 37, 39, 41, 43, 45, 47, 49, 51, 53, 55, 57, 59"
 }
@@ -79,7 +80,7 @@ test "the desk asks for a room until it's given one" {
     tab.type(field, typed)
     expect objection(tab) == "The sign needs one room from 1 to 60, in digits."
     expect vacancies(tab) == odd_rooms and tab.is_disabled("Rehearse it")
-    expect tab.attribute(field, "aria-invalid") == "true" and signed_doors(tab) == []
+    expect tab.attribute(field, "aria-invalid") == "true" and doors_with_sign(tab) == []
   }
 
   tab.type(field, "15")
@@ -96,11 +97,11 @@ test "the sign comes down for as long as the steps send another guest to its roo
   expect objection(tab) == "Room 8 can't have the sign: the guest from room 4 is sent there."
   expect vacancies(tab) == odd_rooms and tab.is_disabled("Rehearse it")
   expect tab.texts(css(".answer")) == ["Room 8 gets the guest from 4. Its own guest goes to 16."]
-  expect tab.count(css("#path-4, #path-8")) == 2 and signed_doors(tab) == []
+  expect tab.count(css("#path-4, #path-8")) == 2 and doors_with_sign(tab) == []
 
   tab.type("Step 1", "Double, take away 1")
   expect objection(tab) == "" and tab.is_enabled("Rehearse it") and tab.value(field) == "8"
-  expect tab.texts(css(".answer")) == ["Room 8 keeps its guest."] and signed_doors(tab) == ["8"]
+  expect tab.texts(css(".answer")) == ["Room 8 keeps its guest."] and doors_with_sign(tab) == ["8"]
 }
 
 test "a sign that takes the only vacancy leaves nothing to rehearse" {
@@ -210,7 +211,7 @@ test "the sign is there for another rehearsal and at the desk, but not for a nig
   }
 
   tab.click("Back to the desk")
-  expect tab.value(field) == "7" and signed_doors(tab) == ["7"]
+  expect tab.value(field) == "7" and doors_with_sign(tab) == ["7"]
   tab.click("Back to the lobby")
   tab.click("Start the night shift")
   expect tab.count(css(".do-not-disturb, .sign")) == 0
@@ -221,7 +222,7 @@ test "the sign is there for another rehearsal and at the desk, but not for a nig
   wait_for_timer(tab, "Guests move in 7")
   expect tab.texts(css(".steps b")) == ["Double your number"]
   expect tab.count(css(".do-not-disturb, .sign")) == 0
-  expect tab.count(css("#room-7.signed, #path-7")) == 2
+  expect tab.count(css("#room-7.marked-vacant, #path-7")) == 2
 }
 
 test "the sign is read out with the longest rule on any screen" {
