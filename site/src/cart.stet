@@ -15,7 +15,7 @@ const foresight = 0.16
 const easing_distance = 60.0
 
 // A creep is this share of a full push. A tap of 100 ms then moves the cart 3 units, so it can't
-// step over a refuge, which has that much to spare on every side.
+// step over a waiting place, which has that much to spare on every side.
 const creeping_effort = 0.072
 
 pub type Steering =

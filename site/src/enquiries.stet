@@ -37,8 +37,8 @@ pub fn warning(rule: Rule, stretch: Stretch) -> Warning? {
 
   if not can_rehearse(rule, stretch) { return none }
   round = Game(:rehearsal(rule, stretch, none)).round
-  if not round.has_refuge() { return :no_waiting_place }
-  if round.has_refuge_by_vacancy() { none } else { :far_from_vacancies }
+  if not round.has_waiting_place() { return :no_waiting_place }
+  if round.has_waiting_place_by_vacancy() { none } else { :far_from_vacancies }
 }
 
 spec fn is_near_vacancy(place: Vector, rule: Rule, stretch: Stretch) -> Bool {
@@ -53,7 +53,7 @@ spec fn is_near_vacancy(place: Vector, rule: Rule, stretch: Stretch) -> Bool {
 pub proof fn warning_holds_in_every_round(rule: Rule, stretch: Stretch, seed: Int?, game: Game) {
   require game.program == :rehearsal(rule, stretch, seed)
 
-  spec places = Lanes(game.round.traffic).refuges(stretch)
+  spec places = Lanes(game.round.traffic).waiting_places(stretch)
   spec is_any_near = any place in places { is_near_vacancy(place, rule, stretch) }
 
   // It says what the search found, and is silent only if a porter can wait by a vacancy.

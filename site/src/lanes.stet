@@ -8,7 +8,7 @@ import ./vector { Vector }
 import ./yard
 
 // A cart whose center is this far from every outline can't be touched.
-const safe_distance = guest_radius + cart.radius + outline_error
+const clearance = guest_radius + cart.radius + outline_error
 
 // After the last bag is in, a cart has time to go this far and knock before the doors close.
 pub const longest_dash = 80.0
@@ -21,7 +21,7 @@ pub fn Lanes.new(traffic: Traffic) -> Lanes {
 
 // Whether a cart could stand at `point` for the whole move, with `spare` room all round it.
 pub fn Lanes.is_clear(self, point: Vector, spare: F64 = 0.0) -> Bool {
-  not @outlines.any(outline => passes_within(outline, point, safe_distance + spare))
+  not @outlines.any(outline => passes_within(outline, point, clearance + spare))
 }
 
 fn passes_within(outline: [Vector], point: Vector, distance: F64) -> Bool {
@@ -35,7 +35,7 @@ fn passes_within(outline: [Vector], point: Vector, distance: F64) -> Bool {
 }
 
 // Places that nobody will cross, where a newcomer can wait without blocking a door.
-pub fn Lanes.refuges(self, stretch: Stretch) -> List<Vector> {
+pub fn Lanes.waiting_places(self, stretch: Stretch) -> List<Vector> {
   claim every place in result { yard.mat_at(place) is none and @is_clear(place, spare: 3.0) }
 
   // The pockets between doors are narrow, so this looks more closely along the walls than across.

@@ -31,14 +31,14 @@ test "a cart in a clear place is never touched" (
   for clock in 4000..11_000 by 40 { expect traffic.touching(point, cart.radius, clock) is none }
 }
 
-test "nobody crosses a refuge" {
+test "nobody crosses a waiting place" {
   traffic = traffic_for([each(Step.double, Step.triple, Step.halve_fours, Step.add(1))])
-  refuges = Lanes(traffic).refuges(Stretch {})
-  expect refuges.size >= 10
+  waiting_places = Lanes(traffic).waiting_places(Stretch {})
+  expect waiting_places.size >= 10
   for clock in 4000..11_000 by 100 {
     for traveler in traffic.travelers(clock) {
       place = traveler.position()
-      expect refuges.all(point => point.distance_to(place) > 27.0)
+      expect waiting_places.all(point => point.distance_to(place) > 27.0)
     }
   }
 }

@@ -1,5 +1,5 @@
 // A porter for tests who never dodges. It fetches the newcomer during the preview, waits at a
-// refuge until the courtyard is empty, and then dashes to a vacant room.
+// waiting place until the courtyard is empty, and then dashes to a vacant room.
 import ./cart { Steering }
 import ./lanes { Lanes }
 import ./round { Round }
@@ -8,16 +8,16 @@ import ./traffic { Announcement, Traffic }
 import ./vector { Vector }
 import ./yard
 
-pub data Plan { refuge: Vector, room: Room }
+pub data Plan { waiting_place: Vector, room: Room }
 
 // The plan with the shortest dash, to a room that grants the first newcomer's wish if there is one.
 pub fn Plan.new(announcement: Announcement) -> Plan {
   wish = Round.first(announcement).wish
   rooms = wish?.rooms else announcement.stretch.vacancies(announcement.rule)
-  refuges = Lanes(Traffic(announcement)).refuges(announcement.stretch)
-  plans = refuges.flat_map(refuge => rooms.map(room => Plan { refuge, room }))
-  best = plans.min_by(plan => plan.refuge.distance_to(yard.mat_middle(plan.room)))
-  best else panic("there's no refuge, or no vacancy")
+  waiting_places = Lanes(Traffic(announcement)).waiting_places(announcement.stretch)
+  plans = waiting_places.flat_map(waiting_place => rooms.map(room => Plan { waiting_place, room }))
+  best = plans.min_by(plan => plan.waiting_place.distance_to(yard.mat_middle(plan.room)))
+  best else panic("there's no waiting place, or no vacancy")
 }
 
 pub fn Plan.steer(self, round: Round) -> Steering { :toward(@goal(round)) }
@@ -25,5 +25,5 @@ pub fn Plan.steer(self, round: Round) -> Steering { :toward(@goal(round)) }
 pub fn Plan.goal(self, round: Round) -> Vector {
   if round.phase() == :preview and round.newcomer is :waiting(place) { return place }
   is_everyone_in = round.phase() != :preview and round.traffic.travelers(round.clock).is_empty()
-  if is_everyone_in { yard.mat_middle(@room) } else { @refuge }
+  if is_everyone_in { yard.mat_middle(@room) } else { @waiting_place }
 }

@@ -132,6 +132,6 @@ fn is_fair(announcement: Announcement) -> Bool {
     and traffic.journeys.all(journey => (journey.to - journey.from).abs() <= 90)
   if vacancies.size < 3 or not is_good_crowd { return false }
 
-  refuges = Lanes(traffic).refuges(stretch)
-  refuges.size >= 10 and is_any_dash_away(refuges, vacancies)
+  waiting_places = Lanes(traffic).waiting_places(stretch)
+  waiting_places.size >= 10 and is_any_dash_away(waiting_places, vacancies)
 }

@@ -13,7 +13,7 @@ import ./yard
 test "every set piece leaves a room to find and a place to wait" {
   piece = announcement(each(1..=12), 0)
   expect not piece.stretch.vacancies(piece.rule).is_empty()
-  expect Lanes(Traffic(piece)).refuges(piece.stretch).size >= 10
+  expect Lanes(Traffic(piece)).waiting_places(piece.stretch).size >= 10
 }
 
 test "improvised announcements combine rules, and are fair" {
@@ -23,11 +23,11 @@ test "improvised announcements combine rules, and are fair" {
   expect is_fair(made_up)
 }
 
-test "a rule isn't fair if every refuge is far from the vacancies" {
+test "a rule isn't fair if every waiting place is far from the vacancies" {
   far = Draft { steps: [:triple, :reverse_blocks(3), :make_way(19, 7)], first_column: 5 }.scheduled(
     40
   )
-  expect Lanes(Traffic(far)).refuges(far.stretch).size >= 10 and not is_fair(far)
+  expect Lanes(Traffic(far)).waiting_places(far.stretch).size >= 10 and not is_fair(far)
 }
 
 test "the manager's last resort is fair" { expect is_fair(last_resort.scheduled(40)) }
@@ -68,11 +68,12 @@ test "any announcement of any night can be won, from a corner of any stretch" (
 test "every dash that counts as fair is made in time, at the fastest pace" {
   // Room 29 is vacant, and nobody crosses the ground before it.
   quiet = schedule(Rule { steps: [:make_way(29, 1)] }, Stretch {}, 40)
-  refuges = Lanes(Traffic(quiet)).refuges(quiet.stretch).filter(place => is_dash_away(place, 29))
-  expect refuges.any(place => place.distance_to(yard.mat_middle(29)) > longest_dash - 10.0)
-  for refuge in refuges {
+  waiting_places =
+    Lanes(Traffic(quiet)).waiting_places(quiet.stretch).filter(place => is_dash_away(place, 29))
+  expect waiting_places.any(place => place.distance_to(yard.mat_middle(29)) > longest_dash - 10.0)
+  for waiting_place in waiting_places {
     var round = Round.first(quiet)
-    expect follow(edit round, Plan { refuge, room: 29 }) == [:housed(29)]
+    expect follow(edit round, Plan { waiting_place, room: 29 }) == [:housed(29)]
   }
 }
 
@@ -150,7 +151,7 @@ fn fingerprint(seed: Int) -> Text {
   codec.hex(digest.digest()[..6])
 }
 
-// These change only if the manager's rules do, as they would if a refuge had to be roomier.
+// These change only if the manager's rules do, as they would if a waiting place had to be roomier.
 test fingerprint {
   1           => "586e3efd6efd"
   2           => "448b5466e799"
@@ -162,7 +163,7 @@ fn newcomers_fingerprint(chosen: Program) -> Text {
   var digest = sha256.Sha256()
   for number in 1..=20 {
     round = Round.first(chosen.announcement(number))
-    var places = Lanes(round.traffic).refuges(round.stretch())
+    var places = Lanes(round.traffic).waiting_places(round.stretch())
     if round.newcomer is :waiting(place) { places.push(place) }
     for place in places { digest.add(" {place.x} {place.y}") }
     if round.wish is some(wish) {

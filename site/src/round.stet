@@ -55,16 +55,16 @@ pub type Round {
   dazed_until: Int = 0,
   previous_stretch: Stretch,
   lanes: Lanes,
-  refuges: List<Vector>,
+  waiting_places: List<Vector>,
 }
   // Newcomers are housed by the same rule that moves the guests.
   claim @register.rule == @traffic.announcement.rule
-  // The green ring and the refuges come from this round's paths.
+  // The green ring and the waiting places come from this round's paths.
   claim identical(@lanes, Lanes(@traffic))
-  claim identical(@refuges, @lanes.refuges(@traffic.announcement.stretch))
-  // A newcomer waits only at a refuge, and the clock waits only for a newcomer.
+  claim identical(@waiting_places, @lanes.waiting_places(@traffic.announcement.stretch))
+  // A newcomer waits only at a waiting place, and the clock waits only for a newcomer.
   claim if @newcomer is :waiting(place) {
-    any refuge in @refuges { identical(refuge, place) }
+    any found in @waiting_places { identical(found, place) }
   }
   claim @clock >= 0 and if @is_held { @clock == 0 and @newcomer is :waiting(_) }
   claim if @knock is not none { @newcomer is :aboard }
@@ -76,9 +76,10 @@ pub type Round {
     @register.housed.size == @traffic.announcement.stretch.vacancies(@register.rule).size
   }
   // There's a wish whenever it's time for one and a guest qualifies, and it names such a guest.
-  claim (@wish is not none) == is_worth_wishing(@traffic.announcement, @refuges, @register.housed)
+  claim (@wish is not none)
+    == is_worth_wishing(@traffic.announcement, @waiting_places, @register.housed)
   claim if @wish is some(wish) {
-    is_sound(wish, @traffic.announcement, @refuges, @register.housed)
+    is_sound(wish, @traffic.announcement, @waiting_places, @register.housed)
   }
   // A room stays declined only for a newcomer who wouldn't take it anyway.
   claim every room in @declined {
@@ -87,7 +88,7 @@ pub type Round {
       and not is_by(room, wish.friend.to)
   }
 
-// No wish is hopeless. A dash from a refuge, a door by the friend will take the newcomer.
+// No wish is hopeless. A dash from a waiting place, a door by the friend will take the newcomer.
 pub proof fn wish_can_be_granted(round: Round) {
   require round.wish is not none
   claim any room: Room {
@@ -95,7 +96,7 @@ pub proof fn wish_can_be_granted(round: Round) {
       and round.stretch().has(room)
       and nobody_comes_to(round.register.rule, room)
       and not has_answered(round, room)
-      and round.refuges.any(place => is_dash_away(place, room))
+      and round.waiting_places.any(place => is_dash_away(place, room))
   }
 }
 
@@ -125,26 +126,26 @@ pub fn Round.next(self, announcement: Announcement) -> Round {
 fn new_round(announcement: Announcement, previous_stretch: Stretch, cart: Cart) -> Round {
   traffic = Traffic(announcement)
   lanes = Lanes(traffic)
-  refuges = lanes.refuges(announcement.stretch)
+  waiting_places = lanes.waiting_places(announcement.stretch)
   Round {
     traffic,
     register: Register(announcement.rule),
     cart,
-    newcomer: send_for_newcomer(refuges, cart.position),
-    wish: make_wish(announcement, refuges, []),
+    newcomer: send_for_newcomer(waiting_places, cart.position),
+    wish: make_wish(announcement, waiting_places, []),
     is_held: false,
     previous_stretch,
     lanes,
-    refuges,
+    waiting_places,
   }
 }
 
 // A newcomer waits a fair way from the cart. It's best if that's across the courtyard, and not so
-// near a mat that the porter might knock by accident. A rehearsed rule may leave no refuge, and
-// then the newcomer climbs straight onto the cart.
-fn send_for_newcomer(refuges: [Vector], porter: Vector) -> Newcomer {
+// near a mat that the porter might knock by accident. A rehearsed rule may leave no waiting place,
+// and then the newcomer climbs straight onto the cart.
+fn send_for_newcomer(waiting_places: [Vector], porter: Vector) -> Newcomer {
   middle = yard.depth / 2.0
-  best = refuges.min_by(place => {
+  best = waiting_places.min_by(place => {
     is_across = (place.y < middle) != (porter.y < middle)
     is_by_mats = min(place.y, yard.depth - place.y) < 2.0 * yard.mat_depth
     (place.distance_to(porter) - fetching_distance).abs()
@@ -160,10 +161,10 @@ pub fn Round.phase(self) -> Phase { @traffic.announcement.timetable.phase(@clock
 pub fn Round.is_over(self) -> Bool { @clock >= @traffic.announcement.timetable.end() }
 pub fn Round.is_dazed(self) -> Bool { @clock < @dazed_until }
 pub fn Round.is_cart_clear(self) -> Bool { @lanes.is_clear(@cart.position) }
-pub fn Round.has_refuge(self) -> Bool { not @refuges.is_empty() }
+pub fn Round.has_waiting_place(self) -> Bool { not @waiting_places.is_empty() }
 
-pub fn Round.has_refuge_by_vacancy(self) -> Bool {
-  is_any_dash_away(@refuges, @stretch().vacancies(@register.rule))
+pub fn Round.has_waiting_place_by_vacancy(self) -> Bool {
+  is_any_dash_away(@waiting_places, @stretch().vacancies(@register.rule))
 }
 
 pub fn Round.is_insisting(self) -> Bool {
@@ -311,7 +312,7 @@ pub fn Round.advance(edit self, time: Int, steering: Steering) -> List<Event> {
   }
 
   claim if result.any(it => it is :housed(_)) {
-    @newcomer is not :aboard or not @has_refuge()
+    @newcomer is not :aboard or not @has_waiting_place()
   } else {
     @register.housed == old @register.housed
       and (@newcomer is :aboard) == (old @newcomer is :aboard or result.has(:boarded))
@@ -395,7 +396,7 @@ fn Round.deliver(edit self, room: Room) -> List<Event> {
         events.push(if is_granted { :tipped(room) } else { :missed(wish) })
       }
 
-      @wish = make_wish(@traffic.announcement, @refuges, @register.housed)
+      @wish = make_wish(@traffic.announcement, @waiting_places, @register.housed)
       @declined = []
       @newcomer = @next_newcomer()
       events
@@ -410,5 +411,5 @@ fn Round.deliver(edit self, room: Room) -> List<Event> {
 
 fn Round.next_newcomer(self) -> Newcomer {
   if @register.housed.size == @stretch().vacancies(@register.rule).size { return :nobody }
-  send_for_newcomer(@refuges, @cart.position)
+  send_for_newcomer(@waiting_places, @cart.position)
 }

@@ -39,7 +39,7 @@ test "the first announcement waits until the newcomer is aboard" {
   expect round.clock > 0
 }
 
-test "stopping at a vacant room houses the newcomer, and another turns up somewhere safe" {
+test "stopping at a vacant room houses the newcomer, and another turns up at a waiting place" {
   var round = at_door(:double, 7, 6500)
   expect play(edit round, 340) == []
   expect play(edit round, 2000) == [:housed(7)]
@@ -137,9 +137,9 @@ fn stampede() -> Announcement {
   Announcement { ..announce(:double, first_column: 10), rule }
 }
 
-test "with no refuge, each newcomer climbs straight aboard, and the clock doesn't wait" {
+test "with no waiting place, each newcomer climbs straight aboard, and the clock doesn't wait" {
   var round = Round.first(stampede())
-  expect not round.has_refuge() and round.newcomer == :aboard
+  expect not round.has_waiting_place() and round.newcomer == :aboard
   expect play(edit round, 100) == [] and round.clock == 100
 
   round.cart = Cart { position: yard.out_from(22, 20.0) }
@@ -164,13 +164,13 @@ test "nobody crosses a waiting newcomer, whatever is rehearsed" (
   }
 }
 
-// The porter taps the keys to one refuge after another, and has six seconds to stop at each.
+// The porter taps the keys to one waiting place after another, and has six seconds to stop at each.
 fn expect_parking(steps: List<Step>, stretch: Stretch, picks: [u16]) {
   round = Round.first(Announcement { ..announce(:double), rule: Rule { steps }, stretch })
-  if not round.has_refuge() { return }
+  if not round.has_waiting_place() { return }
   var trolley = copy round.cart
   for pick in picks {
-    place = round.refuges[Int(pick) * 97 % round.refuges.size]
+    place = round.waiting_places[Int(pick) * 97 % round.waiting_places.size]
     for _ in 0..6000 / tap_time {
       keys = keys_toward(place, trolley, true)
       for _ in 0..tap_time / 10 { trolley.roll(keys, 0.01, round.left_edge()) }
@@ -181,7 +181,7 @@ fn expect_parking(steps: List<Step>, stretch: Stretch, picks: [u16]) {
   }
 }
 
-test "the keys park the cart, with its ring green, at any refuge of any rule" (
+test "the keys park the cart, with its ring green, at any waiting place of any rule" (
   a: Step,
   b: Step,
   c: Step,
@@ -191,7 +191,7 @@ test "the keys park the cart, with its ring green, at any refuge of any rule" (
   expect_parking([a, b, c], stretch, picks)
 }
 
-test "the keys park the cart at a refuge that's halfway between two taps" {
+test "the keys park the cart at a waiting place that's halfway between two taps" {
   expect_parking([:double_less_one, :double, :double_evens], Stretch { first_column: 2 }, [
     10, 30, 13,
   ])
@@ -351,7 +351,7 @@ test "the sign's room is a wrong door, and the one that its guest would have had
   expect knock_on(edit round, room) == [:housed(room), :tipped(room)]
 }
 
-test "a rehearsal has no wishes unless they're asked for, or if there's nowhere safe" {
+test "a rehearsal has no wishes unless they're asked for, or if no waiting place was found" {
   plain = Program.rehearsal(Rule { steps: [:triple] }, Stretch {}, none)
   crowded = insisting_on([:double, :double], first_column: 15)
   number = each(1, 4, 13)

@@ -32,7 +32,7 @@ pub spec fn is_free_by(
 // Whether a newcomer could name the guest from `from`.
 pub spec fn qualifies(
   announcement: Announcement,
-  refuges: [Vector],
+  waiting_places: [Vector],
   housed: [Room],
   from: Room,
 ) -> Bool {
@@ -40,7 +40,8 @@ pub spec fn qualifies(
   to != from
     and announcement.stretch.first_room() <= to <= announcement.stretch.last_room()
     and any room: Room {
-      is_free_by(announcement, housed, to, room) and refuges.any(place => is_dash_away(place, room))
+      is_free_by(announcement, housed, to, room)
+        and waiting_places.any(place => is_dash_away(place, room))
     }
 }
 
@@ -48,10 +49,10 @@ pub spec fn qualifies(
 pub spec fn is_sound(
   wish: Wish,
   announcement: Announcement,
-  refuges: [Vector],
+  waiting_places: [Vector],
   housed: [Room],
 ) -> Bool {
-  qualifies(announcement, refuges, housed, wish.friend.from)
+  qualifies(announcement, waiting_places, housed, wish.friend.from)
     and wish.friend.to == after_rule(announcement.rule, wish.friend.from)
     and every room: Room {
       wish.rooms.has(room) == is_free_by(announcement, housed, wish.friend.to, room)
@@ -60,11 +61,11 @@ pub spec fn is_sound(
 
 pub spec fn is_worth_wishing(
   announcement: Announcement,
-  refuges: [Vector],
+  waiting_places: [Vector],
   housed: [Room],
 ) -> Bool {
   announcement.mood != :easygoing
-    and any from: Room { qualifies(announcement, refuges, housed, from) }
+    and any from: Room { qualifies(announcement, waiting_places, housed, from) }
 }
 
 pub fn Wish.is_by_friend(self, room: Room) -> Bool {
@@ -74,21 +75,25 @@ pub fn Wish.is_by_friend(self, room: Room) -> Bool {
 }
 
 // The wish of a newcomer who appears once the rooms in `housed` have been filled.
-pub fn make_wish(announcement: Announcement, refuges: [Vector], housed: [Room]) -> Wish? {
-  claim (result is not none) == is_worth_wishing(announcement, refuges, housed)
-  claim if result is some(wish) { is_sound(wish, announcement, refuges, housed) }
+pub fn make_wish(announcement: Announcement, waiting_places: [Vector], housed: [Room]) -> Wish? {
+  claim (result is not none) == is_worth_wishing(announcement, waiting_places, housed)
+  claim if result is some(wish) { is_sound(wish, announcement, waiting_places, housed) }
 
   if announcement.mood == :easygoing { return none }
-  wishes = possible_wishes(announcement, refuges, housed)
+  wishes = possible_wishes(announcement, waiting_places, housed)
   var rng = random.stream(announcement.wish_seed, housed.size)
   if wishes.is_empty() { none } else { wishes[rng.below(wishes.size)] }
 }
 
 // One wish for each guest who qualifies as a friend.
-fn possible_wishes(announcement: Announcement, refuges: [Vector], housed: [Room]) -> List<Wish> {
-  claim every wish in result { is_sound(wish, announcement, refuges, housed) }
+fn possible_wishes(
+  announcement: Announcement,
+  waiting_places: [Vector],
+  housed: [Room],
+) -> List<Wish> {
+  claim every wish in result { is_sound(wish, announcement, waiting_places, housed) }
   claim every from: Room {
-    if qualifies(announcement, refuges, housed, from) {
+    if qualifies(announcement, waiting_places, housed, from) {
       any wish in result { wish.friend.from == from }
     }
   }
@@ -96,7 +101,7 @@ fn possible_wishes(announcement: Announcement, refuges: [Vector], housed: [Room]
   var wishes = List<Wish>()
   for to in announcement.stretch.first_room()..=announcement.stretch.last_room() {
     invariant every other: Room {
-      if qualifies(announcement, refuges, housed, other)
+      if qualifies(announcement, waiting_places, housed, other)
           and after_rule(announcement.rule, other) < to {
         any wish in wishes { wish.friend.from == other }
       }
@@ -104,7 +109,7 @@ fn possible_wishes(announcement: Announcement, refuges: [Vector], housed: [Room]
 
     from = announcement.rule.origin(to) else continue
     rooms = free_rooms_by(announcement, housed, to)
-    if from != to and rooms.any(room => refuges.any(place => is_dash_away(place, room))) {
+    if from != to and rooms.any(room => waiting_places.any(place => is_dash_away(place, room))) {
       wishes.push(Wish { friend: Journey { from, to }, rooms })
     }
   }

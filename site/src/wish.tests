@@ -7,13 +7,13 @@ import ./stretch { Stretch }
 import ./traffic { Traffic }
 import ./yard
 
-fn refuges_of(announcement: Announcement) -> List<Vector> {
-  Lanes(Traffic(announcement)).refuges(announcement.stretch)
+fn waiting_places_of(announcement: Announcement) -> List<Vector> {
+  Lanes(Traffic(announcement)).waiting_places(announcement.stretch)
 }
 
 // Each friend's room, with the rooms that would grant the wish.
 fn choices(announcement: Announcement, housed: List<Room> = []) -> List<(Room, List<Room>)> {
-  wishes = possible_wishes(announcement, refuges_of(announcement), housed)
+  wishes = possible_wishes(announcement, waiting_places_of(announcement), housed)
   wishes.map(wish => (wish.friend.from, wish.rooms)).sorted()
 }
 
@@ -47,14 +47,14 @@ test "nor is the guest behind the sign, though the room that they'd have had can
   expect choices(making_way) == [(14, [16, 17]), (15, [17])]
 }
 
-test "a friend needs one room that's near safety, and then the others count too" {
+test "a friend needs one room that's near a waiting place, and then the others count too" {
   thirteenth = program.announcement(13, page_seed)
   expect thirteenth.rule.steps == [:make_way(10, 3), :double]
   expect friends(thirteenth) == [1, 2, 3, 4, 5, 6, 7, 8, 9, 10]
   expect choices(thirteenth).last() == (10, [24, 25])
 }
 
-test "nobody qualifies if nobody moves to somewhere near safety" {
+test "nobody qualifies if nobody moves to somewhere near a waiting place" {
   expect choices(program.announcement(13, 2)) == []
   crowded = program.schedule(Rule { steps: [:double, :double] }, Stretch { first_column: 15 }, 1)
   expect choices(crowded) == []
@@ -65,7 +65,7 @@ fn model_choices(announcement: Announcement, housed: [Room]) -> List<(Room, List
   new_rooms = List.filled_by(700, i => announcement.rule.destination(i + 1))
   rooms: List<Room> = List.filled_by(30, i => announcement.stretch.first_room() + i)
   free = rooms.filter(room => not new_rooms.has(room) and not housed.has(room))
-  refuges = refuges_of(announcement)
+  waiting_places = waiting_places_of(announcement)
   var found = List<(Room, List<Room>)>()
   for i, to in new_rooms {
     if to == i + 1 or not rooms.has(to) { continue }
@@ -74,7 +74,8 @@ fn model_choices(announcement: Announcement, housed: [Room]) -> List<(Room, List
       way.x == 0.0 or way.length() == yard.room_width
     })
 
-    gaps = near.flat_map(room => refuges.map(place => place.distance_to(yard.mat_middle(room))))
+    gaps =
+      near.flat_map(room => waiting_places.map(place => place.distance_to(yard.mat_middle(room))))
     if gaps.any(gap => gap <= yard.room_width) { found.push((i + 1, near)) }
   }
 

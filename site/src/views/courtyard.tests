@@ -114,10 +114,10 @@ fn expect_wish(tab: BrowserTab, number: Int) {
 
 // Fetches the newcomer for one of that night's announcements, and waits until the guests are well
 // out.
-fn take_refuge(tab: BrowserTab, number: Int) -> Plan {
+fn fetch_and_wait(tab: BrowserTab, number: Int) -> Plan {
   plan = Plan(program.announcement(number, page_seed))
   fetch_newcomer(tab)
-  lead_to(tab, plan.refuge)
+  lead_to(tab, plan.waiting_place)
   wait(7s)
   wait_for_timer(tab, "Doors close in 6")
   expect_wish(tab, number)
@@ -160,7 +160,7 @@ fn expect_glide(tab: BrowserTab, number: Int, first: Int, rule: fn(Int) -> Int) 
 
   guests = movers(first, rule)
   paths = guests.map(from => path_of(tab, from))
-  plan = take_refuge(tab, number)
+  plan = fetch_and_wait(tab, number)
   expect_on_paths(tab, guests, paths)
 
   dash(tab, plan)
@@ -186,7 +186,7 @@ test "after the view has glided on or back, the rooms, paths and vacancies are t
       })
       else => {
         wait(2400ms)
-        dash(tab, take_refuge(tab, number))
+        dash(tab, fetch_and_wait(tab, number))
       }
     }
 
@@ -202,7 +202,7 @@ test "after the view has glided on or back, the rooms, paths and vacancies are t
 fn play_three_announcements(tab: BrowserTab) {
   for number in 1..=3 {
     wait(2400ms)
-    dash(tab, take_refuge(tab, number))
+    dash(tab, fetch_and_wait(tab, number))
   }
 }
 
@@ -214,7 +214,7 @@ test "the first wish is picked out, and explained when it's missed" {
   expect tab.count(css(".friend")) == 1 and tab.count(css("#path-10.friend")) == 1
   expect tab.texts(css(".wished .room-number")) == ["28", "29"]
 
-  plan = take_refuge(tab, 4)
+  plan = fetch_and_wait(tab, 4)
   expect advice(tab).starts_with("The gold doormats earn a tip.")
   dash(tab, Plan { ..plan, room: 26 })
   expect (score(tab), tips(tab), stars(tab)) == ("4", "0 tips", "5 of 5 stars")
@@ -234,11 +234,11 @@ test "the picture doesn't jump as a wish comes, is missed or goes, on any screen
   before = pictures_on_screens(tab)
   play_three_announcements(tab)
   wait(2400ms)
-  plan = take_refuge(tab, 4)
+  plan = fetch_and_wait(tab, 4)
   expect pictures_on_screens(tab) == before
 
   // The next newcomer is aboard as the doors close, so there are two explanations to fit in.
-  lead_to(tab, plan.refuge)
+  lead_to(tab, plan.waiting_place)
   wait_for_timer(tab, "Doors close in 3")
   knock_at(tab, 26)
   fetch_newcomer(tab)

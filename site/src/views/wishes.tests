@@ -179,7 +179,7 @@ test "the report repeats the wish that was missed with the last star" {
   ]
 }
 
-test "nobody wishes in a rehearsal with nowhere safe" {
+test "nobody wishes in a rehearsal where no waiting place was found" {
   tab = draft([:double, :double], first_room: 31)
   rehearse(tab, has_wishes: true)
   expect tab.count(css(".passenger")) == 1 and wish(tab) == ""
