@@ -1,9 +1,9 @@
 // The keys, the mouse and a finger, all turned into steering for the cart.
 import ./cart { Steering, within_reach }
-import ./frame { Frame }
+import ./picture { Orientation }
 import ./vector { Vector }
 
-pub var window = frame_that_fits()
+pub var orientation = orientation_that_fits()
 
 var held_keys = Set<Text>()
 
@@ -20,15 +20,15 @@ tested claim @held_keys.is_empty() or @target is none
 // Where each finger was last. One would hide the cart, so it drags from wherever it lands.
 var touches = Map<Int, Vector>()
 
-fn frame_that_fits() -> Frame {
+fn orientation_that_fits() -> Orientation {
   (width, height) = Window.size()
-  Frame { is_turned: height > width }
+  Orientation { is_turned: height > width }
 }
 
 task follow_window {
   loop {
     await Window.wait_for(["resize"])
-    @window = frame_that_fits()
+    @orientation = orientation_that_fits()
   }
 }
 
@@ -47,7 +47,7 @@ pub fn steering(left_edge: F64) -> Steering {
   var push = Vector {}
   for code in @held_keys { push += direction_of(code) else Vector {} }
   if not @held_keys.is_empty() {
-    direction = @window.direction(push)
+    direction = @orientation.direction(push)
     return if @is_shift_held { :creep(direction) } else { :push(direction) }
   }
 
@@ -68,7 +68,7 @@ pub fn release_key(event: KeyEvent) {
 }
 
 fn point_of(event: PointerEvent) -> Vector {
-  @window.point(Vector { x: event.x, y: event.y }, Vector { x: event.width, y: event.height })
+  @orientation.point(Vector { x: event.x, y: event.y }, Vector { x: event.width, y: event.height })
 }
 
 // In these two, `cart` is measured from the start of the stretch.

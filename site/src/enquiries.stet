@@ -70,11 +70,12 @@ pub proof fn warning_holds_in_every_round(rule: Rule, stretch: Stretch, seed: In
 // What happens to the room whose number someone has typed.
 pub fn about_room(rule: Rule, typed: Str) -> Text {
   if typed.is_blank() { return "Any room will do, however far off the screen it is." }
-  room = read_room(typed) else return "Type a whole number from 1 to {largest_room.with_commas()}."
+  room =
+    read_asked_room(typed) else return "Type a whole number from 1 to {largest_room.with_commas()}."
   "{arrival(rule, room)} {departure(rule, room)}".trim()
 }
 
-fn read_room(typed: Str) -> Room? {
+fn read_asked_room(typed: Str) -> Room? {
   written = typed.trim().replace(" ", ",")
   groups = (written.strip_prefix("+") else written).split(',').list()
   is_in_threes = 1 <= groups[0].size <= 3 and groups[1..].all(group => group.size == 3)

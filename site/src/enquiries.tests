@@ -53,7 +53,7 @@ test "of all the ways to mix digits, commas and spaces, only a number as it's wr
       none
     }
 
-    expect (typed, read_room(typed) else 0) == (typed, expected else 0)
+    expect (typed, read_asked_room(typed) else 0) == (typed, expected else 0)
   }
 }
 
@@ -65,16 +65,16 @@ test "any room is read back, with its threes apart or not, and not with a separa
 ) {
   separator = each(",", " ")
   grouped = room.with_commas().replace(",", separator)
-  expect read_room("{room}") == room and read_room("  {grouped} ") == room
+  expect read_asked_room("{room}") == room and read_asked_room("  {grouped} ") == room
   if room >= 10 {
     at = 1 + Int(slip) % (grouped.size - 1)
-    expect read_room("{grouped[..at]}{separator}{grouped[at..]}") is none
+    expect read_asked_room("{grouped[..at]}{separator}{grouped[at..]}") is none
   }
 }
 
 test "zeros or a plus sign in front don't matter, and commas and spaces may be mixed" {
-  expect read_room(each("0001000000", "+1000000", " +1,000,000", "001 000,000")) == 1_000_000
-  expect read_room("+100,000") == 100_000
+  expect read_asked_room(each("0001000000", "+1000000", " +1,000,000", "001 000,000")) == 1_000_000
+  expect read_asked_room("+100,000") == 100_000
 }
 
 test "the desk warns of just those rehearsals whose newcomers climb aboard, in any round" (

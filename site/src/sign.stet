@@ -31,14 +31,14 @@ pub fn read_field(steps: [Step], typed: Str) -> Reading {
   plain = Rule { steps }
   digits = unicode.trim(typed)
   if digits.is_empty() { return Reading { rule: plain } }
-  room = read_room(digits) else return Reading { rule: plain, objection: :not_a_room }
+  room = read_sign_room(digits) else return Reading { rule: plain, objection: :not_a_room }
   match intruder(steps, room) {
     some(from) => Reading { rule: plain, objection: :would_share(room, from) }
     none => Reading { rule: Rule { steps, sign: room } }
   }
 }
 
-fn read_room(digits: Str) -> Room? {
+fn read_sign_room(digits: Str) -> Room? {
   number = try digits.bytes.parse_digits(10)
   if 1 <= number <= last_room { number } else { none }
 }

@@ -1,5 +1,5 @@
 // The picture of the hotel during an announcement. The porter is drawn as its children.
-import ../frame { Frame }
+import ../picture { Orientation }
 import ../occupancy { occupant }
 import ../step { Room }
 import ../traffic { Traffic }
@@ -12,7 +12,7 @@ pub view Courtyard(
   traffic: Traffic,
   clock: Int,
   left: F64,
-  window: Frame,
+  orientation: Orientation,
   housed: List<Room> = [],
   marks_vacancies: Bool = false,
   marked_wish: Wish? = none,
@@ -21,13 +21,19 @@ pub view Courtyard(
 ) {
   live announcement = traffic.announcement
   live is_preview = @announcement.timetable.phase(clock) == :preview
-  live first_column = ((left - frame.margin) / yard.room_width).floor().to_int_clamped(0, 1000)
+  live first_column = ((left - picture.margin) / yard.room_width).floor().to_int_clamped(0, 1000)
   live vacancies = @announcement.stretch.vacancies(@announcement.rule)
   live travelers = traffic.travelers(clock)
 
-  <svg class="courtyard" class.turned={window.is_turned} viewBox={window.view_box()} role="img" ...>
+  <svg
+    class="courtyard"
+    class.turned={orientation.is_turned}
+    viewBox={orientation.view_box()}
+    role="img"
+    ...
+  >
     <defs><Sprites/><Textures/></defs>
-    <g transform={window.transform()}>
+    <g transform={orientation.transform()}>
       <g transform="translate({-left} 0)">
         <Ground from={F64(@first_column) * yard.room_width}/>
         <g key={@announcement}>
@@ -48,7 +54,7 @@ pub view Courtyard(
               is_marked_vacant={marks_vacancies and @vacancies.has(room) and not housed.has(room)}
               is_wished={marked_wish is some(wish) and wish.rooms.has(room)}
               has_sign={@announcement.rule.sign == room}
-              is_turned={window.is_turned}
+              is_turned={orientation.is_turned}
             />
           }
         </g>
@@ -62,7 +68,7 @@ pub view Courtyard(
   </svg>
 }
 
-const built_length: F64 = frame.length + yard.room_width
+const built_length: F64 = picture.length + yard.room_width
 
 view Ground(from: F64) {
   <rect x={from} width={built_length} height={yard.depth} fill="url(#paving)"/>
@@ -96,8 +102,8 @@ view Mist() {
     <rect
       transform={edge}
       y={-yard.room_depth}
-      width={frame.margin + 1.0}
-      height={frame.breadth}
+      width={picture.margin + 1.0}
+      height={picture.breadth}
       fill="url(#mist)"
     />
   }

@@ -57,7 +57,11 @@ pub view Desk() {
       }
     </div>
     <div class="stage">
-      <Showing announcement={@announcement} window={controls.window} marks_vacancies={true}/>
+      <Showing
+        announcement={@announcement}
+        orientation={controls.orientation}
+        marks_vacancies={true}
+      />
     </div>
     <footer>
       <p class="vacancies" role="status">{enquiries.vacancy_summary(@drafted, @watched)}</p>

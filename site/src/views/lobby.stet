@@ -39,7 +39,11 @@ view Backdrop() {
   live announcement = program.announcement(backdrops[@turn % backdrops.size], 0)
 
   <div class="stage">
-    <Showing announcement={@announcement} window={controls.window} on.finish={@turn += 1}/>
+    <Showing
+      announcement={@announcement}
+      orientation={controls.orientation}
+      on.finish={@turn += 1}
+    />
     <p class="proclamation" key={@turn}>"“{wording.summary(@announcement.rule)}!”"</p>
   </div>
 }

@@ -16,7 +16,7 @@ pub view Play() {
   live playing = session.game
 
   <Banner><Buttons/></Banner>
-  <div class="stage" class.on-end={controls.window.is_turned}>
+  <div class="stage" class.on-end={controls.orientation.is_turned}>
     // This fills the stage, so that a thumb can steer from beside the picture.
     <div
       class="pad"
@@ -112,7 +112,7 @@ view Scene() {
     traffic={@round.traffic}
     clock={@round.clock}
     left={@round.left_edge()}
-    window={controls.window}
+    orientation={controls.orientation}
     housed={@round.register.housed}
     marks_vacancies={session.game.marks_vacancies()}
     marked_wish={session.game.marked_wish()}

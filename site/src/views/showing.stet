@@ -1,5 +1,5 @@
 // An announcement that plays over and over by itself, with no porter.
-import ../frame { Frame }
+import ../picture { Orientation }
 import ../stopwatch
 import ../traffic { Announcement, Traffic }
 import ../yard
@@ -10,7 +10,7 @@ const preview_shown = 2500
 
 pub view Showing(
   announcement: Announcement,
-  window: Frame,
+  orientation: Orientation,
   marks_vacancies: Bool = false,
   on.finish,
 ) {
@@ -40,7 +40,7 @@ pub view Showing(
     traffic={@traffic}
     clock={@start + @elapsed}
     left={yard.left_edge(announcement.stretch)}
-    window={window}
+    orientation={orientation}
     marks_vacancies={marks_vacancies}
     aria-label="Guests changing rooms across the courtyard"
   />
