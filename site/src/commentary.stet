@@ -1,5 +1,4 @@
 // What the page tells the player as a round goes on.
-import ./enquiries { Warning }
 import ./game { News, good_review, tips_for_star }
 import ./round { Round }
 import ./step { Room }
@@ -93,7 +92,7 @@ pub fn advice(round: Round, marks_vacancies: Bool, is_wish_marked: Bool) -> Text
     (:open, _) if marks_vacancies => "Stop on a green doormat to knock."
     (:open, _) => "Stop on the doormat of a room that nobody was sent to."
     (:leaving, _) => "Wait for the bags to come out."
-    (:preview, _) if not round.has_waiting_place() => Warning.no_waiting_place.words
+    (:preview, _) if not round.has_waiting_place() => wording.no_waiting_place
     (:preview, _) if marks_vacancies =>
       "Wait between the paths. Your ring is green where nobody will cross."
     (:preview, _) => "Work out which rooms nobody is sent to, and wait where your ring is green."

@@ -1,12 +1,8 @@
 // The answers that the manager's desk gives about a rule.
-import ./game { Game }
-import ./lanes { Lanes }
 import ./rule { Rule, nobody_comes_to }
 import ./step { Room }
 import ./stretch { Stretch }
-import ./vector { Vector }
 import ./wording
-import ./yard
 
 // Three steps can multiply a number by a little over 27, and the answer has to fit in an Int.
 const largest_room = 1_000_000_000_000_000
@@ -22,49 +18,6 @@ pub fn can_rehearse(rule: Rule, stretch: Stretch) -> Bool {
   claim result == any room: Room { stretch.has(room) and nobody_comes_to(rule, room) }
 
   not stretch.vacancies(rule).is_empty()
-}
-
-pub table Warning    | words: Str {
-  no_waiting_place   | "No waiting place was found, so newcomers climb straight aboard."
-  far_from_vacancies | "Newcomers wait far from any vacancy. You may have to dodge."
-}
-
-// What's amiss with a rehearsal's waiting places. This asks the rehearsal itself.
-pub fn warning(rule: Rule, stretch: Stretch) -> Warning? {
-  spec opening = Game(:rehearsal(rule, stretch, none)).round
-  claim (result == :no_waiting_place)
-    == (can_rehearse(rule, stretch) and opening.newcomer is :aboard)
-
-  if not can_rehearse(rule, stretch) { return none }
-  round = Game(:rehearsal(rule, stretch, none)).round
-  if not round.has_waiting_place() { return :no_waiting_place }
-  if round.has_waiting_place_by_vacancy() { none } else { :far_from_vacancies }
-}
-
-spec fn is_near_vacancy(place: Vector, rule: Rule, stretch: Stretch) -> Bool {
-  any room: Room {
-    stretch.has(room)
-      and nobody_comes_to(rule, room)
-      and place.distance_to(yard.mat_middle(room)) <= yard.room_width
-  }
-}
-
-// The warning is as true of a rehearsal's later rounds as of its first, with wishes or without.
-pub proof fn warning_holds_in_every_round(rule: Rule, stretch: Stretch, seed: Int?, game: Game) {
-  require game.program == :rehearsal(rule, stretch, seed)
-
-  spec places = Lanes(game.round.traffic).waiting_places(stretch)
-  spec is_any_near = any place in places { is_near_vacancy(place, rule, stretch) }
-
-  // It says what the search found, and is silent only if a porter can wait by a vacancy.
-  claim (warning(rule, stretch) is none) == (not can_rehearse(rule, stretch) or is_any_near)
-  claim (warning(rule, stretch) == :no_waiting_place)
-    == (can_rehearse(rule, stretch) and places.is_empty())
-
-  // No newcomer is ever seen waiting where a warning said that they wouldn't.
-  claim if game.round.newcomer is :waiting(place) and warning(rule, stretch) is some(given) {
-    given == :far_from_vacancies and not is_near_vacancy(place, rule, stretch)
-  }
 }
 
 // What happens to the room whose number someone has typed.

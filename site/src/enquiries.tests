@@ -1,5 +1,3 @@
-import ./program { Program }
-import ./round { Round }
 import ./step { Step }
 
 const evens = Rule { steps: [:double_evens] }
@@ -75,21 +73,6 @@ test "any room is read back, with its threes apart or not, and not with a separa
 test "zeros or a plus sign in front don't matter, and commas and spaces may be mixed" {
   expect read_asked_room(each("0001000000", "+1000000", " +1,000,000", "001 000,000")) == 1_000_000
   expect read_asked_room("+100,000") == 100_000
-}
-
-test "the desk warns of just those rehearsals whose newcomers climb aboard, in any round" (
-  a: Step,
-  b: Step,
-  c: Step,
-  stretch: Stretch,
-  number: u8,
-  seed: Int?,
-) {
-  rule = Rule { steps: [a, b, c] }
-  round = Round.first(Program.rehearsal(rule, stretch, seed).announcement(1 + Int(number)))
-  has_vacancy = not stretch.vacancies(rule).is_empty()
-  expect (warning(rule, stretch) == :no_waiting_place)
-    == (has_vacancy and round.newcomer == :aboard)
 }
 
 test "the largest room can be asked about under any three steps" (a: Step, b: Step, c: Step) {

@@ -2,8 +2,8 @@
 import ./arc { Arc, outline_error }
 import ./cart
 import ./step { Room }
-import ./stretch { Stretch }
-import ./traffic { Traffic, guest_radius }
+import ./stretch { Journey, Stretch }
+import ./traffic { guest_radius }
 import ./vector { Vector }
 import ./yard
 
@@ -15,8 +15,8 @@ pub const longest_dash = 80.0
 
 pub type Lanes { outlines: List<List<Vector>> }
 
-pub fn Lanes.new(traffic: Traffic) -> Lanes {
-  Lanes { outlines: traffic.journeys.map(journey => Arc(journey).outline()) }
+pub fn Lanes.new(journeys: [Journey]) -> Lanes {
+  Lanes { outlines: journeys.map(journey => Arc(journey).outline()) }
 }
 
 // Whether a cart could stand at `point` for the whole move, with `spare` room all round it.

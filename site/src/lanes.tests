@@ -1,7 +1,7 @@
 import ./rule { Rule }
 import ./step { Step }
 import ./timetable { Timetable }
-import ./traffic { Announcement }
+import ./traffic { Announcement, Traffic }
 
 const no_bags = Timetable { preview: 4000, flight: 7000, bags: 0 }
 
@@ -12,8 +12,13 @@ fn traffic_for(steps: List<Step>, stretch: Stretch = Stretch {}) -> Traffic {
   Traffic(Announcement { rule: Rule { steps }, stretch, timetable: no_bags })
 }
 
+pub fn waiting_places_of(announcement: Announcement) -> List<Vector> {
+  stretch = announcement.stretch
+  Lanes(stretch.journeys(announcement.rule)).waiting_places(stretch)
+}
+
 test "when only the far rooms move, only the near end is clear" {
-  lanes = Lanes(traffic_for([:make_way(17, 1)]))
+  lanes = Lanes(traffic_for([:make_way(17, 1)]).journeys)
   expect lanes.is_clear(Vector { x: 650.0, y: 224.0 })
   expect not lanes.is_clear(Vector { x: 660.0, y: 224.0 })
 }
@@ -27,13 +32,13 @@ test "a cart in a clear place is never touched" (
 ) {
   traffic = traffic_for([a, b], stretch: stretch)
   point = Vector { x: yard.left_edge(stretch) + F64(x), y: F64(y) }
-  if not Lanes(traffic).is_clear(point) { return }
+  if not Lanes(traffic.journeys).is_clear(point) { return }
   for clock in 4000..11_000 by 40 { expect traffic.touching(point, cart.radius, clock) is none }
 }
 
 test "nobody crosses a waiting place" {
   traffic = traffic_for([each(Step.double, Step.triple, Step.halve_fours, Step.add(1))])
-  waiting_places = Lanes(traffic).waiting_places(Stretch {})
+  waiting_places = Lanes(traffic.journeys).waiting_places(Stretch {})
   expect waiting_places.size >= 10
   for clock in 4000..11_000 by 100 {
     for traveler in traffic.travelers(clock) {

@@ -1,10 +1,10 @@
 // A porter for tests who never dodges. It fetches the newcomer during the preview, waits at a
 // waiting place until the courtyard is empty, and then dashes to a vacant room.
 import ./cart { Steering }
-import ./lanes { Lanes }
+import ./lanes { waiting_places_of }
 import ./round { Round }
 import ./step { Room }
-import ./traffic { Announcement, Traffic }
+import ./traffic { Announcement }
 import ./vector { Vector }
 import ./yard
 
@@ -14,7 +14,7 @@ pub data Plan { waiting_place: Vector, room: Room }
 pub fn Plan.new(announcement: Announcement) -> Plan {
   wish = Round.first(announcement).wish
   rooms = wish?.rooms else announcement.stretch.vacancies(announcement.rule)
-  waiting_places = Lanes(Traffic(announcement)).waiting_places(announcement.stretch)
+  waiting_places = waiting_places_of(announcement)
   plans = waiting_places.flat_map(waiting_place => rooms.map(room => Plan { waiting_place, room }))
   best = plans.min_by(plan => plan.waiting_place.distance_to(yard.mat_middle(plan.room)))
   best else panic("there's no waiting place, or no vacancy")

@@ -6,7 +6,7 @@ import ./rule { Rule }
 import ./step { Step }
 import ./stretch { FirstColumn, Stretch }
 import ./timetable { Timetable, shortest_preview }
-import ./traffic { Announcement, Mood, Traffic }
+import ./traffic { Announcement, Mood }
 
 data Draft { steps: List<Step>, first_column: FirstColumn = 0 }
 
@@ -126,12 +126,12 @@ fn improvise(edit rng: Rng, step_count: Int) -> Draft {
 // One of those places has to be a dash from a vacancy, so that a porter can win at any pace.
 fn is_fair(announcement: Announcement) -> Bool {
   stretch = announcement.stretch
-  traffic = Traffic(announcement)
+  journeys = stretch.journeys(announcement.rule)
   vacancies = stretch.vacancies(announcement.rule)
-  is_good_crowd = 24 <= traffic.journeys.size <= 56
-    and traffic.journeys.all(journey => (journey.to - journey.from).abs() <= 90)
+  is_good_crowd =
+    24 <= journeys.size <= 56 and journeys.all(journey => (journey.to - journey.from).abs() <= 90)
   if vacancies.size < 3 or not is_good_crowd { return false }
 
-  waiting_places = Lanes(traffic).waiting_places(stretch)
+  waiting_places = Lanes(journeys).waiting_places(stretch)
   waiting_places.size >= 10 and is_any_dash_away(waiting_places, vacancies)
 }

@@ -2,7 +2,7 @@ import codec
 import sha256
 import ./arc { Arc }
 import ./key_porter { keys_toward, tap_time }
-import ./lanes { is_dash_away, longest_dash }
+import ./lanes { is_dash_away, longest_dash, waiting_places_of }
 import ./patient_porter { Plan }
 import ./porter { reaction_time }
 import ./round { Event, Round }
@@ -13,7 +13,7 @@ import ./yard
 test "every set piece leaves a room to find and a place to wait" {
   piece = announcement(each(1..=12), 0)
   expect not piece.stretch.vacancies(piece.rule).is_empty()
-  expect Lanes(Traffic(piece)).waiting_places(piece.stretch).size >= 10
+  expect waiting_places_of(piece).size >= 10
 }
 
 test "improvised announcements combine rules, and are fair" {
@@ -27,7 +27,7 @@ test "a rule isn't fair if every waiting place is far from the vacancies" {
   far = Draft { steps: [:triple, :reverse_blocks(3), :make_way(19, 7)], first_column: 5 }.scheduled(
     40
   )
-  expect Lanes(Traffic(far)).waiting_places(far.stretch).size >= 10 and not is_fair(far)
+  expect waiting_places_of(far).size >= 10 and not is_fair(far)
 }
 
 test "the manager's last resort is fair" { expect is_fair(last_resort.scheduled(40)) }
@@ -68,8 +68,7 @@ test "any announcement of any night can be won, from a corner of any stretch" (
 test "every dash that counts as fair is made in time, at the fastest pace" {
   // Room 29 is vacant, and nobody crosses the ground before it.
   quiet = schedule(Rule { steps: [:make_way(29, 1)] }, Stretch {}, 40)
-  waiting_places =
-    Lanes(Traffic(quiet)).waiting_places(quiet.stretch).filter(place => is_dash_away(place, 29))
+  waiting_places = waiting_places_of(quiet).filter(place => is_dash_away(place, 29))
   expect waiting_places.any(place => place.distance_to(yard.mat_middle(29)) > longest_dash - 10.0)
   for waiting_place in waiting_places {
     var round = Round.first(quiet)
@@ -163,7 +162,7 @@ fn newcomers_fingerprint(chosen: Program) -> Text {
   var digest = sha256.Sha256()
   for number in 1..=20 {
     round = Round.first(chosen.announcement(number))
-    var places = Lanes(round.traffic).waiting_places(round.stretch())
+    var places = Lanes(round.traffic.journeys).waiting_places(round.stretch())
     if round.newcomer is :waiting(place) { places.push(place) }
     for place in places { digest.add(" {place.x} {place.y}") }
     if round.wish is some(wish) {

@@ -1,6 +1,6 @@
 // One announcement as it's played: the porter fetches newcomers, dodges guests and knocks on doors.
 import ./cart { Cart, Steering }
-import ./lanes { Lanes, is_any_dash_away, is_dash_away }
+import ./lanes { Lanes, is_dash_away }
 import ./register { Register }
 import ./rule { after_rule, nobody_comes_to }
 import ./step { Room }
@@ -60,7 +60,7 @@ pub type Round {
   // Newcomers are housed by the same rule that moves the guests.
   claim @register.rule == @traffic.announcement.rule
   // The green ring and the waiting places come from this round's paths.
-  claim identical(@lanes, Lanes(@traffic))
+  claim identical(@lanes, Lanes(@traffic.journeys))
   claim identical(@waiting_places, @lanes.waiting_places(@traffic.announcement.stretch))
   // A newcomer waits only at a waiting place, and the clock waits only for a newcomer.
   claim if @newcomer is :waiting(place) {
@@ -125,7 +125,7 @@ pub fn Round.next(self, announcement: Announcement) -> Round {
 
 fn new_round(announcement: Announcement, previous_stretch: Stretch, cart: Cart) -> Round {
   traffic = Traffic(announcement)
-  lanes = Lanes(traffic)
+  lanes = Lanes(traffic.journeys)
   waiting_places = lanes.waiting_places(announcement.stretch)
   Round {
     traffic,
@@ -162,10 +162,6 @@ pub fn Round.is_over(self) -> Bool { @clock >= @traffic.announcement.timetable.e
 pub fn Round.is_dazed(self) -> Bool { @clock < @dazed_until }
 pub fn Round.is_cart_clear(self) -> Bool { @lanes.is_clear(@cart.position) }
 pub fn Round.has_waiting_place(self) -> Bool { not @waiting_places.is_empty() }
-
-pub fn Round.has_waiting_place_by_vacancy(self) -> Bool {
-  is_any_dash_away(@waiting_places, @stretch().vacancies(@register.rule))
-}
 
 pub fn Round.is_insisting(self) -> Bool {
   @wish is not none and @traffic.announcement.mood == :insistent

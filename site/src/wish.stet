@@ -1,6 +1,6 @@
 // A newcomer's wish to be housed by a friend, and who that friend can be.
 import random
-import ./lanes { is_dash_away }
+import ./lanes { is_any_dash_away, is_dash_away }
 import ./rule { after_rule, nobody_comes_to }
 import ./step { Room }
 import ./stretch { Journey }
@@ -109,7 +109,7 @@ fn possible_wishes(
 
     from = announcement.rule.origin(to) else continue
     rooms = free_rooms_by(announcement, housed, to)
-    if from != to and rooms.any(room => waiting_places.any(place => is_dash_away(place, room))) {
+    if from != to and is_any_dash_away(waiting_places, rooms) {
       wishes.push(Wish { friend: Journey { from, to }, rooms })
     }
   }

@@ -1,15 +1,10 @@
 import ./helpers/seed { page_seed }
-import ./lanes { Lanes }
+import ./lanes { waiting_places_of }
 import ./program
 import ./rule { NearRoom, Rule, intruder }
 import ./step { Step }
 import ./stretch { Stretch }
-import ./traffic { Traffic }
 import ./yard
-
-fn waiting_places_of(announcement: Announcement) -> List<Vector> {
-  Lanes(Traffic(announcement)).waiting_places(announcement.stretch)
-}
 
 // Each friend's room, with the rooms that would grant the wish.
 fn choices(announcement: Announcement, housed: List<Room> = []) -> List<(Room, List<Room>)> {

@@ -1,6 +1,9 @@
-// How the manager puts a rule into words.
+// How a rule is put into words.
 import ./rule { Rule }
 import ./step { Room, Step }
+
+// The desk warns of this, and the rehearsal's advice says it again.
+pub const no_waiting_place = "No waiting place was found, so newcomers climb straight aboard."
 
 pub fn sentence(step: Step) -> Text {
   match step {

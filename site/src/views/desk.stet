@@ -7,6 +7,7 @@ import ../session
 import ../sign
 import ../step { Step }
 import ../stretch { Stretch, farthest_column }
+import ../warnings
 import ../wording
 import ./showing { Showing }
 import ./step_editor { StepEditor }
@@ -52,7 +53,7 @@ pub view Desk() {
       if @reading.objection is some(objection) {
         <p id="objection" class="alert danger">{objection.in_words()}</p>
       }
-      if enquiries.warning(@drafted, @watched) is some(warning) {
+      if warnings.warning(@drafted, @watched) is some(warning) {
         <p class="alert warning">{warning.words}</p>
       }
     </div>

@@ -1,0 +1,52 @@
+// The desk's warning that a rehearsal's newcomers will have nowhere good to wait.
+import ./enquiries { can_rehearse }
+import ./game { Game }
+import ./lanes { Lanes, is_any_dash_away }
+import ./rule { Rule, nobody_comes_to }
+import ./stretch { Stretch }
+import ./vector { Vector }
+import ./wording
+import ./yard
+import ./step
+
+pub table Warning    | words: Str {
+  no_waiting_place   | wording.no_waiting_place
+  far_from_vacancies | "Newcomers wait far from any vacancy. You may have to dodge."
+}
+
+pub fn warning(rule: Rule, stretch: Stretch) -> Warning? {
+  spec opening = Game(:rehearsal(rule, stretch, none)).round
+  claim (result == :no_waiting_place)
+    == (can_rehearse(rule, stretch) and opening.newcomer is :aboard)
+
+  if not can_rehearse(rule, stretch) { return none }
+  places = Lanes(stretch.journeys(rule)).waiting_places(stretch)
+  if places.is_empty() { return :no_waiting_place }
+  if is_any_dash_away(places, stretch.vacancies(rule)) { none } else { :far_from_vacancies }
+}
+
+spec fn is_near_vacancy(place: Vector, rule: Rule, stretch: Stretch) -> Bool {
+  any room: step.Room {
+    stretch.has(room)
+      and nobody_comes_to(rule, room)
+      and place.distance_to(yard.mat_middle(room)) <= yard.room_width
+  }
+}
+
+// The warning is as true of a rehearsal's later rounds as of its first, with wishes or without.
+pub proof fn warning_holds_in_every_round(rule: Rule, stretch: Stretch, seed: Int?, game: Game) {
+  require game.program == :rehearsal(rule, stretch, seed)
+
+  spec places = Lanes(game.round.traffic.journeys).waiting_places(stretch)
+  spec is_any_near = any place in places { is_near_vacancy(place, rule, stretch) }
+
+  // It says what the search found, and is silent only if a porter can wait by a vacancy.
+  claim (warning(rule, stretch) is none) == (not can_rehearse(rule, stretch) or is_any_near)
+  claim (warning(rule, stretch) == :no_waiting_place)
+    == (can_rehearse(rule, stretch) and places.is_empty())
+
+  // No newcomer is ever seen waiting where a warning said that they wouldn't.
+  claim if game.round.newcomer is :waiting(place) and warning(rule, stretch) is some(given) {
+    given == :far_from_vacancies and not is_near_vacancy(place, rule, stretch)
+  }
+}
