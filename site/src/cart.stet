@@ -1,4 +1,5 @@
 // The porter's luggage cart, which is slow to start and slower to stop.
+import ./lanes
 import ./vector { Vector }
 import ./yard
 
@@ -14,9 +15,10 @@ const turning_speed = 14.0
 const foresight = 0.16
 const easing_distance = 60.0
 
-// A creep is this share of a full push. A tap of 100 ms then moves the cart 3 units, so it can't
-// step over a waiting place, which has that much to spare on every side.
-const creeping_effort = 0.072
+// A creep is this share of a full push. A tap of a tenth of a second then moves the cart by just
+// the leeway of a waiting place, so it can't step over one.
+const taps_a_second = 10.0
+const creeping_effort: F64 = lanes.leeway * taps_a_second * drag / acceleration
 
 pub type Steering =
   | coast

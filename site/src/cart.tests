@@ -13,6 +13,8 @@ test "the cart slides on for about a room's width after the pushing stops" {
   expect cart.velocity.length() < 1.0
 }
 
+expect creeping_effort == 0.072
+
 test "a creeping tap moves the cart 2 to 4 units, even if it's a frame long or short" {
   var cart = Cart { position: middle }
   direction = each(Vector { x: 1.0 }, Vector { x: -1.0, y: 1.0 }, Vector { y: -2.0 })

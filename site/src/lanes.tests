@@ -36,6 +36,14 @@ test "a cart in a clear place is never touched" (
   for clock in 4000..11_000 by 40 { expect traffic.touching(point, cart.radius, clock) is none }
 }
 
+test "with nobody in the way, the search reaches the limits that README.md states" {
+  places = Lanes([]).waiting_places(Stretch {})
+  expect places.filter(it => it.y == 224.0).map(it => it.x)
+    == List.filled_by(113, i => 40.0 + 10.0 * F64(i))
+  expect places.filter(it => it.x == 80.0).map(it => it.y)
+    == List.filled_by(11, i => 24.0 + 40.0 * F64(i))
+}
+
 test "nobody crosses a waiting place" {
   traffic = traffic_for([each(Step.double, Step.triple, Step.halve_fours, Step.add(1))])
   waiting_places = Lanes(traffic.journeys).waiting_places(Stretch {})
