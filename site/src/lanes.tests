@@ -1,7 +1,8 @@
+import ./announcement { Announcement }
 import ./rule { Rule }
 import ./step { Step }
 import ./timetable { Timetable }
-import ./traffic { Announcement, Traffic }
+import ./traffic { Traffic }
 
 const no_bags = Timetable { preview: 4000, flight: 7000, bags: 0 }
 

@@ -1,6 +1,6 @@
 // The notes that the game plays.
+import ./announcement { Announcement }
 import ./game { News }
-import ./traffic { Announcement }
 
 // `pitch` is in semitones above middle C, and the times are in seconds.
 pub data Note { pitch: Int, delay: F64 = 0.0, length: F64 = 0.7, volume: F64 = 0.14 }

@@ -1,8 +1,9 @@
 // Who is in each room at each moment of an announcement.
+import ./announcement { Announcement }
 import ./rule { after_rule, nobody_comes_to }
 import ./step { Room }
 import ./stretch { Journey }
-import ./traffic { Announcement, Traffic }
+import ./traffic { Traffic }
 
 pub type Occupant = guest(from: Room) | newcomer | coach_party | nobody
 

@@ -1,10 +1,10 @@
 // A porter for tests who never dodges. It fetches the newcomer during the preview, waits at a
 // waiting place until the courtyard is empty, and then dashes to a vacant room.
+import ./announcement { Announcement }
 import ./cart { Steering }
 import ./lanes { waiting_places_of }
 import ./round { Round }
 import ./step { Room }
-import ./traffic { Announcement }
 import ./vector { Vector }
 import ./yard
 

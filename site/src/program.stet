@@ -1,12 +1,12 @@
 // What the manager announces through the night: a dozen set pieces, and then whatever comes to
 // mind.
 import random { Rng }
+import ./announcement { Announcement, Mood }
 import ./lanes { Lanes, is_any_dash_away }
 import ./rule { Rule }
 import ./step { Step }
 import ./stretch { FirstColumn, Stretch }
 import ./timetable { Timetable, shortest_preview }
-import ./traffic { Announcement, Mood }
 
 data Draft { steps: List<Step>, first_column: FirstColumn = 0 }
 

@@ -1,4 +1,5 @@
 // One announcement as it's played: the porter fetches newcomers, dodges guests and knocks on doors.
+import ./announcement { Announcement }
 import ./cart { Cart, Steering }
 import ./lanes { Lanes, is_dash_away }
 import ./register { Register }
@@ -6,7 +7,7 @@ import ./rule { after_rule, nobody_comes_to }
 import ./step { Room }
 import ./stretch { Journey, Stretch }
 import ./timetable { Phase }
-import ./traffic { Announcement, Traffic }
+import ./traffic { Traffic }
 import ./vector { Vector }
 import ./wish { Wish, is_by, is_sound, is_worth_wishing, make_wish }
 import ./yard

@@ -1,26 +1,12 @@
 // Everyone who crosses the screen during one announcement, and where they are at each moment.
+import ./announcement { Announcement }
 import ./arc { Arc }
-import ./rule { Rule }
-import ./stretch { Journey, Stretch }
-import ./timetable { BagCount, Timetable, shortest_preview }
+import ./stretch { Journey }
+import ./timetable { BagCount, shortest_preview }
 import ./vector { Vector }
 
 pub const guest_radius = 14.0
 pub const bag_radius = 8.0
-
-// How much newcomers care which room they get.
-pub type Mood =
-  | easygoing  // They have no wishes.
-  | hopeful    // They wish, but take any vacancy.
-  | insistent  // One who has a wish takes no other room.
-
-pub data Announcement {
-  rule: Rule,
-  stretch: Stretch,
-  timetable: Timetable,
-  mood: Mood = :easygoing,
-  wish_seed: u64 = 0,  // This decides which friends are named.
-}
 
 // A guest, whose place is 0, or one of the bags behind them.
 pub data Traveler { journey: Journey, place: BagCount, progress: F64 }

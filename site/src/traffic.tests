@@ -1,3 +1,7 @@
+import ./rule { Rule }
+import ./stretch { Stretch }
+import ./timetable { Timetable }
+
 fn doubling() -> Traffic {
   timetable = Timetable { preview: 5000, flight: 7000, bags: 3 }
   Traffic(Announcement { rule: Rule { steps: [:double] }, stretch: Stretch {}, timetable })

@@ -1,10 +1,10 @@
 // A newcomer's wish to be housed by a friend, and who that friend can be.
 import random
+import ./announcement { Announcement }
 import ./lanes { is_any_dash_away, is_dash_away }
 import ./rule { after_rule, nobody_comes_to }
 import ./step { Room }
 import ./stretch { Journey }
-import ./traffic { Announcement }
 import ./vector { Vector }
 
 // `rooms` are those of the stretch that would grant it, in order.

@@ -1,7 +1,8 @@
 // An announcement that plays over and over by itself, with no porter.
+import ../announcement { Announcement }
 import ../picture { Orientation }
 import ../stopwatch
-import ../traffic { Announcement, Traffic }
+import ../traffic { Traffic }
 import ../yard
 import ./courtyard { Courtyard }
 
