@@ -1,10 +1,10 @@
 import ./helpers/seed { page_seed }
-import ./program
+import ./program { Program }
 import ./round { close_doors, stop_at, with_friend }
 import ./stretch { Journey }
 
 fn said(news: News, number: Int) -> Text? {
-  remark_on(news, Round.first(program.announcement(number, 0))).map(remark => remark.text)
+  remark_on(news, Round.first(Program.night(0).announcement(number))).map(remark => remark.text)
 }
 
 expect said(:nobody_housed, 3) == "You housed nobody. Rooms 13, 14, 15, 16 were vacant."
@@ -14,26 +14,27 @@ expect said(:event(:refused(13, 5)), 6) == "Room 13 goes to the guest from room 
 expect said(:event(:refused(20, 40)), 8) == "Room 20 goes to the guest from room 40 (40 → 20)."
 
 test "the example is a guest who moves" {
-  expect example_room(Round.first(program.announcement(3, 0))) == 13
-  expect example_room(Round.first(program.announcement(9, 0))) == 15
+  expect example_room(Round.first(Program.night(0).announcement(3))) == 13
+  expect example_room(Round.first(Program.night(0).announcement(9))) == 15
 }
 
 test "a newcomer asks nicely at first, and insists later" {
-  expect request(Round.first(program.announcement(3, 0))) is none
-  expect request(with_friend(7, program.announcement(4, 0))) == "By my friend from room 7, please."
-  expect request(with_friend(10, program.announcement(13, page_seed)))
+  expect request(Round.first(Program.night(0).announcement(3))) is none
+  expect request(with_friend(7, Program.night(0).announcement(4)))
+    == "By my friend from room 7, please."
+  expect request(with_friend(10, Program.night(page_seed).announcement(13)))
     == "Only by my friend from room 10."
 }
 
 test "once the doors have closed, the newcomer gives the working and the rooms" {
-  var round = with_friend(10, program.announcement(13, page_seed))
+  var round = with_friend(10, Program.night(page_seed).announcement(13))
   close_doors(edit round)
   expect request(round) == "My friend went 10 → 13 → 26. Rooms 24, 25 would have done."
 }
 
 // What's left on the page after a batch of news at the fourth announcement.
 fn last_said(batch: [News]) -> Text? {
-  round = Round.first(program.announcement(4, 0))
+  round = Round.first(Program.night(0).announcement(4))
   batch.filter_map(news => remark_on(news, round, batch: batch)).last().map(remark => remark.text)
 }
 
@@ -58,9 +59,9 @@ test "each star that a knock wins is explained" {
 }
 
 test "the advice says what a wish is worth" {
-  var hopeful = Round.first(program.announcement(5, 0))
-  var insisting = Round.first(program.announcement(13, page_seed))
-  var wishless = Round.first(program.announcement(13, 2))
+  var hopeful = Round.first(Program.night(0).announcement(5))
+  var insisting = Round.first(Program.night(page_seed).announcement(13))
+  var wishless = Round.first(Program.night(2).announcement(13))
   stop_at(edit hopeful, 2)
   stop_at(edit insisting, 1)
   stop_at(edit wishless, 1)

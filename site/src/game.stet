@@ -35,8 +35,8 @@ pub fn Game.new(take chosen: Program) -> Game {
 }
 
 pub fn Game.round_number(self) -> Int { @earlier.size + 1 }
-pub fn Game.is_rehearsal(self) -> Bool { @program is :rehearsal(_, _, _) }
-pub fn Game.has_wishes(self) -> Bool { @program is not :rehearsal(_, _, none) }
+pub fn Game.is_rehearsal(self) -> Bool { @program.is_rehearsal() }
+pub fn Game.has_wishes(self) -> Bool { @program.has_wishes() }
 pub fn Game.is_over(self) -> Bool { @stars == 0 }
 
 // Vacant rooms are marked at first. After that, the player has to work them out.

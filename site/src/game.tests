@@ -201,14 +201,14 @@ test "a fifth tip doesn't reopen a night that a bump has just ended" {
 }
 
 test "a declined room costs no star, but housing nobody still does" {
-  var game = Game(:rehearsal(Rule { steps: [:make_way(13, 4)] }, Stretch {}, 0))
+  var game = Game(:rehearsal(Rule { steps: [:make_way(13, 4)] }, Stretch {}, :on(0)))
   expect knock(edit game, 14) == [:event(:declined(14))] and game.stars == 5
   play_until(edit game, :coast, news => news == :announced)
   expect (game.score(), game.tips(), game.stars) == (0, 0, 4) and game.round.newcomer == :aboard
 }
 
 test "a wish is marked at a night's fourth announcement alone, until the doors close" {
-  rehearsal = Program.rehearsal(Rule { steps: [:triple] }, Stretch {}, 0)
+  rehearsal = Program.rehearsal(Rule { steps: [:triple] }, Stretch {}, :on(0))
   var game = Game(each(Program.night(0), rehearsal))
   for number in 1..=14 {
     is_marked = number == 4 and game.program != rehearsal

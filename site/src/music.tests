@@ -1,7 +1,7 @@
-import ./program
+import ./program { Program }
 
 test "the waltz plays each beat once, and only while the guests move" {
-  doubling = program.announcement(2, 0)
+  doubling = Program.night(0).announcement(2)
   frame = each(7, 16, 100)
   var tune = List<Int>()
   for now in frame..20_000 by frame {

@@ -8,35 +8,50 @@ import ./step { Step }
 import ./stretch { FirstColumn, Stretch }
 import ./timetable { Timetable, shortest_preview }
 
-data Draft { steps: List<Step>, first_column: FirstColumn = 0 }
+// A rule of the manager's, and where along the hotel it's watched.
+data Piece { steps: List<Step>, first_column: FirstColumn = 0 }
 
 // Each kind of step is heard alone, or beside a familiar one, before the manager improvises with
 // it.
-const set_pieces: List<Draft> = [
-  Draft { steps: [:add(1)] },
-  Draft { steps: [:double] },
-  Draft { steps: [:make_way(13, 4)] },
-  Draft { steps: [:triple] },
-  Draft { steps: [:double_evens] },
-  Draft { steps: [:double, :add(3)] },
-  Draft { steps: [:reverse_blocks(10), :add(4)] },
-  Draft { steps: [:halve_fours] },
-  Draft { steps: [:double_less_one], first_column: 5 },
-  Draft { steps: [:reverse_blocks(5), :double], first_column: 5 },
-  Draft { steps: [:add(1), :double_evens], first_column: 10 },
-  Draft { steps: [:reverse_blocks(12), :make_way(31, 5)], first_column: 10 },
+const set_pieces: List<Piece> = [
+  Piece { steps: [:add(1)] },
+  Piece { steps: [:double] },
+  Piece { steps: [:make_way(13, 4)] },
+  Piece { steps: [:triple] },
+  Piece { steps: [:double_evens] },
+  Piece { steps: [:double, :add(3)] },
+  Piece { steps: [:reverse_blocks(10), :add(4)] },
+  Piece { steps: [:halve_fours] },
+  Piece { steps: [:double_less_one], first_column: 5 },
+  Piece { steps: [:reverse_blocks(5), :double], first_column: 5 },
+  Piece { steps: [:add(1), :double_evens], first_column: 10 },
+  Piece { steps: [:reverse_blocks(12), :make_way(31, 5)], first_column: 10 },
 ]
 
-const last_resort = Draft { steps: [:double] }
+const last_resort = Piece { steps: [:double] }
+
+// The manager tries this many pieces before the last resort. About one in four is fair, or more, so
+// all of them fail less than once in 10^20 announcements. The limit is there so that the loop ends.
+const most_tries = 200
+
+// The player has four improvised announcements of two steps to get used to, before those of three.
+const last_of_two_steps = 16
 
 // The announcements of a night at which newcomers begin to wish, and to insist.
 pub const first_wishes = 4
 pub const first_insisting = 13
 
-// A rehearsal repeats one rule of the player's own, at the pace of a real night. Its newcomers
-// wish, and insist, only if it has a seed to pick their friends by.
-pub type Program = night(seed: Int) | rehearsal(rule: Rule, stretch: Stretch, seed: Int?)
+// A night's `seed` decides what's improvised and which friends are named. A rehearsal repeats one
+// rule of the player's own, at the pace of a real night.
+pub type Program = night(seed: Int) | rehearsal(rule: Rule, stretch: Stretch, wishes: Wishes)
 
+// Whether a rehearsal's newcomers wish, and insist. If so, `seed` decides which friends are named.
+pub type Wishes = off | on(seed: Int)
+
+pub fn Program.is_rehearsal(self) -> Bool { self is :rehearsal(_, _, _) }
+pub fn Program.has_wishes(self) -> Bool { self is not :rehearsal(_, _, :off) }
+
+// `number` counts from 1.
 pub fn Program.announcement(self, number: Int) -> Announcement {
   claim if self is :rehearsal(rule, stretch, _) {
     result.rule == rule and result.stretch == stretch
@@ -52,38 +67,38 @@ pub fn Program.announcement(self, number: Int) -> Announcement {
     } else {
       :easygoing
     }
-    :rehearsal(_, _, seed) => if seed is none { :easygoing } else { :insistent }
+    :rehearsal(_, _, wishes) => if wishes == :off { :easygoing } else { :insistent }
   }
 
-  match self {
-    :night(seed) => announcement(number, seed)
-    :rehearsal(rule, stretch, none) => schedule(rule, stretch, number)
-    :rehearsal(rule, stretch, some(seed)) =>
-      with_wishes(schedule(rule, stretch, number), :insistent, number, seed)
+  move = match self {
+    :night(seed) => choose_move(number, seed)
+    :rehearsal(rule, stretch, _) => schedule(rule, stretch, number)
   }
+
+  Announcement { ..move, mood: @mood_at(number), wish_seed: @wish_seed_at(number) }
 }
 
-// `number` counts from 1, and `seed` decides what's improvised and which friends are named.
-pub fn announcement(number: Int, seed: Int) -> Announcement {
-  with_wishes(choose_move(number, seed), mood_at(number), number, seed)
+fn Program.mood_at(self, number: Int) -> Mood {
+  if not @has_wishes() { return :easygoing }
+  if @is_rehearsal() or number >= first_insisting { return :insistent }
+  if number >= first_wishes { :hopeful } else { :easygoing }
 }
 
-fn mood_at(number: Int) -> Mood {
-  if number < first_wishes { return :easygoing }
-  if number < first_insisting { :hopeful } else { :insistent }
-}
-
-fn with_wishes(plain: Announcement, mood: Mood, number: Int, seed: Int) -> Announcement {
+// A night has one even before anyone wishes. That tells its first announcement from the last
+// night's, so that the page draws the paths afresh.
+fn Program.wish_seed_at(self, number: Int) -> u64 {
+  :night(seed) | :rehearsal(_, _, :on(seed)) = self else return 0
   var rng = random.stream(seed, number)
-  Announcement { ..plain, mood, wish_seed: rng.next() }
+  rng.next()
 }
 
 fn choose_move(number: Int, seed: Int) -> Announcement {
-  if set_pieces.get(number - 1) is some(draft) { return draft.scheduled(number) }
+  if set_pieces.get(number - 1) is some(piece) { return piece.scheduled(number) }
 
+  step_count = if number > last_of_two_steps { 3 } else { 2 }
   var rng = random.stream(seed, number)
-  for _ in 0..200 {
-    proposed = improvise(edit rng, if number > 16 { 3 } else { 2 }).scheduled(number)
+  for _ in 0..most_tries {
+    proposed = improvise(edit rng, step_count).scheduled(number)
     if is_fair(proposed) { return proposed }
   }
 
@@ -103,11 +118,11 @@ pub fn schedule(rule: Rule, stretch: Stretch, number: Int) -> Announcement {
   Announcement { rule, stretch, timetable }
 }
 
-fn Draft.scheduled(self, number: Int) -> Announcement {
+fn Piece.scheduled(self, number: Int) -> Announcement {
   schedule(Rule { steps: @steps }, Stretch { first_column: @first_column }, number)
 }
 
-fn improvise(edit rng: Rng, step_count: Int) -> Draft {
+fn improvise(edit rng: Rng, step_count: Int) -> Piece {
   first_column = rng.below(4) * 5
   kinds: List<Step> = [
     :add(1 + rng.below(9)),
@@ -119,7 +134,7 @@ fn improvise(edit rng: Rng, step_count: Int) -> Draft {
     :reverse_blocks(3 + rng.below(10)),
     :halve_fours,
   ]
-  Draft { steps: rng.sample(kinds, Size(step_count)), first_column }
+  Piece { steps: rng.sample(kinds, Size(step_count)), first_column }
 }
 
 // There have to be rooms to find and places to wait, and a crowd that's neither thin nor too fast.

@@ -11,20 +11,20 @@ import ./wording
 import ./yard
 
 test "every set piece leaves a room to find and a place to wait" {
-  piece = announcement(each(1..=12), 0)
+  piece = Program.night(0).announcement(each(1..=12))
   expect not piece.stretch.vacancies(piece.rule).is_empty()
   expect waiting_places_of(piece).size >= 10
 }
 
 test "improvised announcements combine rules, and are fair" {
   (number, seed) = (each(13, 16, 17, 40, 5000), each(0..6))
-  made_up = announcement(number, seed)
+  made_up = Program.night(seed).announcement(number)
   expect made_up.rule.steps.size == if number > 16 { 3 } else { 2 }
   expect is_fair(made_up)
 }
 
 test "a rule isn't fair if every waiting place is far from the vacancies" {
-  far = Draft { steps: [:triple, :reverse_blocks(3), :make_way(19, 7)], first_column: 5 }.scheduled(
+  far = Piece { steps: [:triple, :reverse_blocks(3), :make_way(19, 7)], first_column: 5 }.scheduled(
     40
   )
   expect waiting_places_of(far).size >= 10 and not is_fair(far)
@@ -54,7 +54,7 @@ test "any announcement of any night can be won, from a corner of any stretch" (
   is_top: Bool,
 ) {
   // Generated numbers tend to be small, and it's the late announcements that are hard.
-  made = announcement(41 - from_last, seed)
+  made = Program.night(seed).announcement(41 - from_last)
   corner = Vector { x: if is_left { -1.0 } else { 1.0 }, y: if is_top { -1.0 } else { 1.0 } }
   var before = Round.first(schedule(Rule { steps: [:add(1)] }, previous, 1))
   for _ in 0..500 { _ = before.advance(10, :push(corner)) }
@@ -104,8 +104,10 @@ fn record_on_keys(may_creep: Bool, announce: fn(Int, Int) -> Announcement) -> Re
   record
 }
 
+fn with_wishes(number: Int, seed: Int) -> Announcement { Program.night(seed).announcement(number) }
+
 fn without_wishes(number: Int, seed: Int) -> Announcement {
-  Announcement { ..announcement(number, seed), mood: :easygoing }
+  Announcement { ..with_wishes(number, seed), mood: :easygoing }
 }
 
 test "a porter on the keys who creeps wins 432 announcements untouched" {
@@ -120,26 +122,26 @@ test "the same porter without Shift is bumped at 231 of them" {
 
 test "heeding wishes, the porter who creeps grants every one untouched" {
   set_time_limit(2m)
-  expect record_on_keys(true, announcement)
+  expect record_on_keys(true, with_wishes)
     == Record { housed: 432, bumped: 0, wished: 394, tipped: 394 }
 }
 
 test "heeding wishes without Shift, the porter grants them all but is bumped at 173" {
   set_time_limit(2m)
-  expect record_on_keys(false, announcement)
+  expect record_on_keys(false, with_wishes)
     == Record { housed: 432, bumped: 173, wished: 394, tipped: 394 }
 }
 
 test "each night improvises differently" {
-  expect announcement(13, 1) == announcement(13, 1)
-  expect Set.of(List.filled_by(10, seed => announcement(13, seed).rule)).size >= 8
+  expect Program.night(1).announcement(13) == Program.night(1).announcement(13)
+  expect Set.of(List.filled_by(10, seed => Program.night(seed).announcement(13).rule)).size >= 8
 }
 
 // A digest of a night's first 40 announcements: their words, rooms, times, paths and vacancies.
 fn fingerprint(seed: Int) -> Text {
   var digest = sha256.Sha256()
   for number in 1..=40 {
-    Announcement { rule, stretch, timetable, .. } = announcement(number, seed)
+    Announcement { rule, stretch, timetable, .. } = Program.night(seed).announcement(number)
     digest.add("{wording.summary(rule)} from {stretch.first_room()} until {timetable.end()}")
     digest.add(wording.room_list(stretch.vacancies(rule)))
     for journey in stretch.journeys(rule) {
@@ -178,15 +180,18 @@ test "newcomers wait in the same places and make the same wishes as ever" {
   programs: List<Program> = [
     :night(1),
     :night(2),
-    :rehearsal(Rule { steps: [:reverse_blocks(7), :double] }, Stretch {}, 1),
-    :rehearsal(Rule { steps: [:double, :double] }, last, 1),
-    :rehearsal(Rule { steps: [:add(3), :double] }, last, 1),
-    :rehearsal(Rule { steps: [:add(3), :double], sign: 25 }, last, 1),
+    :rehearsal(Rule { steps: [:reverse_blocks(7), :double] }, Stretch {}, :on(1)),
+    :rehearsal(Rule { steps: [:double, :double] }, last, :on(1)),
+    :rehearsal(Rule { steps: [:add(3), :double] }, last, :on(1)),
+    :rehearsal(Rule { steps: [:add(3), :double], sign: 25 }, last, :on(1)),
   ]
   expect programs.map(newcomers_fingerprint) == [
     "aa0a2c0a12b7", "31b00df3a48a", "33dd70975c76", "e3b0c44298fc", "f586d505748d", "832687a5d22f",
   ]
 }
 
-expect announcement(1, 0).timetable == Timetable { preview: 7000, flight: 8080, bags: 3 }
-expect announcement(40, 0).timetable == Timetable { preview: 8500, flight: 4500, bags: 7 }
+expect Program.night(0).announcement(1).timetable
+  == Timetable { preview: 7000, flight: 8080, bags: 3 }
+
+expect Program.night(0).announcement(40).timetable
+  == Timetable { preview: 8500, flight: 4500, bags: 7 }

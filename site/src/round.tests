@@ -208,7 +208,7 @@ test "a glide in either direction is over, with the cart in sight, early in the 
 
 // One of a night's announcements, with its first newcomer naming this friend.
 fn round_naming(friend: Room, number: Int, seed: Int = 0) -> Round {
-  with_friend(friend, program.announcement(number, seed))
+  with_friend(friend, Program.night(seed).announcement(number))
 }
 
 pub fn with_friend(friend: Room, announcement: Announcement) -> Round {
@@ -242,12 +242,12 @@ pub fn close_doors(edit round: Round) {
 
 test "nobody has a wish at a night's first three announcements" (seed: u32) {
   for number in 1..=3 {
-    expect Round.first(program.announcement(number, seed)).wish is none
+    expect Round.first(Program.night(seed).announcement(number)).wish is none
   }
 }
 
 test "the first friend of the fourth announcement varies evenly from night to night" {
-  named = List.filled_by(300, seed => friend_of(Round.first(program.announcement(4, seed))))
+  named = List.filled_by(300, seed => friend_of(Round.first(Program.night(seed).announcement(4))))
   counts = List.filled_by(10, i => named.count(friend => friend == i + 1))
   expect counts.sum() == 300 and counts.all(count => 15 <= count <= 45)
 }
@@ -278,12 +278,12 @@ test "a wish outlasts a wrong door, and is made afresh at the next announcement"
   var round = round_naming(52, 8)
   expect knock_on(edit round, 26) == [:refused(26, 52)] and friend_of(round) == 52
 
-  following = round.next(program.announcement(7, 0))
+  following = round.next(Program.night(0).announcement(7))
   expect following.newcomer == :aboard and friend_of(following) is some(9 | 10)
 }
 
 test "newcomers insist from a night's thirteenth announcement on" {
-  rounds = List.filled_by(14, i => Round.first(program.announcement(i + 1, page_seed)))
+  rounds = List.filled_by(14, i => Round.first(Program.night(page_seed).announcement(i + 1)))
   expect rounds.map(round => round.is_insisting()) == List.filled_by(14, i => i >= 12)
 }
 
@@ -302,12 +302,12 @@ test "one who insists accepts any room by the friend, and no other" {
 }
 
 test "a newcomer with no wish takes any vacancy, however late in the night" {
-  var round = Round.first(program.announcement(13, 2))
+  var round = Round.first(Program.night(2).announcement(13))
   expect round.wish is none and knock_on(edit round, 1) == [:housed(1)]
 }
 
 fn insisting_on(steps: List<Step>, first_column: Int = 0) -> Program {
-  :rehearsal(Rule { steps }, Stretch { first_column }, 0)
+  :rehearsal(Rule { steps }, Stretch { first_column }, :on(0))
 }
 
 test "a room is declined once by each newcomer, and stays free for the next" {
@@ -343,7 +343,7 @@ test "after a housing, a wish is explained only if its newcomer is aboard as the
 }
 
 test "the sign's room is a wrong door, and the one that its guest would have had is free" {
-  rehearsal = Program.rehearsal(Rule { steps: [:make_way(13, 4)], sign: 13 }, Stretch {}, 0)
+  rehearsal = Program.rehearsal(Rule { steps: [:make_way(13, 4)], sign: 13 }, Stretch {}, :on(0))
   (friend, room) = each((14, 16), (14, 17), (15, 17))
   var round = with_friend(friend, rehearsal.announcement(each(1, 2, 40)))
   expect knock_on(edit round, 13) == [:refused(13, 13)]
@@ -352,7 +352,7 @@ test "the sign's room is a wrong door, and the one that its guest would have had
 }
 
 test "a rehearsal has no wishes unless they're asked for, or if no waiting place was found" {
-  plain = Program.rehearsal(Rule { steps: [:triple] }, Stretch {}, none)
+  plain = Program.rehearsal(Rule { steps: [:triple] }, Stretch {}, :off)
   crowded = insisting_on([:double, :double], first_column: 15)
   number = each(1, 4, 13)
   expect Round.first(plain.announcement(number)).wish is none

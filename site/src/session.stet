@@ -36,11 +36,11 @@ pub fn start_night() { start(:night(draw_seed())) }
 
 // Each rehearsal with wishes picks its friends afresh.
 pub fn rehearse(rule: Rule, stretch: Stretch, has_wishes: Bool) {
-  start(:rehearsal(rule, stretch, if has_wishes { draw_seed() } else { none }))
+  start(:rehearsal(rule, stretch, if has_wishes { :on(draw_seed()) } else { :off }))
 }
 
 pub fn rehearse_again() {
-  if @game.program is :rehearsal(rule, stretch, seed) { rehearse(rule, stretch, seed is not none) }
+  if @game.program is :rehearsal(rule, stretch, _) { rehearse(rule, stretch, @game.has_wishes()) }
 }
 
 fn draw_seed() -> Int { Random.below(1_000_000_000) }

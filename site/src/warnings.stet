@@ -2,6 +2,7 @@
 import ./enquiries { can_rehearse }
 import ./game { Game }
 import ./lanes { Lanes, is_any_dash_away }
+import ./program { Wishes }
 import ./rule { Rule, nobody_comes_to }
 import ./stretch { Stretch }
 import ./vector { Vector }
@@ -15,7 +16,7 @@ pub table Warning    | words: Str {
 }
 
 pub fn warning(rule: Rule, stretch: Stretch) -> Warning? {
-  spec opening = Game(:rehearsal(rule, stretch, none)).round
+  spec opening = Game(:rehearsal(rule, stretch, :off)).round
   claim (result == :no_waiting_place)
     == (can_rehearse(rule, stretch) and opening.newcomer is :aboard)
 
@@ -34,8 +35,13 @@ spec fn is_near_vacancy(place: Vector, rule: Rule, stretch: Stretch) -> Bool {
 }
 
 // The warning is as true of a rehearsal's later rounds as of its first, with wishes or without.
-pub proof fn warning_holds_in_every_round(rule: Rule, stretch: Stretch, seed: Int?, game: Game) {
-  require game.program == :rehearsal(rule, stretch, seed)
+pub proof fn warning_holds_in_every_round(
+  rule: Rule,
+  stretch: Stretch,
+  wishes: Wishes,
+  game: Game,
+) {
+  require game.program == :rehearsal(rule, stretch, wishes)
 
   spec places = Lanes(game.round.traffic.journeys).waiting_places(stretch)
   spec is_any_near = any place in places { is_near_vacancy(place, rule, stretch) }

@@ -8,10 +8,10 @@ test "the desk warns of just those rehearsals whose newcomers climb aboard, in a
   c: Step,
   stretch: Stretch,
   number: u8,
-  seed: Int?,
+  wishes: Wishes,
 ) {
   rule = Rule { steps: [a, b, c] }
-  round = Round.first(Program.rehearsal(rule, stretch, seed).announcement(1 + Int(number)))
+  round = Round.first(Program.rehearsal(rule, stretch, wishes).announcement(1 + Int(number)))
   has_vacancy = not stretch.vacancies(rule).is_empty()
   expect (warning(rule, stretch) == :no_waiting_place)
     == (has_vacancy and round.newcomer == :aboard)

@@ -1,6 +1,6 @@
 import ./helpers/seed { page_seed }
 import ./lanes { waiting_places_of }
-import ./program
+import ./program { Program }
 import ./rule { NearRoom, Rule, intruder }
 import ./step { Step }
 import ./stretch { Stretch }
@@ -15,26 +15,26 @@ fn choices(announcement: Announcement, housed: List<Room> = []) -> List<(Room, L
 fn friends(announcement: Announcement) -> List<Room> { choices(announcement).map(it => it.0) }
 
 test "when everyone triples, the friend is from rooms 1 to 10, and room 32 doesn't count" {
-  tripling = program.announcement(4, 0)
+  tripling = Program.night(0).announcement(4)
   expect friends(tripling) == [1, 2, 3, 4, 5, 6, 7, 8, 9, 10]
   expect choices(tripling)[6] == (7, [19, 22, 23]) and choices(tripling)[9] == (10, [28, 29])
 }
 
 test "a friend stops qualifying once the rooms by them have newcomers" {
-  seventh = program.announcement(7, 0)
+  seventh = Program.night(0).announcement(7)
   expect choices(seventh) == [(9, [4]), (10, [3])]
   expect choices(seventh, housed: [4]) == [(10, [3])]
   expect choices(seventh, housed: [4, 3]) == []
 }
 
 test "a friend may start off the screen" {
-  halving = program.announcement(8, 0)
+  halving = Program.night(0).announcement(8)
   expect friends(halving) == [1, 3, 4, 5, 7, 9, 11, 13, 20, 36, 52]
   expect choices(halving).last() == (52, [25])
 }
 
 test "a guest who stays put isn't named" {
-  expect choices(program.announcement(3, 0)) == [(13, [15]), (14, [16])]
+  expect choices(Program.night(0).announcement(3)) == [(13, [15]), (14, [16])]
 }
 
 test "nor is the guest behind the sign, though the room that they'd have had can grant a wish" {
@@ -43,14 +43,14 @@ test "nor is the guest behind the sign, though the room that they'd have had can
 }
 
 test "a friend needs one room that's near a waiting place, and then the others count too" {
-  thirteenth = program.announcement(13, page_seed)
+  thirteenth = Program.night(page_seed).announcement(13)
   expect thirteenth.rule.steps == [:make_way(10, 3), :double]
   expect friends(thirteenth) == [1, 2, 3, 4, 5, 6, 7, 8, 9, 10]
   expect choices(thirteenth).last() == (10, [24, 25])
 }
 
 test "nobody qualifies if nobody moves to somewhere near a waiting place" {
-  expect choices(program.announcement(13, 2)) == []
+  expect choices(Program.night(2).announcement(13)) == []
   crowded = program.schedule(Rule { steps: [:double, :double] }, Stretch { first_column: 15 }, 1)
   expect choices(crowded) == []
 }

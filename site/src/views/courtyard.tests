@@ -10,7 +10,7 @@ import ../helpers/reading {
 }
 import ../helpers/seed { page_seed }
 import ../patient_porter { Plan }
-import ../program
+import ../program { Program }
 import ../vector { Vector }
 
 with test_tabs
@@ -115,7 +115,7 @@ fn expect_wish(tab: BrowserTab, number: Int) {
 // Fetches the newcomer for one of that night's announcements, and waits until the guests are well
 // out.
 fn fetch_and_wait(tab: BrowserTab, number: Int) -> Plan {
-  plan = Plan(program.announcement(number, page_seed))
+  plan = Plan(Program.night(page_seed).announcement(number))
   fetch_newcomer(tab)
   lead_to(tab, plan.waiting_place)
   wait(7s)

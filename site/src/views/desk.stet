@@ -14,6 +14,10 @@ import ./step_editor { StepEditor }
 
 const most_steps = 3
 
+// A rule is shown at the pace of this announcement of a night. Each guest then has five bags, which
+// is halfway between the fewest that a rehearsal will bring and the most.
+const announcement_shown = 8
+
 var steps: List<Step> = [:reverse_blocks(7), :double]
 var typed_sign = ""
 var first_column = 0
@@ -22,7 +26,7 @@ var has_wishes = false
 live reading = sign.read_field(@steps, @typed_sign)
 live drafted = @reading.rule
 live watched = Stretch { first_column: @first_column }
-live announcement = program.schedule(@drafted, @watched, 8)
+live announcement = program.schedule(@drafted, @watched, announcement_shown)
 
 pub view Desk() {
   <div class="desk">

@@ -1,7 +1,7 @@
 // The first screen.
 import icons { Icon }
 import ../controls
-import ../program
+import ../program { Program }
 import ../records
 import ../session
 import ../wording
@@ -36,7 +36,7 @@ pub view Lobby() {
 view Backdrop() {
   var turn = 0
 
-  live announcement = program.announcement(backdrops[@turn % backdrops.size], 0)
+  live announcement = Program.night(0).announcement(backdrops[@turn % backdrops.size])
 
   <div class="stage">
     <Showing
