@@ -1,6 +1,8 @@
 // One announcement as it's played: the porter fetches newcomers, dodges guests and knocks on doors.
 import ./announcement { Announcement }
 import ./cart { Cart, Steering }
+import ./glide
+import ./knock { Knock, knock_by, knock_time, knocking_speed }
 import ./lanes { Lanes, is_dash_away }
 import ./register { Register }
 import ./rule { after_rule, nobody_comes_to }
@@ -13,15 +15,11 @@ import ./wish { Wish, is_by, is_sound, is_worth_wishing, make_wish }
 import ./yard
 
 // Times are in milliseconds.
-pub const knock_time = 350
 const daze_time = 2000
-const glide_time = 1200
 
 // Time is played in pieces no longer than this, so a slow screen misses no more than a fast one.
 pub const longest_moment = 10
 
-// A cart that crosses a mat faster than this is only passing.
-const knocking_speed = 140.0
 const bump_speed = 260.0
 const boarding_distance = 42.0
 const fetching_distance = 400.0
@@ -38,8 +36,6 @@ pub type Event =
 
 // Nobody is sent for once the last vacancy in reach has been filled.
 pub type Newcomer = waiting(at: Vector) | aboard | nobody
-
-pub data Knock { room: Room, time: Int }
 
 pub type Round {
   pub readonly traffic: Traffic,
@@ -175,12 +171,7 @@ pub fn Round.is_wish_explained(self) -> Bool {
   @wish is not none and @phase() == :closed and (@register.housed.is_empty() or was_aboard)
 }
 
-// The view glides along the hotel at the start of the preview, and takes the cart with it.
-pub fn Round.left_edge(self) -> F64 {
-  (from, to) = (yard.left_edge(@previous_stretch), yard.left_edge(@stretch()))
-  share = min(F64(@clock) / F64(glide_time), 1.0)
-  from + (to - from) * share * share * (3.0 - 2.0 * share)
-}
+pub fn Round.left_edge(self) -> F64 { glide.left_edge(@previous_stretch, @stretch(), @clock) }
 
 // The room is by the one that the rule sends the newcomer's friend to.
 spec fn is_by_friend(round: Round, room: Room) -> Bool {
@@ -362,19 +353,15 @@ fn Round.pick_up(edit self) -> Event? {
 // Gives the room whose door answers, once the knock has gone on for long enough.
 fn Round.wait_at_door(edit self, time: Int) -> Room? {
   earlier = @knock.take()
-  room = try @door_to_try()
-  waited = time + if earlier is some(knock) and knock.room == room { knock.time } else { 0 }
-  if waited >= knock_time { return room }
-  @knock = Knock { room, time: waited }
-  none
-}
-
-// A door that has already answered isn't tried again, so one mistake only counts once.
-fn Round.door_to_try(self) -> Room? {
   if @newcomer != :aboard or @phase() != :open { return none }
-  if @cart.velocity.length() > knocking_speed { return none }
-  room = try yard.mat_at(@cart.position)
-  if @refused.has(room) or @declined.has(room) or @register.housed.has(room) { none } else { room }
+  knock = try knock_by(@cart, earlier, time)
+
+  // A door that has already answered isn't tried again, so one mistake only counts once.
+  room = knock.room
+  if @refused.has(room) or @declined.has(room) or @register.housed.has(room) { return none }
+  if knock.time >= knock_time { return room }
+  @knock = knock
+  none
 }
 
 fn Round.deliver(edit self, room: Room) -> List<Event> {

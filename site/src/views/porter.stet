@@ -1,6 +1,6 @@
 // The porter, the cart and the newcomer, seen from above.
 import ../cart { Cart }
-import ../round { Knock, knock_time }
+import ../knock { Knock, knock_time }
 import ../vector { Vector }
 import ./marks { placed }
 
