@@ -24,7 +24,7 @@ pub fn remark_on(news: News, round: Round, batch: [News] = []) -> Remark? {
     :event(:refused(room, from)) if from == room =>
       bad("Taken!", "The guest in room {room} stays put.")
     :event(:refused(room, from)) => {
-      working = wording.worked_example(round.register.rule, from)
+      working = wording.worked_example(round.rule(), from)
       bad("Taken!", "Room {room} goes to the guest from room {from} ({working}).")
     }
     :event(:bumped(journey)) => {
@@ -47,7 +47,7 @@ fn good(shout: Str, text: Str) -> Remark { Remark { shout, text, tone: :good } }
 fn bad(shout: Str, text: Str) -> Remark { Remark { shout, text, tone: :bad } }
 
 fn vacancies_in_words(round: Round) -> Text {
-  rooms = round.stretch().vacancies(round.register.rule)
+  rooms = round.stretch().vacancies(round.rule())
   match rooms.size {
     1 => "Room {rooms[0]} was vacant."
     0..=5 => "Rooms {wording.room_list(rooms)} were vacant."
@@ -65,7 +65,7 @@ pub fn request(round: Round) -> Text? {
 }
 
 fn missed_friend(wish: Wish, round: Round) -> Text {
-  working = wording.worked_example(round.register.rule, wish.friend.from)
+  working = wording.worked_example(round.rule(), wish.friend.from)
   rooms = if wish.rooms.size == 1 { "Room" } else { "Rooms" }
   "friend went {working}. {rooms} {wording.room_list(wish.rooms)} would have done."
 }
@@ -100,7 +100,7 @@ pub fn advice(round: Round, marks_vacancies: Bool, is_wish_marked: Bool) -> Text
 }
 
 pub fn countdown(round: Round) -> Text {
-  timetable = round.traffic.announcement.timetable
+  timetable = round.timetable()
   if round.is_held { return "Waiting for the porter" }
   match round.phase() {
     :preview => "Guests move in {max((timetable.preview - round.clock).ceil_div(1000), 1)}"

@@ -25,7 +25,7 @@ pub type Game {
   pub readonly program: Program,
 }
   // The round that's played is the one that the program has for this point in the night.
-  claim @round.traffic.announcement == @program.announcement(@earlier.size + 1)
+  claim @round.announcement() == @program.announcement(@earlier.size + 1)
 
 pub fn Game.new(take chosen: Program) -> Game {
   claim total_housed(result) == 0 and total_tips(result) == 0 and result.program == chosen
@@ -89,7 +89,7 @@ spec fn skips_nothing(before: Game, after: Game, time: Int) -> Bool {
       and 0 <= after.round.clock - before.round.clock <= time
   }
 
-  rest_of_round = before.round.traffic.announcement.timetable.end() - before.round.clock
+  rest_of_round = before.round.timetable().end() - before.round.clock
   rounds_begun > 0
     and max(rest_of_round, 0) + (rounds_begun - 1) * shortest_preview + after.round.clock <= time
 }

@@ -49,7 +49,7 @@ test "a patient porter loses no star in a night that goes on past the fastest pa
   set_time_limit(2m)
   var game = Game(:night(each(2, 3, 999_999_999))), wishes = 0
   for number in 1..=36 {
-    plan = Plan(game.round.traffic.announcement)
+    plan = Plan(game.round.announcement())
     if game.round.wish is not none { wishes += 1 }
     while game.round_number() == number and game.stars == 5 {
       _ = game.advance(porter.reaction_time, plan.steer(game.round))
@@ -64,7 +64,7 @@ test "a patient porter loses no star in a night that goes on past the fastest pa
 test "the night with seed 2 glides back to room 1 for its thirteenth announcement" {
   var game = Game(:night(2))
   for number in 1..=12 {
-    plan = Plan(game.round.traffic.announcement)
+    plan = Plan(game.round.announcement())
     while game.round_number() == number and not game.is_over() {
       _ = game.advance(porter.reaction_time, plan.steer(game.round))
     }
@@ -73,7 +73,7 @@ test "the night with seed 2 glides back to room 1 for its thirteenth announcemen
   expect game.round_number() == 13 and game.round.left_edge() > 750.0
   _ = game.advance(1200, :coast)
   round = game.round
-  expect round.register.rule.steps == [:add(3), :triple] and round.phase() == :preview
+  expect round.rule().steps == [:add(3), :triple] and round.phase() == :preview
   expect round.left_edge() == 0.0 and 13.0 <= round.cart.position.x <= 1187.0
   expect (round.traffic.journeys[0].from, round.traffic.journeys[0].to) == (1, 12)
 
@@ -147,7 +147,7 @@ fn grant_wish(edit game: Game) -> List<News> {
 fn miss_wish(edit game: Game) {
   wish = copy game.round.wish else panic("there's no wish")
   register = copy game.round.register
-  vacancies = game.round.stretch().vacancies(register.rule)
+  vacancies = game.round.stretch().vacancies(game.round.rule())
   room = vacancies.first_where(it => not wish.rooms.has(it) and not register.housed.has(it))
   expect knock(edit game, room else panic("it's full")).has(:event(:missed(wish)))
 }

@@ -15,7 +15,7 @@ const glances = 48
 fn goal(round: Round) -> Vector {
   if round.newcomer is :waiting(place) { return place }
   here = round.cart.position
-  rooms = round.wish?.rooms else round.stretch().vacancies(round.register.rule)
+  rooms = round.wish?.rooms else round.stretch().vacancies(round.rule())
   mats =
     rooms.filter(room => not round.register.housed.has(room)).map(room => yard.out_from(room, 26.0))
   mats.min_by(mat => mat.distance_to(here)) else here

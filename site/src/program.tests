@@ -86,7 +86,7 @@ fn record_on_keys(may_creep: Bool, announce: fn(Int, Int) -> Announcement) -> Re
   for seed in 1..=12 {
     var round = Round.first(announce(1, seed))
     for number in 1..=36 {
-      plan = Plan(round.traffic.announcement)
+      plan = Plan(round.announcement())
       if round.wish is not none { record.wished += 1 }
       var events = List<Event>()
       while not round.is_over() {

@@ -5,10 +5,10 @@ import ./glide
 import ./knock { Knock, knock_by, knock_time, knocking_speed }
 import ./lanes { Lanes, is_dash_away }
 import ./register { Register }
-import ./rule { after_rule, nobody_comes_to }
+import ./rule { Rule, after_rule, nobody_comes_to }
 import ./step { Room }
 import ./stretch { Journey, Stretch }
-import ./timetable { Phase }
+import ./timetable { Phase, Timetable }
 import ./traffic { Traffic }
 import ./vector { Vector }
 import ./wish { Wish, is_by, is_sound, is_worth_wishing, make_wish }
@@ -91,7 +91,7 @@ pub proof fn wish_can_be_granted(round: Round) {
   claim any room: Room {
     is_by_friend(round, room)
       and round.stretch().has(room)
-      and nobody_comes_to(round.register.rule, room)
+      and nobody_comes_to(round.rule(), room)
       and not has_answered(round, room)
       and round.waiting_places.any(place => is_dash_away(place, room))
   }
@@ -100,7 +100,7 @@ pub proof fn wish_can_be_granted(round: Round) {
 pub fn Round.first(announcement: Announcement) -> Round {
   claim result.clock == 0 and result.register.housed.is_empty() and result.refused.is_empty()
   claim result.register.tipped.is_empty() and result.declined.is_empty()
-  claim result.traffic.announcement == announcement
+  claim result.announcement() == announcement
 
   start = Vector { x: yard.left_edge(announcement.stretch) + 400.0, y: yard.depth / 2.0 }
   var round = new_round(announcement, announcement.stretch, Cart { position: start })
@@ -112,7 +112,7 @@ pub fn Round.first(announcement: Announcement) -> Round {
 pub fn Round.next(self, announcement: Announcement) -> Round {
   claim result.clock == 0 and result.register.housed.is_empty() and result.refused.is_empty()
   claim result.register.tipped.is_empty() and result.declined.is_empty()
-  claim result.traffic.announcement == announcement
+  claim result.announcement() == announcement
   claim not result.is_held and if @newcomer is :aboard { result.newcomer is :aboard }
 
   var round = new_round(announcement, @stretch(), @cart)
@@ -153,16 +153,18 @@ fn send_for_newcomer(waiting_places: [Vector], porter: Vector) -> Newcomer {
   if best is some(place) { :waiting(place) } else { :aboard }
 }
 
+pub fn Round.announcement(self) -> read Announcement { @traffic.announcement }
+pub fn Round.rule(self) -> read Rule { @traffic.announcement.rule }
 pub fn Round.stretch(self) -> Stretch { @traffic.announcement.stretch }
-pub fn Round.phase(self) -> Phase { @traffic.announcement.timetable.phase(@clock) }
-pub fn Round.is_over(self) -> Bool { @clock >= @traffic.announcement.timetable.end() }
+pub fn Round.timetable(self) -> Timetable { @traffic.announcement.timetable }
+
+pub fn Round.phase(self) -> Phase { @timetable().phase(@clock) }
+pub fn Round.is_over(self) -> Bool { @clock >= @timetable().end() }
 pub fn Round.is_dazed(self) -> Bool { @clock < @dazed_until }
 pub fn Round.is_cart_clear(self) -> Bool { @lanes.is_clear(@cart.position) }
 pub fn Round.has_waiting_place(self) -> Bool { not @waiting_places.is_empty() }
 
-pub fn Round.is_insisting(self) -> Bool {
-  @wish is not none and @traffic.announcement.mood == :insistent
-}
+pub fn Round.is_insisting(self) -> Bool { @wish is not none and @announcement().mood == :insistent }
 
 // Whether to say what would have granted the wish that the doors closed on. After a housing, one
 // who was never fetched keeps quiet, or they'd be taken for the newcomer who has just gone in.
@@ -175,11 +177,11 @@ pub fn Round.left_edge(self) -> F64 { glide.left_edge(@previous_stretch, @stretc
 
 // The room is by the one that the rule sends the newcomer's friend to.
 spec fn is_by_friend(round: Round, room: Room) -> Bool {
-  round.wish is some(wish) and is_by(room, after_rule(round.register.rule, wish.friend.from))
+  round.wish is some(wish) and is_by(room, after_rule(round.rule(), wish.friend.from))
 }
 
 spec fn would_decline(round: Round, room: Room) -> Bool {
-  round.traffic.announcement.mood == :insistent
+  round.announcement().mood == :insistent
     and round.wish is not none
     and not is_by_friend(round, room)
 }
@@ -236,7 +238,7 @@ pub fn Round.advance(edit self, time: Int, steering: Steering) -> List<Event> {
   // A door that answers takes the newcomer if its room is vacant, unless they insist on another. If
   // it isn't vacant, it says who's coming.
   claim every room: Room {
-    is_vacant = nobody_comes_to(@register.rule, room)
+    is_vacant = nobody_comes_to(@rule(), room)
     result.has(:housed(room))
       == (is_answered(old self, self, time, room)
         and is_vacant
@@ -244,14 +246,14 @@ pub fn Round.advance(edit self, time: Int, steering: Steering) -> List<Event> {
   }
 
   claim every room: Room {
-    is_vacant = nobody_comes_to(@register.rule, room)
+    is_vacant = nobody_comes_to(@rule(), room)
     result.has(:declined(room))
       == (is_answered(old self, self, time, room) and is_vacant and would_decline(old self, room))
   }
 
   claim every room: Room {
     every from: Room {
-      is_coming = after_rule(@register.rule, from) == room
+      is_coming = after_rule(@rule(), from) == room
       result.has(:refused(room, from)) == (is_answered(old self, self, time, room) and is_coming)
     }
   }
@@ -368,7 +370,7 @@ fn Round.deliver(edit self, room: Room) -> List<Event> {
   proved require @newcomer is :aboard, @knock is none
 
   is_granted = @wish is some(wish) and wish.is_by_friend(room)
-  if @is_insisting() and not is_granted and @register.rule.leaves_vacant(room) {
+  if @is_insisting() and not is_granted and @rule().leaves_vacant(room) {
     @declined.push(room)
     return [:declined(room)]
   }
@@ -380,7 +382,7 @@ fn Round.deliver(edit self, room: Room) -> List<Event> {
         events.push(if is_granted { :tipped(room) } else { :missed(wish) })
       }
 
-      @wish = make_wish(@traffic.announcement, @waiting_places, @register.housed)
+      @wish = make_wish(@announcement(), @waiting_places, @register.housed)
       @declined = []
       @newcomer = @next_newcomer()
       events
@@ -394,6 +396,6 @@ fn Round.deliver(edit self, room: Room) -> List<Event> {
 }
 
 fn Round.next_newcomer(self) -> Newcomer {
-  if @register.housed.size == @stretch().vacancies(@register.rule).size { return :nobody }
+  if @register.housed.size == @stretch().vacancies(@rule()).size { return :nobody }
   send_for_newcomer(@waiting_places, @cart.position)
 }

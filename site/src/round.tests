@@ -232,12 +232,12 @@ pub fn stop_at(edit round: Round, room: Room) {
   round.is_held = false
   round.newcomer = :aboard
   round.cart = Cart { position: yard.mat_middle(room) }
-  round.clock = round.traffic.announcement.timetable.closing() - 1100
+  round.clock = round.timetable().closing() - 1100
 }
 
 pub fn close_doors(edit round: Round) {
   round.is_held = false
-  round.clock = round.traffic.announcement.timetable.closing()
+  round.clock = round.timetable().closing()
 }
 
 test "nobody has a wish at a night's first three announcements" (seed: u32) {

@@ -102,7 +102,7 @@ fn play_frame(time: Int) {
   before = @game.round.clock
   batch = @game.advance(time, controls.steering(@game.round.left_edge()))
   for news in batch { tell(news, batch) }
-  sound.play(music.waltz(@game.round.traffic.announcement, before, @game.round.clock))
+  sound.play(music.waltz(@game.round.announcement(), before, @game.round.clock))
 }
 
 fn tell(news: News, batch: [News]) {

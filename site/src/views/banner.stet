@@ -9,7 +9,7 @@ import ../wording
 
 pub view Banner(children: view()) {
   live playing = session.game
-  live rule = @playing.round.register.rule
+  live rule = @playing.round.rule()
   live example = wording.worked_example(@rule, commentary.example_room(@playing.round))
 
   <header>
@@ -63,7 +63,7 @@ view Stars(count: Int) {
 
 // The green part of the track is the time when the doors are open.
 view Timeline(current: Round) {
-  live timetable = current.traffic.announcement.timetable
+  live timetable = current.timetable()
 
   fn percent(clock: Int) -> F64 { (100.0 * F64(clock) / F64(@timetable.closing())).round_to(1) }
 
