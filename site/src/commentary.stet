@@ -57,8 +57,8 @@ fn vacancies_in_words(round: Round) -> Text {
 
 // What the newcomer asks for. After the doors close, they may say what would have pleased them.
 pub fn request(round: Round) -> Text? {
-  wish = try round.wish
-  if round.is_wish_explained() { return "My {missed_friend(wish, round)}" }
+  wish = try round.newcomer.wish
+  if round.newcomer.is_wish_explained { return "My {missed_friend(wish, round)}" }
   if round.phase() == :closed { return none }
   friend = "my friend from room {wish.friend.from}"
   if round.is_insisting() { "Only by {friend}." } else { "By {friend}, please." }
@@ -76,18 +76,18 @@ pub fn advice(round: Round, marks_vacancies: Bool, is_wish_marked: Bool) -> Text
     return "Steer to the newcomer in the green hat. The manager will wait."
   }
 
-  match (round.phase(), round.newcomer) {
+  match (round.phase(), round.newcomer.whereabouts) {
     (:closed, _) =>
       "Any rooms that are left go to an endless coach party, so the hotel is full again."
-    (_, :nobody) => "That was the last vacancy in reach. Keep clear until everyone is in."
+    (_, :absent) => "That was the last vacancy in reach. Keep clear until everyone is in."
     (_, :waiting(_)) => "Fetch the newcomer in the green hat."
     (:preview | :open, _) if is_wish_marked =>
       "The gold doormats earn a tip. They're next door to the friend's new room, or face it."
     (:open, _) if round.is_insisting() =>
       "Only a vacancy next door to the friend's new room, or facing it, will do."
-    (:open, _) if round.wish is not none =>
+    (:open, _) if round.newcomer.wish is not none =>
       "Any vacancy will do. One next door to the friend's new room, or facing it, earns a tip."
-    (:preview, _) if round.wish is not none =>
+    (:preview, _) if round.newcomer.wish is not none =>
       "Work out the friend's new room and a vacancy by it, and wait where your ring is green."
     (:open, _) if marks_vacancies => "Stop on a green doormat to knock."
     (:open, _) => "Stop on the doormat of a room that nobody was sent to."

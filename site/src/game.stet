@@ -45,7 +45,7 @@ pub fn Game.marks_vacancies(self) -> Bool { @round_number() <= 2 }
 // In the same way, a night's first wishes are worked out for the player, until the doors close.
 pub fn Game.marked_wish(self) -> Wish? {
   is_lesson = not @is_rehearsal() and @round_number() == first_wishes
-  if is_lesson and @round.phase() != :closed { @round.wish } else { none }
+  if is_lesson and @round.phase() != :closed { @round.newcomer.wish } else { none }
 }
 
 pub fn Game.registers(self) -> List<Register> { @earlier + [@round.register] }

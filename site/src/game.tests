@@ -26,7 +26,7 @@ fn play_until(edit game: Game, steering: Steering, is_wanted: fn(News) -> Bool) 
 }
 
 fn fetch_newcomer(edit game: Game) {
-  :waiting(place) = game.round.newcomer else return
+  :waiting(place) = game.round.newcomer.whereabouts else return
   play_until(edit game, :toward(place), news => news == :event(:boarded))
 }
 
@@ -50,7 +50,7 @@ test "a patient porter loses no star in a night that goes on past the fastest pa
   var game = Game(:night(each(2, 3, 999_999_999))), wishes = 0
   for number in 1..=36 {
     plan = Plan(game.round.announcement())
-    if game.round.wish is not none { wishes += 1 }
+    if game.round.newcomer.wish is not none { wishes += 1 }
     while game.round_number() == number and game.stars == 5 {
       _ = game.advance(porter.reaction_time, plan.steer(game.round))
     }
@@ -139,13 +139,13 @@ fn knock(edit game: Game, room: Room) -> List<News> {
 }
 
 fn grant_wish(edit game: Game) -> List<News> {
-  wish = copy game.round.wish else panic("there's no wish")
+  wish = copy game.round.newcomer.wish else panic("there's no wish")
   knock(edit game, wish.rooms[0])
 }
 
 // Houses the newcomer in a vacant room that isn't by the friend.
 fn miss_wish(edit game: Game) {
-  wish = copy game.round.wish else panic("there's no wish")
+  wish = copy game.round.newcomer.wish else panic("there's no wish")
   register = copy game.round.register
   vacancies = game.round.stretch().vacancies(game.round.rule())
   room = vacancies.first_where(it => not wish.rooms.has(it) and not register.housed.has(it))
@@ -204,7 +204,8 @@ test "a declined room costs no star, but housing nobody still does" {
   var game = Game(:rehearsal(Rule { steps: [:make_way(13, 4)] }, Stretch {}, :on(0)))
   expect knock(edit game, 14) == [:event(:declined(14))] and game.stars == 5
   play_until(edit game, :coast, news => news == :announced)
-  expect (game.score(), game.tips(), game.stars) == (0, 0, 4) and game.round.newcomer == :aboard
+  expect (game.score(), game.tips(), game.stars) == (0, 0, 4)
+    and game.round.newcomer.whereabouts == :aboard
 }
 
 test "a wish is marked at a night's fourth announcement alone, until the doors close" {
@@ -212,8 +213,8 @@ test "a wish is marked at a night's fourth announcement alone, until the doors c
   var game = Game(each(Program.night(0), rehearsal))
   for number in 1..=14 {
     is_marked = number == 4 and game.program != rehearsal
-    expect game.marked_wish() == if is_marked { game.round.wish } else { none }
-    expect number < 4 or game.round.wish is not none
+    expect game.marked_wish() == if is_marked { game.round.newcomer.wish } else { none }
+    expect number < 4 or game.round.newcomer.wish is not none
     close_doors(edit game.round)
     expect game.marked_wish() is none
     game.begin_next_round()

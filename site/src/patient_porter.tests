@@ -12,7 +12,7 @@ pub data Plan { waiting_place: Vector, room: Room }
 
 // The plan with the shortest dash, to a room that grants the first newcomer's wish if there is one.
 pub fn Plan.new(announcement: Announcement) -> Plan {
-  wish = Round.first(announcement).wish
+  wish = Round.first(announcement).newcomer.wish
   rooms = wish?.rooms else announcement.stretch.vacancies(announcement.rule)
   waiting_places = waiting_places_of(announcement)
   plans = waiting_places.flat_map(waiting_place => rooms.map(room => Plan { waiting_place, room }))
@@ -23,7 +23,7 @@ pub fn Plan.new(announcement: Announcement) -> Plan {
 pub fn Plan.steer(self, round: Round) -> Steering { :toward(@goal(round)) }
 
 pub fn Plan.goal(self, round: Round) -> Vector {
-  if round.phase() == :preview and round.newcomer is :waiting(place) { return place }
+  if round.phase() == :preview and round.newcomer.whereabouts is :waiting(place) { return place }
   is_everyone_in = round.phase() != :preview and round.traffic.travelers(round.clock).is_empty()
   if is_everyone_in { yard.mat_middle(@room) } else { @waiting_place }
 }

@@ -13,9 +13,9 @@ const glances = 48
 
 // The waiting newcomer, or else the nearest vacant room that's as they wish.
 fn goal(round: Round) -> Vector {
-  if round.newcomer is :waiting(place) { return place }
+  if round.newcomer.whereabouts is :waiting(place) { return place }
   here = round.cart.position
-  rooms = round.wish?.rooms else round.stretch().vacancies(round.rule())
+  rooms = round.newcomer.wish?.rooms else round.stretch().vacancies(round.rule())
   mats =
     rooms.filter(room => not round.register.housed.has(room)).map(room => yard.out_from(room, 26.0))
   mats.min_by(mat => mat.distance_to(here)) else here

@@ -61,7 +61,7 @@ test "any announcement of any night can be won, from a corner of any stretch" (
 
   var round = before.next(made)
   plan = Plan(made)
-  tips: List<Event> = if round.wish is none { [] } else { [:tipped(plan.room)] }
+  tips: List<Event> = if round.newcomer.wish is none { [] } else { [:tipped(plan.room)] }
   expect follow(edit round, plan) == [Event.housed(plan.room)] + tips
 }
 
@@ -87,7 +87,7 @@ fn record_on_keys(may_creep: Bool, announce: fn(Int, Int) -> Announcement) -> Re
     var round = Round.first(announce(1, seed))
     for number in 1..=36 {
       plan = Plan(round.announcement())
-      if round.wish is not none { record.wished += 1 }
+      if round.newcomer.wish is not none { record.wished += 1 }
       var events = List<Event>()
       while not round.is_over() {
         keys = keys_toward(plan.goal(round), round.cart, may_creep)
@@ -165,9 +165,9 @@ fn newcomers_fingerprint(chosen: Program) -> Text {
   for number in 1..=20 {
     round = Round.first(chosen.announcement(number))
     var places = Lanes(round.traffic.journeys).waiting_places(round.stretch())
-    if round.newcomer is :waiting(place) { places.push(place) }
+    if round.newcomer.whereabouts is :waiting(place) { places.push(place) }
     for place in places { digest.add(" {place.x} {place.y}") }
-    if round.wish is some(wish) {
+    if round.newcomer.wish is some(wish) {
       digest.add(" {wish.friend.from} {wording.room_list(wish.rooms)}")
     }
   }

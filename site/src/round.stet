@@ -4,6 +4,7 @@ import ./cart { Cart, Steering }
 import ./glide
 import ./knock { Knock, knock_by, knock_time, knocking_speed }
 import ./lanes { Lanes, is_dash_away }
+import ./newcomer { Newcomer, boarding_distance, send_for_newcomer }
 import ./register { Register }
 import ./rule { Rule, after_rule, nobody_comes_to }
 import ./step { Room }
@@ -11,7 +12,7 @@ import ./stretch { Journey, Stretch }
 import ./timetable { Phase, Timetable }
 import ./traffic { Traffic }
 import ./vector { Vector }
-import ./wish { Wish, is_by, is_sound, is_worth_wishing, make_wish }
+import ./wish { Wish, is_by, is_sound, is_worth_wishing }
 import ./yard
 
 // Times are in milliseconds.
@@ -21,8 +22,6 @@ const daze_time = 2000
 pub const longest_moment = 10
 
 const bump_speed = 260.0
-const boarding_distance = 42.0
-const fetching_distance = 400.0
 
 pub type Event =
   | began(Phase)
@@ -34,21 +33,15 @@ pub type Event =
   | refused(room: Room, by_guest_from: Room)
   | bumped(Journey)
 
-// Nobody is sent for once the last vacancy in reach has been filled.
-pub type Newcomer = waiting(at: Vector) | aboard | nobody
-
 pub type Round {
   pub readonly traffic: Traffic,
   pub readonly register: Register,
   pub readonly cart: Cart,
   pub readonly newcomer: Newcomer,
-  pub readonly wish: Wish?,
   pub readonly clock: Int = 0,
   pub readonly is_held: Bool,  // The clock doesn't start until a newcomer is aboard.
   pub readonly knock: Knock? = none,
   pub readonly refused: List<Room> = [],
-  declined: List<Room> = [],       // By this newcomer.
-  has_boarded_late: Bool = false,  // The newcomer was fetched after the doors had closed.
   dazed_until: Int = 0,
   previous_stretch: Stretch,
   lanes: Lanes,
@@ -60,34 +53,34 @@ pub type Round {
   claim identical(@lanes, Lanes(@traffic.journeys))
   claim identical(@waiting_places, @lanes.waiting_places(@traffic.announcement.stretch))
   // A newcomer waits only at a waiting place, and the clock waits only for a newcomer.
-  claim if @newcomer is :waiting(place) {
+  claim if @newcomer.whereabouts is :waiting(place) {
     any found in @waiting_places { identical(found, place) }
   }
-  claim @clock >= 0 and if @is_held { @clock == 0 and @newcomer is :waiting(_) }
-  claim if @knock is not none { @newcomer is :aboard }
-  claim if @has_boarded_late { @phase() == :closed }
+  claim @clock >= 0 and if @is_held { @clock == 0 and @newcomer.whereabouts is :waiting(_) }
+  claim if @knock is not none { @newcomer.whereabouts is :aboard }
+  claim if @newcomer.is_wish_explained { @phase() == :closed and @newcomer.wish is not none }
   // A vacant room is never among those that have turned the porter away, and so won't answer.
   claim every room in @refused { not nobody_comes_to(@register.rule, room) }
   // Newcomers keep coming until there have been as many as the stretch has vacancies.
-  claim if @newcomer is :nobody {
+  claim if @newcomer.whereabouts is :absent {
     @register.housed.size == @traffic.announcement.stretch.vacancies(@register.rule).size
   }
   // There's a wish whenever it's time for one and a guest qualifies, and it names such a guest.
-  claim (@wish is not none)
+  claim (@newcomer.wish is not none)
     == is_worth_wishing(@traffic.announcement, @waiting_places, @register.housed)
-  claim if @wish is some(wish) {
+  claim if @newcomer.wish is some(wish) {
     is_sound(wish, @traffic.announcement, @waiting_places, @register.housed)
   }
   // A room stays declined only for a newcomer who wouldn't take it anyway.
-  claim every room in @declined {
+  claim every room in @newcomer.declined {
     @traffic.announcement.mood == :insistent
-      and @wish is some(wish)
+      and @newcomer.wish is some(wish)
       and not is_by(room, wish.friend.to)
   }
 
 // No wish is hopeless. A dash from a waiting place, a door by the friend will take the newcomer.
 pub proof fn wish_can_be_granted(round: Round) {
-  require round.wish is not none
+  require round.newcomer.wish is not none
   claim any room: Room {
     is_by_friend(round, room)
       and round.stretch().has(room)
@@ -99,24 +92,25 @@ pub proof fn wish_can_be_granted(round: Round) {
 
 pub fn Round.first(announcement: Announcement) -> Round {
   claim result.clock == 0 and result.register.housed.is_empty() and result.refused.is_empty()
-  claim result.register.tipped.is_empty() and result.declined.is_empty()
+  claim result.register.tipped.is_empty() and result.newcomer.declined.is_empty()
   claim result.announcement() == announcement
 
   start = Vector { x: yard.left_edge(announcement.stretch) + 400.0, y: yard.depth / 2.0 }
   var round = new_round(announcement, announcement.stretch, Cart { position: start })
-  round.is_held = round.newcomer is :waiting(_)
+  round.is_held = round.newcomer.whereabouts is :waiting(_)
   round
 }
 
 // The cart stays where it is, with any newcomer who's on it.
 pub fn Round.next(self, announcement: Announcement) -> Round {
   claim result.clock == 0 and result.register.housed.is_empty() and result.refused.is_empty()
-  claim result.register.tipped.is_empty() and result.declined.is_empty()
+  claim result.register.tipped.is_empty() and result.newcomer.declined.is_empty()
   claim result.announcement() == announcement
-  claim not result.is_held and if @newcomer is :aboard { result.newcomer is :aboard }
+  claim not result.is_held
+    and if @newcomer.whereabouts is :aboard { result.newcomer.whereabouts is :aboard }
 
   var round = new_round(announcement, @stretch(), @cart)
-  if @newcomer == :aboard { round.newcomer = :aboard }
+  if @newcomer.is_aboard() { round.newcomer.whereabouts = :aboard }
   round
 }
 
@@ -128,29 +122,12 @@ fn new_round(announcement: Announcement, previous_stretch: Stretch, cart: Cart) 
     traffic,
     register: Register(announcement.rule),
     cart,
-    newcomer: send_for_newcomer(waiting_places, cart.position),
-    wish: make_wish(announcement, waiting_places, []),
+    newcomer: send_for_newcomer(announcement, waiting_places, [], cart.position),
     is_held: false,
     previous_stretch,
     lanes,
     waiting_places,
   }
-}
-
-// A newcomer waits a fair way from the cart. It's best if that's across the courtyard, and not so
-// near a mat that the porter might knock by accident. A rehearsed rule may leave no waiting place,
-// and then the newcomer climbs straight onto the cart.
-fn send_for_newcomer(waiting_places: [Vector], porter: Vector) -> Newcomer {
-  middle = yard.depth / 2.0
-  best = waiting_places.min_by(place => {
-    is_across = (place.y < middle) != (porter.y < middle)
-    is_by_mats = min(place.y, yard.depth - place.y) < 2.0 * yard.mat_depth
-    (place.distance_to(porter) - fetching_distance).abs()
-      + (if is_across { 0.0 } else { 150.0 })
-      + (if is_by_mats { 120.0 } else { 0.0 })
-  })
-
-  if best is some(place) { :waiting(place) } else { :aboard }
 }
 
 pub fn Round.announcement(self) -> read Announcement { @traffic.announcement }
@@ -164,40 +141,35 @@ pub fn Round.is_dazed(self) -> Bool { @clock < @dazed_until }
 pub fn Round.is_cart_clear(self) -> Bool { @lanes.is_clear(@cart.position) }
 pub fn Round.has_waiting_place(self) -> Bool { not @waiting_places.is_empty() }
 
-pub fn Round.is_insisting(self) -> Bool { @wish is not none and @announcement().mood == :insistent }
-
-// Whether to say what would have granted the wish that the doors closed on. After a housing, one
-// who was never fetched keeps quiet, or they'd be taken for the newcomer who has just gone in.
-pub fn Round.is_wish_explained(self) -> Bool {
-  was_aboard = @newcomer is :aboard and not @has_boarded_late
-  @wish is not none and @phase() == :closed and (@register.housed.is_empty() or was_aboard)
+pub fn Round.is_insisting(self) -> Bool {
+  @newcomer.wish is not none and @announcement().mood == :insistent
 }
 
 pub fn Round.left_edge(self) -> F64 { glide.left_edge(@previous_stretch, @stretch(), @clock) }
 
 // The room is by the one that the rule sends the newcomer's friend to.
 spec fn is_by_friend(round: Round, room: Room) -> Bool {
-  round.wish is some(wish) and is_by(room, after_rule(round.rule(), wish.friend.from))
+  round.newcomer.wish is some(wish) and is_by(room, after_rule(round.rule(), wish.friend.from))
 }
 
 spec fn would_decline(round: Round, room: Room) -> Bool {
   round.announcement().mood == :insistent
-    and round.wish is not none
+    and round.newcomer.wish is not none
     and not is_by_friend(round, room)
 }
 
 spec fn has_answered(round: Round, room: Room) -> Bool {
-  round.refused.has(room) or round.declined.has(room) or round.register.housed.has(room)
+  round.refused.has(room) or round.newcomer.declined.has(room) or round.register.housed.has(room)
 }
 
 // These compare the round before a moment with the round after it.
 spec fn is_boarding(before: Round, after: Round) -> Bool {
-  before.newcomer is :waiting(place)
+  before.newcomer.whereabouts is :waiting(place)
     and not (place.distance_to(after.cart.position) > boarding_distance)
 }
 
 spec fn is_knocking(before: Round, after: Round, room: Room) -> Bool {
-  (before.newcomer is :aboard or is_boarding(before, after))
+  (before.newcomer.whereabouts is :aboard or is_boarding(before, after))
     and after.phase() == :open
     and yard.mat_at(after.cart.position) == room
     and not (after.cart.velocity.length() > knocking_speed)
@@ -224,7 +196,9 @@ pub fn Round.advance(edit self, time: Int, steering: Steering) -> List<Event> {
   // Nobody is housed or turned away from an empty cart, at a shut door, or at another room's mat.
   claim every event in result {
     if event is :housed(room) | :declined(room) | :refused(room, _) {
-      old @newcomer is :aboard and @phase() == :open and yard.mat_at(@cart.position) == room
+      old @newcomer.whereabouts is :aboard
+        and @phase() == :open
+        and yard.mat_at(@cart.position) == room
     }
   }
 
@@ -274,21 +248,21 @@ pub fn Round.advance(edit self, time: Int, steering: Steering) -> List<Event> {
   claim @register.tipped.size == old @register.tipped.size + result.count(it => it is :tipped(_))
 
   // A wish lasts until its newcomer is housed, and so does their memory of the rooms they declined.
-  claim result.any(it => it is :housed(_)) or identical(@wish, old @wish)
+  claim result.any(it => it is :housed(_)) or identical(@newcomer.wish, old @newcomer.wish)
   claim every room: Room {
-    @declined.has(room)
+    @newcomer.declined.has(room)
       == (not result.any(it => it is :housed(_))
-        and (old @declined.has(room) or result.has(:declined(room))))
+        and (old @newcomer.declined.has(room) or result.has(:declined(room))))
   }
 
   // Whether a wish is explained is settled as the doors close, and stays so for the time to read.
-  claim @is_wish_explained()
+  claim @newcomer.is_wish_explained
     == if old @phase() == :closed {
-      old @is_wish_explained()
+      old @newcomer.is_wish_explained
     } else {
       @phase() == :closed
-        and old @wish is not none
-        and (old @register.housed.is_empty() or old @newcomer is :aboard)
+        and old @newcomer.wish is not none
+        and (old @register.housed.is_empty() or old @newcomer.whereabouts is :aboard)
     }
 
   // A door counts as having turned the porter away only once it has.
@@ -302,10 +276,11 @@ pub fn Round.advance(edit self, time: Int, steering: Steering) -> List<Event> {
   }
 
   claim if result.any(it => it is :housed(_)) {
-    @newcomer is not :aboard or not @has_waiting_place()
+    @newcomer.whereabouts is not :aboard or not @has_waiting_place()
   } else {
     @register.housed == old @register.housed
-      and (@newcomer is :aboard) == (old @newcomer is :aboard or result.has(:boarded))
+      and (@newcomer.whereabouts is :aboard)
+        == (old @newcomer.whereabouts is :aboard or result.has(:boarded))
   }
 
   claim @register.housed.size == old @register.housed.size + result.count(it => it is :housed(_))
@@ -324,15 +299,22 @@ pub fn Round.advance(edit self, time: Int, steering: Steering) -> List<Event> {
   }
 
   var events = List<Event>()
-  phase = @phase()
-  if not @is_held { @clock += time }
-  if @phase() != phase { events.push(:began(@phase())) }
-
+  if @tick(time) is some(event) { events.push(event) }
   @cart.roll(steering, F64(time) / 1000.0, @left_edge())
   if @collide() is some(event) { events.push(event) }
   if @pick_up() is some(event) { events.push(event) }
   if @wait_at_door(time) is some(room) { events.append(@deliver(room)) }
   events
+}
+
+fn Round.tick(edit self, time: Int) -> Event? {
+  proved require time >= 0
+
+  before = @phase()
+  if not @is_held { @clock += time }
+  if @phase() == before { return none }
+  if @phase() == :closed { @newcomer.see_doors_close(not @register.housed.is_empty()) }
+  :began(@phase())
 }
 
 fn Round.collide(edit self) -> Event? {
@@ -344,48 +326,42 @@ fn Round.collide(edit self) -> Event? {
 }
 
 fn Round.pick_up(edit self) -> Event? {
-  :waiting(place) = @newcomer else return none
-  if place.distance_to(@cart.position) > boarding_distance { return none }
-  @newcomer = :aboard
+  if not @newcomer.can_board(@cart.position) { return none }
+  @newcomer.whereabouts = :aboard
   @is_held = false
-  @has_boarded_late = @phase() == :closed
   :boarded
 }
 
 // Gives the room whose door answers, once the knock has gone on for long enough.
 fn Round.wait_at_door(edit self, time: Int) -> Room? {
   earlier = @knock.take()
-  if @newcomer != :aboard or @phase() != :open { return none }
+  if not @newcomer.is_aboard() or @phase() != :open { return none }
   knock = try knock_by(@cart, earlier, time)
-
-  // A door that has already answered isn't tried again, so one mistake only counts once.
-  room = knock.room
-  if @refused.has(room) or @declined.has(room) or @register.housed.has(room) { return none }
-  if knock.time >= knock_time { return room }
+  if @has_tried(knock.room) { return none }
+  if knock.time >= knock_time { return knock.room }
   @knock = knock
   none
 }
 
-fn Round.deliver(edit self, room: Room) -> List<Event> {
-  proved require @newcomer is :aboard, @knock is none
+// A door that has already answered isn't tried again, so one mistake only counts once.
+fn Round.has_tried(self, room: Room) -> Bool {
+  @refused.has(room) or @newcomer.declined.has(room) or @register.housed.has(room)
+}
 
-  is_granted = @wish is some(wish) and wish.is_by_friend(room)
-  if @is_insisting() and not is_granted and @rule().leaves_vacant(room) {
-    @declined.push(room)
+// What comes of a door's answering.
+fn Round.deliver(edit self, room: Room) -> List<Event> {
+  proved require @newcomer.is_aboard(), @knock is none, @phase() == :open
+
+  if @is_declined(room) {
+    @newcomer.declined.push(room)
     return [:declined(room)]
   }
 
-  match @register.check_in(room, has_tip: is_granted) {
+  match @register.check_in(room, has_tip: @newcomer.would_tip_for(room)) {
     :welcome => {
-      var events: List<Event> = [:housed(room)]
-      if @wish is some(wish) {
-        events.push(if is_granted { :tipped(room) } else { :missed(wish) })
-      }
-
-      @wish = make_wish(@announcement(), @waiting_places, @register.housed)
-      @declined = []
-      @newcomer = @next_newcomer()
-      events
+      next =
+        send_for_newcomer(@traffic.announcement, @waiting_places, @register.housed, @cart.position)
+      housing_events(replace(edit @newcomer, next), room)
     }
     :taken(origin) => {
       @refused.push(room)
@@ -395,7 +371,11 @@ fn Round.deliver(edit self, room: Room) -> List<Event> {
   }
 }
 
-fn Round.next_newcomer(self) -> Newcomer {
-  if @register.housed.size == @stretch().vacancies(@rule()).size { return :nobody }
-  send_for_newcomer(@waiting_places, @cart.position)
+fn Round.is_declined(self, room: Room) -> Bool {
+  @is_insisting() and not @newcomer.would_tip_for(room) and @rule().leaves_vacant(room)
+}
+
+fn housing_events(housed: Newcomer, room: Room) -> List<Event> {
+  wish = housed.wish else return [:housed(room)]
+  [:housed(room), if housed.would_tip_for(room) { :tipped(room) } else { :missed(wish) }]
 }

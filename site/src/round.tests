@@ -24,7 +24,7 @@ fn play(edit round: Round, time: Int, steering: Steering = :coast) -> List<Event
 fn at_door(step: Step, room: Room, clock: Int) -> Round {
   var round = Round.first(announce(step))
   round.cart = Cart { position: yard.out_from(room, 20.0) }
-  round.newcomer = :aboard
+  round.newcomer.whereabouts = :aboard
   round.is_held = false
   round.clock = clock
   round
@@ -34,7 +34,7 @@ test "the first announcement waits until the newcomer is aboard" {
   var round = Round.first(announce(:double))
   expect play(edit round, 9000) == [] and round.clock == 0
 
-  :waiting(place) = round.newcomer else panic("nobody is waiting")
+  :waiting(place) = round.newcomer.whereabouts else panic("nobody is waiting")
   expect play(edit round, 2000, steering: :toward(place)) == [:boarded]
   expect round.clock > 0
 }
@@ -45,20 +45,20 @@ test "stopping at a vacant room houses the newcomer, and another turns up at a w
   expect play(edit round, 2000) == [:housed(7)]
   expect round.register.housed == [7]
 
-  :waiting(place) = round.newcomer else panic("nobody is waiting")
+  :waiting(place) = round.newcomer.whereabouts else panic("nobody is waiting")
   expect round.lanes.is_clear(place) and place.distance_to(round.cart.position) > 300.0
 }
 
 test "once the last vacancy is filled, nobody turns up until the next announcement" {
   var round = at_door(:add(1), 1, 6500)
-  expect play(edit round, 500) == [:housed(1)] and round.newcomer == :nobody
-  expect round.next(announce(:double)).newcomer is :waiting(_)
+  expect play(edit round, 500) == [:housed(1)] and round.newcomer.whereabouts == :absent
+  expect round.next(announce(:double)).newcomer.whereabouts is :waiting(_)
 }
 
 test "a room that a guest is coming to refuses, but only once" {
   var round = at_door(:double, 12, 6500)
   expect play(edit round, 2000) == [:refused(12, 6)]
-  expect round.newcomer == :aboard and round.register.housed == []
+  expect round.newcomer.whereabouts == :aboard and round.register.housed == []
 }
 
 test "a room whose guest stays put isn't vacant" {
@@ -73,7 +73,7 @@ test "no door answers during the preview, or after the coach party has come" {
 
 test "nothing happens at a door without a newcomer" {
   var round = at_door(:double, each(7, 12), 6500)
-  round.newcomer = :waiting(Vector { x: 1000.0, y: 200.0 })
+  round.newcomer.whereabouts = :waiting(Vector { x: 1000.0, y: 200.0 })
   expect play(edit round, 1000) == []
 }
 
@@ -91,7 +91,7 @@ test "a knock that's broken off starts again" {
 
 test "a guest and the bag behind them bump a cart in their doorway just once" {
   var round = at_door(:double, 7, 3000)
-  round.newcomer = :waiting(Vector { x: 1000.0, y: 200.0 })
+  round.newcomer.whereabouts = :waiting(Vector { x: 1000.0, y: 200.0 })
   bumps = play(edit round, 3000, steering: :toward(yard.out_from(7, 20.0)))
     .filter(event => event is :bumped(_))
   expect bumps == [:bumped(Journey { from: 7, to: 14 })]
@@ -100,7 +100,7 @@ test "a guest and the bag behind them bump a cart in their doorway just once" {
 test "a creeping cart boards, knocks and is bumped like any other" {
   creep = Steering.creep(Vector { x: 1.0 })
   var fetching = at_door(:double, 7, 0)
-  fetching.newcomer = :waiting(fetching.cart.position + Vector { x: 50.0 })
+  fetching.newcomer.whereabouts = :waiting(fetching.cart.position + Vector { x: 50.0 })
   expect play(edit fetching, 1000, steering: creep) == [:boarded]
 
   var knocking = at_door(:double, 7, 6500)
@@ -128,7 +128,7 @@ test "the view takes the cart and its passenger along to the next stretch" {
   expect round.left_edge() == 0.0
   _ = play(edit round, 1500)
   expect round.left_edge() == 400.0 and round.cart.position.x > 400.0
-  expect round.newcomer == :aboard
+  expect round.newcomer.whereabouts == :aboard
 }
 
 // The guests sweep every place where a newcomer might wait.
@@ -139,12 +139,12 @@ fn stampede() -> Announcement {
 
 test "with no waiting place, each newcomer climbs straight aboard, and the clock doesn't wait" {
   var round = Round.first(stampede())
-  expect not round.has_waiting_place() and round.newcomer == :aboard
+  expect not round.has_waiting_place() and round.newcomer.whereabouts == :aboard
   expect play(edit round, 100) == [] and round.clock == 100
 
   round.cart = Cart { position: yard.out_from(22, 20.0) }
   round.clock = 11_600
-  expect play(edit round, 1000) == [:housed(22)] and round.newcomer == :aboard
+  expect play(edit round, 1000) == [:housed(22)] and round.newcomer.whereabouts == :aboard
 }
 
 test "nobody crosses a waiting newcomer, whatever is rehearsed" (
@@ -154,8 +154,8 @@ test "nobody crosses a waiting newcomer, whatever is rehearsed" (
   stretch: Stretch,
 ) {
   round = Round.first(Announcement { ..announce(a), rule: Rule { steps: [a, b, c] }, stretch })
-  :waiting(place) = round.newcomer else {
-    expect round.newcomer == :aboard and not round.is_held
+  :waiting(place) = round.newcomer.whereabouts else {
+    expect round.newcomer.whereabouts == :aboard and not round.is_held
     return
   }
 
@@ -220,7 +220,7 @@ pub fn with_friend(friend: Room, announcement: Announcement) -> Round {
   panic("nobody names the friend from room {friend}")
 }
 
-fn friend_of(round: Round) -> Room? { round.wish.map(wish => wish.friend.from) }
+fn friend_of(round: Round) -> Room? { round.newcomer.wish.map(wish => wish.friend.from) }
 
 // Waits on a mat for a second, with the newcomer aboard, once everyone is in.
 pub fn knock_on(edit round: Round, room: Room) -> List<Event> {
@@ -230,19 +230,20 @@ pub fn knock_on(edit round: Round, room: Room) -> List<Event> {
 
 pub fn stop_at(edit round: Round, room: Room) {
   round.is_held = false
-  round.newcomer = :aboard
+  round.newcomer.whereabouts = :aboard
   round.cart = Cart { position: yard.mat_middle(room) }
   round.clock = round.timetable().closing() - 1100
 }
 
 pub fn close_doors(edit round: Round) {
   round.is_held = false
-  round.clock = round.timetable().closing()
+  round.clock = round.timetable().closing() - 10
+  _ = play(edit round, 10)
 }
 
 test "nobody has a wish at a night's first three announcements" (seed: u32) {
   for number in 1..=3 {
-    expect Round.first(Program.night(seed).announcement(number)).wish is none
+    expect Round.first(Program.night(seed).announcement(number)).newcomer.wish is none
   }
 }
 
@@ -270,7 +271,7 @@ test "another vacancy takes the newcomer without a tip, even one that's diagonal
 test "each newcomer names a friend who still qualifies, until nobody does" {
   var round = round_naming(9, 7)
   expect knock_on(edit round, 4) == [:housed(4), :tipped(4)] and friend_of(round) == 10
-  expect knock_on(edit round, 3) == [:housed(3), :tipped(3)] and round.wish is none
+  expect knock_on(edit round, 3) == [:housed(3), :tipped(3)] and round.newcomer.wish is none
   expect knock_on(edit round, 1) == [:housed(1)] and round.register.tipped == [4, 3]
 }
 
@@ -279,7 +280,7 @@ test "a wish outlasts a wrong door, and is made afresh at the next announcement"
   expect knock_on(edit round, 26) == [:refused(26, 52)] and friend_of(round) == 52
 
   following = round.next(Program.night(0).announcement(7))
-  expect following.newcomer == :aboard and friend_of(following) is some(9 | 10)
+  expect following.newcomer.whereabouts == :aboard and friend_of(following) is some(9 | 10)
 }
 
 test "newcomers insist from a night's thirteenth announcement on" {
@@ -303,7 +304,7 @@ test "one who insists accepts any room by the friend, and no other" {
 
 test "a newcomer with no wish takes any vacancy, however late in the night" {
   var round = Round.first(Program.night(2).announcement(13))
-  expect round.wish is none and knock_on(edit round, 1) == [:housed(1)]
+  expect round.newcomer.wish is none and knock_on(edit round, 1) == [:housed(1)]
 }
 
 fn insisting_on(steps: List<Step>, first_column: Int = 0) -> Program {
@@ -312,11 +313,11 @@ fn insisting_on(steps: List<Step>, first_column: Int = 0) -> Program {
 
 test "a room is declined once by each newcomer, and stays free for the next" {
   var round = with_friend(13, insisting_on([:make_way(13, 4)]).announcement(1))
-  expect knock_on(edit round, 16) == [:declined(16)] and round.newcomer == :aboard
+  expect knock_on(edit round, 16) == [:declined(16)] and round.newcomer.whereabouts == :aboard
   expect knock_on(edit round, 14) == [:declined(14)] and knock_on(edit round, 16) == []
   expect knock_on(edit round, 15) == [:housed(15), :tipped(15)] and friend_of(round) == 14
   expect knock_on(edit round, 14) == [:declined(14)]
-  expect knock_on(edit round, 16) == [:housed(16), :tipped(16)] and round.wish is none
+  expect knock_on(edit round, 16) == [:housed(16), :tipped(16)] and round.newcomer.wish is none
   expect knock_on(edit round, 14) == [:housed(14)]
 }
 
@@ -332,14 +333,14 @@ test "after a housing, a wish is explained only if its newcomer is aboard as the
   // The knock leaves a tenth of a second until they do.
   var round = with_friend(13, insisting_on([:make_way(13, 4)]).announcement(1))
   expect knock_on(edit round, 15) == [:housed(15), :tipped(15)]
-  :waiting(place) = round.newcomer else panic("nobody is waiting")
+  :waiting(place) = round.newcomer.whereabouts else panic("nobody is waiting")
 
   (delay, is_explained) = each((0, true), (80, true), (90, false), (1000, false))
   _ = play(edit round, delay)
-  expect not round.is_wish_explained()
+  expect not round.newcomer.is_wish_explained
   round.cart = Cart { position: place }
   expect play(edit round, 200).has(:boarded) and round.phase() == :closed
-  expect round.is_wish_explained() == is_explained
+  expect round.newcomer.is_wish_explained == is_explained
 }
 
 test "the sign's room is a wrong door, and the one that its guest would have had is free" {
@@ -355,7 +356,7 @@ test "a rehearsal has no wishes unless they're asked for, or if no waiting place
   plain = Program.rehearsal(Rule { steps: [:triple] }, Stretch {}, :off)
   crowded = insisting_on([:double, :double], first_column: 15)
   number = each(1, 4, 13)
-  expect Round.first(plain.announcement(number)).wish is none
-  expect Round.first(crowded.announcement(number)).wish is none
+  expect Round.first(plain.announcement(number)).newcomer.wish is none
+  expect Round.first(crowded.announcement(number)).newcomer.wish is none
   expect Round.first(insisting_on([:triple]).announcement(number)).is_insisting()
 }

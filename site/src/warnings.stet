@@ -18,7 +18,7 @@ pub table Warning    | words: Str {
 pub fn warning(rule: Rule, stretch: Stretch) -> Warning? {
   spec opening = Game(:rehearsal(rule, stretch, :off)).round
   claim (result == :no_waiting_place)
-    == (can_rehearse(rule, stretch) and opening.newcomer is :aboard)
+    == (can_rehearse(rule, stretch) and opening.newcomer.whereabouts is :aboard)
 
   if not can_rehearse(rule, stretch) { return none }
   places = Lanes(stretch.journeys(rule)).waiting_places(stretch)
@@ -52,7 +52,8 @@ pub proof fn warning_holds_in_every_round(
     == (can_rehearse(rule, stretch) and places.is_empty())
 
   // No newcomer is ever seen waiting where a warning said that they wouldn't.
-  claim if game.round.newcomer is :waiting(place) and warning(rule, stretch) is some(given) {
+  claim if game.round.newcomer.whereabouts is :waiting(place)
+      and warning(rule, stretch) is some(given) {
     given == :far_from_vacancies and not is_near_vacancy(place, rule, stretch)
   }
 }

@@ -14,5 +14,5 @@ test "the desk warns of just those rehearsals whose newcomers climb aboard, in a
   round = Round.first(Program.rehearsal(rule, stretch, wishes).announcement(1 + Int(number)))
   has_vacancy = not stretch.vacancies(rule).is_empty()
   expect (warning(rule, stretch) == :no_waiting_place)
-    == (has_vacancy and round.newcomer == :aboard)
+    == (has_vacancy and round.newcomer.whereabouts == :aboard)
 }

@@ -118,10 +118,10 @@ view Scene() {
     marked_wish={session.game.marked_wish()}
     aria-label="The courtyard, from room {@round.stretch().first_room()} to room {@round.stretch().last_room()}"
   >
-    if @round.newcomer is :waiting(place) { <WaitingNewcomer at={place}/> }
+    if @round.newcomer.whereabouts is :waiting(place) { <WaitingNewcomer at={place}/> }
     <Porter
       trolley={@round.cart}
-      has_newcomer={@round.newcomer == :aboard}
+      has_newcomer={@round.newcomer.is_aboard()}
       is_clear={@round.is_cart_clear()}
       is_dazed={@round.is_dazed()}
       knock={@round.knock}
