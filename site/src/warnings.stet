@@ -16,9 +16,16 @@ pub table Warning    | words: Str {
 }
 
 pub fn warning(rule: Rule, stretch: Stretch) -> Warning? {
+  // It says that no place was found just when the first newcomer would start aboard.
   spec opening = Game(:rehearsal(rule, stretch, :off)).round
   claim (result == :no_waiting_place)
     == (can_rehearse(rule, stretch) and opening.newcomer.whereabouts is :aboard)
+
+  // It's silent only if there's nothing to rehearse, or a porter can wait by a vacancy.
+  spec found = Lanes(stretch.journeys(rule)).waiting_places(stretch)
+  claim (result is none)
+    == (not can_rehearse(rule, stretch)
+      or any place in found { is_near_vacancy(place, rule, stretch) })
 
   if not can_rehearse(rule, stretch) { return none }
   places = Lanes(stretch.journeys(rule)).waiting_places(stretch)
