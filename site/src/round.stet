@@ -15,13 +15,15 @@ import ./vector { Vector }
 import ./wish { Wish, is_by, is_sound, is_worth_wishing }
 import ./yard
 
-// Times are in milliseconds.
-const daze_time = 2000
+part round_rules
 
-// Time is played in pieces no longer than this, so a slow screen misses no more than a fast one.
+// Time is played in pieces of no more milliseconds than this, so a slow screen misses no more than
+// a fast one.
 pub const longest_moment = 10
 
+// A bump sends the cart off at this speed, and spares it another for this many milliseconds.
 const bump_speed = 260.0
+const daze_time = 2000
 
 pub type Event =
   | began(Phase)
@@ -77,18 +79,6 @@ pub type Round {
       and @newcomer.wish is some(wish)
       and not is_by(room, wish.friend.to)
   }
-
-// No wish is hopeless. A dash from a waiting place, a door by the friend will take the newcomer.
-pub proof fn wish_can_be_granted(round: Round) {
-  require round.newcomer.wish is not none
-  claim any room: Room {
-    is_by_friend(round, room)
-      and round.stretch().has(room)
-      and nobody_comes_to(round.rule(), room)
-      and not has_answered(round, room)
-      and round.waiting_places.any(place => is_dash_away(place, room))
-  }
-}
 
 pub fn Round.first(announcement: Announcement) -> Round {
   claim result.clock == 0 and result.register.housed.is_empty() and result.refused.is_empty()
@@ -147,43 +137,6 @@ pub fn Round.is_insisting(self) -> Bool {
 
 pub fn Round.left_edge(self) -> F64 { glide.left_edge(@previous_stretch, @stretch(), @clock) }
 
-// The room is by the one that the rule sends the newcomer's friend to.
-spec fn is_by_friend(round: Round, room: Room) -> Bool {
-  round.newcomer.wish is some(wish) and is_by(room, after_rule(round.rule(), wish.friend.from))
-}
-
-spec fn would_decline(round: Round, room: Room) -> Bool {
-  round.announcement().mood == :insistent
-    and round.newcomer.wish is not none
-    and not is_by_friend(round, room)
-}
-
-spec fn has_answered(round: Round, room: Room) -> Bool {
-  round.refused.has(room) or round.newcomer.declined.has(room) or round.register.housed.has(room)
-}
-
-// These compare the round before a moment with the round after it.
-spec fn is_boarding(before: Round, after: Round) -> Bool {
-  before.newcomer.whereabouts is :waiting(place)
-    and not (place.distance_to(after.cart.position) > boarding_distance)
-}
-
-spec fn is_knocking(before: Round, after: Round, room: Room) -> Bool {
-  (before.newcomer.whereabouts is :aboard or is_boarding(before, after))
-    and after.phase() == :open
-    and yard.mat_at(after.cart.position) == room
-    and not (after.cart.velocity.length() > knocking_speed)
-    and not has_answered(before, room)
-}
-
-spec fn is_answered(before: Round, after: Round, time: Int, room: Room) -> Bool {
-  is_knocking(before, after, room) and time_knocked(before, room) + time >= knock_time
-}
-
-spec fn time_knocked(round: Round, room: Room) -> Int {
-  if round.knock is some(knock) and knock.room == room { knock.time } else { 0 }
-}
-
 // Plays a moment of the round, which has to be too short for a guest to pass through the cart.
 pub fn Round.advance(edit self, time: Int, steering: Steering) -> List<Event> {
   proved require 1 <= time <= longest_moment
@@ -193,110 +146,17 @@ pub fn Round.advance(edit self, time: Int, steering: Steering) -> List<Event> {
   claim @clock == old @clock + if old @is_held { 0 } else { time }
   claim @is_held == (old @is_held and not result.has(:boarded))
 
-  // Nobody is housed or turned away from an empty cart, at a shut door, or at another room's mat.
-  claim every event in result {
-    if event is :housed(room) | :declined(room) | :refused(room, _) {
-      old @newcomer.whereabouts is :aboard
-        and @phase() == :open
-        and yard.mat_at(@cart.position) == room
-    }
-  }
-
-  // A knock adds up while the porter stays, and starts again if they leave.
-  claim every room: Room {
-    waited = time_knocked(old self, room) + time
-    goes_on = is_knocking(old self, self, room) and waited < knock_time
-    time_knocked(self, room) == if goes_on { waited } else { 0 }
-  }
-
-  // A door that answers takes the newcomer if its room is vacant, unless they insist on another. If
-  // it isn't vacant, it says who's coming.
-  claim every room: Room {
-    is_vacant = nobody_comes_to(@rule(), room)
-    result.has(:housed(room))
-      == (is_answered(old self, self, time, room)
-        and is_vacant
-        and not would_decline(old self, room))
-  }
-
-  claim every room: Room {
-    is_vacant = nobody_comes_to(@rule(), room)
-    result.has(:declined(room))
-      == (is_answered(old self, self, time, room) and is_vacant and would_decline(old self, room))
-  }
-
-  claim every room: Room {
-    every from: Room {
-      is_coming = after_rule(@rule(), from) == room
-      result.has(:refused(room, from)) == (is_answered(old self, self, time, room) and is_coming)
-    }
-  }
-
-  // A tip comes exactly with a housing by the friend, and one who insists is housed nowhere else.
-  claim every room: Room {
-    result.has(:tipped(room)) == (result.has(:housed(room)) and is_by_friend(old self, room))
-  }
-
-  claim every room: Room {
-    if old @is_insisting() and result.has(:housed(room)) { result.has(:tipped(room)) }
-  }
-
-  claim every room: Room {
-    if result.has(:tipped(room)) { @register.tipped == old @register.tipped + [room] }
-  }
-
+  // The score and the tips are counted from the register, which gains just what's reported.
+  claim @register.housed.size == old @register.housed.size + result.count(it => it is :housed(_))
   claim @register.tipped.size == old @register.tipped.size + result.count(it => it is :tipped(_))
 
-  // A wish lasts until its newcomer is housed, and so does their memory of the rooms they declined.
-  claim result.any(it => it is :housed(_)) or identical(@newcomer.wish, old @newcomer.wish)
-  claim every room: Room {
-    @newcomer.declined.has(room)
-      == (not result.any(it => it is :housed(_))
-        and (old @newcomer.declined.has(room) or result.has(:declined(room))))
-  }
-
-  // Whether a wish is explained is settled as the doors close, and stays so for the time to read.
-  claim @newcomer.is_wish_explained
-    == if old @phase() == :closed {
-      old @newcomer.is_wish_explained
-    } else {
-      @phase() == :closed
-        and old @newcomer.wish is not none
-        and (old @register.housed.is_empty() or old @newcomer.whereabouts is :aboard)
-    }
-
-  // A door counts as having turned the porter away only once it has.
-  claim every room in @refused {
-    old @refused.has(room) or is_answered(old self, self, time, room)
-  }
-
-  // The register gains just the room that's reported, and the newcomer leaves the cart only for it.
-  claim every room: Room {
-    if result.has(:housed(room)) { @register.housed == old @register.housed + [room] }
-  }
-
-  claim if result.any(it => it is :housed(_)) {
-    @newcomer.whereabouts is not :aboard or not @has_waiting_place()
-  } else {
-    @register.housed == old @register.housed
-      and (@newcomer.whereabouts is :aboard)
-        == (old @newcomer.whereabouts is :aboard or result.has(:boarded))
-  }
-
-  claim @register.housed.size == old @register.housed.size + result.count(it => it is :housed(_))
-
-  // A newcomer who's waiting boards once the cart comes near.
-  claim result.has(:boarded) == is_boarding(old self, self)
-
-  // Anyone who touches the cart bumps it, unless it's still dazed.
-  claim result.any(it => it is :bumped(_))
-    == (@clock >= old @dazed_until
-      and @traffic.touching(@cart.position, cart.radius, @clock) is not none)
-
-  // That's only ever after the preview, and by someone whose path it showed.
-  claim every event in result {
-    if event is :bumped(journey) { @traffic.journeys.has(journey) and @phase() != :preview }
-  }
+  // These are spelled out in round_rules.stet.
+  claim keeps_bumping_rules(old self, self, result)
+  claim keeps_riding_rules(old self, self, result)
+  claim keeps_knocking_rules(old self, self, time, result)
+  claim keeps_vacancy_rules(old self, self, time, result)
+  claim keeps_wishing_rules(old self, self, result)
+  claim keeps_insisting_rules(old self, self, time, result)
 
   var events = List<Event>()
   if @tick(time) is some(event) { events.push(event) }
