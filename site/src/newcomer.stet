@@ -23,7 +23,8 @@ pub data Newcomer {
   is_wish_explained: Bool = false,  // The doors have closed, and they say what would have done.
 }
 
-// Whoever appears once the rooms in `housed` have been filled, with the cart at `porter`.
+// Whoever appears once the rooms in `housed` have been filled, with the cart at `porter`. An
+// announcement has a first newcomer even if it leaves no vacancy.
 pub fn send_for_newcomer(
   announcement: Announcement,
   waiting_places: [Vector],

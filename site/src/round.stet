@@ -17,11 +17,11 @@ import ./yard
 
 part round_rules
 
-// Time is played in pieces of no more milliseconds than this, so a slow screen misses no more than
-// a fast one.
+// Times are in milliseconds. They're played in pieces no longer than this, so a slow screen misses
+// no more than a fast one.
 pub const longest_moment = 10
 
-// A bump sends the cart off at this speed, and spares it another for this many milliseconds.
+// A bump sends the cart off at this speed, and spares it another for this long.
 const bump_speed = 260.0
 const daze_time = 2000
 

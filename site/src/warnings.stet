@@ -4,11 +4,11 @@ import ./game { Game }
 import ./lanes { Lanes, is_any_dash_away }
 import ./program { Wishes }
 import ./rule { Rule, nobody_comes_to }
+import ./step { Room }
 import ./stretch { Stretch }
 import ./vector { Vector }
 import ./wording
 import ./yard
-import ./step
 
 pub table Warning    | words: Str {
   no_waiting_place   | wording.no_waiting_place
@@ -34,7 +34,7 @@ pub fn warning(rule: Rule, stretch: Stretch) -> Warning? {
 }
 
 spec fn is_near_vacancy(place: Vector, rule: Rule, stretch: Stretch) -> Bool {
-  any room: step.Room {
+  any room: Room {
     stretch.has(room)
       and nobody_comes_to(rule, room)
       and place.distance_to(yard.mat_middle(room)) <= yard.room_width
